@@ -1,0 +1,46 @@
+// A small piece of the flower's tissue, and the rule for how much water it gives to a neighbor.
+import ./sap { Sap }
+
+// A full cell holds this much water for each unit of its size.
+pub const water_per_size = 50_000
+
+pub type CellSize = Int where 1 <= it <= 1000
+pub type Thousandths = Int where 0 <= it <= 1000
+
+pub data Cell { size: CellSize, sap: Sap }
+
+pub fn Cell.room(self) -> Size { @size * water_per_size }
+
+// Thirst is the share of a cell that's empty, so a large cell and a small one can be compared.
+pub fn Cell.is_thirstier_than(self, other: Cell) -> Bool {
+  claim result
+    == ((@room() - @sap.water) * other.room() > (other.room() - other.sap.water) * @room())
+
+  @sap.water * other.size < other.sap.water * @size
+}
+
+// How much water `taker` draws from `giver`. With an `ease` of 1000, they end up equally thirsty.
+pub fn pull(giver: Cell, taker: Cell, ease: Thousandths) -> Size {
+  spec gap = giver.sap.water * taker.size - taker.sap.water * giver.size
+  claim result == max(gap, 0) / (giver.size + taker.size) * ease / 1000
+  claim if result > 0 { taker.is_thirstier_than(giver) }
+  claim result <= giver.sap.water
+
+  // The giver is never left the thirstier of the two, so water can't slosh back and forth.
+  claim if result > 0 {
+    (giver.sap.water - result) * taker.size >= (taker.sap.water + result) * giver.size
+  }
+
+  if not taker.is_thirstier_than(giver) { return 0 }
+  to_level =
+    (giver.sap.water * taker.size - taker.sap.water * giver.size) / (giver.size + taker.size)
+  to_level * ease / 1000
+}
+
+test "a cell pulls by how thirsty it is, and not by how little it holds" {
+  small = Cell { size: 1, sap: Sap { water: 40_000 } }
+  large = Cell { size: 3, sap: Sap { water: 60_000 } }
+  expect pull(large, small, 1000) == 0
+  expect pull(small, large, 1000) == 15_000
+  expect pull(small, large, 100) == 1500
+}

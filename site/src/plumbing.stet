@@ -1,0 +1,164 @@
+// All the water and dye in the world: the jars, the flower's cells and the links between those.
+// Other modules can only change it through these methods, so its rules hold whatever they do.
+import ./cell { Cell, CellSize, Thousandths, pull, water_per_size }
+import ./parts { holds_the_same, is_trade, trade_stays_within }
+import ./sap { Dye, Sap }
+
+pub type Millionths = Int where 0 <= it <= 1_000_000
+
+// A way for water to pass between two cells, in either direction.
+pub data Link { a: Size, b: Size, ease: Thousandths, is_cut: Bool = false }
+
+// `added` is everything that has been put in, including the water that the flower came with.
+pub type Plumbing {
+  pub readonly jars: List<Sap>,
+  pub readonly cells: List<Cell> = [],
+  pub readonly links: List<Link> = [],
+  pub readonly added: Sap = Sap {},
+  pub readonly evaporated: Size = 0,
+}
+  // The jars and the flower together hold exactly the dye that was added.
+  claim every dye: Dye {
+    @jars.sum(jar => jar.amount_of(dye)) + @cells.sum(cell => cell.sap.amount_of(dye))
+      == @added.amount_of(dye)
+  }
+  // Water only ever leaves by evaporating.
+  claim @jars.sum(jar => jar.water) + @cells.sum(cell => cell.sap.water) + @evaporated
+    == @added.water
+  claim every link in @links { link.a < link.b < @cells.size }
+
+pub fn Plumbing.new(jar_count: u8) -> Plumbing { Plumbing { jars: List.filled(jar_count, Sap {}) } }
+
+// ## Building
+
+// Adds a cell that's full of clear water. Cells are numbered in the order that they're added.
+pub fn Plumbing.add_cell(edit self, size: CellSize) {
+  @cells.push(Cell { size, sap: Sap { water: size * water_per_size } })
+  @added.water += size * water_per_size
+}
+
+// Links a cell to a later one. Links are numbered in the order that they're made.
+pub fn Plumbing.join(edit self, a: Size, b: Size, ease: Thousandths) {
+  require a < b < @cells.size
+
+  @links.push(Link { a, b, ease })
+}
+
+pub fn Plumbing.cut(edit self, link: Size) {
+  claim @links[link] == Link { ..old @links[link], is_cut: true }
+  claim every other, was in old @links { other == link or @links[other] == was }
+  claim identical(self, Plumbing { ..old self, links: @links })
+
+  @links[link].is_cut = true
+}
+
+// ## The jars
+
+pub fn Plumbing.pour(edit self, jar: Size, sap: Sap) {
+  claim every dye: Dye {
+    @added.amount_of(dye) == (old @added).amount_of(dye) + sap.amount_of(dye)
+  }
+
+  claim @added.water == old @added.water + sap.water
+  claim @cells == old @cells
+
+  @jars[jar].mix_in(sap)
+  @added.mix_in(sap)
+}
+
+// A cell that stands in a jar fills itself from it, as far as the jar's water lasts.
+pub fn Plumbing.drink(edit self, jar: Size, cell: Size) {
+  spec was = old @cells[cell]
+  claim @cells[cell].sap.water
+    == max(was.sap.water, min(was.room(), was.sap.water + old @jars[jar].water))
+  claim every other, before in old @cells { other == cell or @cells[other] == before }
+  claim identical(self, Plumbing { ..old self, jars: @jars, cells: @cells })
+
+  water = min(@cells[cell].room() - @cells[cell].sap.water, @jars[jar].water)
+  if water <= 0 { return }
+  drawn = @jars[jar].draw_off(water)
+  @cells[cell].sap.mix_in(drawn)
+}
+
+// ## The flower
+
+// Each cell loses its own share of its water to the air, and keeps all of its dye.
+pub fn Plumbing.evaporate(edit self, rates: [Millionths]) {
+  require rates.size == @cells.size
+  claim @cells.size == old @cells.size
+  claim every k, was in old @cells { has_dried(was, @cells[k], rates[k]) }
+  claim identical(self, Plumbing { ..old self, cells: @cells, evaporated: @evaporated })
+
+  for k, rate in rates {
+    vapor = @cells[k].sap.water * rate / 1_000_000
+    @cells[k].sap.water -= vapor
+    @evaporated += vapor
+  }
+}
+
+spec fn has_dried(was: Cell, now: Cell, rate: Int) -> Bool {
+  now.sap.water == was.sap.water - was.sap.water * rate / 1_000_000
+    and every dye: Dye { now.sap.amount_of(dye) == was.sap.amount_of(dye) }
+}
+
+// Lets water through one link. This is the only way that it gets from one cell to another.
+fn Plumbing.seep_through(edit self, number: Size) {
+  spec link = old @links[number]
+  spec a = old @cells[link.a]
+  spec b = old @cells[link.b]
+  claim identical(self, Plumbing { ..old self, cells: @cells })
+  claim is_trade(@cells, old @cells, link.a, link.b)
+
+  // Nothing crosses a cut.
+  claim if link.is_cut { @cells == old @cells }
+
+  // Water only moves toward the thirstier cell, and dye only moves with water.
+  claim if @cells[link.a].sap.water > a.sap.water { a.is_thirstier_than(b) }
+  claim if @cells[link.b].sap.water > b.sap.water { b.is_thirstier_than(a) }
+  claim if @cells[link.a].sap.water == a.sap.water { @cells == old @cells }
+
+  // An open link passes all that's pulled through it.
+  claim link.is_cut
+    or @cells[link.b].sap.water == b.sap.water + pull(a, b, link.ease) - pull(b, a, link.ease)
+
+  open = @links[number]
+  if open.is_cut { return }
+  is_backward = @cells[open.a].is_thirstier_than(@cells[open.b])
+  giver = if is_backward { open.b } else { open.a }
+  taker = if is_backward { open.a } else { open.b }
+  water = pull(@cells[giver], @cells[taker], open.ease)
+  if water == 0 { return }
+  drawn = @cells[giver].sap.draw_off(water)
+  @cells[taker].sap.mix_in(drawn)
+}
+
+// Lets water through each of the first `link_count` links in turn.
+pub fn Plumbing.seep(edit self, link_count: Size) {
+  require link_count <= @links.size
+  claim identical(self, Plumbing { ..old self, cells: @cells }) and @cells.size == old @cells.size
+
+  // A part of the flower that cuts have severed from the rest can't gain or lose anything.
+  claim every part: Set<Int> {
+    if is_severed(part, @links) { holds_the_same(part, @cells, old @cells) }
+  }
+
+  for number in 0..link_count {
+    invariant every part: Set<Int> {
+      if is_severed(part, @links) { holds_the_same(part, @cells, old @cells) }
+    }
+
+    spec before = @cells
+    @seep_through(number)
+    prove every part: Set<Int> {
+      if part.has(@links[number].a) == part.has(@links[number].b) {
+        holds_the_same(part, @cells, before)
+      }
+    } by {
+      trade_stays_within(part, @cells, before, @links[number].a, @links[number].b)
+    }
+  }
+}
+
+spec fn is_severed(part: Set<Int>, links: [Link]) -> Bool {
+  every link in links { link.is_cut or part.has(link.a) == part.has(link.b) }
+}
