@@ -1,0 +1,70 @@
+// The tissue of the petals. Each is a grid of cells, whose rows run from its base to its rim, and
+// in which every second column is a vein. They follow the stem in the plumbing, one after another.
+import ./cell { Cell, Thousandths }
+import ./plumbing { Plumbing }
+import ./stem { Vein }
+
+pub const columns = 11
+pub const rows = 10
+pub const cell_count = columns * rows
+const link_count = cell_count + (columns - 1) * (rows - 1)
+
+const cell_size = 2
+const sideways_ease = 120
+
+// One cell of one petal.
+pub data Spot { petal: Int, column: Int, row: Int }
+
+pub fn Spot.cell(self) -> Int { first_cell(@petal) + @row * columns + @column }
+
+// The link that feeds this cell from the direction of the petal's base.
+fn Spot.inner_link(self) -> Int {
+  stem.link_count + @petal * link_count + @row * columns + @column
+}
+
+pub fn first_cell(petal: Int) -> Int { stem.cell_count + petal * cell_count }
+
+pub fn is_vein(column: Int) -> Bool { column % 2 == 1 }
+
+pub fn cells_of(plumbing: Plumbing, petal: Int) -> [Cell] {
+  plumbing.cells[first_cell(petal)..first_cell(petal + 1)]
+}
+
+// Adds the next petal. `feeder` says which of the stem's veins each column grows from.
+pub fn grow(edit plumbing: Plumbing, feeder: fn(Int) -> Vein) {
+  first = plumbing.cells.size
+  for _ in 0..cell_count { plumbing.add_cell(cell_size) }
+  for k in 0..cell_count {
+    inner = if k < columns {
+      stem.cell_at(feeder(k), stem.level_count - 1)
+    } else {
+      first + k - columns
+    }
+
+    plumbing.join(inner, first + k, outward_ease(k % columns, k / columns))
+  }
+
+  // The rim is a fringe of separate teeth, so dye that gets there is never rinsed sideways.
+  for k in 0..cell_count - columns {
+    if k % columns > 0 { plumbing.join(first + k - 1, first + k, sideways_ease) }
+  }
+}
+
+// How easily water enters a cell from the one inside it. The veins fray out before the rim, which
+// is fed evenly.
+fn outward_ease(column: Int, row: Int) -> Thousandths {
+  if row == rows - 1 { 260 } else if is_vein(column) { 1000 } else { 50 + row * 14 }
+}
+
+// Cuts across the petal, just on the inner side of this cell.
+pub fn nick(edit plumbing: Plumbing, spot: Spot) { plumbing.cut(spot.inner_link()) }
+
+pub fn is_nicked(plumbing: Plumbing, spot: Spot) -> Bool {
+  plumbing.links[spot.inner_link()].is_cut
+}
+
+// The millionths of its water that a cell loses at each step, in still air. The thin, frilled rim
+// dries fastest, which is why dye ends up there.
+pub fn openness(column: Int, row: Int) -> Int {
+  if row == rows - 1 { 6500 } else if is_vein(column) { 200 } else { 200 + row * 90 }
+}

@@ -1,0 +1,63 @@
+// The stem: six veins that run side by side, from the cut end up to the bloom. Its cells and links
+// are the first in the plumbing.
+import ./plumbing { Plumbing }
+
+pub const vein_count = 6
+pub const seam_count = vein_count - 1
+
+// Level 0 is the cut end. A slit parts the levels below the fork.
+pub const level_count = 14
+pub const fork_level = 10
+
+pub const cell_count = vein_count * level_count
+const rising_link_count = vein_count * (level_count - 1)
+pub const link_count = rising_link_count + seam_count * level_count
+
+const cell_size = 20
+
+pub type Vein = Int where 0 <= it < vein_count
+
+// A seam lies between the vein of the same number and the next one.
+pub type Seam = Int where 0 <= it < seam_count
+
+// The veins between one slit and the next, which go everywhere together.
+pub data Strand { first: Vein, last: Vein }
+
+pub fn cell_at(vein: Int, level: Int) -> Int { level * vein_count + vein }
+
+fn link_across(seam: Seam, level: Int) -> Int { rising_link_count + level * seam_count + seam }
+
+// Water rises freely in a vein, and only a trickle crosses to the next.
+pub fn grow(edit plumbing: Plumbing) {
+  require plumbing.cells.is_empty()
+
+  for _ in 0..cell_count { plumbing.add_cell(cell_size) }
+  for below in 0..rising_link_count { plumbing.join(below, below + vein_count, 1000) }
+  for level in 0..level_count {
+    ease = if level < fork_level { 4 } else { 1 }
+    for seam in 0..seam_count {
+      plumbing.join(cell_at(seam, level), cell_at(seam + 1, level), ease)
+    }
+  }
+}
+
+pub fn slit(edit plumbing: Plumbing, seam: Seam) {
+  for level in 0..fork_level { plumbing.cut(link_across(seam, level)) }
+}
+
+pub fn is_slit(plumbing: Plumbing, seam: Seam) -> Bool {
+  plumbing.links[link_across(seam, 0)].is_cut
+}
+
+// The strands, from left to right.
+pub fn strands(plumbing: Plumbing) -> List<Strand> {
+  var found = List<Strand>(), first: Vein = 0
+  for seam in 0..seam_count {
+    if not is_slit(plumbing, seam) { continue }
+    found.push(Strand { first, last: seam })
+    first = seam + 1
+  }
+
+  found.push(Strand { first, last: vein_count - 1 })
+  found
+}

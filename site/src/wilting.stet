@@ -1,0 +1,36 @@
+// How far a petal has wilted.
+import ./cell { Cell, Thousandths }
+import ./petal
+import ./plumbing { Plumbing }
+
+// A petal stands firm while it's this many thousandths full, and hangs quite limp at the second.
+const firm_from = 800
+const limp_at = 200
+
+fn fullness(cells: [Cell]) -> Int {
+  cells.sum(cell => cell.sap.water) * 1000 / cells.sum(cell => cell.room())
+}
+
+// This runs from 0 for a firm petal to 1000 for a limp one.
+pub fn wilt_of(plumbing: Plumbing, number: Int) -> Thousandths {
+  claim (result == 0) == (water_in(plumbing, number) * 5 >= room_in(plumbing, number) * 4)
+  claim if water_in(plumbing, number) * 5 <= room_in(plumbing, number) { result == 1000 }
+
+  shortfall = firm_from - fullness(petal.cells_of(plumbing, number))
+  (shortfall * 1000 / (firm_from - limp_at)).clamp(0, 1000)
+}
+
+// Of two petals of one size, the one with more water is never the more wilted. That holds whatever
+// dye is in them, and whatever is in the rest of their flowers, so only a petal's own water counts.
+pub proof fn wilts_by_its_own_water(one: Plumbing, a: Size, other: Plumbing, b: Size) {
+  require room_in(one, a) == room_in(other, b) and water_in(one, a) >= water_in(other, b)
+  claim if wilt_of(one, a) returns wetter and wilt_of(other, b) returns drier { wetter <= drier }
+}
+
+spec fn water_in(plumbing: Plumbing, number: Int) -> Int {
+  petal.cells_of(plumbing, number).sum(cell => cell.sap.water)
+}
+
+spec fn room_in(plumbing: Plumbing, number: Int) -> Int {
+  petal.cells_of(plumbing, number).sum(cell => cell.room())
+}
