@@ -4,7 +4,7 @@ import ./plumbing { Millionths, Plumbing }
 import ./stem { Vein }
 
 // The stem's vessels are far wider than a petal's, so water is let through them more often.
-const stem_rounds = 14
+const stem_rounds = 20
 
 // `feeder` is given a petal's number and a column, and says which of the stem's veins feeds that.
 pub fn grow(jar_count: u8, petal_count: Size, feeder: fn(Int, Int) -> Vein) -> Plumbing {

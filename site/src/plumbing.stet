@@ -2,7 +2,7 @@
 // Other modules can only change it through these methods, so its rules hold whatever they do.
 import ./cell { Cell, CellSize, Thousandths, pull, water_per_size }
 import ./parts { holds_the_same, is_trade, trade_stays_within }
-import ./sap { Dye, Sap }
+import ./sap { Dye, Sap, transfer }
 
 pub type Millionths = Int where 0 <= it <= 1_000_000
 
@@ -76,8 +76,7 @@ pub fn Plumbing.drink(edit self, jar: Size, cell: Size) {
 
   water = min(@cells[cell].room() - @cells[cell].sap.water, @jars[jar].water)
   if water <= 0 { return }
-  drawn = @jars[jar].draw_off(water)
-  @cells[cell].sap.mix_in(drawn)
+  transfer(edit @jars[jar], edit @cells[cell].sap, water)
 }
 
 // ## The flower
@@ -128,8 +127,7 @@ fn Plumbing.seep_through(edit self, number: Size) {
   taker = if is_backward { open.a } else { open.b }
   water = pull(@cells[giver], @cells[taker], open.ease)
   if water == 0 { return }
-  drawn = @cells[giver].sap.draw_off(water)
-  @cells[taker].sap.mix_in(drawn)
+  @cells.edit_two(giver, taker, (edit from, edit to) => transfer(edit from.sap, edit to.sap, water))
 }
 
 // Lets water through each of the first `link_count` links in turn.

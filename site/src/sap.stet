@@ -31,30 +31,23 @@ pub fn Sap.mix_in(edit self, other: Sap) {
   @blue += other.blue
 }
 
-// Takes out this much water, with its share of each dye. Shares are rounded down.
-pub fn Sap.draw_off(edit self, water: Size) -> Sap {
-  require 0 < water <= @water
-  claim result.water == water and @water == old @water - water
+// Moves this much water, with its share of each dye. Shares are rounded down.
+pub fn transfer(edit from: Sap, edit to: Sap, water: Size) {
+  require 0 < water <= from.water
+  claim from.water == old from.water - water and to.water == old to.water + water
   claim every dye: Dye {
-    result.amount_of(dye) == (old self).amount_of(dye) * water / old @water
+    moved = (old from).amount_of(dye) * water / old from.water
+    from.amount_of(dye) == (old from).amount_of(dye) - moved
+      and to.amount_of(dye) == (old to).amount_of(dye) + moved
   }
 
-  claim every dye: Dye {
-    @amount_of(dye) + result.amount_of(dye) == (old self).amount_of(dye)
-  }
-
-  drawn = Sap {
-    water,
-    red: share(@red, water, @water),
-    yellow: share(@yellow, water, @water),
-    blue: share(@blue, water, @water),
-  }
-
-  @water -= drawn.water
-  @red -= drawn.red
-  @yellow -= drawn.yellow
-  @blue -= drawn.blue
-  drawn
+  red = share(from.red, water, from.water)
+  yellow = share(from.yellow, water, from.water)
+  blue = share(from.blue, water, from.water)
+  (from.water, to.water) = (from.water - water, to.water + water)
+  (from.red, to.red) = (from.red - red, to.red + red)
+  (from.yellow, to.yellow) = (from.yellow - yellow, to.yellow + yellow)
+  (from.blue, to.blue) = (from.blue - blue, to.blue + blue)
 }
 
 fn share(amount: Size, part: Size, whole: Size) -> Size {
@@ -65,7 +58,8 @@ fn share(amount: Size, part: Size, whole: Size) -> Size {
 }
 
 test "water takes its share of each dye with it" {
-  var sap = Sap { water: 100, red: 50, yellow: 3, blue: 1000 }
-  expect sap.draw_off(30) == Sap { water: 30, red: 15, yellow: 0, blue: 300 }
+  var sap = Sap { water: 100, red: 50, yellow: 3, blue: 1000 }, drawn = Sap {}
+  transfer(edit sap, edit drawn, 30)
+  expect drawn == Sap { water: 30, red: 15, yellow: 0, blue: 300 }
   expect sap == Sap { water: 70, red: 35, yellow: 3, blue: 700 }
 }

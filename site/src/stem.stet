@@ -13,7 +13,7 @@ pub const cell_count = vein_count * level_count
 const rising_link_count = vein_count * (level_count - 1)
 pub const link_count = rising_link_count + seam_count * level_count
 
-const cell_size = 20
+const cell_size = 12
 
 pub type Vein = Int where 0 <= it < vein_count
 

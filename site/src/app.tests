@@ -1,0 +1,85 @@
+import shading { Vec2, vec2 }
+import test_tabs { BrowserTab, TestColor, css, open_blank_tab, open_tab, wait }
+import ./room
+
+with test_tabs
+
+// The GPU is drawn in software, which is slow, so it only draws when a test is about to look.
+fn open_page(width: Int = 960, height: Int = 600) -> BrowserTab {
+  tab = open_blank_tab()
+  tab.add_gpu()
+  tab.resize(width, height)
+  tab.set_frame_rate(10)
+  tab.visit("/")
+  pass_time(tab, 0s)
+  tab
+}
+
+// Lets this long go by, and then draws two frames.
+fn pass_time(tab: BrowserTab, time: Duration) {
+  tab.set_gpu_drawing(false)
+  wait(time)
+  tab.set_gpu_drawing(true)
+  wait(200ms)
+}
+
+fn on_canvas(tab: BrowserTab, at: Vec2) -> (F64, F64) {
+  box = tab.bounding_box(css("canvas"))
+  view = room.view_for(F32(box.width / box.height))
+  share = (at - view.top_left) / view.size
+  (F64(share.x) * box.width, F64(share.y) * box.height)
+}
+
+fn color_at(tab: BrowserTab, at: Vec2) -> TestColor {
+  (x, y) = on_canvas(tab, at)
+  tab.color_at(css("canvas"), x, y)
+}
+
+type Shade = white | red | orange | yellow | green | blue | violet | dark | other
+
+// What a person would call the color at this place in the room.
+fn shade_at(tab: BrowserTab, x: F32, y: F32) -> Shade {
+  TestColor { r, g, b, .. } = color_at(tab, vec2(x, y))
+  (least, most) = (min(r, min(g, b)), max(r, max(g, b)))
+  if most < 100 { return :dark }
+  if most - least < 20 {
+    return if least > 140 { :white } else { :other }
+  }
+
+  middle = (r + g + b - most - least * 2) * 100 / (most - least)
+  if most == b {
+    return if least == r { :blue } else { :violet }
+  }
+
+  if least == b and middle > 70 { return :yellow }
+  if most == g { return :green }
+  if least == b and middle > 25 { :orange } else { :red }
+}
+
+test "the bloom starts white, and each side takes the color that it drinks" {
+  set_time_limit(3m)
+  tab = open_page()
+  expect [shade_at(tab, -20, 34), shade_at(tab, 0, 12), shade_at(tab, 20, 34)]
+    == [:white, :white, :white]
+  pass_time(tab, 30s)
+  expect [shade_at(tab, -20, 34), shade_at(tab, 0, 12), shade_at(tab, 20, 34)]
+    == [:red, :yellow, :blue]
+}
+
+test "six jars stand on the table, in front of the board" {
+  tab = open_page()
+  shades = List.filled_by(6, place => shade_at(tab, F32(place) * 12.8 - 32, 91))
+
+  // The table shows through clear water.
+  expect shades == [:violet, :red, :yellow, :orange, :blue, :green]
+  expect shade_at(tab, -70, 97) == :orange and shade_at(tab, -70, 70) == :dark
+}
+
+test "each strand of the green stem fills with the dye that it stands in" {
+  set_time_limit(3m)
+  tab = open_page()
+  expect shade_at(tab, 0, 55) == :green
+  pass_time(tab, 8s)
+  expect [shade_at(tab, -1, 58.8), shade_at(tab, 0.33, 58.8), shade_at(tab, 1, 58.8)]
+    == [:red, :yellow, :blue]
+}

@@ -1,0 +1,121 @@
+// Draws the petals, each with the dye that its own cells hold.
+import gpu
+import graphics { RenderPass, Sampler, Texture }
+import math { pi }
+import shading {
+  Rgb, Rgba, Vec2, abs, clamp, cos, floor, fract, mix, noise, rgb, rgba, sin, smoothstep, vec2,
+  white,
+}
+import ./bloom { Pose }
+import ./cell { Cell }
+import ./colors
+import ./petal
+import ./plumbing { Plumbing }
+import ./room { Scene }
+import ./shapes { coverage }
+
+// A petal is a sheet of this many patches, each of two triangles.
+const patches_across = 36
+const patches_along = 8
+
+// The tissue between the veins is thin, so the same dye looks paler there.
+const paleness: List<F32> = List.filled_by(petal.cell_count, k => {
+  is_rim = k / petal.columns == petal.rows - 1
+  if is_rim { 1.2 } else if petal.is_vein(k % petal.columns) { 0.7 } else { 3.2 }
+})
+
+// A picture with one pixel for each cell. It has the cell's stain, and in alpha, how full it is.
+pub fn dye_map(plumbing: Plumbing) -> Texture {
+  cells = plumbing.cells[petal.first_cell(0)..]
+  pixels = List.filled_by(cells.size, k => pixel_for(cells[k], paleness[k % petal.cell_count]))
+  sampler = Sampler { repeats: false, srgb: false, mipmaps: false }
+  graphics.create_texture(pixels, petal.columns, sampler)
+}
+
+fn pixel_for(cell: Cell, pale: F32) -> u32 {
+  stain = colors.stain_of(cell.sap, F32(cell.room()) * pale)
+  rgba(stain.x, stain.y, stain.z, F32(cell.sap.water) / F32(cell.room())).to_bytes()
+}
+
+// Each petal is drawn twice: first as the soft shadow that it casts on those behind it.
+pub fn draw(edit pass: RenderPass, scene: Scene, poses: [Pose], dyes: Texture) {
+  petals = gpu.Buffer.of(poses)
+  pass.draw(
+    :triangles,
+    patches_across * patches_along * 6,
+    poses.size * 2,
+    :alpha,
+    (corner, layer) => {
+      pose = petals.items()[layer / 2]
+      place = sheet_corner(corner) * (if layer % 2 == 0 { shadow_reach(pose) } else { vec2(1, 1) })
+      (scene.view.project(pose.point(place.x, place.y)), place)
+    },
+    (pixel, place, layer) => {
+      pose = petals.items()[layer / 2]
+      tissue = tissue_at(dyes, layer / 2, place)
+      edge = edge_distance(pose, place)
+      inside = coverage(edge, pixel.derivative(_ => edge).length() * 1.2 + 0.001)
+      if layer % 2 == 0 { return shadow(pose, place, tissue) }
+      surface(pose, place, tissue, edge).with_alpha(inside * smoothstep(0.02, 0.25, place.y))
+    },
+  )
+}
+
+fn sheet_corner(number: Size) -> Vec2 {
+  (patch, corner) = (number / 6, number % 6)
+  column = patch % patches_across + corner % 2
+  row = patch / patches_across + (if corner is 2 | 4 | 5 { 1 } else { 0 })
+  vec2(F32(column) / F32(patches_across) * 2 - 1, F32(row) / F32(patches_along))
+}
+
+fn tissue_at(dyes: Texture, number: Size, place: Vec2) -> Rgba {
+  // Fine fibers carry the color a little ahead or behind, which feathers its edge.
+  fibers = noise(vec2(place.x * 26 + F32(number) * 7, place.y * 2)) - 0.5
+  cell = bloom.grid_place(place.x, place.y + fibers * 0.06)
+  row = clamp(cell.y, 0.5, F32(petal.rows) - 0.5) + F32(number) * F32(petal.rows)
+  dyes.sample(vec2(narrow_veins(cell.x) / F32(petal.columns), row / F32(dyes.height)))
+}
+
+// Bends a place among the columns away from the nearest vein, so that veins are drawn as fine
+// lines.
+fn narrow_veins(column: F32) -> F32 { column + sin((column - 1.5) * pi) * 0.2 }
+
+fn shadow_reach(pose: Pose) -> Vec2 { vec2(1.35, 1 + 3.6 / pose.length) }
+
+// Light that comes through a petal takes on its color, so shadows are rich and not gray. Those
+// of the longest petals fall on the board, where they are plain black.
+fn shadow(pose: Pose, place: Vec2, tissue: Rgba) -> Rgba {
+  reach = shadow_reach(pose)
+  depth = smoothstep(reach.x, 0.75, abs(place.x)) * smoothstep(reach.y, 0.86, place.y)
+    * smoothstep(0, 0.3, place.y)
+  tint = colors.tint(tissue.xyz())
+  (tint * rgb(0.16, 0.1, 0.1) * smoothstep(32, 28, pose.length)).with_alpha(depth * 0.62)
+}
+
+fn surface(pose: Pose, place: Vec2, tissue: Rgba, edge: F32) -> Rgb {
+  parched = white.mix(rgb(0.72, 0.54, 0.32), smoothstep(0.45, 0.05, tissue.a))
+  color = colors.tint(tissue.xyz()) * parched
+  light = brightness(pose, place) + 0.12 * smoothstep(-0.5, 0, edge)
+  in_shade = color * color.mix(white, 0.3) * rgb(0.52, 0.4 + color.b * 0.08, 0.47)
+  in_shade.mix(color * rgb(1, 0.99, 0.95), light)
+}
+
+// About how far a place is outside the petal's outline, whose rim is cut into uneven teeth.
+fn edge_distance(pose: Pose, place: Vec2) -> F32 {
+  half_width = pose.length * pose.spread
+  teeth = place.x * half_width * 0.62 + sin(place.x * 9 + pose.quirk) * 0.35
+  notch = abs(fract(teeth) - 0.5) * 2
+  notch_depth = mix(0.55, 1.35, fract(sin(floor(teeth + 0.5) * 3.7 + pose.quirk) * 9))
+  rim = ((place.y - 1) * pose.length + notch * (0.4 + 0.6 * notch) * notch_depth) * 0.6
+  side = (abs(place.x) - 1) * half_width * place.y
+  max(rim, side) + 0.1
+}
+
+// One flank of each ruffle faces the window, which is up and to the left.
+fn brightness(pose: Pose, place: Vec2) -> F32 {
+  ruffle = pose.ruffle(place.x)
+  folds = (cos(ruffle + 0.9) * 0.24 + cos(ruffle * 2.3) * 0.07) * place.y * (1 + pose.wilt)
+  fibers = (noise(vec2(place.x * 42 + pose.quirk, place.y * 3)) - 0.5) * 0.12
+  facing = cos(pose.heading + place.x * pose.spread + 2.2) * 0.08
+  0.86 * smoothstep(-0.15, 0.95, place.y) + folds + fibers + facing
+}

@@ -1,0 +1,111 @@
+// Draws the jars, and the colored light that they cast on the table.
+import gpu
+import graphics { RenderPass }
+import shading {
+  Quad, Rgb, Rgba, Vec2, abs, black, fract, mix, noise, rgb, saturate, smoothstep, sqrt,
+  transparent, vec2, white,
+}
+import ./colors
+import ./jars { Jar, half_width, height }
+import ./room { Scene }
+import ./sap { Sap }
+import ./shapes { box_distance, coverage, paint }
+
+// Jars are seen a little from above, so a circle is this much as high as it's wide.
+const foreshortening: F32 = 0.17
+const clear_water = rgb(0.45, 0.8, 1)
+const glass = rgb(0.7, 0.88, 0.9)
+
+// `strength` runs from 0 for clear water to 1 for the strongest dye.
+data Look { foot: Vec2, level: F32, color: Rgb, strength: F32, is_dry: Bool }
+
+fn look_of(jar: Jar, sap: Sap) -> Look {
+  stain = colors.stain_of(sap, F32(sap.water) * 0.22)
+  Look {
+    foot: jar.foot,
+    level: jars.water_level(sap),
+    color: colors.tint(stain) * clear_water.mix(white, min(stain.max_abs_component() * 2, 1)),
+    strength: stain.max_abs_component(),
+    is_dry: sap.water == 0,
+  }
+}
+
+pub fn draw(edit pass: RenderPass, scene: Scene, row: [Jar], contents: [Sap]) {
+  unsorted = List.filled_by(row.size, k => look_of(row[k], contents[k]))
+  looks = gpu.Buffer.of(unsorted.sorted_by(look => look.foot.y))
+  pass.draw_quads(
+    looks,
+    :premultiplied,
+    look => Quad.rectangle(look.foot + vec2(2, 1), vec2(20, 8), 0),
+    (pixel, look) => look.cast_light(pixel.position_2d() - look.foot, scene),
+  )
+  pass.draw_quads(
+    looks,
+    :premultiplied,
+    look => Quad.rectangle(
+      look.foot - vec2(0, height / 2),
+      vec2(half_width * 2 + 2, height + 4),
+      0,
+    ),
+    (pixel, look) => look.color_at(pixel.position_2d() - look.foot, scene),
+  )
+}
+
+// Here and below, `at` is measured from the jar's foot.
+fn Look.cast_light(self, at: Vec2, scene: Scene) -> Rgba {
+  var color = transparent
+  slanted = vec2(at.x - at.y * 1.1, at.y - 1.3)
+  paint(edit color, black, smoothstep(1, 0.5, (slanted / vec2(7, 3.2)).length()) * 0.5)
+  shimmer = 0.7 + 0.5 * noise(slanted * vec2(0.9, 1.6) + scene.time * 0.4)
+  pool = smoothstep(1, 0.1, ((slanted - vec2(0, 0.7)) / vec2(4.8, 1.9)).length())
+  paint(edit color, @color * shimmer, if @is_dry { 0 } else { pool * 0.7 })
+  color
+}
+
+fn Look.color_at(self, at: Vec2, scene: Scene) -> Rgba {
+  radius = half_width - 0.8 * smoothstep(-11.8, -14, at.y)
+
+  // A ring around the jar bows down this far on the near side, and up as far on the other.
+  bow = sqrt(max(radius * radius - at.x * at.x, 0)) * foreshortening
+  body = box_distance(at + vec2(0, height / 2), vec2(radius, height / 2 + bow), 0.7)
+
+  var color = transparent
+  paint(edit color, glass, 0.025 + 0.3 * smoothstep(-0.55, 0, body))
+  paint(edit color, glass * @color, 0.2 * smoothstep(-1.2, -0.9, at.y - bow))
+  if not @is_dry { @paint_water(edit color, at, bow, scene) }
+  paint_glints(edit color, at, radius, bow, scene)
+  color * coverage(body, scene.pixel)
+}
+
+fn Look.paint_water(self, edit color: Rgba, at: Vec2, bow: F32, scene: Scene) {
+  depth = at.y + @level
+  walls = max(abs(at.x) - half_width + 0.4, at.y - bow + 0.9)
+  across = at.x / half_width
+  glow = 0.95 - 0.55 * across * across - 0.25 * smoothstep(5, 0, depth)
+  paint(
+    edit color,
+    @color * glow,
+    coverage(max(walls, -depth - bow), scene.pixel) * mix(0.15, 1, @strength),
+  )
+
+  surface = max(walls, abs(depth) - bow)
+  sheen = 0.1 + 0.35 * smoothstep(-0.25, 0, surface)
+  paint(
+    edit color,
+    @color.mix(white, sheen),
+    coverage(surface, scene.pixel) * (sheen + @strength * 0.5),
+  )
+}
+
+fn paint_glints(edit color: Rgba, at: Vec2, radius: F32, bow: F32, scene: Scene) {
+  (across, up) = (at.x / radius, bow - at.y)
+  lip = abs(abs(at.y + height - 0.25) - bow) - 0.17
+  thread = abs(up - height + 1.4 + at.x * 0.04) - 0.1
+  paint(edit color, glass, coverage(lip, scene.pixel) * 0.55 + coverage(thread, scene.pixel) * 0.22)
+
+  on_body = smoothstep(1, 3, up) * smoothstep(14, 11.5, up)
+  window =
+    smoothstep(0.1, 0.05, abs(across + 0.66)) * 0.36 + smoothstep(0.04, 0, abs(across - 0.8)) * 0.2
+  marks = max(abs(fract(up / 2) - 0.5) * 2 - 0.05, abs(across - 0.45) - 0.13)
+  paint(edit color, white, (window + coverage(marks, scene.pixel) * 0.3) * on_body)
+}

@@ -1,0 +1,57 @@
+// The shape of the stem, as ribbons that run from the fork to each strand's tip.
+import shading { Vec2, abs, vec2 }
+import ./jars
+import ./plumbing { Plumbing }
+import ./stem { Strand }
+import ./tips { Tip }
+
+pub const vein_width: F32 = 0.66
+pub const top_y: F32 = 53
+pub const fork_y: F32 = 62
+
+// A cubic Bézier curve.
+pub data Curve { start: Vec2, leaving: Vec2, arriving: Vec2, end: Vec2 }
+
+pub fn Curve.point(self, t: F32) -> Vec2 {
+  middle = @leaving.mix(@arriving, t)
+  @start.mix(@leaving, t).mix(middle, t).mix(middle.mix(@arriving.mix(@end, t), t), t)
+}
+
+// The direction across the curve, which is to the right where the curve runs down.
+pub fn Curve.sideways(self, t: F32) -> Vec2 {
+  forward = (@point(t + 0.01) - @point(t - 0.01)).normalize_or_zero()
+  vec2(forward.y, -forward.x)
+}
+
+pub data Ribbon { strand: Strand, curve: Curve }
+
+pub fn of_strands(plumbing: Plumbing, tips: [Tip]) -> List<Ribbon> {
+  stem.strands(plumbing)
+    .map(strand => Ribbon { strand, curve: bend(strand, tips[strand.first].at) })
+}
+
+// A strand leaves the fork heading down, swings out, and comes down again into its jar.
+fn bend(strand: Strand, tip: Vec2) -> Curve {
+  start = vec2(F32(strand.first + strand.last + 1 - stem.vein_count) / 2 * vein_width, fork_y)
+
+  // Strands spring a little apart, so a slit shows even when both sides stand in one jar.
+  end = tip + vec2(start.x * 1.4, 0)
+  (swing, drop) = (end.x - start.x, end.y - start.y)
+  Curve {
+    start,
+    leaving: start + vec2(0, 8 + drop * 0.16),
+    arriving: end - vec2(swing * (0.5 - drop * 0.022), drop * (0.68 + abs(swing) * 0.018)),
+    end,
+  }
+}
+
+test "any strand enters any jar by its mouth, and not through the glass" {
+  (first, place) = (each(0..6), each(0..6))
+  last = each(first..6)
+  curve = bend(Strand { first, last }, Tip(place).at)
+  for k in 0..=100 {
+    at = curve.point(F32(k) / 100)
+    reach = abs(at.x - jars.foot_of(place).x) + F32(last - first + 1) * vein_width / 2
+    expect at.y < jars.mouth_y or reach < 4.5
+  }
+}

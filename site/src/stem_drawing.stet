@@ -1,0 +1,129 @@
+// Draws the stem, with the dye that's on its way up each vein.
+import gpu
+import graphics { RenderPass }
+import math { tau }
+import shading {
+  Quad, Rgb, Rgba, Vec2, Vec3, abs, clamp, cos, fract, mix, noise, rgb, smoothstep, transparent,
+  vec2,
+}
+import ./colors
+import ./plumbing { Plumbing }
+import ./ribbons { Curve, Ribbon, fork_y, top_y, vein_width }
+import ./room { Scene }
+import ./shapes { box_distance, coverage, paint }
+import ./stem
+import ./tips { Tip }
+
+const segments = 48
+const leaf_green = rgb(0.2, 0.42, 0.13)
+const pith = rgb(0.55, 0.74, 0.38)
+
+// A length of stem. `veins` and `levels` each say where it starts and ends among the stem's cells.
+data Piece { curve: Curve, veins: Vec2, levels: Vec2 }
+
+const above_fork = Piece {
+  curve: Curve {
+    start: vec2(0, top_y),
+    leaving: vec2(0, top_y + 3),
+    arriving: vec2(0, fork_y - 3),
+    end: vec2(0, fork_y),
+  },
+  veins: vec2(0, F32(stem.vein_count)),
+  levels: vec2(F32(stem.level_count - 1), F32(stem.fork_level)),
+}
+
+fn below_fork(ribbon: Ribbon) -> Piece {
+  veins = vec2(F32(ribbon.strand.first), F32(ribbon.strand.last + 1))
+  Piece { curve: ribbon.curve, veins, levels: vec2(F32(stem.fork_level), 0) }
+}
+
+pub fn draw(edit pass: RenderPass, scene: Scene, plumbing: Plumbing, tips: [Tip]) {
+  pieces = gpu.Buffer.of(ribbons.of_strands(plumbing, tips).map(below_fork) + [above_fork])
+  cells = plumbing.cells[..stem.cell_count]
+  stains = gpu.Buffer.of(cells.map(cell => colors.stain_of(cell.sap, F32(cell.room()) * 0.35)))
+  pass.draw(
+    :triangle_strip,
+    segments * 2 + 2,
+    pieces.size,
+    :alpha,
+    (corner, number) => {
+      curve = pieces.items()[number].curve
+      reach = pieces.items()[number].half_width() + scene.pixel
+      place = vec2(if corner % 2 == 0 { -reach } else { reach }, F32(corner / 2) / F32(segments))
+      (scene.view.project(curve.point(place.y) + curve.sideways(place.y) * place.x), place)
+    },
+    (_, place, number) => pieces.items()[number].color_at(place, stains.items(), scene),
+  )
+
+  pass.draw_quads(
+    gpu.Buffer.of([vec2(0, 50)]),
+    :premultiplied,
+    center => Quad.rectangle(center, vec2(36, 30), 0),
+    (pixel, _) => neck(pixel.position_2d(), scene),
+  )
+}
+
+fn Piece.half_width(self) -> F32 { (@veins.y - @veins.x) / 2 * vein_width }
+
+// `place` has the distance from the piece's middle, and how far along it is, from 0 to 1.
+fn Piece.color_at(self, place: Vec2, stains: [Vec3], scene: Scene) -> Rgba {
+  vein = clamp((@veins.x + @veins.y) / 2 + place.x / vein_width, @veins.x, @veins.y - 0.01)
+  level = mix(@levels.x, @levels.y, place.y)
+  stain = stain_at(stains, vein, level).mix(stain_at(stains, vein, level + 1), fract(level))
+  core = smoothstep(0.5, -0.8, cos(vein * tau))
+  vessel = pith.mix(colors.tint(stain), smoothstep(0, 0.6, stain.max_abs_component()))
+  across = place.x / @half_width()
+  roundness = 1 - 0.3 * (across + 0.25) * (across + 0.25)
+  (leaf_green.mix(vessel, core * 0.92) * roundness).with_alpha(
+    coverage(abs(place.x) - @half_width(), scene.pixel)
+  )
+}
+
+fn stain_at(stains: [Vec3], vein: F32, level: F32) -> Vec3 {
+  column = vein.to_int_clamped(0, stem.vein_count - 1)
+  stains[stem.cell_at(column, level.to_int_clamped(0, stem.level_count - 1))]
+}
+
+fn neck(at: Vec2, scene: Scene) -> Rgba {
+  var color = transparent
+  paint_leaf(edit color, vec2(at.x - 1.7, at.y - 59.8), 15, scene)
+  paint_leaf(edit color, vec2(-at.x - 1.7, at.y - 60), 12.5, scene)
+  paint_calyx(edit color, at, scene)
+  paint_tape(edit color, at, scene)
+  color
+}
+
+// A narrow leaf that arches up and to the right from where `at` is zero.
+fn paint_leaf(edit color: Rgba, at: Vec2, length: F32, scene: Scene) {
+  along = at.x / length
+  if not 0 < along < 1 { return }
+  off_rib = at.y + along * (0.9 - along * 0.72) * length
+  blade = abs(off_rib) - (0.7 + along * 2.2) * (1 - along)
+  shade = 1.05 - 0.35 * coverage(-off_rib, scene.pixel) + along * 0.3
+  paint(edit color, leaf_green * rgb(0.9, 0.95, 1.4) * shade, coverage(blade, scene.pixel * 1.3))
+}
+
+// The green cup that the petals grow from.
+fn paint_calyx(edit color: Rgba, at: Vec2, scene: Scene) {
+  half_width = 2 + 3.6 * smoothstep(58.5, 48, at.y)
+  across = at.x / half_width
+  cup = max(abs(at.x) - half_width, at.y - 57.6 + across * across * 0.5)
+  bract_edge = at.y - 52.6 - abs(fract(across * 1.1 + 0.5) - 0.5) * 5
+  bracts =
+    0.85 - 0.3 * smoothstep(-1.2, 0, bract_edge) + 0.6 * coverage(-bract_edge, scene.pixel * 2)
+  roundness = 1.2 - 0.5 * (across + 0.3) * (across + 0.3) + cos(across * 22) * 0.04
+  paint(edit color, leaf_green * (roundness * bracts), coverage(cup, scene.pixel))
+}
+
+// Masking tape holds the flower to the board, and a slit stops there.
+fn paint_tape(edit color: Rgba, at: Vec2, scene: Scene) {
+  on_tape = (at - vec2(0, fork_y - 0.6)).rotate(vec2(0.997, 0.07))
+  tape = box_distance(on_tape, vec2(6 + noise(on_tape * vec2(0.1, 3)) * 0.6, 1.3), 0)
+  bulge = smoothstep(3, 1.6, abs(at.x)) * at.x * -0.1
+  paint(edit color, rgb(0, 0, 0), smoothstep(0.7, -0.2, tape) * 0.4)
+  paint(
+    edit color,
+    rgb(0.76, 0.66, 0.43) * (0.9 + bulge + noise(at * 5) * 0.08),
+    coverage(tape, scene.pixel),
+  )
+}
