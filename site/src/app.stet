@@ -1,55 +1,48 @@
-// The page: it steps the world 60 times a second, and draws it on each frame.
+// The page, which shows the world and passes the pointer to it.
 import browser
-import gpu
-import graphics
-import ./drawing
-import ./world { World, step_seconds }
-
-var screen: HTMLCanvasElement? = none
-var has_gpu: Bool? = none
-
-// A browser may take its GPU away, as after a long sleep, and then have none for a while.
-task find_gpu {
-  loop {
-    @has_gpu = await gpu.start()
-    if @has_gpu == true {
-      await gpu.lost()
-      @has_gpu = none
-    }
-
-    await sleep(2s)
-  }
-}
-
-// The world keeps nothing on the GPU, so it outlasts the loss of one.
-task play {
-  var world = World.new(1)
-  var last_frame = await Window.next_frame(), unspent = step_seconds / 4
-  loop {
-    now = await Window.next_frame()
-
-    // Steps are all the same length. A hidden tab gets no frames, so the gap is limited.
-    unspent = min(unspent + F32(now - last_frame) / 1000, 6.25 * step_seconds)
-    last_frame = now
-    canvas = @screen else continue
-    if @has_gpu != true { continue }
-    while unspent >= step_seconds {
-      world.step()
-      unspent -= step_seconds
-    }
-
-    graphics.resize_to_display(canvas)
-    drawing.draw(world, canvas)
-  }
-}
+import shading { Vec2, vec2 }
+import ./game
+import ./room
 
 view Page() {
   <main>
-    <canvas
-      role="img"
-      aria-label="A white carnation, whose stem is split between jars of dye"
-      on.mount={@screen = element}
-    ></canvas>
-    if @has_gpu == false { <p>"This page needs WebGPU."</p> }
+    <Picture/>
+    if game.has_gpu == false { <p>"This page needs WebGPU."</p> }
   </main>
+}
+
+view Picture() {
+  // There's one hand, so while a finger is down, any others are ignored.
+  var finger: Int? = none
+
+  fn press(event: PointerEvent) {
+    if event.button != 0 or is_another_finger(event) { return }
+    @finger = event.id
+    game.send(:press(place_of(event)))
+  }
+
+  fn release(event: PointerEvent) {
+    if is_another_finger(event) { return }
+    @finger = none
+    game.send(:release)
+  }
+
+  fn is_another_finger(event: PointerEvent) -> Bool { @finger is some(id) and id != event.id }
+
+  <canvas
+    class="cursor-{game.cursor.name}"
+    role="img"
+    aria-label="A white carnation, whose stem is split between jars of dye"
+    on.mount={game.draw_on(element)}
+    on.pointerdown={press(event)}
+    on.pointermove={if not is_another_finger(event) { game.send(:move(place_of(event))) }}
+    on.pointerup={release(event)}
+    on.pointercancel={release(event)}
+  ></canvas>
+}
+
+fn place_of(event: PointerEvent) -> Vec2 {
+  size = vec2(F32(event.width), F32(event.height)).max(vec2(1, 1))
+  shown = room.view_for(size.x / size.y)
+  shown.top_left + vec2(F32(event.x), F32(event.y)) / size * shown.size
 }

@@ -30,6 +30,18 @@ fn on_canvas(tab: BrowserTab, at: Vec2) -> (F64, F64) {
   (F64(share.x) * box.width, F64(share.y) * box.height)
 }
 
+fn point_at(tab: BrowserTab, at: Vec2) {
+  (x, y) = on_canvas(tab, at)
+  tab.point_at(css("canvas"), x, y)
+}
+
+fn drag(tab: BrowserTab, from: Vec2, to: Vec2) {
+  point_at(tab, from)
+  tab.pointer_down()
+  point_at(tab, to)
+  tab.pointer_up()
+}
+
 fn color_at(tab: BrowserTab, at: Vec2) -> TestColor {
   (x, y) = on_canvas(tab, at)
   tab.color_at(css("canvas"), x, y)
@@ -82,4 +94,49 @@ test "each strand of the green stem fills with the dye that it stands in" {
   pass_time(tab, 8s)
   expect [shade_at(tab, -1, 58.8), shade_at(tab, 0.33, 58.8), shade_at(tab, 1, 58.8)]
     == [:red, :yellow, :blue]
+}
+
+test "dragging a jar to another's place swaps them, and the strand there drinks the new color" {
+  set_time_limit(3m)
+  tab = open_page()
+  drag(tab, vec2(19, 90), vec2(-19, 90))
+  pass_time(tab, 9s)
+  expect [shade_at(tab, -17, 91), shade_at(tab, 17, 91)] == [:blue, :red]
+  expect [shade_at(tab, -1, 58.8), shade_at(tab, 1, 58.8)] == [:blue, :red]
+}
+
+test "a second finger doesn't take a jar from the first" {
+  set_time_limit(3m)
+  tab = open_page()
+  [red, blue, green] =
+    [vec2(-19, 90), vec2(19, 90), vec2(32, 90)].map(at => on_canvas(tab, at)) else panic("three")
+  tab.finger_down(css("canvas"), red.0, red.1)
+  tab.finger_down(css("canvas"), green.0, green.1, finger: 2)
+  tab.finger_up(finger: 2)
+  tab.finger_move(css("canvas"), blue.0, blue.1)
+  tab.finger_up()
+  pass_time(tab, 2s)
+  expect [shade_at(tab, -17, 91), shade_at(tab, 17, 91), shade_at(tab, 32, 91)]
+    == [:blue, :red, :green]
+}
+
+test "the top of the bloom droops when its strand is lifted out" {
+  set_time_limit(3m)
+  tab = open_page()
+  expect shade_at(tab, 0, 11) == :white
+  drag(tab, vec2(-2, 73), vec2(-30, 65))
+  pass_time(tab, 20s)
+  expect shade_at(tab, 0, 11) == :dark
+}
+
+test "the world is as it was left after the GPU is lost and found" {
+  set_time_limit(3m)
+  tab = open_page()
+  drag(tab, vec2(32, 90), vec2(-32, 90))
+  pass_time(tab, 2s)
+  tab.lose_gpu()
+  wait(3s)
+  expect tab.is_visible("This page needs WebGPU.")
+  pass_time(tab, 5s)
+  expect not tab.is_visible("This page needs WebGPU.") and shade_at(tab, -32, 91) == :green
 }

@@ -37,7 +37,7 @@ test "a slit cuts every link across its seam below the fork, and no other" {
   seam = each(0..5)
   stem.slit(edit plumbing, seam)
   expect cut_pairs(plumbing)
-    == List.filled_by(10, level => (level * 6 + seam, level * 6 + seam + 1))
+    == List.filled_by(12, level => (level * 6 + seam, level * 6 + seam + 1))
   expect stem.strands(plumbing)
     == [Strand { first: 0, last: seam }, Strand { first: seam + 1, last: 5 }]
 }

@@ -17,13 +17,14 @@ const clear_water = rgb(0.45, 0.8, 1)
 const glass = rgb(0.7, 0.88, 0.9)
 
 // `strength` runs from 0 for clear water to 1 for the strongest dye.
-data Look { foot: Vec2, level: F32, color: Rgb, strength: F32, is_dry: Bool }
+data Look { foot: Vec2, level: F32, tilt: F32, color: Rgb, strength: F32, is_dry: Bool }
 
 fn look_of(jar: Jar, sap: Sap) -> Look {
   stain = colors.stain_of(sap, F32(sap.water) * 0.22)
   Look {
     foot: jar.foot,
     level: jars.water_level(sap),
+    tilt: jar.tilt,
     color: colors.tint(stain) * clear_water.mix(white, min(stain.max_abs_component() * 2, 1)),
     strength: stain.max_abs_component(),
     is_dry: sap.water == 0,
@@ -78,7 +79,7 @@ fn Look.color_at(self, at: Vec2, scene: Scene) -> Rgba {
 }
 
 fn Look.paint_water(self, edit color: Rgba, at: Vec2, bow: F32, scene: Scene) {
-  depth = at.y + @level
+  depth = at.y + @level - at.x * @tilt
   walls = max(abs(at.x) - half_width + 0.4, at.y - bow + 0.9)
   across = at.x / half_width
   glow = 0.95 - 0.55 * across * across - 0.25 * smoothstep(5, 0, depth)

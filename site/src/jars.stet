@@ -1,5 +1,5 @@
 // The row of jars on the table. What's in each one is kept in the plumbing, under the same number.
-import shading { Vec2, abs, vec2 }
+import shading { Vec2, abs, clamp, vec2 }
 import ./plumbing { Plumbing }
 import ./room
 import ./sap { Sap }
@@ -19,16 +19,23 @@ pub type Place = Int where 0 <= it < count
 
 // What each jar holds at first, in drops, in the order that they first stand.
 pub table Mix | reds: Int | yellows: Int | blues: Int {
-  violet      | 3         | 0            | 3
+  violet      | 4         | 0            | 4
   red         | 5         | 0            | 0
   yellow      | 0         | 5            | 0
   clear       | 0         | 0            | 0
   blue        | 0         | 0            | 5
-  green       | 0         | 3            | 3
+  green       | 0         | 5            | 4
 }
 
-// `foot` is the middle of the jar's base.
-pub data Jar { place: Place, foot: Vec2 }
+// `foot` is the middle of the jar's base. While it's carried, it keeps its place and follows
+// `carried_to`. `tilt` is the slope of the water's surface.
+pub data Jar {
+  place: Place,
+  foot: Vec2,
+  carried_to: F32? = none,
+  tilt: F32 = 0,
+  tilt_speed: F32 = 0,
+}
 
 pub fn foot_of(place: Place) -> Vec2 {
   vec2((F32(place) - F32(count - 1) / 2) * spacing, room.standing_y)
@@ -51,3 +58,43 @@ pub fn standing_at(jars: [Jar], place: Place) -> Size? {
 
 // How far above the jar's foot the surface of its water is.
 pub fn water_level(sap: Sap) -> F32 { 1.2 + 10.3 * F32(sap.water) / F32(capacity) }
+
+// ## Moving them
+
+pub fn nearest_place(x: F32) -> Place {
+  (x / spacing + F32(count) / 2).to_int_clamped(0, count - 1)
+}
+
+// The number of the jar that covers this point.
+pub fn under(jars: [Jar], at: Vec2) -> Size? {
+  jars.find_where(
+    jar => abs(at.x - jar.foot.x) < spacing / 2 and -2 < jar.foot.y - at.y < height + 1
+  )
+}
+
+pub fn Jar.carry_to(edit self, x: F32) { @carried_to = clamp(x, -38, 38) }
+
+pub fn put_down(edit jars: [Jar], number: Size) {
+  if jars[number].carried_to.take() is some(x) { move(edit jars, number, nearest_place(x)) }
+}
+
+// The jar that was at this place goes to where this one came from, so no other is disturbed.
+pub fn move(edit jars: [Jar], number: Size, place: Place) {
+  vacated = jars[number].place
+  for edit jar in jars {
+    if jar.place == place { jar.place = vacated }
+  }
+
+  jars[number].place = place
+}
+
+// A jar that's carried passes in front of the row, and one that's sliding home passes behind it.
+pub fn Jar.step(edit self) {
+  home = foot_of(@place)
+  detour = vec2(0, -min(abs(home.x - @foot.x) * 0.2, 2.5))
+  goal = if @carried_to is some(x) { vec2(x, home.y + 2.2) } else { home + detour }
+  stride = (goal - @foot) * (if @carried_to is none { 0.12 } else { 0.25 })
+  @foot += stride
+  @tilt_speed = (@tilt_speed + (clamp(stride.x * 0.3, -0.2, 0.2) - @tilt) * 0.06) * 0.95
+  @tilt += @tilt_speed
+}

@@ -10,7 +10,11 @@ pub const cell_count = columns * rows
 const link_count = cell_count + (columns - 1) * (rows - 1)
 
 const cell_size = 2
+
+// Water spreads sideways slowly, and hardly at all between tissue that different veins of the stem
+// feed.
 const sideways_ease = 120
+const border_ease = 10
 
 // One cell of one petal.
 pub data Spot { petal: Int, column: Int, row: Int }
@@ -46,7 +50,10 @@ pub fn grow(edit plumbing: Plumbing, feeder: fn(Int) -> Vein) {
 
   // The rim is a fringe of separate teeth, so dye that gets there is never rinsed sideways.
   for k in 0..cell_count - columns {
-    if k % columns > 0 { plumbing.join(first + k - 1, first + k, sideways_ease) }
+    column = k % columns
+    if column == 0 { continue }
+    ease = if feeder(column - 1) == feeder(column) { sideways_ease } else { border_ease }
+    plumbing.join(first + k - 1, first + k, ease)
   }
 }
 

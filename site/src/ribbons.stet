@@ -30,6 +30,25 @@ pub fn of_strands(plumbing: Plumbing, tips: [Tip]) -> List<Ribbon> {
     .map(strand => Ribbon { strand, curve: bend(strand, tips[strand.first].at) })
 }
 
+// How far along the curve its nearest point to `at` is.
+pub fn Curve.nearest(self, at: Vec2) -> F32 {
+  var best: F32 = 0
+  for k in 1..=60 {
+    t = F32(k) / 60
+    if (@point(t) - at).length() < (@point(best) - at).length() { best = t }
+  }
+
+  best
+}
+
+fn Curve.distance_to(self, at: Vec2) -> F32 { (@point(@nearest(at)) - at).length() }
+
+// The nearest ribbon to a point, if it's near enough for a small child to have meant it.
+pub fn under(ribbons: [Ribbon], at: Vec2) -> Ribbon? {
+  nearest = try ribbons.min_by(ribbon => ribbon.curve.distance_to(at))
+  if nearest.curve.distance_to(at) < 4.5 { nearest } else { none }
+}
+
 // A strand leaves the fork heading down, swings out, and comes down again into its jar.
 fn bend(strand: Strand, tip: Vec2) -> Curve {
   start = vec2(F32(strand.first + strand.last + 1 - stem.vein_count) / 2 * vein_width, fork_y)
@@ -39,8 +58,9 @@ fn bend(strand: Strand, tip: Vec2) -> Curve {
   (swing, drop) = (end.x - start.x, end.y - start.y)
   Curve {
     start,
-    leaving: start + vec2(0, 8 + drop * 0.16),
-    arriving: end - vec2(swing * (0.5 - drop * 0.022), drop * (0.68 + abs(swing) * 0.018)),
+    leaving: start + vec2(0, 2 + drop * 0.33),
+    arriving: end
+      - vec2(swing * (0.5 - drop * 0.022), drop * (0.2 + drop * 0.015 + abs(swing) * 0.018)),
     end,
   }
 }

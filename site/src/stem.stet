@@ -7,7 +7,7 @@ pub const seam_count = vein_count - 1
 
 // Level 0 is the cut end. A slit parts the levels below the fork.
 pub const level_count = 14
-pub const fork_level = 10
+pub const fork_level = 12
 
 pub const cell_count = vein_count * level_count
 const rising_link_count = vein_count * (level_count - 1)

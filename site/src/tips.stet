@@ -1,14 +1,49 @@
 // The cut ends of the stem's veins. Each has a Tip, and those of one strand are always equal.
-import shading { Vec2, abs, vec2 }
+import shading { Vec2, abs, clamp, vec2 }
 import ./jars { Jar, Place }
 import ./room
 
-// A tip that's standing in a jar reaches down to here.
+// A tip reaches down to the first of these in a jar, and passes over the jars at the second.
 const dipped_y = room.standing_y - 1.3
+const clear_y = jars.mouth_y - 2.5
 
-pub data Tip { place: Place, at: Vec2 }
+pub type Rest = in_jar(Place) | in_air(Vec2)
 
-pub fn Tip.new(place: Place) -> Tip { Tip { place, at: vec2(jars.foot_of(place).x, dipped_y) } }
+// `rest` is where the tip is to be, and `at` is how far it has got.
+pub data Tip { rest: Rest, at: Vec2 }
 
-// The jar that this tip can drink from.
-pub fn Tip.source(self, row: [Jar]) -> Size? { jars.standing_at(row, @place) }
+pub fn Tip.new(place: Place) -> Tip { Tip { rest: :in_jar(place), at: goal_of(:in_jar(place)) } }
+
+fn goal_of(rest: Rest) -> Vec2 {
+  match rest {
+    :in_jar(place) => vec2(jars.foot_of(place).x, dipped_y)
+    :in_air(at) => vec2(clamp(at.x, -36, 36), clamp(at.y, max(74 - abs(at.x) * 0.5, 64), clear_y))
+  }
+}
+
+// A strand that's let go in or just over a jar drops into it. Anywhere else, it stays in the air.
+pub fn rest_for(at: Vec2) -> Rest {
+  place = jars.nearest_place(at.x)
+  is_over_jar = at.y > jars.mouth_y - 5 and abs(at.x - jars.foot_of(place).x) < 9
+  if is_over_jar { :in_jar(place) } else { :in_air(at) }
+}
+
+// The jar that this tip can drink from. It has to have got there, and so has the jar.
+pub fn Tip.source(self, row: [Jar]) -> Size? {
+  :in_jar(place) = @rest else return none
+  if (@at - goal_of(@rest)).length() > 3 { return none }
+  jars.standing_at(row, place)
+}
+
+// A tip climbs out of one jar before it crosses to another, and waits above an empty place.
+pub fn Tip.step(edit self, row: [Jar]) {
+  goal = goal_of(@rest)
+  is_waiting = @rest is :in_jar(place) and jars.standing_at(row, place) is none
+  toward = if abs(goal.x - @at.x) < 1 and not is_waiting {
+    goal
+  } else {
+    vec2(if @at.y > jars.mouth_y { @at.x } else { goal.x }, min(goal.y, clear_y))
+  }
+
+  @at = @at.mix(toward, 0.2)
+}

@@ -4,7 +4,7 @@ import ./petal
 import ./plumbing { Plumbing }
 
 // A petal stands firm while it's this many thousandths full, and hangs quite limp at the second.
-const firm_from = 800
+const firm_from = 750
 const limp_at = 200
 
 fn fullness(cells: [Cell]) -> Int {
@@ -13,7 +13,7 @@ fn fullness(cells: [Cell]) -> Int {
 
 // This runs from 0 for a firm petal to 1000 for a limp one.
 pub fn wilt_of(plumbing: Plumbing, number: Int) -> Thousandths {
-  claim (result == 0) == (water_in(plumbing, number) * 5 >= room_in(plumbing, number) * 4)
+  claim (result == 0) == (water_in(plumbing, number) * 4 >= room_in(plumbing, number) * 3)
   claim if water_in(plumbing, number) * 5 <= room_in(plumbing, number) { result == 1000 }
 
   shortfall = firm_from - fullness(petal.cells_of(plumbing, number))

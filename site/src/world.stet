@@ -3,8 +3,9 @@ import ./bloom { Pose }
 import ./flower
 import ./jars { Jar, Place }
 import ./plumbing { Millionths, Plumbing }
-import ./stem
-import ./tips { Tip }
+import ./ribbons { Ribbon }
+import ./stem { Strand }
+import ./tips { Rest, Tip }
 import ./wilting
 
 pub const step_seconds: F32 = 1.0 / 60.0
@@ -37,8 +38,16 @@ pub fn World.new(seed: Int, places: [Place; stem.vein_count] = [1, 1, 2, 2, 4, 4
 // The jar that each vein is drinking from.
 pub fn World.sources(self) -> List<Size?> { @tips.map(tip => tip.source(@jars)) }
 
+pub fn World.ribbons(self) -> List<Ribbon> { ribbons.of_strands(@plumbing, @tips) }
+
+pub fn World.move_strand(edit self, strand: Strand, rest: Rest) {
+  for vein in strand.first..=strand.last { @tips[vein].rest = rest }
+}
+
 pub fn World.step(edit self) {
   @time += step_seconds
+  for edit jar in @jars { jar.step() }
+  for edit tip in @tips { tip.step(@jars) }
   flower.step(edit @plumbing, @sources(), @drying)
   for number, edit pose in @poses { pose.wilt = F32(wilting.wilt_of(@plumbing, number)) / 1000 }
 }
