@@ -1,5 +1,40 @@
-html, body { margin: 0; height: 100%; overflow: hidden; font: 16px/1.5 system-ui, sans-serif; color: white; background: black; }
-canvas { position: fixed; inset: 0; width: 100%; height: 100%; touch-action: none; }
-p { position: fixed; margin: 1rem; }
+@import "stet/look";
+@palette { color: #2f7d70; gray: warm }
+
+:root {
+  --chalk: #eef3ea;
+  --faint-chalk: #b5c9c2;
+  --font-heading: "Chalkboard SE", "Segoe Print", "Comic Sans MS", "Comic Neue", ui-rounded, system-ui, sans-serif;
+}
+
+html, body { margin: 0; height: 100%; overflow: hidden; background: #1d3637; }
+main { position: fixed; inset: 0; display: flex; flex-direction: column; color: var(--chalk); }
+
+/* The picture, and the writing on its chalkboard. 1cqh is one of the room's units in a wide window. */
+.stage { position: relative; flex: 1; container-type: size; background: #1d3637; }
+canvas { position: absolute; inset: 0; width: 100%; height: 100%; touch-action: none; }
 .cursor-grab { cursor: grab; }
 .cursor-grabbing { cursor: grabbing; }
+.cursor-crosshair { cursor: crosshair; }
+
+.chalk { position: absolute; top: 3cqh; width: min(50cqw - 39cqh, 52cqh); font: clamp(11px, 2.15cqh, 28px) / 1.35 var(--font-heading); pointer-events: none; user-select: none; }
+.chalk h1, .chalk h2 { margin: 0 0 0.35em; color: var(--chalk); line-height: 1.1; }
+.chalk h1 { font-size: 1.7em; }
+.chalk p { margin: 0; color: var(--faint-chalk); }
+.lesson { left: 4cqh; }
+.no-gpu { position: absolute; inset: 45% 1rem auto; text-align: center; font-size: 1.3rem; }
+
+/* This is where room.view_for starts to leave space above the flower. */
+@container (aspect-ratio < 1.45) {
+  .chalk { top: 2cqh; width: 45cqw; font-size: clamp(11px, min(1.9cqh, 3cqw), 24px); }
+  .chalk h1 { font-size: 1.4em; }
+  .lesson { left: 4cqw; }
+}
+
+/* The toolbar is the front of the table. */
+.toolbar { display: flex; flex-wrap: wrap; justify-content: center; gap: 2px 28px; padding: 6px; background: linear-gradient(#6b4a2b, #4d331d 12%, #402a18); }
+.toolbar > div { display: flex; gap: 2px; }
+.toolbar > div > button { flex-direction: column; gap: 2px; height: 52px; min-width: min(58px, 13vw); padding: 0 4px; border: 0; border-radius: 10px; box-shadow: none; background: none; color: #f6e9d6; font-size: 12px; }
+.toolbar > div > button > svg { width: 24px; height: 24px; color: inherit; }
+.toolbar > div > button:hover { background: #ffffff22; }
+.toolbar > div > button[aria-pressed="true"] { background: #f6e9d6; color: #402a18; }

@@ -3,11 +3,19 @@ import browser
 import shading { Vec2, vec2 }
 import ./game
 import ./room
+import ./toolbar { Toolbar }
 
 view Page() {
-  <main>
-    <Picture/>
-    if game.has_gpu == false { <p>"This page needs WebGPU."</p> }
+  <main class="dark">
+    <div class="stage">
+      <Picture/>
+      <section class="chalk lesson">
+        <h1>"Carnations Drinking Dye"</h1>
+        <p role="status">{game.tool.hint}</p>
+      </section>
+      if game.has_gpu == false { <p class="no-gpu">"This page needs WebGPU."</p> }
+    </div>
+    <Toolbar/>
   </main>
 }
 

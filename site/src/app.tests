@@ -5,7 +5,7 @@ import ./room
 with test_tabs
 
 // The GPU is drawn in software, which is slow, so it only draws when a test is about to look.
-fn open_page(width: Int = 960, height: Int = 600) -> BrowserTab {
+fn open_page(width: Int = 960, height: Int = 664) -> BrowserTab {
   tab = open_blank_tab()
   tab.add_gpu()
   tab.resize(width, height)
@@ -139,4 +139,25 @@ test "the world is as it was left after the GPU is lost and found" {
   expect tab.is_visible("This page needs WebGPU.")
   pass_time(tab, 5s)
   expect not tab.is_visible("This page needs WebGPU.") and shade_at(tab, -32, 91) == :green
+}
+
+// How many of the places from one to another, at 20 even steps, have this shade.
+fn count_along(tab: BrowserTab, from: Vec2, to: Vec2, shade: Shade) -> Int {
+  List.filled_by(20, k => from.mix(to, F32(k) / 19)).count(at => shade_at(tab, at.x, at.y) == shade)
+}
+
+test "the knife leaves a dark gash in a petal, and slits off a strand that moves to another jar" {
+  set_time_limit(3m)
+  tab = open_page()
+  expect count_along(tab, vec2(16, 33), vec2(20, 33), :dark) == 0
+  expect count_along(tab, vec2(28, 76), vec2(35, 76), :green) == 0
+
+  tab.click("Cut")
+  expect tab.attribute("Cut", "aria-pressed") == "true"
+  expect tab.has_text(css(".lesson p"), "Tap a strand to slit it in two.")
+  drag(tab, vec2(18, 32), vec2(18, 34))
+  drag(tab, vec2(10, 71), vec2(10, 71))
+  pass_time(tab, 1s)
+  expect count_along(tab, vec2(16, 33), vec2(20, 33), :dark) > 0
+  expect count_along(tab, vec2(28, 76), vec2(35, 76), :green) > 0
 }

@@ -1,7 +1,7 @@
 // The shape of the bloom: where each petal grows, and how it hangs.
 import math { pi, tau }
 import shading { Vec2, cos, direction, fract, mix, random, sin, smoothstep, vec2 }
-import ./petal
+import ./petal { Spot }
 import ./stem { Vein }
 
 pub const center = vec2(0, 32.5)
@@ -60,6 +60,8 @@ fn across_of(column: Int) -> F32 { (F32(column) + 0.5) / F32(petal.columns) * 2 
 // The rows are closer together toward the rim, which is the part that shows.
 const row_crowding: F32 = 1.5
 
+fn along_of(row: F32) -> F32 { (row / F32(petal.rows)).pow(1 / row_crowding) }
+
 // A place on a petal, measured in columns and rows of cells.
 pub fn grid_place(across: F32, along: F32) -> Vec2 {
   vec2(
@@ -88,4 +90,27 @@ pub fn Pose.point(self, across: F32, along: F32) -> Vec2 {
   // The bloom is tipped back a little, so the petals that point down look shorter.
   tipped = vec2(flat.x, flat.y * mix(0.92, 0.66, smoothstep(-0.6, 0.6, flat.y / @length)))
   @root + tipped + vec2(0, @wilt * looseness * @length * 0.3)
+}
+
+// The cell of the uppermost petal here whose inner side is nearest to this point.
+pub fn spot_at(poses: [Pose], at: Vec2) -> Spot? {
+  number = try poses.find_last_where(pose => pose.covers(at))
+  spots = List.filled_by(petal.cell_count, k => Spot.numbered(number * petal.cell_count + k))
+  spots.min_by(
+    spot => (poses[number].point(across_of(spot.column), along_of(F32(spot.row))) - at).length()
+  )
+}
+
+// A point is inside the outline if a line from it to the right crosses that an odd number of times.
+fn Pose.covers(self, at: Vec2) -> Bool {
+  rim = List.filled_by(13, k => @point(F32(k) / 6 - 1, 1))
+  outline = rim + [@point(1, 0.6), @root, @point(-1, 0.6), rim[0]]
+  var is_inside = false
+  for k in 1..outline.size {
+    (a, b) = (outline[k - 1], outline[k])
+    if (a.y > at.y) == (b.y > at.y) { continue }
+    if at.x < mix(a.x, b.x, (at.y - a.y) / (b.y - a.y)) { is_inside = not is_inside }
+  }
+
+  is_inside
 }

@@ -3,13 +3,13 @@ import gpu
 import graphics { RenderPass, Sampler, Texture }
 import math { pi }
 import shading {
-  Rgb, Rgba, Vec2, abs, clamp, cos, floor, fract, mix, noise, rgb, rgba, sin, smoothstep, vec2,
-  white,
+  Rgb, Rgba, Vec2, abs, clamp, cos, floor, fract, mix, noise, rgb, rgba, round, sin, smoothstep,
+  vec2, white,
 }
 import ./bloom { Pose }
 import ./cell { Cell }
 import ./colors
-import ./petal
+import ./petal { Spot }
 import ./plumbing { Plumbing }
 import ./room { Scene }
 import ./shapes { coverage }
@@ -18,6 +18,9 @@ import ./shapes { coverage }
 const patches_across = 36
 const patches_along = 8
 
+const wound = rgb(0.05, 0.03, 0.025)
+const cut_bit: u32 = 1 << 24
+
 // The tissue between the veins is thin, so the same dye looks paler there.
 const paleness: List<F32> = List.filled_by(petal.cell_count, k => {
   is_rim = k / petal.columns == petal.rows - 1
@@ -25,9 +28,14 @@ const paleness: List<F32> = List.filled_by(petal.cell_count, k => {
 })
 
 // A picture with one pixel for each cell. It has the cell's stain, and in alpha, how full it is.
+// The lowest bit of alpha is set if there's a cut on the cell's inner side.
 pub fn dye_map(plumbing: Plumbing) -> Texture {
   cells = plumbing.cells[petal.first_cell(0)..]
-  pixels = List.filled_by(cells.size, k => pixel_for(cells[k], paleness[k % petal.cell_count]))
+  pixels = List.filled_by(cells.size, k => {
+    pixel = pixel_for(cells[k], paleness[k % petal.cell_count])
+    if petal.is_nicked(plumbing, Spot.numbered(k)) { pixel | cut_bit } else { pixel & ~cut_bit }
+  })
+
   sampler = Sampler { repeats: false, srgb: false, mipmaps: false }
   graphics.create_texture(pixels, petal.columns, sampler)
 }
@@ -53,10 +61,13 @@ pub fn draw(edit pass: RenderPass, scene: Scene, poses: [Pose], dyes: Texture) {
     (pixel, place, layer) => {
       pose = petals.items()[layer / 2]
       tissue = tissue_at(dyes, layer / 2, place)
+      gash = gash_depth(dyes, layer / 2, pose, place)
       edge = edge_distance(pose, place)
       inside = coverage(edge, pixel.derivative(_ => edge).length() * 1.2 + 0.001)
       if layer % 2 == 0 { return shadow(pose, place, tissue) }
-      surface(pose, place, tissue, edge).with_alpha(inside * smoothstep(0.02, 0.25, place.y))
+      surface(pose, place, tissue, edge)
+        .mix(wound, coverage(-gash, scene.pixel))
+        .with_alpha(inside * smoothstep(0.02, 0.25, place.y))
     },
   )
 }
@@ -71,9 +82,30 @@ fn sheet_corner(number: Size) -> Vec2 {
 fn tissue_at(dyes: Texture, number: Size, place: Vec2) -> Rgba {
   // Fine fibers carry the color a little ahead or behind, which feathers its edge.
   fibers = noise(vec2(place.x * 26 + F32(number) * 7, place.y * 2)) - 0.5
-  cell = bloom.grid_place(place.x, place.y + fibers * 0.06)
-  row = clamp(cell.y, 0.5, F32(petal.rows) - 0.5) + F32(number) * F32(petal.rows)
+  cell = bloom.grid_place(place.x, place.y)
+
+  // Colors are blended from row to row, but not over a cut.
+  own_row = min(floor(cell.y), F32(petal.rows - 1))
+  lowest = own_row * cut_at(dyes, number, cell.x, own_row)
+  highest = mix(F32(petal.rows - 1), own_row, cut_at(dyes, number, cell.x, own_row + 1))
+  row = clamp(cell.y + fibers * 0.8, lowest + 0.5, highest + 0.5) + F32(number) * F32(petal.rows)
   dyes.sample(vec2(narrow_veins(cell.x) / F32(petal.columns), row / F32(dyes.height)))
+}
+
+// This is 1 if the cell has a cut on its inner side, and otherwise 0.
+fn cut_at(dyes: Texture, number: Size, column: F32, row: F32) -> F32 {
+  y = F32(number) * F32(petal.rows) + row
+  pixel = dyes.load(column.to_int_clamped(0, petal.columns - 1), y.to_int_clamped(0, 8191))
+  if row < F32(petal.rows) and pixel.to_bytes() & cut_bit != 0 { 1 } else { 0 }
+}
+
+// About how far a place is inside the gap that a cut has opened, which tapers at both ends.
+fn gash_depth(dyes: Texture, number: Size, pose: Pose, place: Vec2) -> F32 {
+  cell = bloom.grid_place(place.x, place.y)
+  row = round(cell.y)
+  (left, right) = (cut_at(dyes, number, cell.x - 0.5, row), cut_at(dyes, number, cell.x + 0.5, row))
+  closed = 1 - mix(left, right, fract(cell.x - 0.5))
+  (0.12 - closed * closed * 0.4 - abs(cell.y - row)) * pose.length * 0.07 - closed.powi(4)
 }
 
 // Bends a place among the columns away from the nearest vein, so that veins are drawn as fine

@@ -3,12 +3,13 @@ import browser
 import graphics { Frame, RenderPass }
 import shading { black }
 import ./bloom_drawing
+import ./hand { Hand }
 import ./jar_drawing
 import ./room { Scene }
 import ./stem_drawing
 import ./world { World }
 
-pub fn draw(world: World, canvas: HTMLCanvasElement) {
+pub fn draw(world: World, hand: Hand, canvas: HTMLCanvasElement) {
   frame = Frame.new(canvas)
   view = room.view_for(F32(frame.width) / F32(frame.height))
   scene = Scene { view, pixel: view.size.y / F32(frame.height), time: F32(world.time) }
@@ -16,7 +17,7 @@ pub fn draw(world: World, canvas: HTMLCanvasElement) {
   frame.render_to_screen(black, (edit pass) => {
     pass.camera = scene.view
     pass.fill(pixel => room.backdrop(pixel.position_2d(), scene))
-    stem_drawing.draw(edit pass, scene, world.plumbing, world.tips)
+    stem_drawing.draw(edit pass, scene, world.plumbing, world.tips, hand.marked_seam(world))
     jar_drawing.draw(edit pass, scene, world.jars, world.plumbing.jars)
     bloom_drawing.draw(edit pass, scene, world.poses, dyes)
   })

@@ -3,12 +3,13 @@ import browser
 import gpu
 import graphics
 import ./drawing
-import ./hand { Gesture, Hand, grip_at }
+import ./hand { Gesture, Hand, Tool, grip_at }
 import ./world { World, step_seconds }
 
-pub type Cursor = arrow | grab | grabbing
+pub type Cursor = arrow | grab | grabbing | crosshair
 
 pub var has_gpu: Bool? = none
+pub var tool = Tool.move
 pub var cursor = Cursor.arrow
 
 var screen: HTMLCanvasElement? = none
@@ -19,6 +20,11 @@ var gestures: List<Gesture> = []
 pub fn draw_on(canvas: HTMLCanvasElement) { @screen = canvas }
 
 pub fn send(gesture: Gesture) { @gestures.push(gesture) }
+
+pub fn choose(chosen: Tool) {
+  @tool = chosen
+  send(:pick_up(chosen))
+}
 
 // A browser may take its GPU away, as after a long sleep, and then have none for a while.
 task find_gpu {
@@ -54,11 +60,12 @@ task play {
 
     @cursor = cursor_for(hand, world)
     graphics.resize_to_display(canvas)
-    drawing.draw(world, canvas)
+    drawing.draw(world, hand, canvas)
   }
 }
 
 fn cursor_for(hand: Hand, world: World) -> Cursor {
+  if hand.tool != :move { return :crosshair }
   if hand.grip is not none { return :grabbing }
   if hand.at is some(at) and grip_at(world, at) is not none { :grab } else { :arrow }
 }

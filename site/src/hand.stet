@@ -1,22 +1,38 @@
 // What the pointer does to the world.
 import shading { Vec2 }
 import ./jars
+import ./knife
+import ./petal { Spot }
 import ./ribbons
-import ./stem { Strand }
+import ./stem { Seam, Strand }
 import ./tips
 import ./world { World }
 
+pub table Tool | label: Str | hint: Str {
+  move         | "Move"     | "Drag a jar or a strand to change what the flower drinks. Clear water after a color leaves an edge."
+  knife        | "Cut"      | "Tap a strand to slit it in two. Or cut across a petal, and watch the dye find a way around."
+}
+
 // Places are in the room's units.
-pub type Gesture = press(Vec2) | move(Vec2) | release
+pub type Gesture = pick_up(Tool) | press(Vec2) | move(Vec2) | release
 
-pub type Grip = jar(Size) | strand(Strand)
+// A blade remembers the last spot that it cut.
+pub type Grip = jar(Size) | strand(Strand) | blade(Spot?)
 
-pub type Hand { pub readonly at: Vec2? = none, pub readonly grip: Grip? = none }
+pub type Hand {
+  pub readonly tool: Tool = :move,
+  pub readonly at: Vec2? = none,
+  pub readonly grip: Grip? = none,
+}
 
 pub fn Hand.new() -> Hand { Hand {} }
 
 pub fn Hand.apply(edit self, gesture: Gesture, edit world: World) {
   match gesture {
+    :pick_up(tool) => {
+      @release(edit world)
+      @tool = tool
+    }
     :press(at) => @press(at, edit world)
     :move(at) => @move(at, edit world)
     :release => @release(edit world)
@@ -29,17 +45,31 @@ pub fn grip_at(world: World, at: Vec2) -> Grip? {
   :strand((try ribbons.under(world.ribbons(), at)).strand)
 }
 
+// The seam that a press would slit now.
+pub fn Hand.marked_seam(self, world: World) -> Seam? {
+  if @tool == :knife and @grip is none { knife.seam_at(world, try @at) } else { none }
+}
+
 fn Hand.press(edit self, at: Vec2, edit world: World) {
   @release(edit world)
-  (@at, @grip) = (at, grip_at(world, at))
+  @at = at
+  match @tool {
+    :move => @grip = grip_at(world, at)
+    :knife => if knife.seam_at(world, at) is some(seam) {
+      knife.slit(edit world, seam)
+    } else {
+      @grip = :blade(knife.stroke(edit world, at, at, none))
+    }
+  }
 }
 
 fn Hand.move(edit self, at: Vec2, edit world: World) {
-  @at = at
+  from = replace(edit @at, at) else at
   grip = @grip else return
   match grip {
     :jar(number) => world.jars[number].carry_to(at.x)
     :strand(strand) => world.move_strand(strand, :in_air(at))
+    :blade(latest) => @grip = :blade(knife.stroke(edit world, from, at, latest))
   }
 }
 
@@ -50,5 +80,6 @@ fn Hand.release(edit self, edit world: World) {
     :strand(strand) => if world.tips[strand.first].rest is :in_air(at) {
       world.move_strand(strand, tips.rest_for(at))
     }
+    :blade(_) => {}
   }
 }

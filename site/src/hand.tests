@@ -4,9 +4,11 @@ fn run(edit world: World, seconds: Int) {
   for _ in 0..seconds * 60 { world.step() }
 }
 
-fn drag(edit world: World, from: Vec2, to: Vec2) {
+fn drag(edit world: World, from: Vec2, to: Vec2, tool: Tool = :move) {
   var hand = Hand()
-  for gesture in [Gesture.press(from), :move(to), :release] { hand.apply(gesture, edit world) }
+  for gesture in [Gesture.pick_up(tool), :press(from), :move(to), :release] {
+    hand.apply(gesture, edit world)
+  }
 }
 
 fn on_strand(world: World, number: Int) -> Vec2 { world.ribbons()[number].curve.point(0.4) }
@@ -55,8 +57,34 @@ test "a press and a release in one place moves nothing" {
   expect world == World(1)
 }
 
+test "the knife slits the seam that it touches, and the right side springs into the next jar" {
+  var world = World(1, [2; 6])
+  seam = each(0..5)
+  at = on_strand(world, 0) + vec2(F32(seam - 2) * 0.7, 0)
+  drag(edit world, at, at, tool: :knife)
+  run(edit world, 1)
+  expect world.sources() == List.filled_by(6, vein => Size.of(if vein <= seam { 2 } else { 3 }))
+  expect stem.strands(world.plumbing).size == 2
+}
+
+test "a wobbly stroke makes one cut across the petal that's under it" {
+  var world = World(1)
+  uppermost = world.poses.size - 1
+  pose = world.poses[uppermost]
+  drag(edit world, pose.point(-0.8, 0.7), pose.point(0.8, 0.85), tool: :knife)
+  spots = List.filled_by(world.poses.size * 110, k => Spot.numbered(k))
+  cuts = spots.filter(spot => petal.is_nicked(world.plumbing, spot))
+  expect cuts == List.filled_by(11, column => Spot { petal: uppermost, column, row: 6 })
+}
+
+test "the knife does nothing to the board" {
+  var world = World(1)
+  drag(edit world, vec2(-60, 10), vec2(-45, 60), tool: :knife)
+  expect world == World(1)
+}
+
 data Point { x: i8, y: u8 }
-type Fumble = press(Point) | move(Point) | release | wait
+type Fumble = pick_up(Tool) | press(Point) | move(Point) | release | wait
 
 fn Point.in_room(self) -> Vec2 { vec2(F32(@x) * 0.5, 100 - F32(@y) * 0.4) }
 
@@ -66,6 +94,7 @@ test "however the hand fumbles, strands stay whole and each place has one jar" (
   var world = World(1), hand = Hand()
   for fumble in fumbles {
     match fumble {
+      :pick_up(tool) => hand.apply(:pick_up(tool), edit world)
       :press(point) => hand.apply(:press(point.in_room()), edit world)
       :move(point) => hand.apply(:move(point.in_room()), edit world)
       :release => hand.apply(:release, edit world)

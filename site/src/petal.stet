@@ -19,6 +19,11 @@ const border_ease = 10
 // One cell of one petal.
 pub data Spot { petal: Int, column: Int, row: Int }
 
+// Counts through all the petals' cells, in the order that the plumbing has them.
+pub fn Spot.numbered(k: Int) -> Spot {
+  Spot { petal: k / cell_count, column: k % columns, row: k / columns % rows }
+}
+
 pub fn Spot.cell(self) -> Int { first_cell(@petal) + @row * columns + @column }
 
 // The link that feeds this cell from the direction of the petal's base.

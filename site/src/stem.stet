@@ -61,3 +61,8 @@ pub fn strands(plumbing: Plumbing) -> List<Strand> {
   found.push(Strand { first, last: vein_count - 1 })
   found
 }
+
+pub fn strand_of(plumbing: Plumbing, vein: Vein) -> Strand {
+  strands(plumbing).first_where(strand => vein <= strand.last)
+    else panic("the last strand ends at the last vein")
+}

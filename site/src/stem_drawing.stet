@@ -3,15 +3,15 @@ import gpu
 import graphics { RenderPass }
 import math { tau }
 import shading {
-  Quad, Rgb, Rgba, Vec2, Vec3, abs, clamp, cos, fract, mix, noise, rgb, smoothstep, transparent,
-  vec2,
+  Quad, Rgb, Rgba, Vec2, Vec3, abs, clamp, cos, fract, gray, step, mix, noise, rgb, smoothstep,
+  transparent, vec2,
 }
 import ./colors
 import ./plumbing { Plumbing }
 import ./ribbons { Curve, Ribbon, fork_y, top_y, vein_width }
 import ./room { Scene }
 import ./shapes { box_distance, coverage, paint }
-import ./stem
+import ./stem { Seam }
 import ./tips { Tip }
 
 const segments = 48
@@ -37,7 +37,9 @@ fn below_fork(ribbon: Ribbon) -> Piece {
   Piece { curve: ribbon.curve, veins, levels: vec2(F32(stem.fork_level), 0) }
 }
 
-pub fn draw(edit pass: RenderPass, scene: Scene, plumbing: Plumbing, tips: [Tip]) {
+// A dotted line runs down the `marked` seam.
+pub fn draw(edit pass: RenderPass, scene: Scene, plumbing: Plumbing, tips: [Tip], marked: Seam?) {
+  mark = F32(if marked is some(seam) { seam + 1 } else { -1 })
   pieces = gpu.Buffer.of(ribbons.of_strands(plumbing, tips).map(below_fork) + [above_fork])
   cells = plumbing.cells[..stem.cell_count]
   stains = gpu.Buffer.of(cells.map(cell => colors.stain_of(cell.sap, F32(cell.room()) * 0.35)))
@@ -52,7 +54,7 @@ pub fn draw(edit pass: RenderPass, scene: Scene, plumbing: Plumbing, tips: [Tip]
       place = vec2(if corner % 2 == 0 { -reach } else { reach }, F32(corner / 2) / F32(segments))
       (scene.view.project(curve.point(place.y) + curve.sideways(place.y) * place.x), place)
     },
-    (_, place, number) => pieces.items()[number].color_at(place, stains.items(), scene),
+    (_, place, number) => pieces.items()[number].color_at(place, stains.items(), mark, scene),
   )
 
   pass.draw_quads(
@@ -66,7 +68,7 @@ pub fn draw(edit pass: RenderPass, scene: Scene, plumbing: Plumbing, tips: [Tip]
 fn Piece.half_width(self) -> F32 { (@veins.y - @veins.x) / 2 * vein_width }
 
 // `place` has the distance from the piece's middle, and how far along it is, from 0 to 1.
-fn Piece.color_at(self, place: Vec2, stains: [Vec3], scene: Scene) -> Rgba {
+fn Piece.color_at(self, place: Vec2, stains: [Vec3], mark: F32, scene: Scene) -> Rgba {
   vein = clamp((@veins.x + @veins.y) / 2 + place.x / vein_width, @veins.x, @veins.y - 0.01)
   level = mix(@levels.x, @levels.y, place.y)
   stain = stain_at(stains, vein, level).mix(stain_at(stains, vein, level + 1), fract(level))
@@ -74,9 +76,11 @@ fn Piece.color_at(self, place: Vec2, stains: [Vec3], scene: Scene) -> Rgba {
   vessel = pith.mix(colors.tint(stain), smoothstep(0, 0.6, stain.max_abs_component()))
   across = place.x / @half_width()
   roundness = 1 - 0.3 * (across + 0.25) * (across + 0.25)
-  (leaf_green.mix(vessel, core * 0.92) * roundness).with_alpha(
-    coverage(abs(place.x) - @half_width(), scene.pixel)
-  )
+  dash = coverage(abs(vein - mark) * vein_width - 0.14, scene.pixel)
+  (leaf_green.mix(vessel, core * 0.92) * roundness).mix(
+    gray(step(0.4, fract(level * 1.5 - scene.time))),
+    if @levels.y == 0 { dash } else { 0 },
+  ).with_alpha(coverage(abs(place.x) - @half_width(), scene.pixel))
 }
 
 fn stain_at(stains: [Vec3], vein: F32, level: F32) -> Vec3 {

@@ -1,0 +1,60 @@
+// The knife, which slits the stem along its length and cuts across petals.
+import shading { Vec2 }
+import ./bloom
+import ./jars { Place }
+import ./petal { Spot }
+import ./ribbons
+import ./stem { Seam, Strand }
+import ./world { World }
+
+// The seam that the knife would slit from here. A strand of a single vein has none left.
+pub fn seam_at(world: World, at: Vec2) -> Seam? {
+  wide = world.ribbons().filter(ribbon => ribbon.strand.first < ribbon.strand.last)
+  ribbon = try ribbons.under(wide, at)
+  along = ribbon.curve.nearest(at)
+  off_center = (at - ribbon.curve.point(along)).dot(ribbon.curve.sideways(along))
+  Strand { first, last } = ribbon.strand
+  (F32(first + last) / 2 + off_center / ribbons.vein_width).to_int_clamped(first, last - 1)
+}
+
+// One of the two new strands springs into the next jar, if that's free, so the slit is plain to
+// see.
+pub fn slit(edit world: World, seam: Seam) {
+  stem.slit(edit world.plumbing, seam)
+  :in_jar(place) = world.tips[seam].rest else return
+  for (vein, beside) in [(seam + 1, place + 1), (seam, place - 1)] {
+    free = Place.of(beside) else continue
+    if world.tips.any(tip => tip.rest == :in_jar(free)) { continue }
+    world.move_strand(stem.strand_of(world.plumbing, vein), :in_jar(free))
+    return
+  }
+}
+
+// Cuts the uppermost petals along a line, and returns the spot where it ended. Within one petal, a
+// stroke keeps to the row where it began, so a wobbly hand still makes a single clean cut.
+pub fn stroke(edit world: World, from: Vec2, to: Vec2, began: Spot?) -> Spot? {
+  var latest = began
+  steps = (to - from).length().to_int_clamped(1, 80)
+  for step in 1..=steps {
+    found = bloom.spot_at(world.poses, from.mix(to, F32(step) / F32(steps)))
+    latest = found.map(spot => in_line_with(spot, latest))
+    if latest is some(spot) { nick_around(edit world, spot) }
+  }
+
+  latest
+}
+
+fn in_line_with(spot: Spot, earlier: Spot?) -> Spot {
+  if earlier is some(other) and other.petal == spot.petal {
+    Spot { ..spot, row: other.row }
+  } else {
+    spot
+  }
+}
+
+// The blade is three cells wide, so even a tap severs a vein.
+fn nick_around(edit world: World, spot: Spot) {
+  for column in max(spot.column - 1, 0)..min(spot.column + 2, petal.columns) {
+    petal.nick(edit world.plumbing, Spot { ..spot, column })
+  }
+}
