@@ -1,6 +1,7 @@
 // The page, which shows the world and passes the pointer to it.
 import browser
 import shading { Vec2, vec2 }
+import widgets/toasts
 import ./game
 import ./room
 import ./toolbar { Toolbar }
@@ -16,6 +17,7 @@ view Page() {
       if game.has_gpu == false { <p class="no-gpu">"This page needs WebGPU."</p> }
     </div>
     <Toolbar/>
+    <toasts.ToastList/>
   </main>
 }
 

@@ -161,3 +161,23 @@ test "the knife leaves a dark gash in a petal, and slits off a strand that moves
   expect count_along(tab, vec2(16, 33), vec2(20, 33), :dark) > 0
   expect count_along(tab, vec2(28, 76), vec2(35, 76), :green) > 0
 }
+
+fn tap(tab: BrowserTab, at: Vec2) {
+  point_at(tab, at)
+  tab.pointer_down()
+  tab.pointer_up()
+}
+
+test "the dropper hangs over a jar, and its red drops turn yellow water orange" {
+  set_time_limit(3m)
+  tab = open_page()
+  tab.click("Red")
+  for _ in 0..5 { tap(tab, vec2(-6, 88)) }
+  pass_time(tab, 3s)
+  expect shade_at(tab, -6, 64) == :red and shade_at(tab, -4, 91) == :orange
+
+  tab.click("Water")
+  tap(tab, vec2(32, 88))
+  pass_time(tab, 0s)
+  expect tab.is_visible("That jar is full to the top.")
+}

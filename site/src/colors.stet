@@ -1,6 +1,6 @@
 // The colors that dyes make. They mix as a child expects paints to: yellow and blue make green.
 import shading { Rgb, Vec3, rgb, vec3, white }
-import ./sap { Sap }
+import ./sap { Dye, Sap }
 
 // A stain has a number from 0 to 1 for each of red, yellow and blue. Their proportions give its
 // hue, and the greatest gives its depth. That rises ever more slowly, so that the first trace of
@@ -15,6 +15,17 @@ pub fn stain_of(sap: Sap, volume: F32) -> Vec3 {
 pub fn tint(stain: Vec3) -> Rgb {
   depth = max(stain.max_abs_component(), 0.0001)
   hue(stain / depth).map(channel => max(channel, 0.001).pow(depth * (0.25 + depth * 2.4)))
+}
+
+// The color of water that has this stain. Clear water is given a hint of blue, or it wouldn't show.
+pub fn of_water(stain: Vec3) -> Rgb {
+  tint(stain) * rgb(0.45, 0.8, 1).mix(white, min(stain.max_abs_component() * 2, 1))
+}
+
+pub fn of_dropper(dye: Dye?) -> Rgb {
+  var sap = Sap {}
+  if dye is some(color) { sap.add_dye(color, 500) }
+  of_water(stain_of(sap, 100))
 }
 
 // Blends between colors that were chosen by eye. All three dyes together make plum, and not mud.

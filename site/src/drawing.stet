@@ -3,7 +3,8 @@ import browser
 import graphics { Frame, RenderPass }
 import shading { black }
 import ./bloom_drawing
-import ./hand { Hand }
+import ./dropper_drawing
+import ./hand { Hand, dye_in }
 import ./jar_drawing
 import ./room { Scene }
 import ./stem_drawing
@@ -20,5 +21,8 @@ pub fn draw(world: World, hand: Hand, canvas: HTMLCanvasElement) {
     stem_drawing.draw(edit pass, scene, world.plumbing, world.tips, hand.marked_seam(world))
     jar_drawing.draw(edit pass, scene, world.jars, world.plumbing.jars)
     bloom_drawing.draw(edit pass, scene, world.poses, dyes)
+    if hand.aimed_jar(world) is some(jar) {
+      dropper_drawing.draw(edit pass, scene, world.jars[jar], dye_in(hand.tool))
+    }
   })
 }

@@ -2,9 +2,11 @@
 import browser
 import gpu
 import graphics
+import widgets/toasts
 import ./drawing
 import ./hand { Gesture, Hand, Tool, grip_at }
-import ./world { World, step_seconds }
+import ./room { step_seconds }
+import ./world { World }
 
 pub type Cursor = arrow | grab | grabbing | crosshair
 
@@ -52,7 +54,10 @@ task play {
     canvas = @screen else continue
     if @has_gpu != true { continue }
 
-    for gesture in replace(edit @gestures, []) { hand.apply(gesture, edit world) }
+    for gesture in replace(edit @gestures, []) {
+      hand.apply(gesture, edit world) catch refusal { toasts.show(refusal.message) }
+    }
+
     while unspent >= step_seconds {
       world.step()
       unspent -= step_seconds

@@ -1,9 +1,10 @@
 // What the pointer does to the world.
-import shading { Vec2 }
+import shading { Vec2, vec2 }
 import ./jars
 import ./knife
 import ./petal { Spot }
 import ./ribbons
+import ./sap { Dye }
 import ./stem { Seam, Strand }
 import ./tips
 import ./world { World }
@@ -11,6 +12,17 @@ import ./world { World }
 pub table Tool | label: Str | hint: Str {
   move         | "Move"     | "Drag a jar or a strand to change what the flower drinks. Clear water after a color leaves an edge."
   knife        | "Cut"      | "Tap a strand to slit it in two. Or cut across a petal, and watch the dye find a way around."
+  red          | "Red"      | "Tap a jar to add a drop of red. What does it make with yellow?"
+  yellow       | "Yellow"   | "Tap a jar to add a drop of yellow. What does it make with blue?"
+  blue         | "Blue"     | "Tap a jar to add a drop of blue. What does it make with red?"
+  water        | "Water"    | "Tap a jar to top it up with clear water."
+}
+
+pub table dye_in(tool: Tool) -> Dye? {
+  :red    => :red
+  :yellow => :yellow
+  :blue   => :blue
+  else    => none
 }
 
 // Places are in the room's units.
@@ -50,6 +62,13 @@ pub fn Hand.marked_seam(self, world: World) -> Seam? {
   if @tool == :knife and @grip is none { knife.seam_at(world, try @at) } else { none }
 }
 
+// The jar that the dropper is over, if the hand is holding one.
+pub fn Hand.aimed_jar(self, world: World) -> Size? {
+  at = try @at
+  if @tool is not :red | :yellow | :blue | :water or at.y < ribbons.fork_y { return none }
+  jars.under(world.jars, vec2(at.x, max(at.y, jars.mouth_y)))
+}
+
 fn Hand.press(edit self, at: Vec2, edit world: World) {
   @release(edit world)
   @at = at
@@ -59,6 +78,9 @@ fn Hand.press(edit self, at: Vec2, edit world: World) {
       knife.slit(edit world, seam)
     } else {
       @grip = :blade(knife.stroke(edit world, at, at, none))
+    }
+    :red | :yellow | :blue | :water => if @aimed_jar(world) is some(jar) {
+      world.squeeze_dropper(jar, dye_in(@tool))
     }
   }
 }

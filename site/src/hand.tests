@@ -95,7 +95,7 @@ test "however the hand fumbles, strands stay whole and each place has one jar" (
   for fumble in fumbles {
     match fumble {
       :pick_up(tool) => hand.apply(:pick_up(tool), edit world)
-      :press(point) => hand.apply(:press(point.in_room()), edit world)
+      :press(point) => hand.apply(:press(point.in_room()), edit world) catch _ { continue }
       :move(point) => hand.apply(:move(point.in_room()), edit world)
       :release => hand.apply(:release, edit world)
       :wait => world.step()

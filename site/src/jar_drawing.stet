@@ -2,7 +2,7 @@
 import gpu
 import graphics { RenderPass }
 import shading {
-  Quad, Rgb, Rgba, Vec2, abs, black, fract, mix, noise, rgb, saturate, smoothstep, sqrt,
+  Quad, Rgb, Rgba, Vec2, abs, black, fract, mix, noise, rgb, sin, step, smoothstep, sqrt,
   transparent, vec2, white,
 }
 import ./colors
@@ -13,22 +13,39 @@ import ./shapes { box_distance, coverage, paint }
 
 // Jars are seen a little from above, so a circle is this much as high as it's wide.
 const foreshortening: F32 = 0.17
-const clear_water = rgb(0.45, 0.8, 1)
 const glass = rgb(0.7, 0.88, 0.9)
 
-// `strength` runs from 0 for clear water to 1 for the strongest dye.
-data Look { foot: Vec2, level: F32, tilt: F32, color: Rgb, strength: F32, is_dry: Bool }
+const fall_seconds: F32 = 0.25
+
+// `splash` is the time in seconds since the last drop landed, and is negative while that falls.
+data Look {
+  foot: Vec2,
+  level: F32,
+  tilt: F32,
+  is_dry: Bool,
+  water: Rgba,
+  earlier_water: Rgba,
+  drop: Rgb,
+  splash: F32,
+}
 
 fn look_of(jar: Jar, sap: Sap) -> Look {
-  stain = colors.stain_of(sap, F32(sap.water) * 0.22)
   Look {
     foot: jar.foot,
     level: jars.water_level(sap),
     tilt: jar.tilt,
-    color: colors.tint(stain) * clear_water.mix(white, min(stain.max_abs_component() * 2, 1)),
-    strength: stain.max_abs_component(),
     is_dry: sap.water == 0,
+    water: water_color(sap),
+    earlier_water: water_color(jar.splash.before),
+    drop: colors.of_dropper(jar.splash.dye),
+    splash: min(jar.splash.age - fall_seconds, 9),
   }
+}
+
+// The stronger the dye, the less can be seen through it.
+fn water_color(sap: Sap) -> Rgba {
+  stain = colors.stain_of(sap, F32(sap.water) * 0.22)
+  colors.of_water(stain).with_alpha(mix(0.15, 1, stain.max_abs_component()))
 }
 
 pub fn draw(edit pass: RenderPass, scene: Scene, row: [Jar], contents: [Sap]) {
@@ -45,7 +62,7 @@ pub fn draw(edit pass: RenderPass, scene: Scene, row: [Jar], contents: [Sap]) {
     :premultiplied,
     look => Quad.rectangle(
       look.foot - vec2(0, height / 2),
-      vec2(half_width * 2 + 2, height + 4),
+      vec2(half_width * 2 + 2, height + 8),
       0,
     ),
     (pixel, look) => look.color_at(pixel.position_2d() - look.foot, scene),
@@ -59,7 +76,7 @@ fn Look.cast_light(self, at: Vec2, scene: Scene) -> Rgba {
   paint(edit color, black, smoothstep(1, 0.5, (slanted / vec2(7, 3.2)).length()) * 0.5)
   shimmer = 0.7 + 0.5 * noise(slanted * vec2(0.9, 1.6) + scene.time * 0.4)
   pool = smoothstep(1, 0.1, ((slanted - vec2(0, 0.7)) / vec2(4.8, 1.9)).length())
-  paint(edit color, @color * shimmer, if @is_dry { 0 } else { pool * 0.7 })
+  paint(edit color, @water.rgb() * shimmer, if @is_dry { 0 } else { pool * 0.7 })
   color
 }
 
@@ -72,30 +89,41 @@ fn Look.color_at(self, at: Vec2, scene: Scene) -> Rgba {
 
   var color = transparent
   paint(edit color, glass, 0.025 + 0.3 * smoothstep(-0.55, 0, body))
-  paint(edit color, glass * @color, 0.2 * smoothstep(-1.2, -0.9, at.y - bow))
+  paint(edit color, glass * @water.rgb(), 0.2 * smoothstep(-1.2, -0.9, at.y - bow))
   if not @is_dry { @paint_water(edit color, at, bow, scene) }
   paint_glints(edit color, at, radius, bow, scene)
-  color * coverage(body, scene.pixel)
+  color *= coverage(body, scene.pixel)
+  if @splash < 0 { @paint_drop(edit color, at, scene) }
+  color
 }
 
 fn Look.paint_water(self, edit color: Rgba, at: Vec2, bow: F32, scene: Scene) {
-  depth = at.y + @level - at.x * @tilt
+  ripple = sin(abs(at.x) * 2 - @splash * 14) * 0.25 * step(0, @splash) * smoothstep(1.2, 0, @splash)
+  depth = at.y + @level - at.x * @tilt + ripple
   walls = max(abs(at.x) - half_width + 0.4, at.y - bow + 0.9)
   across = at.x / half_width
+  water = @water_at(vec2(at.x, depth))
   glow = 0.95 - 0.55 * across * across - 0.25 * smoothstep(5, 0, depth)
-  paint(
-    edit color,
-    @color * glow,
-    coverage(max(walls, -depth - bow), scene.pixel) * mix(0.15, 1, @strength),
-  )
+  paint(edit color, water.rgb() * glow, coverage(max(walls, -depth - bow), scene.pixel) * water.a)
 
   surface = max(walls, abs(depth) - bow)
   sheen = 0.1 + 0.35 * smoothstep(-0.25, 0, surface)
-  paint(
-    edit color,
-    @color.mix(white, sheen),
-    coverage(surface, scene.pixel) * (sheen + @strength * 0.5),
-  )
+  opacity = coverage(surface, scene.pixel) * (sheen + water.a * 0.5)
+  paint(edit color, water.rgb().mix(white, sheen), opacity)
+}
+
+// A drop billows out from where it landed, and leaves the new color behind it.
+fn Look.water_at(self, from_splash: Vec2) -> Rgba {
+  if @splash < 0 { return @earlier_water }
+  billows = noise(from_splash * 0.7 + noise(from_splash * 0.5 + @splash) * 2.5) * 4
+  reached = smoothstep(0, 2, sqrt(@splash) * 14 - from_splash.length() - billows)
+  @earlier_water.mix(@water.mix(@drop.opaque(), smoothstep(1.6, 0, @splash) * 0.8), reached)
+}
+
+fn Look.paint_drop(self, edit color: Rgba, at: Vec2, scene: Scene) {
+  fallen = (1 + @splash / fall_seconds).powi(2)
+  from_drop = at + vec2(0, mix(jars.drop_height - 0.6, @level, fallen))
+  paint(edit color, @drop, coverage((from_drop * vec2(1, 0.75)).length() - 0.7, scene.pixel))
 }
 
 fn paint_glints(edit color: Rgba, at: Vec2, radius: F32, bow: F32, scene: Scene) {

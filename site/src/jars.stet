@@ -2,7 +2,7 @@
 import shading { Vec2, abs, clamp, vec2 }
 import ./plumbing { Plumbing }
 import ./room
-import ./sap { Sap }
+import ./sap { Dye, Sap }
 
 pub const count = 6
 pub const half_width: F32 = 5.3
@@ -27,6 +27,12 @@ pub table Mix | reds: Int | yellows: Int | blues: Int {
   green       | 0         | 5            | 4
 }
 
+// How far above a jar's foot the dropper is held.
+pub const drop_height = height + 3
+
+// The last thing that was dropped into a jar, `age` seconds ago, and what the jar held before it.
+pub data Splash { dye: Dye? = none, before: Sap = Sap {}, age: F32 = 60 }
+
 // `foot` is the middle of the jar's base. While it's carried, it keeps its place and follows
 // `carried_to`. `tilt` is the slope of the water's surface.
 pub data Jar {
@@ -35,6 +41,7 @@ pub data Jar {
   carried_to: F32? = none,
   tilt: F32 = 0,
   tilt_speed: F32 = 0,
+  splash: Splash = Splash {},
 }
 
 pub fn foot_of(place: Place) -> Vec2 {
@@ -90,6 +97,7 @@ pub fn move(edit jars: [Jar], number: Size, place: Place) {
 
 // A jar that's carried passes in front of the row, and one that's sliding home passes behind it.
 pub fn Jar.step(edit self) {
+  @splash.age += room.step_seconds
   home = foot_of(@place)
   detour = vec2(0, -min(abs(home.x - @foot.x) * 0.2, 2.5))
   goal = if @carried_to is some(x) { vec2(x, home.y + 2.2) } else { home + detour }

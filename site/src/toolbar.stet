@@ -4,8 +4,10 @@ import ./game
 import ./hand { Tool }
 
 table icon_of(tool: Tool) -> icons.Drawing {
-  :move  => icons.hand
-  :knife => icons.slice
+  :move                    => icons.hand
+  :knife                   => icons.slice
+  :red or :yellow or :blue => icons.droplet
+  :water                   => icons.glass_water
 }
 
 pub view Toolbar() {

@@ -1,14 +1,15 @@
 // Everything on the table, and how it moves from one step to the next.
 import ./bloom { Pose }
+import ./dropper
 import ./flower
-import ./jars { Jar, Place }
+import ./jars { Jar, Place, Splash }
 import ./plumbing { Millionths, Plumbing }
 import ./ribbons { Ribbon }
+import ./room { step_seconds }
+import ./sap { Dye }
 import ./stem { Strand }
 import ./tips { Rest, Tip }
 import ./wilting
-
-pub const step_seconds: F32 = 1.0 / 60.0
 
 // `tips` has one for each of the stem's veins, and `drying` has a rate for each cell.
 pub data World {
@@ -42,6 +43,12 @@ pub fn World.ribbons(self) -> List<Ribbon> { ribbons.of_strands(@plumbing, @tips
 
 pub fn World.move_strand(edit self, strand: Strand, rest: Rest) {
   for vein in strand.first..=strand.last { @tips[vein].rest = rest }
+}
+
+pub fn World.squeeze_dropper(edit self, jar: Size, dye: Dye?) {
+  before = @plumbing.jars[jar]
+  @plumbing.pour(jar, dropper.dose(before, dye))
+  @jars[jar].splash = Splash { dye, before, age: 0 }
 }
 
 pub fn World.step(edit self) {
