@@ -25,6 +25,14 @@ canvas { position: absolute; inset: 0; width: 100%; height: 100%; touch-action: 
 .chalk h1 { font-size: 1.7em; }
 .chalk p { margin: 0; color: var(--faint-chalk); }
 .lesson { left: 4cqh; }
+.ledger { right: 4cqh; text-align: right; }
+.ledger h2 { font-size: 1.2em; }
+.ledger p { font-size: 0.8em; }
+.ledger ul { display: inline-grid; gap: 0.15em; margin: 0.4em 0 0; padding: 0; }
+.ledger li { display: flex; justify-content: space-between; gap: 0.8em; margin: 0; font-variant-numeric: tabular-nums; white-space: nowrap; }
+.dye-red { color: color-mix(in srgb, var(--red) 60%, white); }
+.dye-yellow { color: color-mix(in srgb, var(--yellow) 70%, white); }
+.dye-blue { color: color-mix(in srgb, var(--blue) 60%, white); }
 .no-gpu { position: absolute; inset: 45% 1rem auto; text-align: center; font-size: 1.3rem; }
 
 /* This is where room.view_for starts to leave space above the flower. */
@@ -32,6 +40,7 @@ canvas { position: absolute; inset: 0; width: 100%; height: 100%; touch-action: 
   .chalk { top: 2cqh; width: 45cqw; font-size: clamp(11px, min(1.9cqh, 3cqw), 24px); }
   .chalk h1 { font-size: 1.4em; }
   .lesson { left: 4cqw; }
+  .ledger { right: 4cqw; }
 }
 
 /* The toolbar is the front of the table. */

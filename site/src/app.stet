@@ -2,6 +2,7 @@
 import browser
 import shading { Vec2, vec2 }
 import widgets/toasts
+import ./board { Ledger, Lesson }
 import ./game
 import ./room
 import ./toolbar { Toolbar }
@@ -10,10 +11,8 @@ view Page() {
   <main class="dark">
     <div class="stage">
       <Picture/>
-      <section class="chalk lesson">
-        <h1>"Carnations Drinking Dye"</h1>
-        <p role="status">{game.tool.hint}</p>
-      </section>
+      <Lesson/>
+      <Ledger/>
       if game.has_gpu == false { <p class="no-gpu">"This page needs WebGPU."</p> }
     </div>
     <Toolbar/>

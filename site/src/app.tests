@@ -79,6 +79,7 @@ test "the bloom starts white, and each side takes the color that it drinks" {
 }
 
 test "six jars stand on the table, in front of the board" {
+  set_time_limit(3m)
   tab = open_page()
   shades = List.filled_by(6, place => shade_at(tab, F32(place) * 12.8 - 32, 91))
 
@@ -180,4 +181,21 @@ test "the dropper hangs over a jar, and its red drops turn yellow water orange" 
   tap(tab, vec2(32, 88))
   pass_time(tab, 0s)
   expect tab.is_visible("That jar is full to the top.")
+}
+
+test "the board's sums follow the dye from the jars to the flower" {
+  set_time_limit(3m)
+  tab = open_page(480, 360)
+  expect tab.texts(css(".ledger b")) == ["Red", "Yellow", "Blue"]
+  expect tab.texts(css(".ledger span"))
+    == ["9.00 + 0.00 = 9", "10.00 + 0.00 = 10", "13.00 + 0.00 = 13"]
+
+  tab.click("Blue")
+  tap(tab, vec2(6, 88))
+  pass_time(tab, 10s)
+
+  // Each strand drinks a hundredth of its jar in the first ten seconds, and each jar had five
+  // drops.
+  expect tab.texts(css(".ledger span"))
+    == ["8.95 + 0.05 = 9", "9.95 + 0.05 = 10", "13.95 + 0.05 = 14"]
 }

@@ -5,13 +5,17 @@ import graphics
 import widgets/toasts
 import ./drawing
 import ./hand { Gesture, Hand, Tool, grip_at }
+import ./ledger { Tally }
 import ./room { step_seconds }
+import ./sap { Dye }
 import ./world { World }
 
 pub type Cursor = arrow | grab | grabbing | crosshair
 
 pub var has_gpu: Bool? = none
 pub var tool = Tool.move
+pub var advice = ""
+pub var tallies: List<Tally> = []
 pub var cursor = Cursor.arrow
 
 var screen: HTMLCanvasElement? = none
@@ -63,14 +67,39 @@ task play {
       unspent -= step_seconds
     }
 
-    @cursor = cursor_for(hand, world)
+    report(world, hand)
     graphics.resize_to_display(canvas)
     drawing.draw(world, hand, canvas)
   }
+}
+
+// Copies what the page's own elements show into vars.
+fn report(world: World, hand: Hand) {
+  @cursor = cursor_for(hand, world)
+  @advice = advice_for(hand, world)
+  @tallies = Dye.all.map(dye => ledger.tally(world.plumbing, dye))
+}
+
+fn advice_for(hand: Hand, world: World) -> Text {
+  if world.has_drunk_a_jar_dry() {
+    return "A jar has run dry! Choose Water, and tap the jar to fill it."
+  }
+
+  hand.tool.hint
 }
 
 fn cursor_for(hand: Hand, world: World) -> Cursor {
   if hand.tool != :move { return :crosshair }
   if hand.grip is not none { return :grabbing }
   if hand.at is some(at) and grip_at(world, at) is not none { :grab } else { :arrow }
+}
+
+test "the board says so when a strand has drunk its jar dry" {
+  set_time_limit(2m)
+  var world = World(1, [1; 6])
+  expect advice_for(Hand(), world).starts_with("Drag a jar")
+  while world.plumbing.jars[1].water > 0 { world.step() }
+  expect advice_for(Hand(), world).starts_with("A jar has run dry!")
+  expect ledger.tally(world.plumbing, :red)
+    == Tally { dye: :red, in_jars: 400, in_flower: 500, added: 900 }
 }

@@ -39,6 +39,10 @@ pub fn World.new(seed: Int, places: [Place; stem.vein_count] = [1, 1, 2, 2, 4, 4
 // The jar that each vein is drinking from.
 pub fn World.sources(self) -> List<Size?> { @tips.map(tip => tip.source(@jars)) }
 
+pub fn World.has_drunk_a_jar_dry(self) -> Bool {
+  @sources().any(source => source is some(jar) and @plumbing.jars[jar].water == 0)
+}
+
 pub fn World.ribbons(self) -> List<Ribbon> { ribbons.of_strands(@plumbing, @tips) }
 
 pub fn World.move_strand(edit self, strand: Strand, rest: Rest) {
