@@ -199,3 +199,21 @@ test "the board's sums follow the dye from the jars to the flower" {
   expect tab.texts(css(".ledger span"))
     == ["8.95 + 0.05 = 9", "9.95 + 0.05 = 10", "13.95 + 0.05 = 14"]
 }
+
+test "the lamp and the fan are drawn where they're dragged, and light up their buttons" {
+  set_time_limit(3m)
+  tab = open_page()
+  expect shade_at(tab, 54, 39) == :orange and shade_at(tab, -59, 50) == :green
+  expect shade_at(tab, 43, 37) == :dark
+
+  tab.click("Lamp")
+  pass_time(tab, 1s)
+  expect shade_at(tab, 43, 37) is :yellow | :orange
+  expect [tab.attribute("Fan", "aria-pressed"), tab.attribute("Lamp", "aria-pressed")]
+    == ["false", "true"]
+
+  drag(tab, vec2(-53, 48), vec2(-50, 32.5))
+  pass_time(tab, 1s)
+  expect shade_at(tab, -56, 33) == :green and shade_at(tab, -53, 48) == :dark
+  expect tab.attribute("Fan", "aria-pressed") == "true"
+}

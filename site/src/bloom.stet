@@ -22,7 +22,17 @@ const rings = [
 pub const petal_count: Size = rings.sum(ring => ring.count)
 
 // `quirk` is a random number that makes each petal's ruffles its own. `wilt` runs from 0 to 1.
-pub data Pose { root: Vec2, heading: F32, length: F32, spread: F32, quirk: F32, wilt: F32 = 0 }
+// Moving air pushes the rim aside by `sway`, and sends the ruffles along by `flutter`.
+pub data Pose {
+  root: Vec2,
+  heading: F32,
+  length: F32,
+  spread: F32,
+  quirk: F32,
+  wilt: F32 = 0,
+  sway: Vec2 = Vec2.zero(),
+  flutter: F32 = 0,
+}
 
 pub fn arrange(seed: Int) -> List<Pose> {
   var poses = List<Pose>()
@@ -72,7 +82,7 @@ pub fn grid_place(across: F32, along: F32) -> Vec2 {
 
 // The angle of the wave that ruffles a petal from side to side.
 pub fn Pose.ruffle(self, across: F32) -> F32 {
-  across * (3.5 + @length * 0.1) + @quirk + sin(across * 3.1 + @quirk * 3) * 1.5
+  across * (3.5 + @length * 0.1) + @quirk + @flutter + sin(across * 3.1 + @quirk * 3) * 1.5
 }
 
 // Where a place on the petal is in the room. A wilting petal folds up, shrinks and flops down.
@@ -89,7 +99,19 @@ pub fn Pose.point(self, across: F32, along: F32) -> Vec2 {
 
   // The bloom is tipped back a little, so the petals that point down look shorter.
   tipped = vec2(flat.x, flat.y * mix(0.92, 0.66, smoothstep(-0.6, 0.6, flat.y / @length)))
-  @root + tipped + vec2(0, @wilt * looseness * @length * 0.3)
+  @root + tipped + (@sway + vec2(0, @wilt * @length * 0.3)) * looseness
+}
+
+pub fn Pose.middle_of(self, spot: Spot) -> Vec2 {
+  @point(across_of(spot.column), along_of(F32(spot.row) + 0.5))
+}
+
+// A petal stirs a little even in still air. `wind` is at most 1 long.
+pub fn Pose.stir(edit self, wind: Vec2, time: F32) {
+  gust = sin(time * 11 + @quirk) * 0.6 + sin(time * 17.3 + @quirk * 2) * 0.4
+  breath = direction(time * 0.6 + @quirk) * 0.006
+  @sway = (wind * (0.045 + gust * 0.025) + breath) * @length
+  @flutter = gust * wind.length() * 0.7
 }
 
 // The cell of the uppermost petal here whose inner side is nearest to this point.

@@ -6,6 +6,7 @@ import shading {
   Rgb, Rgba, Vec2, abs, clamp, cos, floor, fract, mix, noise, rgb, rgba, round, sin, smoothstep,
   vec2, white,
 }
+import ./air { Air }
 import ./bloom { Pose }
 import ./cell { Cell }
 import ./colors
@@ -46,7 +47,7 @@ fn pixel_for(cell: Cell, pale: F32) -> u32 {
 }
 
 // Each petal is drawn twice: first as the soft shadow that it casts on those behind it.
-pub fn draw(edit pass: RenderPass, scene: Scene, poses: [Pose], dyes: Texture) {
+pub fn draw(edit pass: RenderPass, scene: Scene, poses: [Pose], dyes: Texture, air: Air) {
   petals = gpu.Buffer.of(poses)
   pass.draw(
     :triangles,
@@ -56,18 +57,20 @@ pub fn draw(edit pass: RenderPass, scene: Scene, poses: [Pose], dyes: Texture) {
     (corner, layer) => {
       pose = petals.items()[layer / 2]
       place = sheet_corner(corner) * (if layer % 2 == 0 { shadow_reach(pose) } else { vec2(1, 1) })
-      (scene.view.project(pose.point(place.x, place.y)), place)
+      at = pose.point(place.x, place.y)
+      (scene.view.project(at), (place, air.heat_at(at)))
     },
-    (pixel, place, layer) => {
+    (pixel, (place, heat), layer) => {
       pose = petals.items()[layer / 2]
       tissue = tissue_at(dyes, layer / 2, place)
       gash = gash_depth(dyes, layer / 2, pose, place)
       edge = edge_distance(pose, place)
       inside = coverage(edge, pixel.derivative(_ => edge).length() * 1.2 + 0.001)
       if layer % 2 == 0 { return shadow(pose, place, tissue) }
-      surface(pose, place, tissue, edge)
-        .mix(wound, coverage(-gash, scene.pixel))
-        .with_alpha(inside * smoothstep(0.02, 0.25, place.y))
+      (surface(pose, place, tissue, edge) * white.mix(rgb(1.45, 1.22, 0.9), heat)).mix(
+        wound,
+        coverage(-gash, scene.pixel),
+      ).with_alpha(inside * smoothstep(0.02, 0.25, place.y))
     },
   )
 }

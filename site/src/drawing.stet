@@ -2,6 +2,7 @@
 import browser
 import graphics { Frame, RenderPass }
 import shading { black }
+import ./air_drawing
 import ./bloom_drawing
 import ./dropper_drawing
 import ./hand { Hand, dye_in }
@@ -12,15 +13,17 @@ import ./world { World }
 
 pub fn draw(world: World, hand: Hand, canvas: HTMLCanvasElement) {
   frame = Frame.new(canvas)
-  view = room.view_for(F32(frame.width) / F32(frame.height))
-  scene = Scene { view, pixel: view.size.y / F32(frame.height), time: F32(world.time) }
+  view = world.shown
+  scene = Scene { view, pixel: view.size.y / F32(frame.height), time: world.time() }
   dyes = bloom_drawing.dye_map(world.plumbing)
   frame.render_to_screen(black, (edit pass) => {
     pass.camera = scene.view
     pass.fill(pixel => room.backdrop(pixel.position_2d(), scene))
+    air_drawing.draw_appliances(edit pass, scene, world.air)
     stem_drawing.draw(edit pass, scene, world.plumbing, world.tips, hand.marked_seam(world))
     jar_drawing.draw(edit pass, scene, world.jars, world.plumbing.jars)
-    bloom_drawing.draw(edit pass, scene, world.poses, dyes)
+    bloom_drawing.draw(edit pass, scene, world.poses, dyes, world.air)
+    air_drawing.draw_draft_and_beam(edit pass, scene, world.air)
     if hand.aimed_jar(world) is some(jar) {
       dropper_drawing.draw(edit pass, scene, world.jars[jar], dye_in(hand.tool))
     }

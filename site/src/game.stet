@@ -3,6 +3,7 @@ import browser
 import gpu
 import graphics
 import widgets/toasts
+import ./air { Kind }
 import ./drawing
 import ./hand { Gesture, Hand, Tool, grip_at }
 import ./ledger { Tally }
@@ -16,6 +17,7 @@ pub var has_gpu: Bool? = none
 pub var tool = Tool.move
 pub var advice = ""
 pub var tallies: List<Tally> = []
+pub var switched_on: List<Kind> = []
 pub var cursor = Cursor.arrow
 
 var screen: HTMLCanvasElement? = none
@@ -58,6 +60,8 @@ task play {
     canvas = @screen else continue
     if @has_gpu != true { continue }
 
+    graphics.resize_to_display(canvas)
+    world.resize(F32(max(canvas.width, 1)) / F32(max(canvas.height, 1)))
     for gesture in replace(edit @gestures, []) {
       hand.apply(gesture, edit world) catch refusal { toasts.show(refusal.message) }
     }
@@ -68,7 +72,6 @@ task play {
     }
 
     report(world, hand)
-    graphics.resize_to_display(canvas)
     drawing.draw(world, hand, canvas)
   }
 }
@@ -77,6 +80,7 @@ task play {
 fn report(world: World, hand: Hand) {
   @cursor = cursor_for(hand, world)
   @advice = advice_for(hand, world)
+  @switched_on = Kind.all.filter(kind => world.air.appliance(kind).is_on)
   @tallies = Dye.all.map(dye => ledger.tally(world.plumbing, dye))
 }
 

@@ -1,5 +1,6 @@
 // What the pointer does to the world.
 import shading { Vec2, vec2 }
+import ./air { Kind }
 import ./jars
 import ./knife
 import ./petal { Spot }
@@ -10,7 +11,7 @@ import ./tips
 import ./world { World }
 
 pub table Tool | label: Str | hint: Str {
-  move         | "Move"     | "Drag a jar or a strand to change what the flower drinks. Clear water after a color leaves an edge."
+  move         | "Move"     | "Drag a jar or a strand to change what the flower drinks. Drag the fan or the lamp to make it thirstier."
   knife        | "Cut"      | "Tap a strand to slit it in two. Or cut across a petal, and watch the dye find a way around."
   red          | "Red"      | "Tap a jar to add a drop of red. What does it make with yellow?"
   yellow       | "Yellow"   | "Tap a jar to add a drop of yellow. What does it make with blue?"
@@ -26,15 +27,17 @@ pub table dye_in(tool: Tool) -> Dye? {
 }
 
 // Places are in the room's units.
-pub type Gesture = pick_up(Tool) | press(Vec2) | move(Vec2) | release
+pub type Gesture = pick_up(Tool) | switch(Kind) | press(Vec2) | move(Vec2) | release
 
-// A blade remembers the last spot that it cut.
-pub type Grip = jar(Size) | strand(Strand) | blade(Spot?)
+// A blade remembers the last spot that it cut, and an appliance where its head is from the pointer.
+pub type Grip = jar(Size) | strand(Strand) | blade(Spot?) | appliance(Kind, offset: Vec2)
 
+// `tapped_at` is where the pointer went down, until it has moved far enough to count as a drag.
 pub type Hand {
   pub readonly tool: Tool = :move,
   pub readonly at: Vec2? = none,
   pub readonly grip: Grip? = none,
+  tapped_at: Vec2? = none,
 }
 
 pub fn Hand.new() -> Hand { Hand {} }
@@ -45,6 +48,7 @@ pub fn Hand.apply(edit self, gesture: Gesture, edit world: World) {
       @release(edit world)
       @tool = tool
     }
+    :switch(kind) => world.air.switch(kind)
     :press(at) => @press(at, edit world)
     :move(at) => @move(at, edit world)
     :release => @release(edit world)
@@ -53,8 +57,18 @@ pub fn Hand.apply(edit self, gesture: Gesture, edit world: World) {
 
 // What a press here would take hold of. A strand is out of reach where it's inside a jar.
 pub fn grip_at(world: World, at: Vec2) -> Grip? {
+  if appliance_at(world, at) is some(grip) { return grip }
   if jars.under(world.jars, at) is some(number) { return :jar(number) }
   :strand((try ribbons.under(world.ribbons(), at)).strand)
+}
+
+fn appliance_at(world: World, at: Vec2) -> Grip? {
+  for kind in [Kind.lamp, Kind.fan] {
+    offset = world.air.appliance(kind).head - at
+    if offset.length() < air.head_radius + 1 { return :appliance(kind, offset) }
+  }
+
+  none
 }
 
 // The seam that a press would slit now.
@@ -71,7 +85,11 @@ pub fn Hand.aimed_jar(self, world: World) -> Size? {
 
 fn Hand.press(edit self, at: Vec2, edit world: World) {
   @release(edit world)
-  @at = at
+  (@at, @tapped_at) = (at, at)
+
+  // The fan and the lamp answer to any tool.
+  @grip = appliance_at(world, at)
+  if @grip is not none { return }
   match @tool {
     :move => @grip = grip_at(world, at)
     :knife => if knife.seam_at(world, at) is some(seam) {
@@ -88,10 +106,16 @@ fn Hand.press(edit self, at: Vec2, edit world: World) {
 fn Hand.move(edit self, at: Vec2, edit world: World) {
   from = replace(edit @at, at) else at
   grip = @grip else return
+  if @tapped_at is some(start) and (at - start).length() < 1 { return }
+  @tapped_at = none
   match grip {
     :jar(number) => world.jars[number].carry_to(at.x)
     :strand(strand) => world.move_strand(strand, :in_air(at))
     :blade(latest) => @grip = :blade(knife.stroke(edit world, from, at, latest))
+    :appliance(kind, offset) => {
+      world.move_appliance(kind, at + offset)
+      world.air.appliance(kind).is_on = true
+    }
   }
 }
 
@@ -103,5 +127,6 @@ fn Hand.release(edit self, edit world: World) {
       world.move_strand(strand, tips.rest_for(at))
     }
     :blade(_) => {}
+    :appliance(kind, _) => if @tapped_at is not none { world.air.switch(kind) }
   }
 }

@@ -83,6 +83,29 @@ test "the knife does nothing to the board" {
   expect world == World(1)
 }
 
+test "a tap switches an appliance, even with a shaky finger, and a drag leaves it on" {
+  var world = World(1)
+  drag(edit world, vec2(53, 38), vec2(53.4, 38), tool: each(Tool.all))
+  expect world.air.lamp.is_on and not world.air.fan.is_on
+  drag(edit world, vec2(55, 38), vec2(47, 30))
+  expect world.air.lamp.is_on and (world.air.lamp.head - vec2(45, 30)).length() < 0.01
+  drag(edit world, vec2(45, 30), vec2(45, 30.4))
+  expect not world.air.lamp.is_on
+}
+
+fn drunk_from(world: World, jar: Int) -> Int { jars.capacity - world.plumbing.jars[jar].water }
+
+test "the fan and the lamp each make the near side drink faster, and hardly touch the far side" {
+  (kind, near_jar, far_jar) = each((Kind.fan, 1, 4), (Kind.lamp, 4, 1))
+  var still = World(1), world = World(1)
+  world.air.switch(kind)
+  run(edit still, 20)
+  run(edit world, 20)
+  gain = drunk_from(world, near_jar) - drunk_from(still, near_jar)
+  expect gain > drunk_from(still, near_jar) / 2
+  expect drunk_from(world, far_jar) - drunk_from(still, far_jar) < gain / 2
+}
+
 data Point { x: i8, y: u8 }
 type Fumble = pick_up(Tool) | press(Point) | move(Point) | release | wait
 

@@ -23,6 +23,20 @@ pub view Toolbar() {
         />
       }
     </div>
+    <div role="group" aria-label="Switches">
+      <ToolButton
+        icon={icons.fan}
+        label="Fan"
+        aria-pressed={game.switched_on.has(:fan)}
+        on.click={game.send(:switch(:fan))}
+      />
+      <ToolButton
+        icon={icons.lamp_desk}
+        label="Lamp"
+        aria-pressed={game.switched_on.has(:lamp)}
+        on.click={game.send(:switch(:lamp))}
+      />
+    </div>
   </div>
 }
 

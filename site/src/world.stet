@@ -1,8 +1,11 @@
 // Everything on the table, and how it moves from one step to the next.
+import shading { Camera2d, Vec2 }
+import ./air { Air, Kind }
 import ./bloom { Pose }
 import ./dropper
 import ./flower
 import ./jars { Jar, Place, Splash }
+import ./petal { Spot }
 import ./plumbing { Millionths, Plumbing }
 import ./ribbons { Ribbon }
 import ./room { step_seconds }
@@ -11,14 +14,17 @@ import ./stem { Strand }
 import ./tips { Rest, Tip }
 import ./wilting
 
-// `tips` has one for each of the stem's veins, and `drying` has a rate for each cell.
+// `tips` has one for each of the stem's veins, and `drying` has a rate for each cell. `shown` is
+// the part of the room that's in the window.
 pub data World {
   plumbing: Plumbing,
   poses: List<Pose>,
   jars: List<Jar>,
   tips: List<Tip>,
   drying: List<Millionths>,
-  time: F64 = 0.0,
+  air: Air = Air {},
+  shown: Camera2d = room.view_for(1.6),
+  steps: Int = 0,
 }
 
 // A white flower, with each vein standing at one of these places. The stem is slit where they
@@ -55,10 +61,40 @@ pub fn World.squeeze_dropper(edit self, jar: Size, dye: Dye?) {
   @jars[jar].splash = Splash { dye, before, age: 0 }
 }
 
+pub fn World.move_appliance(edit self, kind: Kind, to: Vec2) {
+  @air.appliance(kind).move_to(to, @shown)
+}
+
+// `aspect` is the window's width over its height.
+pub fn World.resize(edit self, aspect: F32) {
+  if room.view_for(aspect) == @shown { return }
+  @shown = room.view_for(aspect)
+  for kind in Kind.all { @move_appliance(kind, @air.appliance(kind).head) }
+}
+
+// The clock for animations, in seconds. It starts again each hour, before an F32 gets too coarse.
+pub fn World.time(self) -> F32 { F32(@steps % 216_000) * step_seconds }
+
 pub fn World.step(edit self) {
-  @time += step_seconds
+  @steps += 1
+  @air.step()
   for edit jar in @jars { jar.step() }
   for edit tip in @tips { tip.step(@jars) }
   flower.step(edit @plumbing, @sources(), @drying)
-  for number, edit pose in @poses { pose.wilt = F32(wilting.wilt_of(@plumbing, number)) / 1000 }
+  time = @time()
+  for number, edit pose in @poses {
+    pose.wilt = F32(wilting.wilt_of(@plumbing, number)) / 1000
+    pose.stir(@air.fan.aim() * @air.wind_at(pose.point(0, 0.9)), time)
+  }
+
+  // The air changes slowly, so the petals take turns to have it measured.
+  @expose(@steps % @poses.size)
+}
+
+fn World.expose(edit self, number: Int) {
+  for k in 0..petal.cell_count {
+    spot = Spot.numbered(number * petal.cell_count + k)
+    at = @poses[number].middle_of(spot)
+    @drying[spot.cell()] = @air.drying_at(at, petal.openness(spot.column, spot.row))
+  }
 }
