@@ -217,3 +217,15 @@ test "the lamp and the fan are drawn where they're dragged, and light up their b
   expect shade_at(tab, -56, 33) == :green and shade_at(tab, -53, 48) == :dark
   expect tab.attribute("Fan", "aria-pressed") == "true"
 }
+
+fn brightness_above_bloom(tab: BrowserTab) -> Int {
+  List.filled_by(20, k => color_at(tab, vec2(F32(k) * 1.5 - 15, 5))).sum(color => color.r)
+}
+
+test "mist rises from the bloom" {
+  set_time_limit(3m)
+  tab = open_page()
+  at_first = brightness_above_bloom(tab)
+  pass_time(tab, 9s)
+  expect brightness_above_bloom(tab) > at_first + 40
+}

@@ -9,6 +9,7 @@ import ./hand { Hand, dye_in }
 import ./jar_drawing
 import ./room { Scene }
 import ./stem_drawing
+import ./vapor
 import ./world { World }
 
 pub fn draw(world: World, hand: Hand, canvas: HTMLCanvasElement) {
@@ -24,6 +25,7 @@ pub fn draw(world: World, hand: Hand, canvas: HTMLCanvasElement) {
     jar_drawing.draw(edit pass, scene, world.jars, world.plumbing.jars)
     bloom_drawing.draw(edit pass, scene, world.poses, dyes, world.air)
     air_drawing.draw_draft_and_beam(edit pass, scene, world.air)
+    vapor.draw(edit pass, world.wisps)
     if hand.aimed_jar(world) is some(jar) {
       dropper_drawing.draw(edit pass, scene, world.jars[jar], dye_in(hand.tool))
     }

@@ -12,6 +12,7 @@ import ./room { step_seconds }
 import ./sap { Dye }
 import ./stem { Strand }
 import ./tips { Rest, Tip }
+import ./vapor { Wisp }
 import ./wilting
 
 // `tips` has one for each of the stem's veins, and `drying` has a rate for each cell. `shown` is
@@ -23,6 +24,7 @@ pub data World {
   tips: List<Tip>,
   drying: List<Millionths>,
   air: Air = Air {},
+  wisps: List<Wisp> = [],
   shown: Camera2d = room.view_for(1.6),
   steps: Int = 0,
 }
@@ -81,14 +83,20 @@ pub fn World.step(edit self) {
   for edit jar in @jars { jar.step() }
   for edit tip in @tips { tip.step(@jars) }
   flower.step(edit @plumbing, @sources(), @drying)
+  @move_petals()
+  vapor.drift(edit @wisps, @air, @time())
+  @wisps += vapor.rising_from(@plumbing, @poses, @drying, @steps)
+
+  // The air changes slowly, so the petals take turns to have it measured.
+  @expose(@steps % @poses.size)
+}
+
+fn World.move_petals(edit self) {
   time = @time()
   for number, edit pose in @poses {
     pose.wilt = F32(wilting.wilt_of(@plumbing, number)) / 1000
     pose.stir(@air.fan.aim() * @air.wind_at(pose.point(0, 0.9)), time)
   }
-
-  // The air changes slowly, so the petals take turns to have it measured.
-  @expose(@steps % @poses.size)
 }
 
 fn World.expose(edit self, number: Int) {
