@@ -194,10 +194,10 @@ test "the board's sums follow the dye from the jars to the flower" {
   tap(tab, vec2(6, 88))
   pass_time(tab, 10s)
 
-  // Each strand drinks a hundredth of its jar in the first ten seconds, and each jar had five
+  // Each strand drinks a sixtieth of its jar in the first ten seconds, and each jar had five
   // drops.
   expect tab.texts(css(".ledger span"))
-    == ["8.95 + 0.05 = 9", "9.95 + 0.05 = 10", "13.95 + 0.05 = 14"]
+    == ["8.92 + 0.08 = 9", "9.92 + 0.08 = 10", "13.92 + 0.08 = 14"]
 }
 
 test "the lamp and the fan are drawn where they're dragged, and light up their buttons" {

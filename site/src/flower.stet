@@ -11,6 +11,9 @@ pub fn grow(jar_count: u8, petal_count: Size, feeder: fn(Int, Int) -> Vein) -> P
   var plumbing = Plumbing(jar_count)
   stem.grow(edit plumbing)
   for number in 0..petal_count { petal.grow(edit plumbing, column => feeder(number, column)) }
+
+  // A flower comes from the shop a little thirsty, so its first drink races up the stem.
+  plumbing.evaporate(List.filled(plumbing.cells.size, 220_000))
   plumbing
 }
 

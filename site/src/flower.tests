@@ -63,7 +63,7 @@ test "each half of a slit stem takes its own dye to its own petals" {
 
 test "dye runs up the veins ahead of the tissue between them" {
   var plumbing = six_petals()
-  stand(edit plumbing, red_jar, red_jar, 30)
+  while sap_at(plumbing, 5, 4).red < 50_000 { stand(edit plumbing, red_jar, red_jar, 1) }
   expect sap_at(plumbing, 5, 4).red > sap_at(plumbing, 4, 4).red * 3 > 0
 }
 
