@@ -27,13 +27,13 @@ view Picture() {
   fn press(event: PointerEvent) {
     if event.button != 0 or is_another_finger(event) { return }
     @finger = event.id
-    game.send(:press(place_of(event)))
+    game.make(:press(place_of(event)))
   }
 
   fn release(event: PointerEvent) {
     if is_another_finger(event) { return }
     @finger = none
-    game.send(:release)
+    game.make(:release)
   }
 
   fn is_another_finger(event: PointerEvent) -> Bool { @finger is some(id) and id != event.id }
@@ -44,7 +44,7 @@ view Picture() {
     aria-label="A white carnation, whose stem is split between jars of dye"
     on.mount={game.draw_on(element)}
     on.pointerdown={press(event)}
-    on.pointermove={if not is_another_finger(event) { game.send(:move(place_of(event))) }}
+    on.pointermove={if not is_another_finger(event) { game.make(:move(place_of(event))) }}
     on.pointerup={release(event)}
     on.pointercancel={release(event)}
   ></canvas>

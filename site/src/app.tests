@@ -154,6 +154,7 @@ test "the knife leaves a dark gash in a petal, and slits off a strand that moves
   expect count_along(tab, vec2(28, 76), vec2(35, 76), :green) == 0
 
   tab.click("Cut")
+  pass_time(tab, 0s)
   expect tab.attribute("Cut", "aria-pressed") == "true"
   expect tab.has_text(css(".lesson p"), "Tap a strand to slit it in two.")
   drag(tab, vec2(18, 32), vec2(18, 34))
@@ -228,4 +229,22 @@ test "mist rises from the bloom" {
   at_first = brightness_above_bloom(tab)
   pass_time(tab, 9s)
   expect brightness_above_bloom(tab) > at_first + 40
+}
+
+test "an experiment from the menu moves the jars, and Faster hurries it along" {
+  set_time_limit(3m)
+  tab = open_page()
+  tab.click("Show me")
+  tab.click("Painted edges")
+  pass_time(tab, 2s)
+  expect tab.texts(css(".lesson p")) == ["Give the flower one short drink of violet."]
+  expect shade_at(tab, 9, 91) == :violet
+
+  tab.click("Faster")
+  tab.set_gpu_drawing(false)
+  tab.set_frame_rate(60)
+  wait(1500ms)
+  expect tab.texts(css(".lesson p")) == ["Give the flower one short drink of violet."]
+  wait(1s)
+  expect tab.texts(css(".lesson p")) == ["Now chase the color with clear water."]
 }

@@ -7,7 +7,8 @@ import ./shapes { coverage }
 const table_top: F32 = 88
 pub const standing_y: F32 = 95.5
 
-pub const step_seconds: F32 = 1.0 / 60.0
+pub const steps_per_second = 60
+pub const step_seconds: F32 = 1 / F32(steps_per_second)
 
 // What every shader needs to know about this frame. `pixel` is a pixel's size in the room's units.
 pub data Scene { view: Camera2d, pixel: F32, time: F32 }

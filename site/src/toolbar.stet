@@ -1,5 +1,7 @@
 // The buttons along the table's edge.
 import icons { Icon }
+import widgets/menus
+import ./experiments { Experiment }
 import ./game
 import ./hand { Tool }
 
@@ -19,7 +21,7 @@ pub view Toolbar() {
           label={tool.label}
           class="tool-{tool.name}"
           aria-pressed={game.tool == tool}
-          on.click={game.choose(tool)}
+          on.click={game.make(:pick_up(tool))}
         />
       }
     </div>
@@ -28,16 +30,35 @@ pub view Toolbar() {
         icon={icons.fan}
         label="Fan"
         aria-pressed={game.switched_on.has(:fan)}
-        on.click={game.send(:switch(:fan))}
+        on.click={game.make(:switch(:fan))}
       />
       <ToolButton
         icon={icons.lamp_desk}
         label="Lamp"
         aria-pressed={game.switched_on.has(:lamp)}
-        on.click={game.send(:switch(:lamp))}
+        on.click={game.make(:switch(:lamp))}
+      />
+      <ToolButton
+        icon={icons.fast_forward}
+        label="Faster"
+        aria-pressed={game.is_hurried}
+        on.click={game.switch_speed()}
       />
     </div>
+    <div role="group" aria-label="Start over">
+      <ExperimentMenu/>
+      <ToolButton icon={icons.flower_2} label="New flower" on.click={game.send(:new_flower)}/>
+    </div>
   </div>
+}
+
+view ExperimentMenu() {
+  <menus.Menu>
+    view label() { <Icon name={icons.flask_conical}/> "Show me" }
+    for experiment in Experiment.all {
+      <menus.MenuItem on.click={game.send(:start(experiment))}>{experiment.label}</menus.MenuItem>
+    }
+  </menus.Menu>
 }
 
 view ToolButton(icon: icons.Drawing, label: Str, ...button) {

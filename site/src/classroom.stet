@@ -1,0 +1,61 @@
+// One visit to the page: the flower on the table, the hand, and any experiment that's running.
+import ./experiments { Cue, Experiment, starting_place }
+import ./hand { Gesture, Hand }
+import ./room { steps_per_second }
+import ./stem
+import ./world { World }
+
+// An experiment's last words stay on the board for this many seconds.
+const closing_seconds = 15
+
+pub type Input = gesture(Gesture) | new_flower | start(Experiment)
+
+pub type Classroom {
+  pub world: World,
+  pub readonly hand: Hand = Hand(),
+  experiment: Experiment? = none,
+  flower_count: Int = 1,
+}
+
+// The first flower is already slit and standing in dye, so there's something to watch at once.
+pub fn Classroom.new() -> Classroom { Classroom { world: World(1) } }
+
+pub fn Classroom.apply(edit self, input: Input) {
+  match input {
+    :gesture(gesture) => @hand.apply(gesture, edit @world)
+    :new_flower => @start_over(none)
+    :start(experiment) => @start_over(experiment)
+  }
+}
+
+// Brings a whole white flower and fresh jars. With no experiment, the knife is ready to slit it.
+fn Classroom.start_over(edit self, experiment: Experiment?) {
+  @hand.apply(:pick_up(if experiment is none { :knife } else { :move }), edit @world)
+  @flower_count += 1
+  @world = World(@flower_count, [starting_place; stem.vein_count])
+  @experiment = experiment
+}
+
+pub fn Classroom.step(edit self) {
+  if @latest_cue() is some(cue) and cue.second * steps_per_second == @world.steps {
+    cue.perform(edit @world)
+  }
+
+  @world.step()
+}
+
+fn Classroom.latest_cue(self) -> Cue? {
+  (cues, second) = (experiments.cues(try @experiment), @world.steps / steps_per_second)
+  if second >= (try cues.last()).second + closing_seconds { return none }
+  cues.last_where(cue => cue.second <= second)
+}
+
+// What the board says under its title.
+pub fn Classroom.advice(self) -> Text {
+  if @world.has_drunk_a_jar_dry() {
+    return "A jar has run dry! Choose Water, and tap the jar to fill it."
+  }
+
+  if @latest_cue() is some(cue) { return cue.caption }
+  @hand.tool.hint
+}

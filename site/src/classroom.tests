@@ -1,0 +1,67 @@
+import ./ledger { Tally }
+import ./petal { Spot }
+import ./sap { Dye, Sap }
+
+fn run(edit classroom: Classroom, seconds: Int) {
+  for _ in 0..seconds * 60 { classroom.step() }
+}
+
+fn after(experiment: Experiment, seconds: Int) -> Classroom {
+  var classroom = Classroom()
+  classroom.apply(:start(experiment))
+  run(edit classroom, seconds)
+  classroom
+}
+
+// What's in this cell of every petal, all together.
+fn sap_at(classroom: Classroom, column: Int, row: Int) -> Sap {
+  var sum = Sap {}
+  for number in 0..classroom.world.poses.size {
+    sum.mix_in(classroom.world.plumbing.cells[Spot { petal: number, column, row }.cell()].sap)
+  }
+
+  sum
+}
+
+test "the rainbow stands each vein in its own jar" {
+  expect after(:rainbow, 7).world.sources() == [0, 1, 3, 2, 5, 4]
+}
+
+test "painted edges end with nearly all of the dye in the rims" {
+  set_time_limit(2m)
+  classroom = after(:edges, 38)
+  expect sap_at(classroom, each(4, 5), 9).blue > sap_at(classroom, each(4, 5), 6).blue * 5
+}
+
+test "the sunset has yellow veins and red rims" {
+  set_time_limit(2m)
+  classroom = after(:sunset, 45)
+  (vein, rim) = (sap_at(classroom, 5, 6), sap_at(classroom, 5, 9))
+  expect vein.yellow > vein.red * 5 and rim.red > rim.yellow * 2
+}
+
+test "candy stripes are red veins with blue between" {
+  set_time_limit(2m)
+  classroom = after(:stripes, 42)
+  (vein, between) = (sap_at(classroom, 5, 6), sap_at(classroom, 4, 6))
+  expect vein.red > vein.blue * 2 and between.blue > between.red * 2
+}
+
+test "the thirsty side droops and recovers, and then the board goes back to its hint" {
+  set_time_limit(2m)
+  var classroom = after(:thirst, 37)
+  expect 14 <= classroom.world.poses.count(pose => pose.wilt > 0.5) <= 24
+  expect classroom.advice() == "Lift one half out. Which petals will droop?"
+  run(edit classroom, 20)
+  expect classroom.world.poses.all(pose => pose.wilt == 0)
+  expect classroom.advice().starts_with("Drag a jar")
+}
+
+test "the board says so when a strand has drunk its jar dry" {
+  set_time_limit(2m)
+  var classroom = Classroom { world: World(1, [1; 6]) }
+  while classroom.world.plumbing.jars[1].water > 0 { classroom.step() }
+  expect classroom.advice().starts_with("A jar has run dry!")
+  expect ledger.tally(classroom.world.plumbing, :red)
+    == Tally { dye: :red, in_jars: 400, in_flower: 500, added: 900 }
+}
