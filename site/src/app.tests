@@ -248,3 +248,19 @@ test "an experiment from the menu moves the jars, and Faster hurries it along" {
   wait(1s)
   expect tab.texts(css(".lesson p")) == ["Now chase the color with clear water."]
 }
+
+test "a new flower is white and whole, and the old one's photograph outlasts the GPU" {
+  set_time_limit(5m)
+  tab = open_page()
+  pass_time(tab, 18s)
+  tab.click("New flower")
+  pass_time(tab, 0s)
+  expect shade_at(tab, -20, 34) == :white and shade_at(tab, 3, 73) == :green
+  expect tab.attribute("Cut", "aria-pressed") == "true"
+  expect [shade_at(tab, -50, 29.5), shade_at(tab, -44, 29.5)] == [:red, :blue]
+
+  // Drawing stays on here, since the photograph is printed just once when the GPU comes back.
+  tab.lose_gpu(missing_for: 1s)
+  wait(2500ms)
+  expect [shade_at(tab, -50, 29.5), shade_at(tab, -44, 29.5)] == [:red, :blue]
+}

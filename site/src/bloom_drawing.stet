@@ -28,15 +28,17 @@ const paleness: List<F32> = List.filled_by(petal.cell_count, k => {
   if is_rim { 1.2 } else if petal.is_vein(k % petal.columns) { 0.7 } else { 3.2 }
 })
 
-// A picture with one pixel for each cell. It has the cell's stain, and in alpha, how full it is.
-// The lowest bit of alpha is set if there's a cut on the cell's inner side.
-pub fn dye_map(plumbing: Plumbing) -> Texture {
+// One pixel for each cell. It has the cell's stain, and in alpha, how full it is. The lowest bit of
+// alpha is set if there's a cut on the cell's inner side.
+pub fn dye_pixels(plumbing: Plumbing) -> List<u32> {
   cells = plumbing.cells[petal.first_cell(0)..]
-  pixels = List.filled_by(cells.size, k => {
+  List.filled_by(cells.size, k => {
     pixel = pixel_for(cells[k], paleness[k % petal.cell_count])
     if petal.is_nicked(plumbing, Spot.numbered(k)) { pixel | cut_bit } else { pixel & ~cut_bit }
   })
+}
 
+pub fn dye_map(pixels: [u32]) -> Texture {
   sampler = Sampler { repeats: false, srgb: false, mipmaps: false }
   graphics.create_texture(pixels, petal.columns, sampler)
 }
@@ -67,10 +69,9 @@ pub fn draw(edit pass: RenderPass, scene: Scene, poses: [Pose], dyes: Texture, a
       edge = edge_distance(pose, place)
       inside = coverage(edge, pixel.derivative(_ => edge).length() * 1.2 + 0.001)
       if layer % 2 == 0 { return shadow(pose, place, tissue) }
-      (surface(pose, place, tissue, edge) * white.mix(rgb(1.45, 1.22, 0.9), heat)).mix(
-        wound,
-        coverage(-gash, scene.pixel),
-      ).with_alpha(inside * smoothstep(0.02, 0.25, place.y))
+      lit = surface(pose, place, tissue, edge) * white.mix(rgb(1.45, 1.22, 0.9), heat)
+      lit.mix(wound, coverage(-gash, scene.pixel))
+        .with_alpha(inside * smoothstep(0.02, 0.25, place.y))
     },
   )
 }

@@ -1,6 +1,8 @@
-// One visit to the page: the flower on the table, the hand, and any experiment that's running.
+// One visit to the page: the flower on the table, the hand, any experiment that's running, and
+// photographs of the latest flowers.
 import ./experiments { Cue, Experiment, starting_place }
 import ./hand { Gesture, Hand }
+import ./photos { Photo }
 import ./room { steps_per_second }
 import ./stem
 import ./world { World }
@@ -14,7 +16,8 @@ pub type Classroom {
   pub world: World,
   pub readonly hand: Hand = Hand(),
   experiment: Experiment? = none,
-  flower_count: Int = 1,
+  pub readonly photos: List<Photo> = [],
+  pub readonly flower_count: Int = 1,
 }
 
 // The first flower is already slit and standing in dye, so there's something to watch at once.
@@ -31,9 +34,18 @@ pub fn Classroom.apply(edit self, input: Input) {
 // Brings a whole white flower and fresh jars. With no experiment, the knife is ready to slit it.
 fn Classroom.start_over(edit self, experiment: Experiment?) {
   @hand.apply(:pick_up(if experiment is none { :knife } else { :move }), edit @world)
+  @take_photo()
   @flower_count += 1
   @world = World(@flower_count, [starting_place; stem.vein_count])
   @experiment = experiment
+}
+
+// A flower that's still white isn't worth a place on the board.
+fn Classroom.take_photo(edit self) {
+  petals = @world.plumbing.cells[stem.cell_count..]
+  if petals.all(cell => cell.sap.all_dye() < cell.room() / 2) { return }
+  @photos.insert(0, Photo.of(@world))
+  @photos.truncate(photos.most_kept)
 }
 
 pub fn Classroom.step(edit self) {

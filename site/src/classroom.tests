@@ -65,3 +65,15 @@ test "the board says so when a strand has drunk its jar dry" {
   expect ledger.tally(classroom.world.plumbing, :red)
     == Tally { dye: :red, in_jars: 400, in_flower: 500, added: 900 }
 }
+
+test "the board keeps photographs of the last four flowers that had any color" {
+  set_time_limit(2m)
+  var classroom = Classroom(), counts = List<Int>()
+  for seconds in [0, 9, 9, 0, 9, 9, 9] {
+    run(edit classroom, seconds)
+    classroom.apply(:start(:sunset))
+    counts.push(classroom.photos.size)
+  }
+
+  expect counts == [0, 1, 2, 2, 3, 4, 4]
+}

@@ -1,25 +1,27 @@
 // Draws the world, from back to front.
 import browser
-import graphics { Frame, RenderPass }
+import graphics { Frame, RenderPass, Texture }
 import shading { black }
 import ./air_drawing
 import ./bloom_drawing
 import ./dropper_drawing
 import ./hand { Hand, dye_in }
 import ./jar_drawing
+import ./photos
 import ./room { Scene }
 import ./stem_drawing
 import ./vapor
 import ./world { World }
 
-pub fn draw(world: World, hand: Hand, canvas: HTMLCanvasElement) {
+pub fn draw(world: World, hand: Hand, prints: [Texture], canvas: HTMLCanvasElement) {
   frame = Frame.new(canvas)
   view = world.shown
   scene = Scene { view, pixel: view.size.y / F32(frame.height), time: world.time() }
-  dyes = bloom_drawing.dye_map(world.plumbing)
+  dyes = bloom_drawing.dye_map(bloom_drawing.dye_pixels(world.plumbing))
   frame.render_to_screen(black, (edit pass) => {
     pass.camera = scene.view
     pass.fill(pixel => room.backdrop(pixel.position_2d(), scene))
+    photos.draw(edit pass, scene, world.shown, prints)
     air_drawing.draw_appliances(edit pass, scene, world.air)
     stem_drawing.draw(edit pass, scene, world.plumbing, world.tips, hand.marked_seam(world))
     jar_drawing.draw(edit pass, scene, world.jars, world.plumbing.jars)

@@ -20,7 +20,7 @@ pub fn dose(held: Sap, dye: Dye?) -> Sap {
     return Sap { water: min(capacity - held.water, squirt) }
   }
 
-  if held.red + held.yellow + held.blue >= most_drops * drop_size { fail Refusal.saturated }
+  if held.all_dye() >= most_drops * drop_size { fail Refusal.saturated }
   var drop = Sap {}
   drop.add_dye(color, drop_size)
   drop

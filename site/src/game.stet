@@ -1,7 +1,7 @@
 // Runs the classroom: takes in the page's input, steps it 60 times a second, and draws each frame.
 import browser
 import gpu
-import graphics
+import graphics { Texture }
 import widgets/toasts
 import ./air { Kind }
 import ./classroom { Classroom, Input }
@@ -27,6 +27,7 @@ pub var switched_on: List<Kind> = []
 pub var cursor = Cursor.arrow
 
 var screen: HTMLCanvasElement? = none
+var gpus_lost = 0
 
 // The classroom belongs to the task that plays it, so input waits here for the next frame.
 var inputs: List<Input> = []
@@ -48,6 +49,7 @@ task find_gpu {
     if @has_gpu == true {
       await gpu.lost()
       @has_gpu = none
+      @gpus_lost += 1
     }
 
     await sleep(2s)
@@ -57,6 +59,7 @@ task find_gpu {
 // The classroom keeps nothing on the GPU, so it just waits while there isn't one.
 task play {
   var classroom = Classroom()
+  var prints = List<Texture>(), printed_for = (0, 0)
   var last_frame = await Window.next_frame(), unspent = step_seconds / 4
   loop {
     now = await Window.next_frame()
@@ -79,8 +82,14 @@ task play {
       unspent -= step_seconds
     }
 
+    // The photographs are printed again for each new flower, and for each new GPU.
+    edition = (classroom.flower_count, @gpus_lost)
+    if replace(edit printed_for, edition) != edition {
+      prints = classroom.photos.map(photo => photo.print())
+    }
+
     report(classroom)
-    drawing.draw(classroom.world, classroom.hand, canvas)
+    drawing.draw(classroom.world, classroom.hand, prints, canvas)
   }
 }
 

@@ -16,6 +16,8 @@ pub fn Sap.amount_of(self, dye: Dye) -> Size {
   }
 }
 
+pub fn Sap.all_dye(self) -> Int { @red + @yellow + @blue }
+
 pub fn Sap.add_dye(edit self, dye: Dye, amount: Size) {
   match dye {
     :red => @red += amount

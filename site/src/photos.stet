@@ -1,0 +1,73 @@
+// Photographs of earlier flowers, which are pinned to the board.
+import gpu
+import graphics { RenderPass, Texture }
+import shading {
+  Camera2d, Quad, Rgba, Vec2, black, direction, rgb, sin, smoothstep, transparent, vec2,
+}
+import ./air { Air }
+import ./bloom { Pose }
+import ./bloom_drawing
+import ./room { Scene }
+import ./shapes { box_distance, coverage, paint }
+import ./world { World }
+
+pub const most_kept = 4
+
+const print_pixels = 384
+const subject = Camera2d { top_left: bloom.center - vec2(37, 38), size: vec2(74, 74) }
+
+pub type Photo { poses: List<Pose>, dyes: List<u32> }
+
+pub fn Photo.of(world: World) -> Photo {
+  Photo { poses: world.poses, dyes: bloom_drawing.dye_pixels(world.plumbing) }
+}
+
+// Draws the photograph, to be kept for as long as the GPU is.
+pub fn Photo.print(self) -> Texture {
+  scene = Scene { view: subject, pixel: subject.size.y / F32(print_pixels), time: 0 }
+  dyes = bloom_drawing.dye_map(@dyes)
+  graphics.create_texture_by_drawing(
+    print_pixels,
+    print_pixels,
+    rgb(0.02, 0.025, 0.05).opaque(),
+    (edit pass) => bloom_drawing.draw(edit pass, scene, @poses, dyes, Air {}),
+  )
+}
+
+// They hang on both sides of the flower, or in a row above it if the window is too narrow for that.
+fn place_for(number: Int, shown: Camera2d) -> Vec2 {
+  if shown.size.x < 112 { return vec2(F32(number) * 18 - 27, -3) }
+  [vec2(-47, 29), vec2(47, 62), vec2(-47, 69), vec2(47, 79)][number]
+}
+
+pub fn draw(edit pass: RenderPass, scene: Scene, shown: Camera2d, prints: [Texture]) {
+  for number, print in prints {
+    tilt = sin(F32(number) * 2.6 + 4) * 0.08
+    pass.draw_quads(
+      gpu.Buffer.of([place_for(number, shown)]),
+      :premultiplied,
+      center => Quad.square(center, 10),
+      (pixel, center) => card((pixel.position_2d() - center).rotate(direction(tilt)), print, scene),
+    )
+  }
+}
+
+fn card(at: Vec2, print: Texture, scene: Scene) -> Rgba {
+  var color = transparent
+  paper = box_distance(at, vec2(7, 7.8), 0.2)
+  paint(edit color, black, smoothstep(1, -0.5, paper - at.y * 0.04) * 0.7)
+  paint(edit color, rgb(0.72, 0.7, 0.64), coverage(paper, scene.pixel))
+
+  on_print = (at + vec2(0, 0.8)) / 12.6
+  stride = scene.pixel / 12.6
+  picture = print.sample_with_gradients(on_print + 0.5, vec2(stride, 0), vec2(0, stride))
+  paint(edit color, picture.rgb(), coverage(box_distance(on_print, vec2(0.5, 0.5), 0), stride))
+
+  on_magnet = at + vec2(0, 7.5)
+  paint(
+    edit color,
+    rgb(0.9, 0.6, 0.1) * (0.8 - on_magnet.y * 0.4),
+    coverage(on_magnet.length() - 0.9, scene.pixel),
+  )
+  color
+}
