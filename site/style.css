@@ -50,7 +50,7 @@ canvas { position: absolute; inset: 0; width: 100%; height: 100%; touch-action: 
 .toolbar > div > button > svg { width: 24px; height: 24px; color: inherit; }
 .toolbar > div > button:hover { background: #ffffff22; }
 .toolbar > div > button[aria-pressed="true"] { background: #f6e9d6; color: #402a18; }
-.tool-red > svg { fill: var(--red); }
-.tool-yellow > svg { fill: var(--yellow); }
-.tool-blue > svg { fill: var(--blue); }
+[data-tool="red"] > svg { fill: var(--red); }
+[data-tool="yellow"] > svg { fill: var(--yellow); }
+[data-tool="blue"] > svg { fill: var(--blue); }
 .toasts { --toasts-inset: auto 1rem 8rem auto; }

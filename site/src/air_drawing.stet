@@ -2,8 +2,8 @@
 import gpu
 import graphics { RenderPass }
 import shading {
-  Quad, Rgb, Rgba, Vec2, abs, black, cos, gray, mix, noise, rgb, saturate, sign, sin, smoothstep,
-  sqrt, transparent, vec2, white,
+  Camera2d, Quad, Rgb, Rgba, Vec2, abs, black, cos, gray, mix, noise, rgb, saturate, sign, sin,
+  smoothstep, sqrt, transparent, vec2, white,
 }
 import ./air { Air, Appliance, head_radius, spot_radius }
 import ./ribbons { Curve }
@@ -18,9 +18,10 @@ const beads_per_neck = 110
 // One ring of a bendy neck, or the weighted foot that it stands on.
 data Knob { at: Vec2, radii: Vec2, color: Rgb }
 
-pub fn draw_appliances(edit pass: RenderPass, scene: Scene, air: Air) {
+pub fn draw_appliances(edit pass: RenderPass, scene: Scene, shown: Camera2d, air: Air) {
+  foot_x = min(62, shown.size.x / 2 - 4)
   pass.draw_quads(
-    gpu.Buffer.of(stand(air.fan, -1, mint, scene) + stand(air.lamp, 1, coral, scene)),
+    gpu.Buffer.of(stand(air.fan, -foot_x, mint) + stand(air.lamp, foot_x, coral)),
     :alpha,
     knob => Quad.rectangle(knob.at, knob.radii * 2 + 1, 0),
     (pixel, knob) => {
@@ -60,9 +61,9 @@ pub fn draw_draft_and_beam(edit pass: RenderPass, scene: Scene, air: Air) {
   )
 }
 
-// A neck, and its foot on the left or right `side` of the table.
-fn stand(appliance: Appliance, side: F32, color: Rgb, scene: Scene) -> List<Knob> {
-  foot = vec2(side * min(62, scene.view.size.x / 2 - 4), 90.5)
+// A neck, and its foot on the table.
+fn stand(appliance: Appliance, foot_x: F32, color: Rgb) -> List<Knob> {
+  foot = vec2(foot_x, 90.5)
   back = appliance.head - appliance.aim() * 7
   neck = Curve {
     start: foot,

@@ -1,14 +1,22 @@
 // The page, which shows the world and passes the pointer to it.
 import browser
 import shading { Vec2, vec2 }
+import widgets/shortcuts
 import widgets/toasts
+import widgets/tooltips
 import ./board { Ledger, Lesson }
+import ./commands
 import ./game
 import ./room
 import ./toolbar { Toolbar }
 
 view Page() {
-  <main class="dark">
+  var listener = shortcuts.Listener()
+
+  <main
+    class="dark"
+    on.keydown={if @listener.press(event, commands.all) is some(action) { commands.run(action) }}
+  >
     <div class="stage">
       <Picture/>
       <Lesson/>
@@ -16,6 +24,7 @@ view Page() {
       if game.has_gpu == false { <p class="no-gpu">"This page needs WebGPU."</p> }
     </div>
     <Toolbar/>
+    <tooltips.Tooltips/>
     <toasts.ToastList/>
   </main>
 }

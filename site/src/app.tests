@@ -264,3 +264,26 @@ test "a new flower is white and whole, and the old one's photograph outlasts the
   wait(2500ms)
   expect [shade_at(tab, -50, 29.5), shade_at(tab, -44, 29.5)] == [:red, :blue]
 }
+
+test "the Z key brings the glass, which makes what's under it three times as large" {
+  set_time_limit(3m)
+  tab = open_page()
+  tab.press("z")
+  point_at(tab, vec2(19, 90))
+  pass_time(tab, 0s)
+  expect [shade_at(tab, 8, 90), shade_at(tab, 32, 90), shade_at(tab, -6, 90)]
+    == [:blue, :blue, :yellow]
+}
+
+test "a phone shows every jar, both appliances and every button" {
+  set_time_limit(3m)
+  tab = open_page(390, 800)
+  expect [shade_at(tab, -32, 91), shade_at(tab, 0, 20), shade_at(tab, 32, 91)]
+    == [:violet, :white, :green]
+  expect shade_at(tab, -38, 53) == :green and shade_at(tab, 34, 51) == :orange
+  for box in tab.bounding_boxes(css(".toolbar button, .chalk, .ledger li")) {
+    expect box.x >= 0 and box.x + box.width <= 390 and box.y + box.height <= 800
+  }
+
+  expect not tab.bounding_box(css(".lesson")).overlaps(tab.bounding_box(css(".ledger ul")))
+}

@@ -69,7 +69,7 @@ pub fn draw(edit pass: RenderPass, scene: Scene, poses: [Pose], dyes: Texture, a
       edge = edge_distance(pose, place)
       inside = coverage(edge, pixel.derivative(_ => edge).length() * 1.2 + 0.001)
       if layer % 2 == 0 { return shadow(pose, place, tissue) }
-      lit = surface(pose, place, tissue, edge) * white.mix(rgb(1.45, 1.22, 0.9), heat)
+      lit = surface(pose, place, tissue, edge, scene) * white.mix(rgb(1.45, 1.22, 0.9), heat)
       lit.mix(wound, coverage(-gash, scene.pixel))
         .with_alpha(inside * smoothstep(0.02, 0.25, place.y))
     },
@@ -128,10 +128,11 @@ fn shadow(pose: Pose, place: Vec2, tissue: Rgba) -> Rgba {
   (tint * rgb(0.16, 0.1, 0.1) * smoothstep(32, 28, pose.length)).with_alpha(depth * 0.62)
 }
 
-fn surface(pose: Pose, place: Vec2, tissue: Rgba, edge: F32) -> Rgb {
+fn surface(pose: Pose, place: Vec2, tissue: Rgba, edge: F32, scene: Scene) -> Rgb {
   parched = white.mix(rgb(0.72, 0.54, 0.32), smoothstep(0.45, 0.05, tissue.a))
   color = colors.tint(tissue.xyz()) * parched
-  light = brightness(pose, place) + 0.12 * smoothstep(-0.5, 0, edge)
+  var light = brightness(pose, place) + 0.12 * smoothstep(-0.5, 0, edge)
+  if scene.shows_cells { light += 0.08 - cell_walls(place, tissue.a) * 0.4 }
   in_shade = color * color.mix(white, 0.3) * rgb(0.52, 0.4 + color.b * 0.08, 0.47)
   in_shade.mix(color * rgb(1, 0.99, 0.95), light)
 }
@@ -154,4 +155,16 @@ fn brightness(pose: Pose, place: Vec2) -> F32 {
   fibers = (noise(vec2(place.x * 42 + pose.quirk, place.y * 3)) - 0.5) * 0.12
   facing = cos(pose.heading + place.x * pose.spread + 2.2) * 0.08
   0.86 * smoothstep(-0.15, 0.95, place.y) + folds + fibers + facing
+}
+
+// A honeycomb of cells, which shrink away from their walls as they dry. Several are drawn for each
+// one that's simulated.
+fn cell_walls(place: Vec2, fullness: F32) -> F32 {
+  at = bloom.grid_place(place.x, place.y) * vec2(3, 2.6) + noise(place * 17) * 0.5
+  tile = vec2(1, 1.732)
+  (one, other) =
+    (((at / tile).map(fract) - 0.5) * tile, ((at / tile + 0.5).map(fract) - 0.5) * tile)
+  offset = (if one.length() < other.length() { one } else { other }).abs()
+  from_middle = max(offset.x, offset.dot(tile) / 2) * 2
+  smoothstep(0.3 + fullness * 0.5, 0.6 + fullness * 0.5, from_middle)
 }

@@ -1,12 +1,13 @@
 // Draws the world, from back to front.
 import browser
 import graphics { Frame, RenderPass, Texture }
-import shading { black }
+import shading { black, transparent }
 import ./air_drawing
 import ./bloom_drawing
 import ./dropper_drawing
 import ./hand { Hand, dye_in }
 import ./jar_drawing
+import ./lens
 import ./photos
 import ./room { Scene }
 import ./stem_drawing
@@ -14,22 +15,42 @@ import ./vapor
 import ./world { World }
 
 pub fn draw(world: World, hand: Hand, prints: [Texture], canvas: HTMLCanvasElement) {
-  frame = Frame.new(canvas)
+  var frame = Frame.new(canvas)
   view = world.shown
   scene = Scene { view, pixel: view.size.y / F32(frame.height), time: world.time() }
   dyes = bloom_drawing.dye_map(bloom_drawing.dye_pixels(world.plumbing))
+  magnified = hand.lens_at().map(at => {
+    frame.render_to_texture(lens.picture_pixels, lens.picture_pixels, transparent, (edit pass) => {
+      draw_room(edit pass, lens.close_up(scene, at), world, hand, dyes, prints)
+    })
+  })
+
   frame.render_to_screen(black, (edit pass) => {
-    pass.camera = scene.view
-    pass.fill(pixel => room.backdrop(pixel.position_2d(), scene))
-    photos.draw(edit pass, scene, world.shown, prints)
-    air_drawing.draw_appliances(edit pass, scene, world.air)
-    stem_drawing.draw(edit pass, scene, world.plumbing, world.tips, hand.marked_seam(world))
-    jar_drawing.draw(edit pass, scene, world.jars, world.plumbing.jars)
-    bloom_drawing.draw(edit pass, scene, world.poses, dyes, world.air)
-    air_drawing.draw_draft_and_beam(edit pass, scene, world.air)
-    vapor.draw(edit pass, world.wisps)
-    if hand.aimed_jar(world) is some(jar) {
-      dropper_drawing.draw(edit pass, scene, world.jars[jar], dye_in(hand.tool))
+    draw_room(edit pass, scene, world, hand, dyes, prints)
+    if hand.lens_at() is some(at) and magnified is some(picture) {
+      lens.draw(edit pass, scene, at, picture)
     }
   })
+}
+
+fn draw_room(
+  edit pass: RenderPass,
+  scene: Scene,
+  world: World,
+  hand: Hand,
+  dyes: Texture,
+  prints: [Texture],
+) {
+  pass.camera = scene.view
+  pass.fill(pixel => room.backdrop(pixel.position_2d(), scene))
+  photos.draw(edit pass, scene, world.shown, prints)
+  air_drawing.draw_appliances(edit pass, scene, world.shown, world.air)
+  stem_drawing.draw(edit pass, scene, world.plumbing, world.tips, hand.marked_seam(world))
+  jar_drawing.draw(edit pass, scene, world.jars, world.plumbing.jars)
+  bloom_drawing.draw(edit pass, scene, world.poses, dyes, world.air)
+  air_drawing.draw_draft_and_beam(edit pass, scene, world.air)
+  vapor.draw(edit pass, world.wisps)
+  if hand.aimed_jar(world) is some(jar) {
+    dropper_drawing.draw(edit pass, scene, world.jars[jar], dye_in(hand.tool))
+  }
 }

@@ -10,13 +10,14 @@ import ./stem { Seam, Strand }
 import ./tips
 import ./world { World }
 
-pub table Tool | label: Str | hint: Str {
-  move         | "Move"     | "Drag a jar or a strand to change what the flower drinks. Drag the fan or the lamp to make it thirstier."
-  knife        | "Cut"      | "Tap a strand to slit it in two. Or cut across a petal, and watch the dye find a way around."
-  red          | "Red"      | "Tap a jar to add a drop of red. What does it make with yellow?"
-  yellow       | "Yellow"   | "Tap a jar to add a drop of yellow. What does it make with blue?"
-  blue         | "Blue"     | "Tap a jar to add a drop of blue. What does it make with red?"
-  water        | "Water"    | "Tap a jar to top it up with clear water."
+pub table Tool | hint: Str {
+  move         | "Drag a jar or a strand to change what the flower drinks. Drag the fan or the lamp to make it thirstier."
+  knife        | "Tap a strand to slit it in two. Or cut across a petal, and watch the dye find a way around."
+  lens         | "Hold the glass over a petal. Cells that are drying out pull water from their neighbors."
+  red          | "Tap a jar to add a drop of red. What does it make with yellow?"
+  yellow       | "Tap a jar to add a drop of yellow. What does it make with blue?"
+  blue         | "Tap a jar to add a drop of blue. What does it make with red?"
+  water        | "Tap a jar to top it up with clear water."
 }
 
 pub table dye_in(tool: Tool) -> Dye? {
@@ -83,6 +84,10 @@ pub fn Hand.aimed_jar(self, world: World) -> Size? {
   jars.under(world.jars, vec2(at.x, max(at.y, jars.mouth_y)))
 }
 
+pub fn Hand.lens_at(self) -> Vec2? {
+  if @tool == :lens and @grip is none { @at } else { none }
+}
+
 fn Hand.press(edit self, at: Vec2, edit world: World) {
   @release(edit world)
   (@at, @tapped_at) = (at, at)
@@ -97,6 +102,7 @@ fn Hand.press(edit self, at: Vec2, edit world: World) {
     } else {
       @grip = :blade(knife.stroke(edit world, at, at, none))
     }
+    :lens => {}
     :red | :yellow | :blue | :water => if @aimed_jar(world) is some(jar) {
       world.squeeze_dropper(jar, dye_in(@tool))
     }

@@ -11,7 +11,7 @@ pub const steps_per_second = 60
 pub const step_seconds: F32 = 1 / F32(steps_per_second)
 
 // What every shader needs to know about this frame. `pixel` is a pixel's size in the room's units.
-pub data Scene { view: Camera2d, pixel: F32, time: F32 }
+pub data Scene { view: Camera2d, pixel: F32, time: F32, shows_cells: Bool = false }
 
 // The part of the room that a window of this width over height shows. A narrow window has no space
 // for writing beside the flower, so it shows more of the board above.

@@ -1,53 +1,22 @@
 // The buttons along the table's edge.
 import icons { Icon }
 import widgets/menus
+import widgets/shortcuts { Command }
+import ./commands { Action }
 import ./experiments { Experiment }
 import ./game
-import ./hand { Tool }
-
-table icon_of(tool: Tool) -> icons.Drawing {
-  :move                    => icons.hand
-  :knife                   => icons.slice
-  :red or :yellow or :blue => icons.droplet
-  :water                   => icons.glass_water
-}
 
 pub view Toolbar() {
   <div class="toolbar">
     <div role="group" aria-label="Tools">
-      for tool in Tool.all {
-        <ToolButton
-          icon={icon_of(tool)}
-          label={tool.label}
-          class="tool-{tool.name}"
-          aria-pressed={game.tool == tool}
-          on.click={game.make(:pick_up(tool))}
-        />
-      }
+      for command in commands.tools key command.label { <CommandButton command={command}/> }
     </div>
     <div role="group" aria-label="Switches">
-      <ToolButton
-        icon={icons.fan}
-        label="Fan"
-        aria-pressed={game.switched_on.has(:fan)}
-        on.click={game.make(:switch(:fan))}
-      />
-      <ToolButton
-        icon={icons.lamp_desk}
-        label="Lamp"
-        aria-pressed={game.switched_on.has(:lamp)}
-        on.click={game.make(:switch(:lamp))}
-      />
-      <ToolButton
-        icon={icons.fast_forward}
-        label="Faster"
-        aria-pressed={game.is_hurried}
-        on.click={game.switch_speed()}
-      />
+      for command in commands.switches key command.label { <CommandButton command={command}/> }
     </div>
     <div role="group" aria-label="Start over">
       <ExperimentMenu/>
-      <ToolButton icon={icons.flower_2} label="New flower" on.click={game.send(:new_flower)}/>
+      <CommandButton command={commands.new_flower}/>
     </div>
   </div>
 }
@@ -61,6 +30,16 @@ view ExperimentMenu() {
   </menus.Menu>
 }
 
-view ToolButton(icon: icons.Drawing, label: Str, ...button) {
-  <button type="button" ...><Icon name={icon}/>{label}</button>
+view CommandButton(command: Command<Action>) {
+  <button
+    type="button"
+    data-tool={if command.id is :pick_up(tool) { tool.name } else { none }}
+    data-tip={command.label}
+    data-tip-keys={command.keys.upper_ascii()}
+    aria-pressed={commands.is_on(command.id)}
+    on.click={commands.run(command.id)}
+  >
+    <Icon name={commands.icon_of(command.id)}/>
+    {command.label}
+  </button>
 }
