@@ -257,12 +257,12 @@ test "a new flower is white and whole, and the old one's photograph outlasts the
   pass_time(tab, 0s)
   expect shade_at(tab, -20, 34) == :white and shade_at(tab, 3, 73) == :green
   expect tab.attribute("Cut", "aria-pressed") == "true"
-  expect [shade_at(tab, -50, 29.5), shade_at(tab, -44, 29.5)] == [:red, :blue]
+  expect [shade_at(tab, -50, 31.5), shade_at(tab, -44, 31.5)] == [:red, :blue]
 
   // Drawing stays on here, since the photograph is printed just once when the GPU comes back.
   tab.lose_gpu(missing_for: 1s)
   wait(2500ms)
-  expect [shade_at(tab, -50, 29.5), shade_at(tab, -44, 29.5)] == [:red, :blue]
+  expect [shade_at(tab, -50, 31.5), shade_at(tab, -44, 31.5)] == [:red, :blue]
 }
 
 test "the Z key brings the glass, which makes what's under it three times as large" {

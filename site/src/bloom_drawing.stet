@@ -129,7 +129,7 @@ fn shadow(pose: Pose, place: Vec2, tissue: Rgba) -> Rgba {
 }
 
 fn surface(pose: Pose, place: Vec2, tissue: Rgba, edge: F32, scene: Scene) -> Rgb {
-  parched = white.mix(rgb(0.72, 0.54, 0.32), smoothstep(0.45, 0.05, tissue.a))
+  parched = white.mix(rgb(0.82, 0.66, 0.45), smoothstep(0.45, 0.05, tissue.a))
   color = colors.tint(tissue.xyz()) * parched
   var light = brightness(pose, place) + 0.12 * smoothstep(-0.5, 0, edge)
   if scene.shows_cells { light += 0.08 - cell_walls(place, tissue.a) * 0.4 }

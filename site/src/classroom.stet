@@ -69,5 +69,9 @@ pub fn Classroom.advice(self) -> Text {
   }
 
   if @latest_cue() is some(cue) { return cue.caption }
+  if @hand.tool == :move and @world.tips.any(tip => tip.rest is :in_air(_)) {
+    return "A strand can't drink in the air. Drop it in a jar, or its petals will droop."
+  }
+
   @hand.tool.hint
 }

@@ -1,3 +1,4 @@
+import shading { vec2 }
 import ./ledger { Tally }
 import ./petal { Spot }
 import ./sap { Dye, Sap }
@@ -76,4 +77,10 @@ test "the board keeps photographs of the last four flowers that had any color" {
   }
 
   expect counts == [0, 1, 2, 2, 3, 4, 4]
+}
+
+test "the board warns of a strand that's left in the air" {
+  var classroom = Classroom()
+  classroom.world.move_strand(stem.Strand { first: 0, last: 1 }, :in_air(vec2(-20, 68)))
+  expect classroom.advice().starts_with("A strand can't drink in the air.")
 }

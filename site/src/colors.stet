@@ -30,7 +30,10 @@ pub fn of_dropper(dye: Dye?) -> Rgb {
 
 // Blends between colors that were chosen by eye. All three dyes together make plum, and not mud.
 fn hue(mixture: Vec3) -> Rgb {
-  (red, yellow, blue) = (mixture.x, mixture.y, mixture.z)
+  // Most of what the three have in common would only dull the color, so that's left out.
+  common = min(mixture.x, min(mixture.y, mixture.z)) * 0.8
+  vivid = (mixture - common) / (1 - common)
+  (red, yellow, blue) = (vivid.x, vivid.y, vivid.z)
   pinks = white.mix(rgb(0.93, 0.1, 0.24), red)
   oranges = rgb(1, 0.85, 0.07).mix(rgb(1, 0.42, 0.05), red)
   violets = rgb(0.08, 0.44, 0.95).mix(rgb(0.52, 0.17, 0.86), red)

@@ -36,8 +36,8 @@ pub fn Photo.print(self) -> Texture {
 
 // They hang on both sides of the flower, or in a row above it if the window is too narrow for that.
 fn place_for(number: Int, shown: Camera2d) -> Vec2 {
-  if shown.size.x < 112 { return vec2(F32(number) * 18 - 27, -3) }
-  [vec2(-47, 29), vec2(47, 62), vec2(-47, 69), vec2(47, 79)][number]
+  if shown.size.x < 112 { return vec2(F32(number) * 18 - 27, -6) }
+  [vec2(-47, 31), vec2(47, 56), vec2(-47, 69), vec2(49, 74)][number]
 }
 
 pub fn draw(edit pass: RenderPass, scene: Scene, shown: Camera2d, prints: [Texture]) {
