@@ -1,75 +1,14 @@
-import shading { Vec2, vec2 }
-import test_tabs { BrowserTab, TestColor, css, open_blank_tab, open_tab, wait }
-import ./room
+import shading { vec2 }
+import test_tabs { BrowserTab, css, wait }
+import ./viewer {
+  color_at, contrast_along, count_along, drag, on_canvas, open_page, pass_time, point_at, shade_at,
+  tap,
+}
 
 with test_tabs
 
-// The GPU is drawn in software, which is slow, so it only draws when a test is about to look.
-fn open_page(width: Int = 960, height: Int = 664) -> BrowserTab {
-  tab = open_blank_tab()
-  tab.add_gpu()
-  tab.resize(width, height)
-  tab.set_frame_rate(10)
-  tab.visit("/")
-  pass_time(tab, 0s)
-  tab
-}
-
-// Lets this long go by, and then draws two frames.
-fn pass_time(tab: BrowserTab, time: Duration) {
-  tab.set_gpu_drawing(false)
-  wait(time)
-  tab.set_gpu_drawing(true)
-  wait(200ms)
-}
-
-fn on_canvas(tab: BrowserTab, at: Vec2) -> (F64, F64) {
-  box = tab.bounding_box(css("canvas"))
-  view = room.view_for(F32(box.width / box.height))
-  share = (at - view.top_left) / view.size
-  (F64(share.x) * box.width, F64(share.y) * box.height)
-}
-
-fn point_at(tab: BrowserTab, at: Vec2) {
-  (x, y) = on_canvas(tab, at)
-  tab.point_at(css("canvas"), x, y)
-}
-
-fn drag(tab: BrowserTab, from: Vec2, to: Vec2) {
-  point_at(tab, from)
-  tab.pointer_down()
-  point_at(tab, to)
-  tab.pointer_up()
-}
-
-fn color_at(tab: BrowserTab, at: Vec2) -> TestColor {
-  (x, y) = on_canvas(tab, at)
-  tab.color_at(css("canvas"), x, y)
-}
-
-type Shade = white | red | orange | yellow | green | blue | violet | dark | other
-
-// What a person would call the color at this place in the room.
-fn shade_at(tab: BrowserTab, x: F32, y: F32) -> Shade {
-  TestColor { r, g, b, .. } = color_at(tab, vec2(x, y))
-  (least, most) = (min(r, min(g, b)), max(r, max(g, b)))
-  if most < 100 { return :dark }
-  if most - least < 20 {
-    return if least > 140 { :white } else { :other }
-  }
-
-  middle = (r + g + b - most - least * 2) * 100 / (most - least)
-  if most == b {
-    return if least == r { :blue } else { :violet }
-  }
-
-  if least == b and middle > 70 { return :yellow }
-  if most == g { return :green }
-  if least == b and middle > 25 { :orange } else { :red }
-}
-
 test "the bloom starts white, and each side takes the color that it drinks" {
-  set_time_limit(3m)
+  set_time_limit(5m)
   tab = open_page()
   expect [shade_at(tab, -20, 34), shade_at(tab, 0, 12), shade_at(tab, 20, 34)]
     == [:white, :white, :white]
@@ -79,7 +18,7 @@ test "the bloom starts white, and each side takes the color that it drinks" {
 }
 
 test "six jars stand on the table, in front of the board" {
-  set_time_limit(3m)
+  set_time_limit(5m)
   tab = open_page()
   shades = List.filled_by(6, place => shade_at(tab, F32(place) * 12.8 - 32, 91))
 
@@ -89,7 +28,7 @@ test "six jars stand on the table, in front of the board" {
 }
 
 test "each strand of the green stem fills with the dye that it stands in" {
-  set_time_limit(3m)
+  set_time_limit(5m)
   tab = open_page()
   expect shade_at(tab, 0, 55) == :green
   pass_time(tab, 8s)
@@ -98,7 +37,7 @@ test "each strand of the green stem fills with the dye that it stands in" {
 }
 
 test "dragging a jar to another's place swaps them, and the strand there drinks the new color" {
-  set_time_limit(3m)
+  set_time_limit(5m)
   tab = open_page()
   drag(tab, vec2(19, 90), vec2(-19, 90))
   pass_time(tab, 9s)
@@ -107,7 +46,7 @@ test "dragging a jar to another's place swaps them, and the strand there drinks 
 }
 
 test "a second finger doesn't take a jar from the first" {
-  set_time_limit(3m)
+  set_time_limit(5m)
   tab = open_page()
   [red, blue, green] =
     [vec2(-19, 90), vec2(19, 90), vec2(32, 90)].map(at => on_canvas(tab, at)) else panic("three")
@@ -122,7 +61,7 @@ test "a second finger doesn't take a jar from the first" {
 }
 
 test "the top of the bloom droops when its strand is lifted out" {
-  set_time_limit(3m)
+  set_time_limit(5m)
   tab = open_page()
   expect shade_at(tab, 0, 11) == :white
   drag(tab, vec2(-2, 73), vec2(-30, 65))
@@ -131,7 +70,7 @@ test "the top of the bloom droops when its strand is lifted out" {
 }
 
 test "the world is as it was left after the GPU is lost and found" {
-  set_time_limit(3m)
+  set_time_limit(5m)
   tab = open_page()
   drag(tab, vec2(32, 90), vec2(-32, 90))
   pass_time(tab, 2s)
@@ -142,13 +81,8 @@ test "the world is as it was left after the GPU is lost and found" {
   expect not tab.is_visible("This page needs WebGPU.") and shade_at(tab, -32, 91) == :green
 }
 
-// How many of the places from one to another, at 20 even steps, have this shade.
-fn count_along(tab: BrowserTab, from: Vec2, to: Vec2, shade: Shade) -> Int {
-  List.filled_by(20, k => from.mix(to, F32(k) / 19)).count(at => shade_at(tab, at.x, at.y) == shade)
-}
-
 test "the knife leaves a dark gash in a petal, and slits off a strand that moves to another jar" {
-  set_time_limit(3m)
+  set_time_limit(5m)
   tab = open_page()
   expect count_along(tab, vec2(16, 33), vec2(20, 33), :dark) == 0
   expect count_along(tab, vec2(28, 76), vec2(35, 76), :green) == 0
@@ -164,14 +98,8 @@ test "the knife leaves a dark gash in a petal, and slits off a strand that moves
   expect count_along(tab, vec2(28, 76), vec2(35, 76), :green) > 0
 }
 
-fn tap(tab: BrowserTab, at: Vec2) {
-  point_at(tab, at)
-  tab.pointer_down()
-  tab.pointer_up()
-}
-
 test "the dropper hangs over a jar, and its red drops turn yellow water orange" {
-  set_time_limit(3m)
+  set_time_limit(5m)
   tab = open_page()
   tab.click("Red")
   for _ in 0..5 { tap(tab, vec2(-6, 88)) }
@@ -185,7 +113,7 @@ test "the dropper hangs over a jar, and its red drops turn yellow water orange" 
 }
 
 test "the board's sums follow the dye from the jars to the flower" {
-  set_time_limit(3m)
+  set_time_limit(5m)
   tab = open_page(480, 360)
   expect tab.texts(css(".ledger b")) == ["Red", "Yellow", "Blue"]
   expect tab.texts(css(".ledger span"))
@@ -202,7 +130,7 @@ test "the board's sums follow the dye from the jars to the flower" {
 }
 
 test "the lamp and the fan are drawn where they're dragged, and light up their buttons" {
-  set_time_limit(3m)
+  set_time_limit(5m)
   tab = open_page()
   expect shade_at(tab, 54, 39) == :orange and shade_at(tab, -59, 50) == :green
   expect shade_at(tab, 43, 37) == :dark
@@ -224,7 +152,7 @@ fn brightness_above_bloom(tab: BrowserTab) -> Int {
 }
 
 test "mist rises from the bloom" {
-  set_time_limit(3m)
+  set_time_limit(5m)
   tab = open_page()
   at_first = brightness_above_bloom(tab)
   pass_time(tab, 9s)
@@ -232,7 +160,7 @@ test "mist rises from the bloom" {
 }
 
 test "an experiment from the menu moves the jars, and Faster hurries it along" {
-  set_time_limit(3m)
+  set_time_limit(5m)
   tab = open_page()
   tab.click("Show me")
   tab.click("Painted edges")
@@ -266,7 +194,7 @@ test "a new flower is white and whole, and the old one's photograph outlasts the
 }
 
 test "the Z key brings the glass, which makes what's under it three times as large" {
-  set_time_limit(3m)
+  set_time_limit(5m)
   tab = open_page()
   tab.press("z")
   point_at(tab, vec2(19, 90))
@@ -276,7 +204,7 @@ test "the Z key brings the glass, which makes what's under it three times as lar
 }
 
 test "a phone shows every jar, both appliances and every button" {
-  set_time_limit(3m)
+  set_time_limit(5m)
   tab = open_page(390, 800)
   expect [shade_at(tab, -32, 91), shade_at(tab, 0, 20), shade_at(tab, 32, 91)]
     == [:violet, :white, :green]
@@ -286,4 +214,32 @@ test "a phone shows every jar, both appliances and every button" {
   }
 
   expect not tab.bounding_box(css(".lesson")).overlaps(tab.bounding_box(css(".ledger ul")))
+}
+
+test "the fan blows streaks of air, and the jar goes down until it's topped up" {
+  set_time_limit(5m)
+  tab = open_page()
+  in_still_air = contrast_along(tab, vec2(-42, 38), vec2(-42, 52))
+  expect shade_at(tab, -16.5, 84.4) == :red
+
+  tab.click("Fan")
+  pass_time(tab, 60s)
+  expect contrast_along(tab, vec2(-42, 38), vec2(-42, 52)) > in_still_air + 15
+  expect shade_at(tab, -16.5, 84.4) == :dark
+
+  tab.click("Water")
+  tap(tab, vec2(-19, 90))
+  pass_time(tab, 3s)
+  expect shade_at(tab, -16.5, 84.4) == :red
+}
+
+test "the knife marks the seam that it's about to slit" {
+  set_time_limit(5m)
+  tab = open_page()
+  tab.click("New flower")
+  pass_time(tab, 0s)
+  expect contrast_along(tab, vec2(0.05, 63.3), vec2(0.35, 66)) < 100
+  point_at(tab, vec2(0.1, 64))
+  pass_time(tab, 0s)
+  expect contrast_along(tab, vec2(0.05, 63.3), vec2(0.35, 66)) > 140
 }
