@@ -2,8 +2,8 @@
 import gpu
 import graphics { RenderPass }
 import shading {
-  Camera2d, Quad, Rgb, Rgba, Vec2, abs, black, cos, gray, mix, noise, rgb, saturate, sign, sin,
-  smoothstep, sqrt, transparent, vec2, white,
+  Camera2d, Quad, Rgb, Rgba, Vec2, abs, cos, gray, mix, noise, rgb, saturate, sin, smoothstep,
+  transparent, vec2, white,
 }
 import ./air { Air, Appliance, head_radius, spot_radius }
 import ./ribbons { Curve }

@@ -1,7 +1,7 @@
 import shading { vec2 }
 import ./ledger { Tally }
 import ./petal { Spot }
-import ./sap { Dye, Sap }
+import ./sap { Sap }
 
 fn run(edit classroom: Classroom, seconds: Int) {
   for _ in 0..seconds * 60 { classroom.step() }

@@ -2,7 +2,7 @@
 import gpu
 import graphics { RenderPass }
 import shading {
-  Quad, Rgb, Rgba, Vec2, abs, black, fract, mix, noise, rgb, sin, step, smoothstep, sqrt,
+  Quad, Rgb, Rgba, Vec2, abs, black, fract, mix, noise, rgb, sin, smoothstep, sqrt, step,
   transparent, vec2, white,
 }
 import ./colors

@@ -3,7 +3,7 @@ import gpu
 import graphics { RenderPass }
 import math { tau }
 import shading {
-  Quad, Rgb, Rgba, Vec2, Vec3, abs, clamp, cos, fract, gray, step, mix, noise, rgb, smoothstep,
+  Quad, Rgba, Vec2, Vec3, abs, clamp, cos, fract, gray, mix, noise, rgb, smoothstep, step,
   transparent, vec2,
 }
 import ./colors
