@@ -41,26 +41,5 @@ pub proof fn trade_stays_within(part: Set<Int>, now: [Cell], before: [Cell], a: 
     if part.has(a) == part.has(b) {
       total(part, now, dye, now.size) == total(part, before, dye, now.size)
     }
-  } by {
-    total_after_trade(part, now, before, a, b, dye, now.size)
   }
-}
-
-proof fn total_after_trade(
-  part: Set<Int>,
-  now: [Cell],
-  before: [Cell],
-  a: Int,
-  b: Int,
-  dye: Dye?,
-  count: Int,
-) {
-  require is_trade(now, before, a, b) and 0 <= count <= now.size
-
-  spec gain = content(now[a], dye) - content(before[a], dye)
-  claim total(part, now, dye, count) - total(part, before, dye, count)
-    == (if part.has(a) and a < count { gain } else { 0 })
-      - (if part.has(b) and b < count { gain } else { 0 })
-
-  if count > 0 { total_after_trade(part, now, before, a, b, dye, count - 1) }
 }

@@ -141,6 +141,7 @@ pub fn Plumbing.seep(edit self, link_count: Size) {
   }
 
   for number in 0..link_count {
+    // Each link is either cut, or has both of its ends on the same side of the part's border.
     invariant every part: Set<Int> {
       if is_severed(part, @links) { holds_the_same(part, @cells, old @cells) }
     }
