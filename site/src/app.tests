@@ -1,8 +1,8 @@
 import shading { vec2 }
 import test_tabs { BrowserTab, css, wait }
 import ./viewer {
-  color_at, contrast_along, count_along, drag, on_canvas, open_page, pass_time, point_at, shade_at,
-  tap,
+  color_at, contrast_along, count_along, drag, on_canvas, open_page, pass_time, point_at,
+  roughness_along, shade_at, tap,
 }
 
 with test_tabs
@@ -138,6 +138,7 @@ test "the lamp and the fan are drawn where they're dragged, and light up their b
   tab.click("Lamp")
   pass_time(tab, 1s)
   expect shade_at(tab, 43, 37) is :yellow | :orange
+  expect shade_at(tab, 17, 34) is :yellow | :orange and shade_at(tab, -20, 34) == :white
   expect [tab.attribute("Fan", "aria-pressed"), tab.attribute("Lamp", "aria-pressed")]
     == ["false", "true"]
 
@@ -242,4 +243,13 @@ test "the knife marks the seam that it's about to slit" {
   point_at(tab, vec2(0.1, 64))
   pass_time(tab, 0s)
   expect contrast_along(tab, vec2(0.05, 63.3), vec2(0.35, 66)) > 140
+}
+
+test "the glass shows the walls of a petal's cells" {
+  set_time_limit(5m)
+  tab = open_page()
+  tab.click("Zoom")
+  point_at(tab, vec2(19, 32))
+  pass_time(tab, 0s)
+  expect roughness_along(tab, vec2(15, 32), vec2(23, 32)) > 80
 }

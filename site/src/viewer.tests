@@ -83,3 +83,9 @@ pub fn contrast_along(tab: BrowserTab, from: Vec2, to: Vec2) -> Int {
   reds = List.filled_by(20, k => color_at(tab, from.mix(to, F32(k) / 19)).r).sorted()
   reds[19] - reds[0]
 }
+
+// How much the lightness jumps, in all, between 20 places along a line.
+pub fn roughness_along(tab: BrowserTab, from: Vec2, to: Vec2) -> Int {
+  reds = List.filled_by(20, k => color_at(tab, from.mix(to, F32(k) / 19)).r)
+  List.filled_by(19, k => (reds[k + 1] - reds[k]).abs()).sum()
+}
