@@ -2,7 +2,7 @@
 // Other modules can only change it through these methods, so its rules hold whatever they do.
 import ./cell { Cell, CellSize, Thousandths, pull, water_per_size }
 import ./parts { holds_the_same, is_trade, trade_stays_within }
-import ./sap { Dye, Sap, transfer }
+import ./sap { Dye, Sap, has_flowed, transfer }
 
 pub type Millionths = Int where 0 <= it <= 1_000_000
 
@@ -72,7 +72,12 @@ pub fn Plumbing.drink(edit self, jar: Size, cell: Size) {
   claim @cells[cell].sap.water
     == max(was.sap.water, min(was.room(), was.sap.water + old @jars[jar].water))
   claim every other, before in old @cells { other == cell or @cells[other] == before }
+  claim every other, before in old @jars { other == jar or @jars[other] == before }
   claim identical(self, Plumbing { ..old self, jars: @jars, cells: @cells })
+
+  // The cell gets the jar's dye in proportion to the water that it drinks.
+  claim identical(self, old self)
+    or has_flowed(old @jars[jar], was.sap, @jars[jar], @cells[cell].sap)
 
   water = min(@cells[cell].room() - @cells[cell].sap.water, @jars[jar].water)
   if water <= 0 { return }
@@ -111,9 +116,15 @@ fn Plumbing.seep_through(edit self, number: Size) {
   // Nothing crosses a cut.
   claim if link.is_cut { @cells == old @cells }
 
-  // Water only moves toward the thirstier cell, and dye only moves with water.
-  claim if @cells[link.a].sap.water > a.sap.water { a.is_thirstier_than(b) }
-  claim if @cells[link.b].sap.water > b.sap.water { b.is_thirstier_than(a) }
+  // Water only moves toward the thirstier cell, and dye only moves in proportion to water.
+  claim if @cells[link.a].sap.water > a.sap.water {
+    a.is_thirstier_than(b) and has_flowed(b.sap, a.sap, @cells[link.b].sap, @cells[link.a].sap)
+  }
+
+  claim if @cells[link.b].sap.water > b.sap.water {
+    b.is_thirstier_than(a) and has_flowed(a.sap, b.sap, @cells[link.a].sap, @cells[link.b].sap)
+  }
+
   claim if @cells[link.a].sap.water == a.sap.water { @cells == old @cells }
 
   // An open link passes all that's pulled through it.

@@ -16,6 +16,9 @@ pub fn Sap.amount_of(self, dye: Dye) -> Size {
   }
 }
 
+// Every claim about dye reads it this way, so none of them would notice a mistake here.
+expect Dye.all.map(dye => Sap { water: 1, red: 2, yellow: 3, blue: 4 }.amount_of(dye)) == [2, 3, 4]
+
 pub fn Sap.all_dye(self) -> Int { @red + @yellow + @blue }
 
 pub fn Sap.add_dye(edit self, dye: Dye, amount: Size) {
@@ -33,15 +36,21 @@ pub fn Sap.mix_in(edit self, other: Sap) {
   @blue += other.blue
 }
 
-// Moves this much water, with its share of each dye. Shares are rounded down.
+// Some water has gone from one sap to another, and taken the same share of each dye, rounded down.
+pub spec fn has_flowed(from: Sap, to: Sap, from_after: Sap, to_after: Sap) -> Bool {
+  water = from.water - from_after.water
+  water > 0 and to_after.water == to.water + water and every dye: Dye {
+    moved = from.amount_of(dye) * water / from.water
+    from_after.amount_of(dye) == from.amount_of(dye) - moved
+      and to_after.amount_of(dye) == to.amount_of(dye) + moved
+  }
+}
+
+// Moves this much water, with its share of each dye.
 pub fn transfer(edit from: Sap, edit to: Sap, water: Size) {
   require 0 < water <= from.water
-  claim from.water == old from.water - water and to.water == old to.water + water
-  claim every dye: Dye {
-    moved = (old from).amount_of(dye) * water / old from.water
-    from.amount_of(dye) == (old from).amount_of(dye) - moved
-      and to.amount_of(dye) == (old to).amount_of(dye) + moved
-  }
+  claim from.water == old from.water - water
+  claim has_flowed(old from, old to, from, to)
 
   red = share(from.red, water, from.water)
   yellow = share(from.yellow, water, from.water)
