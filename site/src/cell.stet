@@ -19,6 +19,39 @@ pub fn Cell.is_thirstier_than(self, other: Cell) -> Bool {
   @sap.water * other.size < other.sap.water * @size
 }
 
+// A level is an amount of water for each unit of a cell's size.
+pub spec fn Cell.reaches(self, level: Int) -> Bool { @sap.water >= level * @size }
+
+pub spec fn Cell.exceeds(self, level: Int) -> Bool { @sap.water > level * @size }
+
+pub spec fn Cell.is_between(self, one: Cell, other: Cell) -> Bool {
+  every level: Int {
+    (@reaches(level) or not one.reaches(level) or not other.reaches(level))
+      and (one.exceeds(level) or other.exceeds(level) or not @exceeds(level))
+  }
+}
+
+proof fn levels_follow_fullness(fuller: Cell, other: Cell, level: Int) {
+  require fuller.sap.water * other.size >= other.sap.water * fuller.size
+  claim if other.reaches(level) { fuller.reaches(level) }
+  claim if other.exceeds(level) { fuller.exceeds(level) }
+}
+
+// Water that doesn't overshoot leaves both cells between the levels that they started at.
+pub proof fn stays_between(giver: Cell, taker: Cell, gave: Cell, took: Cell) {
+  require gave.size == giver.size and gave.sap.water <= giver.sap.water
+  require took.size == taker.size and took.sap.water >= taker.sap.water
+  require gave.sap.water * took.size >= took.sap.water * gave.size
+  claim gave.is_between(giver, taker) and took.is_between(giver, taker)
+
+  prove every level: Int {
+    (gave.reaches(level) or not took.reaches(level))
+      and (gave.exceeds(level) or not took.exceeds(level))
+  } by {
+    levels_follow_fullness(gave, took, level)
+  }
+}
+
 // How much water `taker` draws from `giver`. With an `ease` of 1000, they end up equally thirsty.
 pub fn pull(giver: Cell, taker: Cell, ease: Thousandths) -> Size {
   spec gap = giver.sap.water * taker.size - taker.sap.water * giver.size

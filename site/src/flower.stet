@@ -1,6 +1,7 @@
 // The whole flower's tissue, and one step of its drinking.
 import ./petal
 import ./plumbing { Millionths, Plumbing }
+import ./seeping { seep }
 import ./stem { Vein }
 
 // The stem's vessels are far wider than a petal's, so water is let through them more often.
@@ -37,8 +38,8 @@ pub fn step(edit plumbing: Plumbing, sources: [Size?], drying: [Millionths]) {
       if source is some(jar) { plumbing.drink(jar, stem.cell_at(vein, 0)) }
     }
 
-    plumbing.seep(stem.link_count)
+    seep(edit plumbing, stem.link_count)
   }
 
-  plumbing.seep(plumbing.links.size)
+  seep(edit plumbing, plumbing.links.size)
 }

@@ -1,7 +1,13 @@
 // What it means for a part of the flower to keep what it holds. A part is any set of cells, given
-// by their numbers. None of this runs: it's for the claims in plumbing.stet.
+// by their numbers. None of this runs: it's for the claims about cuts and thirst.
 import ./cell { Cell }
+import ./plumbing { Link }
 import ./sap { Dye }
+
+// Every link across the part's border is cut. That's also true of the whole flower.
+pub spec fn is_severed(part: Set<Int>, links: [Link]) -> Bool {
+  every link in links { link.is_cut or part.has(link.a) == part.has(link.b) }
+}
 
 // How much of this dye a cell holds, or with no dye, how much water.
 spec fn content(cell: Cell, dye: Dye?) -> Int {
@@ -41,5 +47,31 @@ pub proof fn trade_stays_within(part: Set<Int>, now: [Cell], before: [Cell], a: 
     if part.has(a) == part.has(b) {
       total(part, now, dye, now.size) == total(part, before, dye, now.size)
     }
+  }
+}
+
+// No cell of the part is now fuller than its fullest was before.
+pub spec fn gets_no_fuller(part: Set<Int>, now: [Cell], before: [Cell]) -> Bool {
+  every level: Int {
+    if none_exceeds(part, before, level) { none_exceeds(part, now, level) }
+  }
+}
+
+// No cell of the part is now thirstier than its thirstiest was before.
+pub spec fn gets_no_thirstier(part: Set<Int>, now: [Cell], before: [Cell]) -> Bool {
+  every level: Int {
+    if all_reach(part, before, level) { all_reach(part, now, level) }
+  }
+}
+
+spec fn none_exceeds(part: Set<Int>, cells: [Cell], level: Int) -> Bool {
+  every k, cell in cells {
+    if part.has(k) { not cell.exceeds(level) }
+  }
+}
+
+spec fn all_reach(part: Set<Int>, cells: [Cell], level: Int) -> Bool {
+  every k, cell in cells {
+    if part.has(k) { cell.reaches(level) }
   }
 }

@@ -1,7 +1,7 @@
 // All the water and dye in the world: the jars, the flower's cells and the links between those.
 // Other modules can only change it through these methods, so its rules hold whatever they do.
-import ./cell { Cell, CellSize, Thousandths, pull, water_per_size }
-import ./parts { holds_the_same, is_trade, trade_stays_within }
+import ./cell { Cell, CellSize, Thousandths, pull, stays_between, water_per_size }
+import ./parts { is_trade }
 import ./sap { Dye, Sap, has_flowed, transfer }
 
 pub type Millionths = Int where 0 <= it <= 1_000_000
@@ -26,6 +26,10 @@ pub type Plumbing {
   claim @jars.sum(jar => jar.water) + @cells.sum(cell => cell.sap.water) + @evaporated
     == @added.water
   claim every link in @links { link.a < link.b < @cells.size }
+  // Only these methods change what anything holds, and each one's claims say just how.
+  claim every method except [add_cell, pour, drink, evaporate, seep_through] {
+    @jars == old @jars and @cells == old @cells
+  }
 
 pub fn Plumbing.new(jar_count: u8) -> Plumbing { Plumbing { jars: List.filled(jar_count, Sap {}) } }
 
@@ -33,6 +37,9 @@ pub fn Plumbing.new(jar_count: u8) -> Plumbing { Plumbing { jars: List.filled(ja
 
 // Adds a cell that's full of clear water. Cells are numbered in the order that they're added.
 pub fn Plumbing.add_cell(edit self, size: CellSize) {
+  claim @cells == old @cells + [Cell { size, sap: Sap { water: size * water_per_size } }]
+  claim @jars == old @jars and @links == old @links
+
   @cells.push(Cell { size, sap: Sap { water: size * water_per_size } })
   @added.water += size * water_per_size
 }
@@ -60,7 +67,8 @@ pub fn Plumbing.pour(edit self, jar: Size, sap: Sap) {
   }
 
   claim @added.water == old @added.water + sap.water
-  claim @cells == old @cells
+  claim every other, before in old @jars { other == jar or @jars[other] == before }
+  claim identical(self, Plumbing { ..old self, jars: @jars, added: @added })
 
   @jars[jar].mix_in(sap)
   @added.mix_in(sap)
@@ -71,6 +79,7 @@ pub fn Plumbing.drink(edit self, jar: Size, cell: Size) {
   spec was = old @cells[cell]
   claim @cells[cell].sap.water
     == max(was.sap.water, min(was.room(), was.sap.water + old @jars[jar].water))
+  claim @cells[cell].size == was.size
   claim every other, before in old @cells { other == cell or @cells[other] == before }
   claim every other, before in old @jars { other == jar or @jars[other] == before }
   claim identical(self, Plumbing { ..old self, jars: @jars, cells: @cells })
@@ -106,7 +115,7 @@ spec fn has_dried(was: Cell, now: Cell, rate: Int) -> Bool {
 }
 
 // Lets water through one link. This is the only way that it gets from one cell to another.
-fn Plumbing.seep_through(edit self, number: Size) {
+pub fn Plumbing.seep_through(edit self, number: Size) {
   spec link = old @links[number]
   spec a = old @cells[link.a]
   spec b = old @cells[link.b]
@@ -127,6 +136,9 @@ fn Plumbing.seep_through(edit self, number: Size) {
 
   claim if @cells[link.a].sap.water == a.sap.water { @cells == old @cells }
 
+  // Neither cell ends up fuller, or thirstier, than both of them were.
+  claim @cells[link.a].is_between(a, b) and @cells[link.b].is_between(a, b)
+
   // An open link passes all that's pulled through it.
   claim link.is_cut
     or @cells[link.b].sap.water == b.sap.water + pull(a, b, link.ease) - pull(b, a, link.ease)
@@ -139,36 +151,9 @@ fn Plumbing.seep_through(edit self, number: Size) {
   water = pull(@cells[giver], @cells[taker], open.ease)
   if water == 0 { return }
   @cells.edit_two(giver, taker, (edit from, edit to) => transfer(edit from.sap, edit to.sap, water))
+  proof stays_between((old @cells)[giver], (old @cells)[taker], @cells[giver], @cells[taker])
 }
 
-// Lets water through each of the first `link_count` links in turn.
-pub fn Plumbing.seep(edit self, link_count: Size) {
-  require link_count <= @links.size
-  claim identical(self, Plumbing { ..old self, cells: @cells }) and @cells.size == old @cells.size
-
-  // A part of the flower that cuts have severed from the rest can't gain or lose anything.
-  claim every part: Set<Int> {
-    if is_severed(part, @links) { holds_the_same(part, @cells, old @cells) }
-  }
-
-  for number in 0..link_count {
-    // Each link is either cut, or has both of its ends on the same side of the part's border.
-    invariant every part: Set<Int> {
-      if is_severed(part, @links) { holds_the_same(part, @cells, old @cells) }
-    }
-
-    spec before = @cells
-    @seep_through(number)
-    prove every part: Set<Int> {
-      if part.has(@links[number].a) == part.has(@links[number].b) {
-        holds_the_same(part, @cells, before)
-      }
-    } by {
-      trade_stays_within(part, @cells, before, @links[number].a, @links[number].b)
-    }
-  }
-}
-
-spec fn is_severed(part: Set<Int>, links: [Link]) -> Bool {
-  every link in links { link.is_cut or part.has(link.a) == part.has(link.b) }
+pub spec fn Plumbing.differs_only_in_cells(self, other: Plumbing) -> Bool {
+  (@jars, @links, @added, @evaporated) == (other.jars, other.links, other.added, other.evaporated)
 }

@@ -1,3 +1,5 @@
+import ./seeping { seep }
+
 // A jar of red water, and four cells in a row, of which the first can drink from it.
 fn wick() -> Plumbing {
   var plumbing = Plumbing(1)
@@ -11,7 +13,7 @@ fn wick() -> Plumbing {
 fn dry_the_tip(edit plumbing: Plumbing, steps: Int) {
   for _ in 0..steps {
     plumbing.drink(0, 0)
-    plumbing.seep(3)
+    seep(edit plumbing, 3)
     plumbing.evaporate([0, 0, 0, 20_000])
   }
 }
@@ -19,7 +21,7 @@ fn dry_the_tip(edit plumbing: Plumbing, steps: Int) {
 test "with no evaporation, nothing is drawn from the jar" {
   var plumbing = wick()
   plumbing.drink(0, 0)
-  plumbing.seep(3)
+  seep(edit plumbing, 3)
   expect plumbing == wick()
 }
 
@@ -49,6 +51,6 @@ test "a jar that's drunk dry has given up all of its dye" {
 test "water runs back down a link if the thirst is at that end" {
   var plumbing = wick()
   plumbing.evaporate([500_000, 0, 0, 0])
-  plumbing.seep(1)
+  seep(edit plumbing, 1)
   expect plumbing.cells.map(cell => cell.sap.water) == [37_500, 37_500, 50_000, 50_000]
 }
