@@ -1,6 +1,8 @@
 // The whole flower's tissue, and one step of its drinking.
+import ./parts { gets_no_fuller, gets_no_thirstier, holds_the_same, is_severed }
+import ./cell { Cell }
 import ./petal
-import ./plumbing { Millionths, Plumbing }
+import ./plumbing { Millionths, Plumbing, dried }
 import ./seeping { seep }
 import ./stem { Vein }
 
@@ -30,11 +32,25 @@ pub fn still_air(petal_count: Size) -> List<Millionths> {
 
 // `sources` has the jar that each vein stands in, if any, and `drying` has a rate for each cell.
 pub fn step(edit plumbing: Plumbing, sources: [Size?], drying: [Millionths]) {
+  require drying.size == plumbing.cells.size and sources.size == stem.vein_count
+  spec dry = dried(old plumbing.cells, drying)
   claim plumbing.added == old plumbing.added and plumbing.links == old plumbing.links
+  claim plumbing.cells.size == old plumbing.cells.size
+    and plumbing.jars.size == old plumbing.jars.size
+  claim has_only_seeped(plumbing, dry, sources)
+
+  // Only a vein's cut end drinks, and only from the jar that it stands in.
+  claim before Plumbing.drink(_, jar, cell) { cell < sources.size and sources[cell] == jar }
+  claim every jar, was in old plumbing.jars { sources.has(jar) or plumbing.jars[jar] == was }
+  claim every jar, was in old plumbing.jars { plumbing.jars[jar].water <= was.water }
 
   plumbing.evaporate(drying)
   for _ in 0..stem_rounds {
+    invariant has_only_seeped(plumbing, dry, sources)
+
     for vein, source in sources {
+      invariant has_only_seeped(plumbing, dry, sources)
+
       if source is some(jar) { plumbing.drink(jar, stem.cell_at(vein, 0)) }
     }
 
@@ -42,4 +58,22 @@ pub fn step(edit plumbing: Plumbing, sources: [Size?], drying: [Millionths]) {
   }
 
   seep(edit plumbing, plumbing.links.size)
+}
+
+// What a step may do once the air has left the cells `dry`, for the whole flower and for each part
+// that's cut off all around. No cell is drained below the thirstiest. If the part has no end in a
+// jar, it also neither gains nor loses any water or dye, and no cell is filled above the fullest.
+pub spec fn has_only_seeped(now: Plumbing, dry: [Cell], sources: [Size?]) -> Bool {
+  every part: Set<Int> {
+    if is_severed(part, now.links) {
+      gets_no_thirstier(part, now.cells, dry)
+        and (has_end_in_jar(part, sources)
+          or (holds_the_same(part, now.cells, dry) and gets_no_fuller(part, now.cells, dry)))
+    }
+  }
+}
+
+// A vein's cut end is the cell of the same number.
+spec fn has_end_in_jar(part: Set<Int>, sources: [Size?]) -> Bool {
+  any vein, source in sources { source is not none and part.has(vein) }
 }

@@ -99,7 +99,7 @@ pub fn Plumbing.drink(edit self, jar: Size, cell: Size) {
 pub fn Plumbing.evaporate(edit self, rates: [Millionths]) {
   require rates.size == @cells.size
   claim @cells.size == old @cells.size
-  claim every k, was in old @cells { has_dried(was, @cells[k], rates[k]) }
+  claim @cells == dried(old @cells, rates)
   claim identical(self, Plumbing { ..old self, cells: @cells, evaporated: @evaporated })
 
   for k, rate in rates {
@@ -109,9 +109,15 @@ pub fn Plumbing.evaporate(edit self, rates: [Millionths]) {
   }
 }
 
-spec fn has_dried(was: Cell, now: Cell, rate: Int) -> Bool {
-  now.sap.water == was.sap.water - was.sap.water * rate / 1_000_000
-    and every dye: Dye { now.sap.amount_of(dye) == was.sap.amount_of(dye) }
+pub spec fn dried(cells: [Cell], rates: [Millionths]) -> [Cell] {
+  require rates.size == cells.size
+
+  range_list(0, cells.size).map(k => after_drying(cells[k], rates[k]))
+}
+
+spec fn after_drying(cell: Cell, rate: Millionths) -> Cell {
+  water = cell.sap.water - cell.sap.water * rate / 1_000_000
+  Cell { ..cell, sap: Sap { ..cell.sap, water } }
 }
 
 // Lets water through one link. This is the only way that it gets from one cell to another.
