@@ -6,9 +6,14 @@ import widgets/toasts
 import widgets/tooltips
 import ./board { Ledger, Lesson }
 import ./commands
+import ./flower
 import ./game
+import ./plumbing { Plumbing }
 import ./room
 import ./toolbar { Toolbar }
+
+// Nothing on the page draws on a jar, except through a vein's cut end.
+claim never uses Plumbing.drink except [flower.step]
 
 view Page() {
   var listener = shortcuts.Listener()

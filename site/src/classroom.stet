@@ -13,17 +13,25 @@ const closing_seconds = 15
 pub type Input = gesture(Gesture) | new_flower | start(Experiment)
 
 pub type Classroom {
-  pub world: World,
+  pub readonly world: World,
   pub readonly hand: Hand = Hand(),
   experiment: Experiment? = none,
   pub readonly photos: List<Photo> = [],
   pub readonly flower_count: Int = 1,
 }
+  // The page changes the flower only through these two, so their claims cover all that it does.
+  claim every pub method except [apply, step] { @world.plumbing == old @world.plumbing }
 
 // The first flower is already slit and standing in dye, so there's something to watch at once.
 pub fn Classroom.new() -> Classroom { Classroom { world: World(1) } }
 
 pub fn Classroom.apply(edit self, input: Input) {
+  // A gesture never heals a cut, or changes what a cell holds.
+  claim if input is :gesture(_) {
+    @world.plumbing.keeps_cuts_of(old @world.plumbing)
+      and @world.plumbing.cells == old @world.plumbing.cells
+  }
+
   match input {
     :gesture(gesture) => @hand.apply(gesture, edit @world)
     :new_flower => @start_over(none)
@@ -48,7 +56,12 @@ fn Classroom.take_photo(edit self) {
   @photos.truncate(photos.most_kept)
 }
 
+pub fn Classroom.resize(edit self, aspect: F32) { @world.resize(aspect) }
+
 pub fn Classroom.step(edit self) {
+  claim @world.is_a_step_after(old @world)
+  claim @world.plumbing.keeps_cuts_of(old @world.plumbing)
+
   if @latest_cue() is some(cue) and cue.second * steps_per_second == @world.steps {
     cue.perform(edit @world)
   }

@@ -81,6 +81,9 @@ pub table cues(experiment: Experiment) -> [Cue] {
 }
 
 pub fn Cue.perform(self, edit world: World) {
+  claim world.plumbing.keeps_cuts_of(old world.plumbing)
+  claim world.plumbing.cells == old world.plumbing.cells and world.drying == old world.drying
+
   for move in @moves {
     match move {
       :bring(mix, place) => jars.move(edit world.jars, Int(mix), place)
@@ -88,7 +91,7 @@ pub fn Cue.perform(self, edit world: World) {
         // Someone may have filled the jar with dye already, and then it needs no more.
         world.squeeze_dropper(Int(mix), dye) catch _ { break }
       }
-      :slit(seam) => stem.slit(edit world.plumbing, seam)
+      :slit(seam) => world.slit(seam)
       :stand(vein, rest) => world.move_strand(stem.strand_of(world.plumbing, vein), rest)
       :switch(kind, is_on) => world.air.appliance(kind).is_on = is_on
     }

@@ -76,7 +76,7 @@ task play {
     }
 
     graphics.resize_to_display(canvas)
-    classroom.world.resize(F32(max(canvas.width, 1)) / F32(max(canvas.height, 1)))
+    classroom.resize(F32(max(canvas.width, 1)) / F32(max(canvas.height, 1)))
     while unspent >= step_seconds {
       classroom.step()
       unspent -= step_seconds

@@ -20,7 +20,7 @@ pub fn seam_at(world: World, at: Vec2) -> Seam? {
 // One of the two new strands springs into the next jar, if that's free, so the slit is plain to
 // see.
 pub fn slit(edit world: World, seam: Seam) {
-  stem.slit(edit world.plumbing, seam)
+  world.slit(seam)
   :in_jar(place) = world.tips[seam].rest else return
   for (vein, beside) in [(seam + 1, place + 1), (seam, place - 1)] {
     free = Place.of(beside) else continue
@@ -33,6 +33,8 @@ pub fn slit(edit world: World, seam: Seam) {
 // Cuts the uppermost petals along a line, and returns the spot where it ended. Within one petal, a
 // stroke keeps to the row where it began, so a wobbly hand still makes a single clean cut.
 pub fn stroke(edit world: World, from: Vec2, to: Vec2, began: Spot?) -> Spot? {
+  claim world.plumbing.is_only_cut_since(old world.plumbing)
+
   var latest = began
   steps = (to - from).length().to_int_clamped(1, 80)
   for step in 1..=steps {
@@ -55,6 +57,6 @@ fn in_line_with(spot: Spot, earlier: Spot?) -> Spot {
 // The blade is three cells wide, so even a tap severs a vein.
 fn nick_around(edit world: World, spot: Spot) {
   for column in max(spot.column - 1, 0)..min(spot.column + 2, petal.columns) {
-    petal.nick(edit world.plumbing, Spot { ..spot, column })
+    world.nick(Spot { ..spot, column })
   }
 }

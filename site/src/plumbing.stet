@@ -163,3 +163,16 @@ pub fn Plumbing.seep_through(edit self, number: Size) {
 pub spec fn Plumbing.differs_only_in_cells(self, other: Plumbing) -> Bool {
   (@jars, @links, @added, @evaporated) == (other.jars, other.links, other.added, other.evaporated)
 }
+
+// The links are the same ones, and no cut has healed.
+pub spec fn Plumbing.keeps_cuts_of(self, earlier: Plumbing) -> Bool {
+  @links.size == earlier.links.size and every k, link in earlier.links {
+    @links[k] == link or @links[k] == Link { ..link, is_cut: true }
+  }
+}
+
+// There may be new cuts, but no water or dye has been added or moved.
+pub spec fn Plumbing.is_only_cut_since(self, earlier: Plumbing) -> Bool {
+  @keeps_cuts_of(earlier)
+    and (@jars, @cells, @added) == (earlier.jars, earlier.cells, earlier.added)
+}

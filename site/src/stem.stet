@@ -42,6 +42,8 @@ pub fn grow(edit plumbing: Plumbing) {
 }
 
 pub fn slit(edit plumbing: Plumbing, seam: Seam) {
+  claim plumbing.is_only_cut_since(old plumbing)
+
   for level in 0..fork_level { plumbing.cut(link_across(seam, level)) }
 }
 

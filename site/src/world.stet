@@ -6,28 +6,32 @@ import ./dropper
 import ./flower
 import ./jars { Jar, Place, Splash }
 import ./petal { Spot }
-import ./plumbing { Millionths, Plumbing }
+import ./plumbing { Millionths, Plumbing, dried }
 import ./ribbons { Ribbon }
 import ./room { step_seconds }
 import ./sap { Dye }
-import ./stem { Strand }
+import ./stem { Seam, Strand }
 import ./tips { Rest, Tip }
 import ./vapor { Wisp }
 import ./wilting
 
 // `tips` has one for each of the stem's veins, and `drying` has a rate for each cell. `shown` is
 // the part of the room that's in the window.
-pub data World {
-  plumbing: Plumbing,
-  poses: List<Pose>,
-  jars: List<Jar>,
-  tips: List<Tip>,
-  drying: List<Millionths>,
-  air: Air = Air {},
-  wisps: List<Wisp> = [],
-  shown: Camera2d = room.view_for(1.6),
-  steps: Int = 0,
+pub type World {
+  pub readonly plumbing: Plumbing,
+  pub readonly poses: List<Pose>,
+  pub jars: List<Jar>,
+  pub tips: List<Tip>,
+  pub readonly drying: List<Millionths>,
+  pub air: Air = Air {},
+  pub readonly wisps: List<Wisp> = [],
+  pub readonly shown: Camera2d = room.view_for(1.6),
+  pub readonly steps: Int = 0,
 }
+  // A cut never heals.
+  claim every method { @plumbing.keeps_cuts_of(old @plumbing) }
+  // Only time and the dropper change what the jars and the flower hold.
+  claim every method except [step, squeeze_dropper] { @plumbing.is_only_cut_since(old @plumbing) }
 
 // A white flower, with each vein standing at one of these places. The stem is slit where they
 // differ.
@@ -57,7 +61,13 @@ pub fn World.move_strand(edit self, strand: Strand, rest: Rest) {
   for vein in strand.first..=strand.last { @tips[vein].rest = rest }
 }
 
+pub fn World.slit(edit self, seam: Seam) { stem.slit(edit @plumbing, seam) }
+
+pub fn World.nick(edit self, spot: Spot) { petal.nick(edit @plumbing, spot) }
+
 pub fn World.squeeze_dropper(edit self, jar: Size, dye: Dye?) {
+  claim @plumbing.cells == old @plumbing.cells
+
   before = @plumbing.jars[jar]
   @plumbing.pour(jar, dropper.dose(before, dye))
   @jars[jar].splash = Splash { dye, before, age: 0 }
@@ -77,7 +87,16 @@ pub fn World.resize(edit self, aspect: F32) {
 // The clock for animations, in seconds. It starts again each hour, before an F32 gets too coarse.
 pub fn World.time(self) -> F32 { F32(@steps % 216_000) * step_seconds }
 
+// Each cell has dried at its own rate, and then water has moved only as the flower's rules allow.
+pub spec fn World.is_a_step_after(self, earlier: World) -> Bool {
+  earlier.drying.size == earlier.plumbing.cells.size
+    and flower.has_only_seeped(@plumbing, dried(earlier.plumbing.cells, earlier.drying), @sources())
+}
+
 pub fn World.step(edit self) {
+  claim @is_a_step_after(old self)
+  claim @plumbing.added == old @plumbing.added and @plumbing.links == old @plumbing.links
+
   @steps += 1
   @air.step()
   for edit jar in @jars { jar.step() }
