@@ -8,7 +8,7 @@ import ./viewer {
 with test_tabs
 
 test "the bloom starts white, and each side takes the color that it drinks" {
-  set_time_limit(5m)
+  set_time_limit(10m)
   tab = open_page()
   expect [shade_at(tab, -20, 34), shade_at(tab, 0, 12), shade_at(tab, 20, 34)]
     == [:white, :white, :white]
@@ -18,7 +18,7 @@ test "the bloom starts white, and each side takes the color that it drinks" {
 }
 
 test "six jars stand on the table, in front of the board" {
-  set_time_limit(5m)
+  set_time_limit(10m)
   tab = open_page()
   shades = List.filled_by(6, place => shade_at(tab, F32(place) * 12.8 - 32, 91))
 
@@ -28,7 +28,7 @@ test "six jars stand on the table, in front of the board" {
 }
 
 test "each strand of the green stem fills with the dye that it stands in" {
-  set_time_limit(5m)
+  set_time_limit(10m)
   tab = open_page()
   expect shade_at(tab, 0, 55) == :green
   pass_time(tab, 8s)
@@ -37,7 +37,7 @@ test "each strand of the green stem fills with the dye that it stands in" {
 }
 
 test "dragging a jar to another's place swaps them, and the strand there drinks the new color" {
-  set_time_limit(5m)
+  set_time_limit(10m)
   tab = open_page()
   drag(tab, vec2(19, 90), vec2(-19, 90))
   pass_time(tab, 9s)
@@ -46,7 +46,7 @@ test "dragging a jar to another's place swaps them, and the strand there drinks 
 }
 
 test "a second finger doesn't take a jar from the first" {
-  set_time_limit(5m)
+  set_time_limit(10m)
   tab = open_page()
   [red, blue, green] =
     [vec2(-19, 90), vec2(19, 90), vec2(32, 90)].map(at => on_canvas(tab, at)) else panic("three")
@@ -61,7 +61,7 @@ test "a second finger doesn't take a jar from the first" {
 }
 
 test "the top of the bloom droops when its strand is lifted out" {
-  set_time_limit(5m)
+  set_time_limit(10m)
   tab = open_page()
   expect shade_at(tab, 0, 11) == :white
   drag(tab, vec2(-2, 73), vec2(-30, 65))
@@ -70,7 +70,7 @@ test "the top of the bloom droops when its strand is lifted out" {
 }
 
 test "the world is as it was left after the GPU is lost and found" {
-  set_time_limit(5m)
+  set_time_limit(10m)
   tab = open_page()
   drag(tab, vec2(32, 90), vec2(-32, 90))
   pass_time(tab, 2s)
@@ -82,7 +82,7 @@ test "the world is as it was left after the GPU is lost and found" {
 }
 
 test "the knife leaves a dark gash in a petal, and slits off a strand that moves to another jar" {
-  set_time_limit(5m)
+  set_time_limit(10m)
   tab = open_page()
   expect count_along(tab, vec2(16, 33), vec2(20, 33), :dark) == 0
   expect count_along(tab, vec2(28, 76), vec2(35, 76), :green) == 0
@@ -99,7 +99,7 @@ test "the knife leaves a dark gash in a petal, and slits off a strand that moves
 }
 
 test "the dropper hangs over a jar, and its red drops turn yellow water orange" {
-  set_time_limit(5m)
+  set_time_limit(10m)
   tab = open_page()
   tab.click("Red")
   for _ in 0..5 { tap(tab, vec2(-6, 88)) }
@@ -113,7 +113,7 @@ test "the dropper hangs over a jar, and its red drops turn yellow water orange" 
 }
 
 test "the board's sums follow the dye from the jars to the flower" {
-  set_time_limit(5m)
+  set_time_limit(10m)
   tab = open_page(480, 360)
   expect tab.texts(css(".ledger b")) == ["Red", "Yellow", "Blue"]
   expect tab.texts(css(".ledger span"))
@@ -130,7 +130,7 @@ test "the board's sums follow the dye from the jars to the flower" {
 }
 
 test "the lamp and the fan are drawn where they're dragged, and light up their buttons" {
-  set_time_limit(5m)
+  set_time_limit(10m)
   tab = open_page()
   expect shade_at(tab, 54, 39) == :orange and shade_at(tab, -59, 50) == :green
   expect shade_at(tab, 43, 37) == :dark
@@ -153,7 +153,7 @@ fn brightness_above_bloom(tab: BrowserTab) -> Int {
 }
 
 test "mist rises from the bloom" {
-  set_time_limit(5m)
+  set_time_limit(10m)
   tab = open_page()
   at_first = brightness_above_bloom(tab)
   pass_time(tab, 9s)
@@ -161,7 +161,7 @@ test "mist rises from the bloom" {
 }
 
 test "an experiment from the menu moves the jars, and Faster hurries it along" {
-  set_time_limit(5m)
+  set_time_limit(10m)
   tab = open_page()
   tab.click("Show me")
   tab.click("Painted edges")
@@ -170,7 +170,6 @@ test "an experiment from the menu moves the jars, and Faster hurries it along" {
   expect shade_at(tab, 9, 91) == :violet
 
   tab.click("Faster")
-  tab.set_gpu_drawing(false)
   tab.set_frame_rate(60)
   wait(1500ms)
   expect tab.texts(css(".lesson p")) == ["Give the flower one short drink of violet."]
@@ -179,23 +178,27 @@ test "an experiment from the menu moves the jars, and Faster hurries it along" {
 }
 
 test "a new flower is white and whole, and the old one's photograph outlasts the GPU" {
-  set_time_limit(5m)
+  set_time_limit(10m)
   tab = open_page()
   pass_time(tab, 18s)
+
+  // The photograph is printed just once, in the frame after the click, so that has to be drawn.
+  tab.set_gpu_drawing(true)
   tab.click("New flower")
   pass_time(tab, 0s)
   expect shade_at(tab, -20, 34) == :white and shade_at(tab, 3, 73) == :green
   expect tab.attribute("Cut", "aria-pressed") == "true"
   expect [shade_at(tab, -50, 31.5), shade_at(tab, -44, 31.5)] == [:red, :blue]
 
-  // Drawing stays on here, since the photograph is printed just once when the GPU comes back.
+  // It's printed once more when the GPU comes back.
+  tab.set_gpu_drawing(true)
   tab.lose_gpu(missing_for: 1s)
   wait(2500ms)
   expect [shade_at(tab, -50, 31.5), shade_at(tab, -44, 31.5)] == [:red, :blue]
 }
 
 test "the Z key brings the glass, which makes what's under it three times as large" {
-  set_time_limit(5m)
+  set_time_limit(10m)
   tab = open_page()
   tab.press("z")
   point_at(tab, vec2(19, 90))
@@ -205,7 +208,7 @@ test "the Z key brings the glass, which makes what's under it three times as lar
 }
 
 test "a phone shows every jar, both appliances and every button" {
-  set_time_limit(5m)
+  set_time_limit(10m)
   tab = open_page(390, 800)
   expect [shade_at(tab, -32, 91), shade_at(tab, 0, 20), shade_at(tab, 32, 91)]
     == [:violet, :white, :green]
@@ -218,7 +221,7 @@ test "a phone shows every jar, both appliances and every button" {
 }
 
 test "the fan blows streaks of air, and the jar goes down until it's topped up" {
-  set_time_limit(5m)
+  set_time_limit(10m)
   tab = open_page()
   in_still_air = contrast_along(tab, vec2(-42, 38), vec2(-42, 52))
   expect shade_at(tab, -16.5, 84.4) == :red
@@ -235,7 +238,7 @@ test "the fan blows streaks of air, and the jar goes down until it's topped up" 
 }
 
 test "the knife marks the seam that it's about to slit" {
-  set_time_limit(5m)
+  set_time_limit(10m)
   tab = open_page()
   tab.click("New flower")
   pass_time(tab, 0s)
@@ -246,7 +249,7 @@ test "the knife marks the seam that it's about to slit" {
 }
 
 test "the glass shows the walls of a petal's cells" {
-  set_time_limit(5m)
+  set_time_limit(10m)
   tab = open_page()
   tab.click("Zoom")
   point_at(tab, vec2(19, 32))

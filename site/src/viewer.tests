@@ -14,12 +14,14 @@ pub fn open_page(width: Int = 960, height: Int = 664) -> BrowserTab {
   tab
 }
 
-// Lets this long go by, and then draws two frames.
+// Lets this long go by, and two frames more, and draws the last. Drawing is left off, since each
+// click or move of the pointer would otherwise draw frames that nobody looks at.
 pub fn pass_time(tab: BrowserTab, time: Duration) {
   tab.set_gpu_drawing(false)
-  wait(time)
+  wait(time + 100ms)
   tab.set_gpu_drawing(true)
-  wait(200ms)
+  wait(100ms)
+  tab.set_gpu_drawing(false)
 }
 
 pub fn on_canvas(tab: BrowserTab, at: Vec2) -> (F64, F64) {
@@ -46,12 +48,13 @@ pub fn color_at(tab: BrowserTab, at: Vec2) -> TestColor {
   tab.color_at(css("canvas"), x, y)
 }
 
-pub type Shade = white | red | orange | yellow | green | blue | violet | dark | other
+pub type Shade = white | red | orange | yellow | green | blue | violet | dark | undrawn | other
 
 // What a person would call the color at this place in the room.
 pub fn shade_at(tab: BrowserTab, x: F32, y: F32) -> Shade {
   TestColor { r, g, b, .. } = color_at(tab, vec2(x, y))
   (least, most) = (min(r, min(g, b)), max(r, max(g, b)))
+  if most == 0 { return :undrawn }
   if most < 100 { return :dark }
   if most - least < 20 {
     return if least > 140 { :white } else { :other }
