@@ -11,9 +11,13 @@ import ./game
 import ./plumbing { Plumbing }
 import ./room
 import ./toolbar { Toolbar }
+import ./world { World }
 
 // Nothing on the page draws on a jar, except through a vein's cut end.
 claim never uses Plumbing.drink except [flower.step]
+
+// Once a flower has been set out, only the dropper adds to its jars.
+claim never uses Plumbing.pour except [World.new, World.squeeze_dropper]
 
 view Page() {
   var listener = shortcuts.Listener()

@@ -1,7 +1,8 @@
 // One visit to the page: the flower on the table, the hand, any experiment that's running, and
 // photographs of the latest flowers.
+import ./dropper { has_gained }
 import ./experiments { Cue, Experiment, starting_place }
-import ./hand { Gesture, Hand }
+import ./hand { Gesture, Hand, dye_in }
 import ./photos { Photo }
 import ./room { steps_per_second }
 import ./stem
@@ -30,6 +31,15 @@ pub fn Classroom.apply(edit self, input: Input) {
   claim if input is :gesture(_) {
     @world.plumbing.keeps_cuts_of(old @world.plumbing)
       and @world.plumbing.cells == old @world.plumbing.cells
+  }
+
+  // Only a press with the dropper adds anything, and then just one drop of the dye that's in it.
+  claim if input is :gesture(gesture) {
+    @world.plumbing.is_only_cut_since(old @world.plumbing)
+      or (succeeds
+        and gesture is :press(_)
+        and @hand.tool is :red | :yellow | :blue | :water
+        and has_gained(@world.plumbing.added, old @world.plumbing.added, dye_in(@hand.tool)))
   }
 
   match input {
@@ -61,6 +71,9 @@ pub fn Classroom.resize(edit self, aspect: F32) { @world.resize(aspect) }
 pub fn Classroom.step(edit self) {
   claim @world.is_a_step_after(old @world)
   claim @world.plumbing.keeps_cuts_of(old @world.plumbing)
+
+  // Time adds nothing, though an experiment may use the dropper.
+  claim if old @experiment is none { @world.plumbing.added == old @world.plumbing.added }
 
   if @latest_cue() is some(cue) and cue.second * steps_per_second == @world.steps {
     cue.perform(edit @world)

@@ -63,7 +63,7 @@ test "the board says so when a strand has drunk its jar dry" {
   var classroom = Classroom { world: World(1, [1; 6]) }
   while classroom.world.plumbing.jars[1].water > 0 { classroom.step() }
   expect classroom.advice().starts_with("A jar has run dry!")
-  expect ledger.tally(classroom.world.plumbing, :red)
+  expect ledger.tally(classroom.world, :red)
     == Tally { dye: :red, in_jars: 400, in_flower: 500, added: 900 }
 }
 

@@ -15,6 +15,16 @@ pub fn dose(held: Sap, dye: Dye?) -> Sap {
   // No jar is made to overflow.
   claim if succeeds { result.water == 0 or held.water + result.water <= capacity }
 
+  // It's one whole drop of the dye and nothing else, or as much of a squirt of water as will fit.
+  claim if succeeds { is_a_dose(result, dye) }
+  claim if succeeds and dye is none { result.water == min(squirt, capacity - held.water) }
+  claim fails
+    == if dye is none {
+      held.water >= capacity
+    } else {
+      held.red + held.yellow + held.blue >= most_drops * drop_size
+    }
+
   color = dye else {
     if held.water >= capacity { fail Refusal.brimming }
     return Sap { water: min(capacity - held.water, squirt) }
@@ -24,6 +34,17 @@ pub fn dose(held: Sap, dye: Dye?) -> Sap {
   var drop = Sap {}
   drop.add_dye(color, drop_size)
   drop
+}
+
+spec fn is_a_dose(sap: Sap, dye: Dye?) -> Bool {
+  (sap.water > 0) == (dye is none) and has_gained(sap, Sap {}, dye)
+}
+
+// There's exactly one more drop of this dye, if there is one, and no change in any other.
+pub spec fn has_gained(now: Sap, before: Sap, dye: Dye?) -> Bool {
+  every color: Dye {
+    now.amount_of(color) == before.amount_of(color) + if dye == color { drop_size } else { 0 }
+  }
 }
 
 expect dose(Sap {}, :yellow) == Sap { yellow: 1_000_000_000 }

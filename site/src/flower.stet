@@ -5,12 +5,15 @@ import ./petal
 import ./plumbing { Millionths, Plumbing, dried }
 import ./seeping { seep }
 import ./stem { Vein }
+import ./sap { Sap }
 
 // The stem's vessels are far wider than a petal's, so water is let through them more often.
 const stem_rounds = 20
 
 // `feeder` is given a petal's number and a column, and says which of the stem's veins feeds that.
 pub fn grow(jar_count: u8, petal_count: Size, feeder: fn(Int, Int) -> Vein) -> Plumbing {
+  claim result.jars == List.filled(jar_count, Sap {})
+
   var plumbing = Plumbing(jar_count)
   stem.grow(edit plumbing)
   for number in 0..petal_count { petal.grow(edit plumbing, column => feeder(number, column)) }

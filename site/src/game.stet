@@ -99,7 +99,7 @@ fn report(classroom: Classroom) {
   @advice = classroom.advice()
   @cursor = cursor_for(classroom.hand, world)
   @switched_on = Kind.all.filter(kind => world.air.appliance(kind).is_on)
-  @tallies = Dye.all.map(dye => ledger.tally(world.plumbing, dye))
+  @tallies = Dye.all.map(dye => ledger.tally(world, dye))
 }
 
 fn cursor_for(hand: Hand, world: World) -> Cursor {

@@ -50,7 +50,14 @@ pub fn foot_of(place: Place) -> Vec2 {
 
 // Fills the plumbing's jars, and stands them in a row.
 pub fn set_out(edit plumbing: Plumbing) -> List<Jar> {
+  proved require plumbing.jars == List.filled(count, Sap {})
+  claim every jar in plumbing.jars { jar.water == capacity }
+
   for number, mix in Mix.all {
+    invariant every k, jar in plumbing.jars {
+      jar.water == if k < number { capacity } else { 0 }
+    }
+
     (red, yellow, blue) = (mix.reds * drop_size, mix.yellows * drop_size, mix.blues * drop_size)
     plumbing.pour(number, Sap { water: capacity, red, yellow, blue })
   }

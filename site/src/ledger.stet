@@ -1,7 +1,7 @@
 // The sums on the chalkboard, which say where each dye has got to.
 import ./jars { drop_size }
-import ./plumbing { Plumbing }
 import ./sap { Dye }
+import ./world { World }
 
 const hundredth = drop_size / 100
 
@@ -10,11 +10,15 @@ pub data Tally { key dye: Dye, in_jars: Int, in_flower: Int, added: Int }
 
 // Both parts are counted afresh, and neither is worked out from the other. A tie rounds up in one
 // and down in the other, so that the rounded figures still add up.
-pub fn tally(plumbing: Plumbing, dye: Dye) -> Tally {
-  claim if plumbing.added.amount_of(dye) % hundredth == 0 {
-    result.in_jars + result.in_flower == result.added
-  }
+pub fn tally(world: World, dye: Dye) -> Tally {
+  claim result.dye == dye and result.in_jars + result.in_flower == result.added
 
+  // The total is exact, and in whole drops, as the board writes it.
+  claim result.added * hundredth == world.plumbing.added.amount_of(dye) and result.added % 100 == 0
+  claim is_nearest(result.in_jars, world.plumbing.jars.sum(jar => jar.amount_of(dye)))
+  claim is_nearest(result.in_flower, world.plumbing.cells.sum(cell => cell.sap.amount_of(dye)))
+
+  plumbing = world.plumbing
   in_jars = plumbing.jars.sum(jar => jar.amount_of(dye))
   in_flower = plumbing.cells.sum(cell => cell.sap.amount_of(dye))
   Tally {
@@ -23,6 +27,10 @@ pub fn tally(plumbing: Plumbing, dye: Dye) -> Tally {
     in_flower: (in_flower + hundredth / 2 - 1) / hundredth,
     added: plumbing.added.amount_of(dye) / hundredth,
   }
+}
+
+spec fn is_nearest(hundredths: Int, amount: Int) -> Bool {
+  -hundredth <= (hundredths * hundredth - amount) * 2 <= hundredth
 }
 
 pub fn as_drops(hundredths: Int) -> Text { "{hundredths / 100}.{(hundredths % 100).zero_pad(2)}" }

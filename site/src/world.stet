@@ -2,7 +2,7 @@
 import shading { Camera2d, Vec2 }
 import ./air { Air, Kind }
 import ./bloom { Pose }
-import ./dropper
+import ./dropper { has_gained }
 import ./flower
 import ./jars { Jar, Place, Splash }
 import ./petal { Spot }
@@ -28,6 +28,10 @@ pub type World {
   pub readonly shown: Camera2d = room.view_for(1.6),
   pub readonly steps: Int = 0,
 }
+  // No jar overflows.
+  claim every jar in @plumbing.jars { jar.water <= jars.capacity }
+  // Dye is only added in whole drops.
+  claim every dye: Dye { @plumbing.added.amount_of(dye) % jars.drop_size == 0 }
   // A cut never heals.
   claim every method { @plumbing.keeps_cuts_of(old @plumbing) }
   // Only time and the dropper change what the jars and the flower hold.
@@ -66,7 +70,17 @@ pub fn World.slit(edit self, seam: Seam) { stem.slit(edit @plumbing, seam) }
 pub fn World.nick(edit self, spot: Spot) { petal.nick(edit @plumbing, spot) }
 
 pub fn World.squeeze_dropper(edit self, jar: Size, dye: Dye?) {
+  claim if fails {
+    identical(self, old self)
+  } else {
+    has_gained(@plumbing.added, old @plumbing.added, dye)
+  }
+
+  claim succeeds == (dropper.dose(old @plumbing.jars[jar], dye) succeeds)
+
+  // It all goes into this jar.
   claim @plumbing.cells == old @plumbing.cells
+  claim every other, was in old @plumbing.jars { other == jar or @plumbing.jars[other] == was }
 
   before = @plumbing.jars[jar]
   @plumbing.pour(jar, dropper.dose(before, dye))
