@@ -11,8 +11,11 @@ pub data Cell { size: CellSize, sap: Sap }
 
 pub fn Cell.room(self) -> Size { @size * water_per_size }
 
+pub spec fn Cell.is_within_room(self) -> Bool { @sap.water <= @size * water_per_size }
+
 // Thirst is the share of a cell that's empty, so a large cell and a small one can be compared.
 pub fn Cell.is_thirstier_than(self, other: Cell) -> Bool {
+  proved require @is_within_room() and other.is_within_room()
   claim result
     == ((@room() - @sap.water) * other.room() > (other.room() - other.sap.water) * @room())
 
@@ -54,6 +57,7 @@ pub proof fn stays_between(giver: Cell, taker: Cell, gave: Cell, took: Cell) {
 
 // How much water `taker` draws from `giver`. With an `ease` of 1000, they end up equally thirsty.
 pub fn pull(giver: Cell, taker: Cell, ease: Thousandths) -> Size {
+  proved require giver.is_within_room() and taker.is_within_room()
   spec gap = giver.sap.water * taker.size - taker.sap.water * giver.size
   claim result == max(gap, 0) / (giver.size + taker.size) * ease / 1000
   claim if result > 0 { taker.is_thirstier_than(giver) }

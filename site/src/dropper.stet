@@ -8,6 +8,7 @@ const squirt = capacity / 4
 pub table Refusal | message: Str {
   brimming        | "That jar is full to the top."
   saturated       | "That jar can't hold any more dye."
+  used_up         | "The dropper has run out. Start a new flower to fill it."
 }
 
 // What one squeeze adds to a jar that holds this. With no dye, the dropper has water in it.

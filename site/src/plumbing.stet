@@ -1,5 +1,7 @@
 // All the water and dye in the world: the jars, the flower's cells and the links between those.
 // Other modules can only change it through these methods, so its rules hold whatever they do.
+must not panic
+
 import ./cell { Cell, CellSize, Thousandths, pull, stays_between, water_per_size }
 import ./parts { is_trade }
 import ./sap { Dye, Sap, has_flowed, transfer }
@@ -26,6 +28,7 @@ pub type Plumbing {
   claim @jars.sum(jar => jar.water) + @cells.sum(cell => cell.sap.water) + @evaporated
     == @added.water
   claim every link in @links { link.a < link.b < @cells.size }
+  claim every cell in @cells { cell.is_within_room() }
   // Only these methods change what anything holds, and each one's claims say just how.
   claim every method except [add_cell, pour, drink, evaporate, seep_through] {
     @jars == old @jars and @cells == old @cells
@@ -37,6 +40,7 @@ pub fn Plumbing.new(jar_count: u8) -> Plumbing { Plumbing { jars: List.filled(ja
 
 // Adds a cell that's full of clear water. Cells are numbered in the order that they're added.
 pub fn Plumbing.add_cell(edit self, size: CellSize) {
+  require @added.water + size * water_per_size <= Size.largest()
   claim @cells == old @cells + [Cell { size, sap: Sap { water: size * water_per_size } }]
   claim @jars == old @jars and @links == old @links
 
@@ -52,6 +56,7 @@ pub fn Plumbing.join(edit self, a: Size, b: Size, ease: Thousandths) {
 }
 
 pub fn Plumbing.cut(edit self, link: Size) {
+  require link < @links.size
   claim @links[link] == Link { ..old @links[link], is_cut: true }
   claim every other, was in old @links { other == link or @links[other] == was }
   claim identical(self, Plumbing { ..old self, links: @links })
@@ -62,6 +67,7 @@ pub fn Plumbing.cut(edit self, link: Size) {
 // ## The jars
 
 pub fn Plumbing.pour(edit self, jar: Size, sap: Sap) {
+  require jar < @jars.size and @added.can_mix_with(sap)
   claim every dye: Dye {
     @added.amount_of(dye) == (old @added).amount_of(dye) + sap.amount_of(dye)
   }
@@ -76,6 +82,7 @@ pub fn Plumbing.pour(edit self, jar: Size, sap: Sap) {
 
 // A cell that stands in a jar fills itself from it, as far as the jar's water lasts.
 pub fn Plumbing.drink(edit self, jar: Size, cell: Size) {
+  require jar < @jars.size and cell < @cells.size
   spec was = old @cells[cell]
   claim @cells[cell].sap.water
     == max(was.sap.water, min(was.room(), was.sap.water + old @jars[jar].water))
@@ -122,6 +129,7 @@ spec fn after_drying(cell: Cell, rate: Millionths) -> Cell {
 
 // Lets water through one link. This is the only way that it gets from one cell to another.
 pub fn Plumbing.seep_through(edit self, number: Size) {
+  require number < @links.size
   spec link = old @links[number]
   spec a = old @cells[link.a]
   spec b = old @cells[link.b]

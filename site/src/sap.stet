@@ -22,6 +22,8 @@ expect Dye.all.map(dye => Sap { water: 1, red: 2, yellow: 3, blue: 4 }.amount_of
 pub fn Sap.all_dye(self) -> Int { @red + @yellow + @blue }
 
 pub fn Sap.add_dye(edit self, dye: Dye, amount: Size) {
+  require @amount_of(dye) + amount <= Size.largest()
+
   match dye {
     :red => @red += amount
     :yellow => @yellow += amount
@@ -29,7 +31,18 @@ pub fn Sap.add_dye(edit self, dye: Dye, amount: Size) {
   }
 }
 
+// Whether the two together are few enough units to count.
+pub fn Sap.can_mix_with(self, other: Sap) -> Bool {
+  most = Size.largest()
+  @water + other.water <= most
+    and @red + other.red <= most
+    and @yellow + other.yellow <= most
+    and @blue + other.blue <= most
+}
+
 pub fn Sap.mix_in(edit self, other: Sap) {
+  require @can_mix_with(other)
+
   @water += other.water
   @red += other.red
   @yellow += other.yellow
@@ -49,6 +62,7 @@ pub spec fn has_flowed(from: Sap, to: Sap, from_after: Sap, to_after: Sap) -> Bo
 // Moves this much water, with its share of each dye.
 pub fn transfer(edit from: Sap, edit to: Sap, water: Size) {
   require 0 < water <= from.water
+  proved require to.can_mix_with(from)
   claim from.water == old from.water - water
   claim has_flowed(old from, old to, from, to)
 
@@ -65,8 +79,12 @@ fn share(amount: Size, part: Size, whole: Size) -> Size {
   require 0 < part <= whole
   claim result == amount * part / whole and result <= amount
 
-  amount * part / whole
+  // Dye piles up in a cell without limit, but only rarely needs the slower, wider arithmetic.
+  product = Int(amount).checked_mul(part) else return Int(i128(amount) * part / whole)
+  product / whole
 }
+
+expect share(6_000_000_000_000_000, 20_000, 60_000) == 2_000_000_000_000_000
 
 test "water takes its share of each dye with it" {
   var sap = Sap { water: 100, red: 50, yellow: 3, blue: 1000 }, drawn = Sap {}

@@ -76,14 +76,18 @@ pub fn World.squeeze_dropper(edit self, jar: Size, dye: Dye?) {
     has_gained(@plumbing.added, old @plumbing.added, dye)
   }
 
-  claim succeeds == (dropper.dose(old @plumbing.jars[jar], dye) succeeds)
+  claim succeeds
+    == (dropper.dose(old @plumbing.jars[jar], dye) returns sap
+      and (old @plumbing.added).can_mix_with(sap))
 
   // It all goes into this jar.
   claim @plumbing.cells == old @plumbing.cells
   claim every other, was in old @plumbing.jars { other == jar or @plumbing.jars[other] == was }
 
   before = @plumbing.jars[jar]
-  @plumbing.pour(jar, dropper.dose(before, dye))
+  dose = dropper.dose(before, dye)
+  if not @plumbing.added.can_mix_with(dose) { fail dropper.Refusal.used_up }
+  @plumbing.pour(jar, dose)
   @jars[jar].splash = Splash { dye, before, age: 0 }
 }
 
