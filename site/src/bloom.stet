@@ -35,19 +35,21 @@ pub data Pose {
 }
 
 pub fn arrange(seed: Int) -> List<Pose> {
+  claim result.size == petal_count
+
   var poses = List<Pose>()
   for depth, ring in rings {
     for k in 0..ring.count {
-      dice = seed * 1000 + poses.size * 3
+      dice = seed *% 1000 +% poses.size * 3
       heading = (F32(k) + random(dice) * 0.4) / F32(ring.count) * tau + F32(depth) * 2.4
       poses.push(Pose {
         root: center
           + vec2(0, 1 - min(F32(depth), 3.5) * 1.2)
           - direction(heading) * (2.5 - F32(depth) * 0.3),
         heading,
-        length: ring.length * (0.95 + random(dice + 1) * 0.1) + random(dice + 1) * 2,
+        length: ring.length * (0.95 + random(dice +% 1) * 0.1) + random(dice +% 1) * 2,
         spread: ring.spread,
-        quirk: random(dice + 2) * 100,
+        quirk: random(dice +% 2) * 100,
       })
     }
   }
@@ -116,6 +118,8 @@ pub fn Pose.stir(edit self, wind: Vec2, time: F32) {
 
 // The cell of the uppermost petal here whose inner side is nearest to this point.
 pub fn spot_at(poses: [Pose], at: Vec2) -> Spot? {
+  require poses.size == petal_count
+
   number = try poses.find_last_where(pose => pose.covers(at))
   spots = List.filled_by(petal.cell_count, k => Spot.numbered(number * petal.cell_count + k))
   spots.min_by(

@@ -31,6 +31,8 @@ const paleness: List<F32> = List.filled_by(petal.cell_count, k => {
 // One pixel for each cell. It has the cell's stain, and in alpha, how full it is. The lowest bit of
 // alpha is set if there's a cut on the cell's inner side.
 pub fn dye_pixels(plumbing: Plumbing) -> List<u32> {
+  proved require petal.has_petals(plumbing, bloom.petal_count)
+
   cells = plumbing.cells[petal.first_cell(0)..]
   List.filled_by(cells.size, k => {
     pixel = pixel_for(cells[k], paleness[k % petal.cell_count])

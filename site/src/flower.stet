@@ -1,5 +1,8 @@
 // The whole flower's tissue, and one step of its drinking.
+must not panic
+
 import ./parts { gets_no_fuller, gets_no_thirstier, holds_the_same, is_severed }
+import ./bloom
 import ./cell { Cell }
 import ./petal
 import ./plumbing { Millionths, Plumbing, dried }
@@ -12,6 +15,9 @@ const stem_rounds = 20
 
 // `feeder` is given a petal's number and a column, and says which of the stem's veins feeds that.
 pub fn grow(jar_count: u8, petal_count: Size, feeder: fn(Int, Int) -> Vein) -> Plumbing {
+  require petal_count <= bloom.petal_count
+  claim result.cells.size == stem.cell_count + petal_count * petal.cell_count
+  claim petal.has_petals(result, petal_count)
   claim result.jars == List.filled(jar_count, Sap {})
 
   var plumbing = Plumbing(jar_count)
@@ -25,6 +31,9 @@ pub fn grow(jar_count: u8, petal_count: Size, feeder: fn(Int, Int) -> Vein) -> P
 
 // How fast each cell dries with no fan or lamp. The stem is waxy, and loses nothing.
 pub fn still_air(petal_count: Size) -> List<Millionths> {
+  require petal_count <= bloom.petal_count
+  claim result.size == stem.cell_count + petal_count * petal.cell_count
+
   var rates: List<Millionths> = List.filled(stem.cell_count, 0)
   for k in 0..petal_count * petal.cell_count {
     rates.push(petal.openness(k % petal.columns, k / petal.columns % petal.rows))
@@ -36,6 +45,11 @@ pub fn still_air(petal_count: Size) -> List<Millionths> {
 // `sources` has the jar that each vein stands in, if any, and `drying` has a rate for each cell.
 pub fn step(edit plumbing: Plumbing, sources: [Size?], drying: [Millionths]) {
   require drying.size == plumbing.cells.size and sources.size == stem.vein_count
+  proved require petal.has_petals(plumbing, 0)
+  proved require every source in sources {
+    if source is some(jar) { jar < plumbing.jars.size }
+  }
+
   spec dry = dried(old plumbing.cells, drying)
   claim plumbing.added == old plumbing.added and plumbing.links == old plumbing.links
   claim plumbing.cells.size == old plumbing.cells.size

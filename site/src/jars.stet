@@ -1,4 +1,5 @@
 // The row of jars on the table. What's in each one is kept in the plumbing, under the same number.
+import arrays
 import shading { Vec2, abs, clamp, vec2 }
 import ./plumbing { Plumbing }
 import ./room
@@ -49,7 +50,7 @@ pub fn foot_of(place: Place) -> Vec2 {
 }
 
 // Fills the plumbing's jars, and stands them in a row.
-pub fn set_out(edit plumbing: Plumbing) -> List<Jar> {
+pub fn set_out(edit plumbing: Plumbing) -> [Jar; count] {
   proved require plumbing.jars == List.filled(count, Sap {})
   claim every jar in plumbing.jars { jar.water == capacity }
 
@@ -62,7 +63,7 @@ pub fn set_out(edit plumbing: Plumbing) -> List<Jar> {
     plumbing.pour(number, Sap { water: capacity, red, yellow, blue })
   }
 
-  List.filled_by(count, place => Jar { place, foot: foot_of(place) })
+  arrays.filled_by(place => Jar { place, foot: foot_of(place) })
 }
 
 // The number of the jar that's standing at a place, if there is one.

@@ -1,6 +1,7 @@
 // The tissue of the petals. Each is a grid of cells, whose rows run from its base to its rim, and
 // in which every second column is a vein. They follow the stem in the plumbing, one after another.
-import ./cell { Cell, Thousandths }
+import ./bloom
+import ./cell { Cell, Thousandths, water_per_size }
 import ./plumbing { Plumbing }
 import ./stem { Vein }
 
@@ -10,17 +11,24 @@ pub const cell_count = columns * rows
 const link_count = cell_count + (columns - 1) * (rows - 1)
 
 const cell_size = 2
+pub const full_water = cell_count * cell_size * water_per_size
 
 // Water spreads sideways slowly, and hardly at all between tissue that different veins of the stem
 // feed.
 const sideways_ease = 120
 const border_ease = 10
 
+pub type PetalNumber = Int where 0 <= it < bloom.petal_count
+pub type Column = Int where 0 <= it < columns
+pub type Row = Int where 0 <= it < rows
+
 // One cell of one petal.
-pub data Spot { petal: Int, column: Int, row: Int }
+pub data Spot { petal: PetalNumber, column: Column, row: Row }
 
 // Counts through all the petals' cells, in the order that the plumbing has them.
 pub fn Spot.numbered(k: Int) -> Spot {
+  require 0 <= k < bloom.petal_count * cell_count
+
   Spot { petal: k / cell_count, column: k % columns, row: k / columns % rows }
 }
 
@@ -31,18 +39,37 @@ fn Spot.inner_link(self) -> Int {
   stem.link_count + @petal * link_count + @row * columns + @column
 }
 
-pub fn first_cell(petal: Int) -> Int { stem.cell_count + petal * cell_count }
+pub fn first_cell(petal: PetalNumber) -> Int { stem.cell_count + petal * cell_count }
 
 pub fn is_vein(column: Int) -> Bool { column % 2 == 1 }
 
-pub fn cells_of(plumbing: Plumbing, petal: Int) -> [Cell] {
-  plumbing.cells[first_cell(petal)..first_cell(petal + 1)]
+// The plumbing has the cells and links of the stem, and of at least this many petals.
+pub spec fn has_petals(plumbing: Plumbing, count: Int) -> Bool {
+  plumbing.cells.size >= stem.cell_count + count * cell_count
+    and plumbing.links.size >= stem.link_count + count * link_count
+}
+
+pub fn cells_of(plumbing: Plumbing, petal: PetalNumber) -> [Cell] {
+  proved require has_petals(plumbing, petal + 1)
+
+  plumbing.cells[first_cell(petal)..first_cell(petal) + cell_count]
 }
 
 // Adds the next petal. `feeder` says which of the stem's veins each column grows from.
-pub fn grow(edit plumbing: Plumbing, feeder: fn(Int) -> Vein) {
+pub fn grow(edit plumbing: Plumbing, feeder: fn(Column) -> Vein) {
+  proved require plumbing.cells.size >= stem.cell_count
+  proved require plumbing.added.water + full_water <= Size.largest()
+  claim plumbing.cells.size == old plumbing.cells.size + cell_count
+  claim plumbing.links.size == old plumbing.links.size + link_count
+  claim plumbing.added.water == old plumbing.added.water + full_water
+
   first = plumbing.cells.size
-  for _ in 0..cell_count { plumbing.add_cell(cell_size) }
+  for k in 0..cell_count {
+    invariant plumbing.added.water == old plumbing.added.water + k * cell_size * water_per_size
+
+    plumbing.add_cell(cell_size)
+  }
+
   for k in 0..cell_count {
     inner = if k < columns {
       stem.cell_at(feeder(k), stem.level_count - 1)
@@ -55,6 +82,8 @@ pub fn grow(edit plumbing: Plumbing, feeder: fn(Int) -> Vein) {
 
   // The rim is a fringe of separate teeth, so dye that gets there is never rinsed sideways.
   for k in 0..cell_count - columns {
+    invariant plumbing.links.size == old plumbing.links.size + cell_count + k - k.ceil_div(columns)
+
     column = k % columns
     if column == 0 { continue }
     ease = if feeder(column - 1) == feeder(column) { sideways_ease } else { border_ease }
@@ -64,19 +93,25 @@ pub fn grow(edit plumbing: Plumbing, feeder: fn(Int) -> Vein) {
 
 // How easily water enters a cell from the one inside it. The veins fray out before the rim, which
 // is fed evenly.
-fn outward_ease(column: Int, row: Int) -> Thousandths {
+fn outward_ease(column: Column, row: Row) -> Thousandths {
   if row == rows - 1 { 260 } else if is_vein(column) { 1000 } else { 50 + row * 14 }
 }
 
 // Cuts across the petal, just on the inner side of this cell.
-pub fn nick(edit plumbing: Plumbing, spot: Spot) { plumbing.cut(spot.inner_link()) }
+pub fn nick(edit plumbing: Plumbing, spot: Spot) {
+  proved require has_petals(plumbing, spot.petal + 1)
+
+  plumbing.cut(spot.inner_link())
+}
 
 pub fn is_nicked(plumbing: Plumbing, spot: Spot) -> Bool {
+  proved require has_petals(plumbing, spot.petal + 1)
+
   plumbing.links[spot.inner_link()].is_cut
 }
 
 // The millionths of its water that a cell loses at each step, in still air. The thin, frilled rim
 // dries fastest, which is why dye ends up there.
-pub fn openness(column: Int, row: Int) -> Int {
+pub fn openness(column: Column, row: Row) -> Int {
   if row == rows - 1 { 6500 } else if is_vein(column) { 200 } else { 200 + row * 90 }
 }

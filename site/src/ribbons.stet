@@ -25,7 +25,9 @@ pub fn Curve.sideways(self, t: F32) -> Vec2 {
 
 pub data Ribbon { strand: Strand, curve: Curve }
 
-pub fn of_strands(plumbing: Plumbing, tips: [Tip]) -> List<Ribbon> {
+pub fn of_strands(plumbing: Plumbing, tips: [Tip; stem.vein_count]) -> List<Ribbon> {
+  proved require plumbing.links.size >= stem.link_count
+
   stem.strands(plumbing)
     .map(strand => Ribbon { strand, curve: bend(strand, tips[strand.first].at) })
 }

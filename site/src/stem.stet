@@ -20,16 +20,20 @@ pub type Vein = Int where 0 <= it < vein_count
 // A seam lies between the vein of the same number and the next one.
 pub type Seam = Int where 0 <= it < seam_count
 
+pub type Level = Int where 0 <= it < level_count
+
 // The veins between one slit and the next, which go everywhere together.
 pub data Strand { first: Vein, last: Vein }
 
-pub fn cell_at(vein: Int, level: Int) -> Int { level * vein_count + vein }
+pub fn cell_at(vein: Vein, level: Level) -> Int { level * vein_count + vein }
 
-fn link_across(seam: Seam, level: Int) -> Int { rising_link_count + level * seam_count + seam }
+fn link_across(seam: Seam, level: Level) -> Int { rising_link_count + level * seam_count + seam }
 
 // Water rises freely in a vein, and only a trickle crosses to the next.
 pub fn grow(edit plumbing: Plumbing) {
-  require plumbing.cells.is_empty()
+  require plumbing.cells.is_empty() and plumbing.added.water == 0
+  claim plumbing.cells.size == cell_count and plumbing.links.size == link_count
+  claim plumbing.jars == old plumbing.jars and plumbing.evaporated == old plumbing.evaporated
 
   for _ in 0..cell_count { plumbing.add_cell(cell_size) }
   for below in 0..rising_link_count { plumbing.join(below, below + vein_count, 1000) }
@@ -42,17 +46,23 @@ pub fn grow(edit plumbing: Plumbing) {
 }
 
 pub fn slit(edit plumbing: Plumbing, seam: Seam) {
+  proved require plumbing.links.size >= link_count
   claim plumbing.is_only_cut_since(old plumbing)
 
   for level in 0..fork_level { plumbing.cut(link_across(seam, level)) }
 }
 
 pub fn is_slit(plumbing: Plumbing, seam: Seam) -> Bool {
+  proved require plumbing.links.size >= link_count
+
   plumbing.links[link_across(seam, 0)].is_cut
 }
 
 // The strands, from left to right.
 pub fn strands(plumbing: Plumbing) -> List<Strand> {
+  proved require plumbing.links.size >= link_count
+  claim result.last() is some(strand) and strand.last == vein_count - 1
+
   var found = List<Strand>(), first: Vein = 0
   for seam in 0..seam_count {
     if not is_slit(plumbing, seam) { continue }
@@ -65,6 +75,7 @@ pub fn strands(plumbing: Plumbing) -> List<Strand> {
 }
 
 pub fn strand_of(plumbing: Plumbing, vein: Vein) -> Strand {
-  strands(plumbing).first_where(strand => vein <= strand.last)
-    else panic("the last strand ends at the last vein")
+  proved require plumbing.links.size >= link_count
+
+  strands(plumbing).first_where(strand => vein <= strand.last) else never
 }

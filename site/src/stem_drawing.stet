@@ -13,6 +13,7 @@ import ./room { Scene }
 import ./shapes { box_distance, coverage, paint }
 import ./stem { Seam }
 import ./tips { Tip }
+import ./petal
 
 const segments = 48
 const leaf_green = rgb(0.2, 0.42, 0.13)
@@ -38,7 +39,15 @@ fn below_fork(ribbon: Ribbon) -> Piece {
 }
 
 // A dotted line runs down the `marked` seam.
-pub fn draw(edit pass: RenderPass, scene: Scene, plumbing: Plumbing, tips: [Tip], marked: Seam?) {
+pub fn draw(
+  edit pass: RenderPass,
+  scene: Scene,
+  plumbing: Plumbing,
+  tips: [Tip; stem.vein_count],
+  marked: Seam?,
+) {
+  proved require petal.has_petals(plumbing, 0)
+
   mark = F32(if marked is some(seam) { seam + 1 } else { -1 })
   pieces = gpu.Buffer.of(ribbons.of_strands(plumbing, tips).map(below_fork) + [above_fork])
   cells = plumbing.cells[..stem.cell_count]

@@ -1,4 +1,5 @@
 // Everything on the table, and how it moves from one step to the next.
+import arrays
 import shading { Camera2d, Vec2 }
 import ./air { Air, Kind }
 import ./bloom { Pose }
@@ -20,14 +21,17 @@ import ./wilting
 pub type World {
   pub readonly plumbing: Plumbing,
   pub readonly poses: List<Pose>,
-  pub jars: List<Jar>,
-  pub tips: List<Tip>,
+  pub jars: [Jar; jars.count],
+  pub tips: [Tip; stem.vein_count],
   pub readonly drying: List<Millionths>,
   pub air: Air = Air {},
   pub readonly wisps: List<Wisp> = [],
   pub readonly shown: Camera2d = room.view_for(1.6),
   pub readonly steps: Int = 0,
 }
+  claim @poses.size == bloom.petal_count and petal.has_petals(@plumbing, bloom.petal_count)
+  claim @plumbing.cells.size == stem.cell_count + bloom.petal_count * petal.cell_count
+  claim @drying.size == @plumbing.cells.size and @plumbing.jars.size == jars.count
   // No jar overflows.
   claim every jar in @plumbing.jars { jar.water <= jars.capacity }
   // Dye is only added in whole drops.
@@ -48,7 +52,7 @@ pub fn World.new(seed: Int, places: [Place; stem.vein_count] = [1, 1, 2, 2, 4, 4
     if places[seam] != places[seam + 1] { stem.slit(edit plumbing, seam) }
   }
 
-  tips = places.map(place => Tip(place))
+  tips = arrays.map(places, place => Tip(place))
   World { plumbing, poses, jars: row, tips, drying: flower.still_air(poses.size) }
 }
 
