@@ -146,6 +146,9 @@ test "the lamp and the fan are drawn where they're dragged, and light up their b
   pass_time(tab, 1s)
   expect shade_at(tab, -56, 33) == :green and shade_at(tab, -53, 48) == :dark
   expect tab.attribute("Fan", "aria-pressed") == "true"
+
+  // The top of the bloom still has its water, so neither of them droops it.
+  expect shade_at(tab, 0, 10) == :white
 }
 
 fn brightness_above_bloom(tab: BrowserTab) -> Int {

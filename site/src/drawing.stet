@@ -15,6 +15,9 @@ import ./vapor
 import ./world { World }
 
 pub fn draw(world: World, hand: Hand, prints: [Texture], canvas: HTMLCanvasElement) {
+  // The petals go to the shader as the world has posed them.
+  claim before bloom_drawing.draw(_, _, poses, _, _) { identical(poses, world.poses[..]) }
+
   var frame = Frame.new(canvas)
   view = world.shown
   scene = Scene { view, pixel: view.size.y / F32(frame.height), time: world.time() }

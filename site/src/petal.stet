@@ -51,6 +51,12 @@ pub spec fn has_petals(plumbing: Plumbing, count: Int) -> Bool {
 
 pub fn cells_of(plumbing: Plumbing, petal: PetalNumber) -> [Cell] {
   proved require has_petals(plumbing, petal + 1)
+  claim result.size == columns * rows
+  claim every spot: Spot {
+    if spot.petal == petal {
+      result[spot.row * columns + spot.column] == plumbing.cells[spot.cell()]
+    }
+  }
 
   plumbing.cells[first_cell(petal)..first_cell(petal) + cell_count]
 }

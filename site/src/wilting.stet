@@ -1,6 +1,7 @@
 // How far a petal has wilted.
 must not panic
 
+import ./bloom { Pose }
 import ./cell { Cell, Thousandths }
 import ./petal { PetalNumber, has_petals }
 import ./plumbing { Plumbing }
@@ -36,6 +37,20 @@ pub proof fn wilts_by_its_own_water(
   require has_petals(one, a + 1) and has_petals(other, b + 1)
   require room_in(one, a) == room_in(other, b) and water_in(one, a) >= water_in(other, b)
   claim if wilt_of(one, a) returns wetter and wilt_of(other, b) returns drier { wetter <= drier }
+}
+
+// Gives each petal's pose its wilt, for the picture.
+pub fn show(plumbing: Plumbing, edit poses: [Pose]) {
+  proved require poses.size == bloom.petal_count and has_petals(plumbing, poses.size)
+  claim is_shown(plumbing, poses)
+
+  for number, edit pose in poses { pose.wilt = F32(wilt_of(plumbing, number)) / 1000 }
+}
+
+pub spec fn is_shown(plumbing: Plumbing, poses: [Pose]) -> Bool {
+  poses.size == bloom.petal_count
+    and has_petals(plumbing, poses.size)
+    and every number, pose in poses { identical(pose.wilt, F32(wilt_of(plumbing, number)) / 1000) }
 }
 
 spec fn water_in(plumbing: Plumbing, number: PetalNumber) -> Int {

@@ -36,6 +36,8 @@ pub type World {
   claim every jar in @plumbing.jars { jar.water <= jars.capacity }
   // Dye is only added in whole drops.
   claim every dye: Dye { @plumbing.added.amount_of(dye) % jars.drop_size == 0 }
+  // Each petal is posed with just the wilt that its own water gives it.
+  claim wilting.is_shown(@plumbing, @poses)
   // A cut never heals.
   claim every method { @plumbing.keeps_cuts_of(old @plumbing) }
   // Only time and the dropper change what the jars and the flower hold.
@@ -44,7 +46,7 @@ pub type World {
 // A white flower, with each vein standing at one of these places. The stem is slit where they
 // differ.
 pub fn World.new(seed: Int, places: [Place; stem.vein_count] = [1, 1, 2, 2, 4, 4]) -> World {
-  poses = bloom.arrange(seed)
+  var poses = bloom.arrange(seed)
   var plumbing =
     flower.grow(jars.count, poses.size, (number, column) => poses[number].feeder(column))
   row = jars.set_out(edit plumbing)
@@ -52,6 +54,7 @@ pub fn World.new(seed: Int, places: [Place; stem.vein_count] = [1, 1, 2, 2, 4, 4
     if places[seam] != places[seam + 1] { stem.slit(edit plumbing, seam) }
   }
 
+  wilting.show(plumbing, edit poses)
   tips = arrays.map(places, place => Tip(place))
   World { plumbing, poses, jars: row, tips, drying: flower.still_air(poses.size) }
 }
@@ -111,8 +114,7 @@ pub fn World.time(self) -> F32 { F32(@steps % 216_000) * step_seconds }
 
 // Each cell has dried at its own rate, and then water has moved only as the flower's rules allow.
 pub spec fn World.is_a_step_after(self, earlier: World) -> Bool {
-  earlier.drying.size == earlier.plumbing.cells.size
-    and flower.has_only_seeped(@plumbing, dried(earlier.plumbing.cells, earlier.drying), @sources())
+  flower.has_only_seeped(@plumbing, dried(earlier.plumbing.cells, earlier.drying), @sources())
 }
 
 pub fn World.step(edit self) {
@@ -124,7 +126,8 @@ pub fn World.step(edit self) {
   for edit jar in @jars { jar.step() }
   for edit tip in @tips { tip.step(@jars) }
   flower.step(edit @plumbing, @sources(), @drying)
-  @move_petals()
+  wilting.show(@plumbing, edit @poses)
+  @stir_petals()
   vapor.drift(edit @wisps, @air, @time())
   @wisps += vapor.rising_from(@plumbing, @poses, @drying, @steps)
 
@@ -132,10 +135,9 @@ pub fn World.step(edit self) {
   @expose(@steps % @poses.size)
 }
 
-fn World.move_petals(edit self) {
+fn World.stir_petals(edit self) {
   time = @time()
-  for number, edit pose in @poses {
-    pose.wilt = F32(wilting.wilt_of(@plumbing, number)) / 1000
+  for edit pose in @poses {
     pose.stir(@air.fan.aim() * @air.wind_at(pose.point(0, 0.9)), time)
   }
 }
