@@ -1,4 +1,7 @@
 // The page, which shows the world and passes the pointer to it.
+// A panic would end the task that runs the world, so every guard in the page has to be proved.
+must only panic explicitly
+
 import browser
 import shading { Vec2, vec2 }
 import widgets/shortcuts

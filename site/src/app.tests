@@ -259,3 +259,18 @@ test "the glass shows the walls of a petal's cells" {
   pass_time(tab, 0s)
   expect roughness_along(tab, vec2(15, 32), vec2(23, 32)) > 80
 }
+
+// The proofs about panics stop at Stet's graphics, which has limits on a picture's size.
+test "the world runs on after its window is squeezed flat, or stretched past any texture" {
+  set_time_limit(10m)
+  tab = open_page(480, 360)
+  for (width, height) in [(1, 1), (9000, 80)] {
+    tab.resize(width, height)
+    pass_time(tab, 0s)
+  }
+
+  tab.resize(480, 360)
+  tab.click("Cut")
+  pass_time(tab, 0s)
+  expect tab.attribute("Cut", "aria-pressed") == "true" and shade_at(tab, 32, 91) == :green
+}

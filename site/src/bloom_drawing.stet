@@ -10,6 +10,7 @@ import ./air { Air }
 import ./bloom { Pose }
 import ./cell { Cell }
 import ./colors
+import ./instances { item_at }
 import ./petal { Spot }
 import ./plumbing { Plumbing }
 import ./room { Scene }
@@ -32,6 +33,8 @@ const paleness: List<F32> = List.filled_by(petal.cell_count, k => {
 // alpha is set if there's a cut on the cell's inner side.
 pub fn dye_pixels(plumbing: Plumbing) -> List<u32> {
   proved require petal.has_petals(plumbing, bloom.petal_count)
+  require plumbing.cells.size == petal.first_cell(0) + bloom.petal_count * petal.cell_count
+  claim result.size == bloom.petal_count * petal.cell_count
 
   cells = plumbing.cells[petal.first_cell(0)..]
   List.filled_by(cells.size, k => {
@@ -41,6 +44,8 @@ pub fn dye_pixels(plumbing: Plumbing) -> List<u32> {
 }
 
 pub fn dye_map(pixels: [u32]) -> Texture {
+  require pixels.size == bloom.petal_count * petal.cell_count
+
   sampler = Sampler { repeats: false, srgb: false, mipmaps: false }
   graphics.create_texture(pixels, petal.columns, sampler)
 }
@@ -59,13 +64,13 @@ pub fn draw(edit pass: RenderPass, scene: Scene, poses: [Pose], dyes: Texture, a
     poses.size * 2,
     :alpha,
     (corner, layer) => {
-      pose = petals.items()[layer / 2]
+      pose = item_at(petals.items(), layer / 2)
       place = sheet_corner(corner) * (if layer % 2 == 0 { shadow_reach(pose) } else { vec2(1, 1) })
       at = pose.point(place.x, place.y)
       (scene.view.project(at), (place, air.heat_at(at)))
     },
     (pixel, (place, heat), layer) => {
-      pose = petals.items()[layer / 2]
+      pose = item_at(petals.items(), layer / 2)
       tissue = tissue_at(dyes, layer / 2, place)
       gash = gash_depth(dyes, layer / 2, pose, place)
       edge = edge_distance(pose, place)

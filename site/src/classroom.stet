@@ -20,6 +20,7 @@ pub type Classroom {
   pub readonly photos: List<Photo> = [],
   pub readonly flower_count: Int = 1,
 }
+  claim @photos.size <= photos.most_kept
   // The page changes the flower only through these two, so their claims cover all that it does.
   claim every pub method except [apply, step] { @world.plumbing == old @world.plumbing }
 
@@ -27,6 +28,9 @@ pub type Classroom {
 pub fn Classroom.new() -> Classroom { Classroom { world: World(1) } }
 
 pub fn Classroom.apply(edit self, input: Input) {
+  claim never panics except [Classroom.start_over]  // That counts the flowers.
+  claim terminates
+
   // A gesture never heals a cut, or changes what a cell holds.
   claim if input is :gesture(_) {
     @world.plumbing.keeps_cuts_of(old @world.plumbing)
@@ -69,6 +73,8 @@ fn Classroom.take_photo(edit self) {
 pub fn Classroom.resize(edit self, aspect: F32) { @world.resize(aspect) }
 
 pub fn Classroom.step(edit self) {
+  claim never panics except [World.step]  // That counts the steps.
+  claim terminates
   claim @world.is_a_step_after(old @world)
   claim @world.plumbing.keeps_cuts_of(old @world.plumbing)
 

@@ -15,6 +15,8 @@ import ./vapor
 import ./world { World }
 
 pub fn draw(world: World, hand: Hand, prints: [Texture], canvas: HTMLCanvasElement) {
+  proved require prints.size <= photos.most_kept
+
   // The petals go to the shader as the world has posed them.
   claim before bloom_drawing.draw(_, _, poses, _, _) { identical(poses, world.poses[..]) }
 
@@ -44,6 +46,8 @@ fn draw_room(
   dyes: Texture,
   prints: [Texture],
 ) {
+  proved require prints.size <= photos.most_kept
+
   pass.camera = scene.view
   pass.fill(pixel => room.backdrop(pixel.position_2d(), scene))
   photos.draw(edit pass, scene, world.shown, prints)

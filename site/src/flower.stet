@@ -4,7 +4,7 @@ must not panic
 import ./parts { gets_no_fuller, gets_no_thirstier, holds_the_same, is_severed }
 import ./bloom
 import ./cell { Cell }
-import ./petal
+import ./petal { Column, PetalNumber }
 import ./plumbing { Millionths, Plumbing, dried }
 import ./seeping { seep }
 import ./stem { Vein }
@@ -14,15 +14,20 @@ import ./sap { Sap }
 const stem_rounds = 20
 
 // `feeder` is given a petal's number and a column, and says which of the stem's veins feeds that.
-pub fn grow(jar_count: u8, petal_count: Size, feeder: fn(Int, Int) -> Vein) -> Plumbing {
+pub fn grow(jar_count: u8, petal_count: Size, feeder: fn(PetalNumber, Column) -> Vein) -> Plumbing {
   require petal_count <= bloom.petal_count
   claim result.cells.size == stem.cell_count + petal_count * petal.cell_count
   claim petal.has_petals(result, petal_count)
   claim result.jars == List.filled(jar_count, Sap {})
+  claim result.added == Sap { water: stem.full_water + petal_count * petal.full_water }
 
   var plumbing = Plumbing(jar_count)
   stem.grow(edit plumbing)
-  for number in 0..petal_count { petal.grow(edit plumbing, column => feeder(number, column)) }
+  for number in 0..petal_count {
+    invariant plumbing.added == Sap { water: stem.full_water + number * petal.full_water }
+
+    petal.grow(edit plumbing, column => feeder(number, column))
+  }
 
   // A flower comes from the shop a little thirsty, so its first drink races up the stem.
   plumbing.evaporate(List.filled(plumbing.cells.size, 220_000))

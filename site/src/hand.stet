@@ -1,7 +1,7 @@
 // What the pointer does to the world.
 import shading { Vec2, vec2 }
 import ./air { Kind }
-import ./jars
+import ./jars { JarNumber }
 import ./knife
 import ./petal { Spot }
 import ./ribbons
@@ -31,7 +31,7 @@ pub table dye_in(tool: Tool) -> Dye? {
 pub type Gesture = pick_up(Tool) | switch(Kind) | press(Vec2) | move(Vec2) | release
 
 // A blade remembers the last spot that it cut, and an appliance where its head is from the pointer.
-pub type Grip = jar(Size) | strand(Strand) | blade(Spot?) | appliance(Kind, offset: Vec2)
+pub type Grip = jar(JarNumber) | strand(Strand) | blade(Spot?) | appliance(Kind, offset: Vec2)
 
 // `tapped_at` is where the pointer went down, until it has moved far enough to count as a drag.
 pub type Hand {

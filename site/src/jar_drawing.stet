@@ -49,6 +49,8 @@ fn water_color(sap: Sap) -> Rgba {
 }
 
 pub fn draw(edit pass: RenderPass, scene: Scene, row: [Jar], contents: [Sap]) {
+  require contents.size == row.size
+
   unsorted = List.filled_by(row.size, k => look_of(row[k], contents[k]))
   looks = gpu.Buffer.of(unsorted.sorted_by(look => look.foot.y))
   pass.draw_quads(

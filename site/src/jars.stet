@@ -18,6 +18,9 @@ pub const drop_size = 1_000_000_000
 // The places in the row, from left to right.
 pub type Place = Int where 0 <= it < count
 
+// A jar keeps its number wherever it stands.
+pub type JarNumber = Int where 0 <= it < count
+
 // What each jar holds at first, in drops, in the order that they first stand.
 pub table Mix | reds: Int | yellows: Int | blues: Int {
   violet      | 4         | 0            | 4
@@ -52,9 +55,13 @@ pub fn foot_of(place: Place) -> Vec2 {
 // Fills the plumbing's jars, and stands them in a row.
 pub fn set_out(edit plumbing: Plumbing) -> [Jar; count] {
   proved require plumbing.jars == List.filled(count, Sap {})
+  proved require plumbing.added.water <= capacity and plumbing.added.all_dye() == 0
+  claim every dye: Dye { plumbing.added.amount_of(dye) % drop_size == 0 }
   claim every jar in plumbing.jars { jar.water == capacity }
 
   for number, mix in Mix.all {
+    invariant plumbing.added.water <= (number + 1) * capacity
+    invariant plumbing.added.all_dye() <= number * 20 * drop_size
     invariant every k, jar in plumbing.jars {
       jar.water == if k < number { capacity } else { 0 }
     }
@@ -67,7 +74,7 @@ pub fn set_out(edit plumbing: Plumbing) -> [Jar; count] {
 }
 
 // The number of the jar that's standing at a place, if there is one.
-pub fn standing_at(jars: [Jar], place: Place) -> Size? {
+pub fn standing_at(jars: [Jar; count], place: Place) -> Size? {
   jars.find_where(jar => jar.place == place and abs(jar.foot.x - foot_of(place).x) < 0.6)
 }
 
@@ -81,7 +88,7 @@ pub fn nearest_place(x: F32) -> Place {
 }
 
 // The number of the jar that covers this point.
-pub fn under(jars: [Jar], at: Vec2) -> Size? {
+pub fn under(jars: [Jar; count], at: Vec2) -> Size? {
   jars.find_where(
     jar => abs(at.x - jar.foot.x) < spacing / 2 and -2 < jar.foot.y - at.y < height + 1
   )
@@ -89,12 +96,12 @@ pub fn under(jars: [Jar], at: Vec2) -> Size? {
 
 pub fn Jar.carry_to(edit self, x: F32) { @carried_to = clamp(x, -38, 38) }
 
-pub fn put_down(edit jars: [Jar], number: Size) {
+pub fn put_down(edit jars: [Jar; count], number: JarNumber) {
   if jars[number].carried_to.take() is some(x) { move(edit jars, number, nearest_place(x)) }
 }
 
 // The jar that was at this place goes to where this one came from, so no other is disturbed.
-pub fn move(edit jars: [Jar], number: Size, place: Place) {
+pub fn move(edit jars: [Jar; count], number: JarNumber, place: Place) {
   vacated = jars[number].place
   for edit jar in jars {
     if jar.place == place { jar.place = vacated }

@@ -19,6 +19,8 @@ pub fn tally(world: World, dye: Dye) -> Tally {
   claim is_nearest(result.in_flower, world.plumbing.cells.sum(cell => cell.sap.amount_of(dye)))
 
   plumbing = world.plumbing
+  prove plumbing.jars.sum(jar => jar.amount_of(dye)) <= plumbing.added.amount_of(dye)
+  prove plumbing.cells.sum(cell => cell.sap.amount_of(dye)) <= plumbing.added.amount_of(dye)
   in_jars = plumbing.jars.sum(jar => jar.amount_of(dye))
   in_flower = plumbing.cells.sum(cell => cell.sap.amount_of(dye))
   Tally {

@@ -10,6 +10,7 @@ import ./bloom_drawing
 import ./room { Scene }
 import ./shapes { box_distance, coverage, paint }
 import ./world { World }
+import ./petal
 
 pub const most_kept = 4
 
@@ -17,6 +18,7 @@ const print_pixels = 384
 const subject = Camera2d { top_left: bloom.center - vec2(37, 38), size: vec2(74, 74) }
 
 pub type Photo { poses: List<Pose>, dyes: List<u32> }
+  claim @dyes.size == bloom.petal_count * petal.cell_count
 
 pub fn Photo.of(world: World) -> Photo {
   Photo { poses: world.poses, dyes: bloom_drawing.dye_pixels(world.plumbing) }
@@ -36,11 +38,15 @@ pub fn Photo.print(self) -> Texture {
 
 // They hang on both sides of the flower, or in a row above it if the window is too narrow for that.
 fn place_for(number: Int, shown: Camera2d) -> Vec2 {
+  require 0 <= number < most_kept
+
   if shown.size.x < 112 { return vec2(F32(number) * 18 - 27, -6) }
   [vec2(-47, 31), vec2(47, 56), vec2(-47, 69), vec2(49, 74)][number]
 }
 
 pub fn draw(edit pass: RenderPass, scene: Scene, shown: Camera2d, prints: [Texture]) {
+  require prints.size <= most_kept
+
   for number, print in prints {
     tilt = sin(F32(number) * 2.6 + 4) * 0.08
     pass.draw_quads(

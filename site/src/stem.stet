@@ -1,5 +1,6 @@
 // The stem: six veins that run side by side, from the cut end up to the bloom. Its cells and links
 // are the first in the plumbing.
+import ./cell { water_per_size }
 import ./plumbing { Plumbing }
 
 pub const vein_count = 6
@@ -14,6 +15,7 @@ const rising_link_count = vein_count * (level_count - 1)
 pub const link_count = rising_link_count + seam_count * level_count
 
 const cell_size = 12
+pub const full_water = cell_count * cell_size * water_per_size
 
 pub type Vein = Int where 0 <= it < vein_count
 
@@ -33,9 +35,14 @@ fn link_across(seam: Seam, level: Level) -> Int { rising_link_count + level * se
 pub fn grow(edit plumbing: Plumbing) {
   require plumbing.cells.is_empty() and plumbing.added.water == 0
   claim plumbing.cells.size == cell_count and plumbing.links.size == link_count
-  claim plumbing.jars == old plumbing.jars and plumbing.evaporated == old plumbing.evaporated
+  claim plumbing.added.water == full_water
 
-  for _ in 0..cell_count { plumbing.add_cell(cell_size) }
+  for k in 0..cell_count {
+    invariant plumbing.cells.size == k and plumbing.added.water == k * cell_size * water_per_size
+
+    plumbing.add_cell(cell_size)
+  }
+
   for below in 0..rising_link_count { plumbing.join(below, below + vein_count, 1000) }
   for level in 0..level_count {
     ease = if level < fork_level { 4 } else { 1 }

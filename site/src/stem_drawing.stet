@@ -13,6 +13,7 @@ import ./room { Scene }
 import ./shapes { box_distance, coverage, paint }
 import ./stem { Seam }
 import ./tips { Tip }
+import ./instances { item_at }
 import ./petal
 
 const segments = 48
@@ -58,12 +59,13 @@ pub fn draw(
     pieces.size,
     :alpha,
     (corner, number) => {
-      curve = pieces.items()[number].curve
-      reach = pieces.items()[number].half_width() + scene.pixel
+      curve = item_at(pieces.items(), number).curve
+      reach = item_at(pieces.items(), number).half_width() + scene.pixel
       place = vec2(if corner % 2 == 0 { -reach } else { reach }, F32(corner / 2) / F32(segments))
       (scene.view.project(curve.point(place.y) + curve.sideways(place.y) * place.x), place)
     },
-    (_, place, number) => pieces.items()[number].color_at(place, stains.items(), mark, scene),
+    (_, place, number) => item_at(pieces.items(), number)
+      .color_at(place, stains.items(), mark, scene),
   )
 
   pass.draw_quads(
@@ -94,7 +96,7 @@ fn Piece.color_at(self, place: Vec2, stains: [Vec3], mark: F32, scene: Scene) ->
 
 fn stain_at(stains: [Vec3], vein: F32, level: F32) -> Vec3 {
   column = vein.to_int_clamped(0, stem.vein_count - 1)
-  stains[stem.cell_at(column, level.to_int_clamped(0, stem.level_count - 1))]
+  item_at(stains, stem.cell_at(column, level.to_int_clamped(0, stem.level_count - 1)))
 }
 
 fn neck(at: Vec2, scene: Scene) -> Rgba {

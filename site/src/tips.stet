@@ -29,14 +29,14 @@ pub fn rest_for(at: Vec2) -> Rest {
 }
 
 // The jar that this tip can drink from. It has to have got there, and so has the jar.
-pub fn Tip.source(self, row: [Jar]) -> Size? {
+pub fn Tip.source(self, row: [Jar; jars.count]) -> Size? {
   :in_jar(place) = @rest else return none
   if (@at - goal_of(@rest)).length() > 3 { return none }
   jars.standing_at(row, place)
 }
 
 // A tip climbs out of one jar before it crosses to another, and waits above an empty place.
-pub fn Tip.step(edit self, row: [Jar]) {
+pub fn Tip.step(edit self, row: [Jar; jars.count]) {
   goal = goal_of(@rest)
   is_waiting = @rest is :in_jar(place) and jars.standing_at(row, place) is none
   toward = if abs(goal.x - @at.x) < 1 and not is_waiting {

@@ -24,14 +24,17 @@ pub fn rising_from(
   drying: [Millionths],
   seed: Int,
 ) -> List<Wisp> {
+  require poses.size == bloom.petal_count and drying.size == plumbing.cells.size
+  proved require petal.has_petals(plumbing, poses.size)
+
   var wisps = List<Wisp>()
   for k in 0..tries_per_step {
-    dice = (seed * tries_per_step + k) * 3
+    dice = (seed *% tries_per_step +% k) *% 3
     last = poses.size * petal.cell_count - 1
     spot = Spot.numbered((random(dice) * F32(last)).to_int_clamped(0, last))
     loss = F32(plumbing.cells[spot.cell()].sap.water * drying[spot.cell()]) / 1_000_000
-    if random(dice + 1) * water_per_wisp >= loss { continue }
-    wisps.push(Wisp { at: poses[spot.petal].middle_of(spot), size: random(dice + 2) })
+    if random(dice +% 1) * water_per_wisp >= loss { continue }
+    wisps.push(Wisp { at: poses[spot.petal].middle_of(spot), size: random(dice +% 2) })
   }
 
   wisps

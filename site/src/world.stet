@@ -5,8 +5,8 @@ import ./air { Air, Kind }
 import ./bloom { Pose }
 import ./dropper { has_gained }
 import ./flower
-import ./jars { Jar, Place, Splash }
-import ./petal { Spot }
+import ./jars { Jar, JarNumber, Place, Splash }
+import ./petal { PetalNumber, Spot }
 import ./plumbing { Millionths, Plumbing, dried }
 import ./ribbons { Ribbon }
 import ./room { step_seconds }
@@ -31,7 +31,7 @@ pub type World {
 }
   claim @poses.size == bloom.petal_count and petal.has_petals(@plumbing, bloom.petal_count)
   claim @plumbing.cells.size == stem.cell_count + bloom.petal_count * petal.cell_count
-  claim @drying.size == @plumbing.cells.size and @plumbing.jars.size == jars.count
+  claim @drying.size == @plumbing.cells.size and @plumbing.jars.size == jars.count and @steps >= 0
   // No jar overflows.
   claim every jar in @plumbing.jars { jar.water <= jars.capacity }
   // Dye is only added in whole drops.
@@ -76,7 +76,7 @@ pub fn World.slit(edit self, seam: Seam) { stem.slit(edit @plumbing, seam) }
 
 pub fn World.nick(edit self, spot: Spot) { petal.nick(edit @plumbing, spot) }
 
-pub fn World.squeeze_dropper(edit self, jar: Size, dye: Dye?) {
+pub fn World.squeeze_dropper(edit self, jar: JarNumber, dye: Dye?) {
   claim if fails {
     identical(self, old self)
   } else {
@@ -142,7 +142,7 @@ fn World.stir_petals(edit self) {
   }
 }
 
-fn World.expose(edit self, number: Int) {
+fn World.expose(edit self, number: PetalNumber) {
   for k in 0..petal.cell_count {
     spot = Spot.numbered(number * petal.cell_count + k)
     at = @poses[number].middle_of(spot)
