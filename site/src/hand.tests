@@ -1,4 +1,6 @@
 import shading { vec2 }
+import ./dropper
+import ./sap { Sap }
 
 fn run(edit world: World, seconds: Int) {
   for _ in 0..seconds * 60 { world.step() }
@@ -91,6 +93,32 @@ test "a tap switches an appliance, even with a shaky finger, and a drag leaves i
   expect world.air.lamp.is_on and (world.air.lamp.head - vec2(45, 30)).length() < 0.01
   drag(edit world, vec2(45, 30), vec2(45, 30.4))
   expect not world.air.lamp.is_on
+}
+
+test "a tap with the dropper puts one drop of its own color in the jar under it" {
+  (tool, drop) = each(
+    (Tool.red, Sap { red: 1_000_000_000 }),
+    (Tool.yellow, Sap { yellow: 1_000_000_000 }),
+    (Tool.blue, Sap { blue: 1_000_000_000 }),
+  )
+
+  // The clear jar trades places with the red one first, so its number isn't its place.
+  var world = World(1)
+  drag(edit world, vec2(6, 90), vec2(-19, 90))
+  run(edit world, 1)
+  var expected = copy world.plumbing.jars
+  expected[3].mix_in(drop)
+  drag(edit world, vec2(-19, 88), vec2(-19, 88), tool: tool)
+  expect world.plumbing.jars == expected
+}
+
+test "water tops a jar up to its brim, and no further" {
+  var world = World(1)
+  run(edit world, 1)
+  before = copy world.plumbing.jars[1]
+  drag(edit world, vec2(-19, 88), vec2(-19, 88), tool: :water)
+  expect drag(edit world, vec2(-19, 88), vec2(-19, 88), tool: :water) fails dropper.Refusal.brimming
+  expect world.plumbing.jars[1] == Sap { ..before, water: 5_000_000_000 }
 }
 
 fn drunk_from(world: World, jar: Int) -> Int { jars.capacity - world.plumbing.jars[jar].water }

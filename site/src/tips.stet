@@ -30,6 +30,8 @@ pub fn rest_for(at: Vec2) -> Rest {
 
 // The jar that this tip can drink from. It has to have got there, and so has the jar.
 pub fn Tip.source(self, row: [Jar; jars.count]) -> Size? {
+  claim if result is some(jar) { jar < jars.count and @rest == :in_jar(row[jar].place) }
+
   :in_jar(place) = @rest else return none
   if (@at - goal_of(@rest)).length() > 3 { return none }
   jars.standing_at(row, place)

@@ -19,3 +19,33 @@ test "the fan and the lamp only stir a petal from where its water leaves it" {
     expect (pose.point(0, 1) - at_rest.point(0, 1)).length() < 0.5 + pose.length * 0.05
   }
 }
+
+// The claims about cuts are about links. A stray one would carry water past a cut that's drawn.
+test "only neighboring cells are linked, and each pair just once" {
+  world = World(each(1, 2))
+  var expected = List<(Int, Int)>()
+  for cell in 0..84 {
+    if cell >= 6 { expected.push((cell - 6, cell)) }
+    if cell % 6 > 0 { expected.push((cell - 1, cell)) }
+  }
+
+  for k in 0..42 * 110 {
+    (cell, row, column) = (84 + k, k % 110 / 11, k % 11)
+    expected.push(
+      (if row == 0 { 78 + world.poses[k / 110].feeder(column) } else { cell - 11 }, cell)
+    )
+    if column > 0 and row < 9 { expected.push((cell - 1, cell)) }
+  }
+
+  expect world.plumbing.links.map(link => (Int(link.a), Int(link.b))).sorted() == expected.sorted()
+}
+
+test "a cut right across any petal, at any row, severs all that lies beyond it" {
+  (number, row) = (each(0..42), each(0..10))
+  var world = World(1, [2; 6])
+  for column in 0..11 { world.nick(Spot { petal: number, column, row }) }
+  (first, end) = (84 + number * 110 + row * 11, 84 + (number + 1) * 110)
+  expect world.plumbing.links.all(
+    link => link.is_cut == ((first <= link.a < end) != (first <= link.b < end))
+  )
+}
