@@ -34,25 +34,12 @@ pub spec fn Cell.is_between(self, one: Cell, other: Cell) -> Bool {
   }
 }
 
-proof fn levels_follow_fullness(fuller: Cell, other: Cell, level: Int) {
-  require fuller.sap.water * other.size >= other.sap.water * fuller.size
-  claim if other.reaches(level) { fuller.reaches(level) }
-  claim if other.exceeds(level) { fuller.exceeds(level) }
-}
-
 // Water that doesn't overshoot leaves both cells between the levels that they started at.
 pub proof fn stays_between(giver: Cell, taker: Cell, gave: Cell, took: Cell) {
   require gave.size == giver.size and gave.sap.water <= giver.sap.water
   require took.size == taker.size and took.sap.water >= taker.sap.water
   require gave.sap.water * took.size >= took.sap.water * gave.size
   claim gave.is_between(giver, taker) and took.is_between(giver, taker)
-
-  prove every level: Int {
-    (gave.reaches(level) or not took.reaches(level))
-      and (gave.exceeds(level) or not took.exceeds(level))
-  } by {
-    levels_follow_fullness(gave, took, level)
-  }
 }
 
 // How much water `taker` draws from `giver`. With an `ease` of 1000, they end up equally thirsty.

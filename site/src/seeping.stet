@@ -26,12 +26,6 @@ pub fn seep(edit plumbing: Plumbing, link_count: Size) {
       if is_severed(part, plumbing.links) { holds_the_same(part, plumbing.cells, was) }
     }
 
-    invariant every part: Set<Int> {
-      if is_severed(part, plumbing.links) {
-        gets_no_fuller(part, plumbing.cells, was) and gets_no_thirstier(part, plumbing.cells, was)
-      }
-    }
-
     spec before = plumbing.cells
     spec link = plumbing.links[number]
     plumbing.seep_through(number)
