@@ -17,7 +17,7 @@ import ./world { World }
 pub fn draw(world: World, hand: Hand, prints: [Texture], canvas: HTMLCanvasElement) {
   proved require prints.size <= photos.most_kept
 
-  // The petals go to the shader as the world has posed them.
+  // The petals are handed on just as the world has posed them.
   claim before bloom_drawing.draw(_, _, poses, _, _) { identical(poses, world.poses[..]) }
 
   var frame = Frame.new(canvas)

@@ -50,14 +50,14 @@ pub proof fn trade_stays_within(part: Set<Int>, now: [Cell], before: [Cell], a: 
   }
 }
 
-// No cell of the part is now fuller than its fullest was before.
+// No cell of the part is now fuller than its fullest was before, in whole levels.
 pub spec fn gets_no_fuller(part: Set<Int>, now: [Cell], before: [Cell]) -> Bool {
   every level: Int {
     if none_exceeds(part, before, level) { none_exceeds(part, now, level) }
   }
 }
 
-// No cell of the part is now thirstier than its thirstiest was before.
+// No cell of the part is now thirstier than its thirstiest was before, in whole levels.
 pub spec fn gets_no_thirstier(part: Set<Int>, now: [Cell], before: [Cell]) -> Bool {
   every level: Int {
     if all_reach(part, before, level) { all_reach(part, now, level) }

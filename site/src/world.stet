@@ -29,6 +29,7 @@ pub type World {
   pub readonly shown: Camera2d = room.view_for(1.6),
   pub readonly steps: Int = 0,
 }
+  // Its lists fit the flower and the row of jars.
   claim @poses.size == bloom.petal_count and petal.has_petals(@plumbing, bloom.petal_count)
   claim @plumbing.cells.size == stem.cell_count + bloom.petal_count * petal.cell_count
   claim @drying.size == @plumbing.cells.size and @plumbing.jars.size == jars.count and @steps >= 0
