@@ -1,5 +1,4 @@
 // The row of jars on the table. What's in each one is kept in the plumbing, under the same number.
-import arrays
 import shading { Vec2, abs, clamp, vec2 }
 import ./plumbing { Plumbing }
 import ./room
@@ -70,8 +69,12 @@ pub fn set_out(edit plumbing: Plumbing) -> [Jar; count] {
     plumbing.pour(number, Sap { water: capacity, red, yellow, blue })
   }
 
-  arrays.filled_by(place => Jar { place, foot: foot_of(place) })
+  var row = [standing_jar(0); count]
+  for place in 1..count { row[place] = standing_jar(place) }
+  row
 }
+
+fn standing_jar(place: Place) -> Jar { Jar { place, foot: foot_of(place) } }
 
 // The number of the jar that's standing at a place, if there is one.
 pub fn standing_at(jars: [Jar; count], place: Place) -> Size? {

@@ -1,5 +1,4 @@
 // Everything on the table, and how it moves from one step to the next.
-import arrays
 import shading { Camera2d, Vec2 }
 import ./air { Air, Kind }
 import ./bloom { Pose }
@@ -56,7 +55,8 @@ pub fn World.new(seed: Int, places: [Place; stem.vein_count] = [1, 1, 2, 2, 4, 4
   }
 
   wilting.show(plumbing, edit poses)
-  tips = arrays.map(places, place => Tip(place))
+  var tips = [Tip(0); stem.vein_count]
+  for vein, place in places { tips[vein] = Tip(place) }
   World { plumbing, poses, jars: row, tips, drying: flower.still_air(poses.size) }
 }
 
