@@ -1,3 +1,4 @@
+import shading { vec2 }
 import ./hand { Hand }
 
 // Draws the knife along a straight line, which the browser reports in this many moves.
@@ -27,4 +28,28 @@ test "no dye gets past a quick stroke right across a small petal" {
   beyond = cuts_in(world, 41)[0].row * 11
   expect cells[..beyond].sum(cell => cell.sap.all_dye()) > 0
   expect cells[beyond..].sum(cell => cell.sap.all_dye()) == 0
+}
+
+type Offset = Int where -200 <= it <= 200
+type Moves = Int where 1 <= it <= 8
+
+// A petal that's only grazed, for less than a unit, may be missed. In its first two rows all of a
+// petal's columns meet, so the knife isn't over any one of them.
+test "a stroke cuts every column that it passes over, however fast it is" (
+  seed: u8,
+  ends: [(Offset, Offset); 2],
+  moves: Moves,
+) {
+  var world = World(seed)
+  [from, to] = ends.map(((x, y)) => bloom.center + vec2(F32(x), F32(y)) / 10) else panic("two")
+  if (to - from).length() < 1 { return }
+  slash(edit world, from, to, moves)
+
+  count = ((to - from).length() * 10).to_int_clamped(1, 1000)
+  path = List.filled_by(count, k => bloom.spot_at(world.poses, from.mix(to, F32(k) / F32(count))))
+  for k in 5..count - 5 {
+    spot = path[k] else continue
+    if spot.row < 2 or path[k - 5..k + 6].any(near => near?.petal != spot.petal) { continue }
+    expect cuts_in(world, spot.petal).any(cut => cut.column == spot.column)
+  }
 }
