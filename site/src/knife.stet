@@ -7,6 +7,9 @@ import ./ribbons
 import ./stem { Seam, Strand }
 import ./world { World }
 
+// A stroke looks for the petal under it each time that it has gone this far.
+const stride: F32 = 0.5
+
 // The seam that the knife would slit from here. A strand of a single vein has none left.
 pub fn seam_at(world: World, at: Vec2) -> Seam? {
   wide = world.ribbons().filter(ribbon => ribbon.strand.first < ribbon.strand.last)
@@ -36,27 +39,23 @@ pub fn stroke(edit world: World, from: Vec2, to: Vec2, began: Spot?) -> Spot? {
   claim world.plumbing.is_only_cut_since(old world.plumbing)
 
   var latest = began
-  steps = (to - from).length().to_int_clamped(1, 80)
+  steps = ((to - from).length() / stride).ceil().to_int_clamped(1, 500)
   for step in 1..=steps {
     found = bloom.spot_at(world.poses, from.mix(to, F32(step) / F32(steps)))
-    latest = found.map(spot => in_line_with(spot, latest))
-    if latest is some(spot) { nick_around(edit world, spot) }
+    latest = found.map(spot => cut_to(edit world, spot, latest))
   }
 
   latest
 }
 
-fn in_line_with(spot: Spot, earlier: Spot?) -> Spot {
-  if earlier is some(other) and other.petal == spot.petal {
-    Spot { ..spot, row: other.row }
-  } else {
-    spot
+// Carries a cut on to this spot's column, or begins one if the last was in another petal. The blade
+// is three cells wide, so even a tap severs a vein.
+fn cut_to(edit world: World, spot: Spot, earlier: Spot?) -> Spot {
+  start = if earlier is some(other) and other.petal == spot.petal { other } else { spot }
+  (left, right) = (min(start.column, spot.column), max(start.column, spot.column))
+  for column in max(left - 1, 0)..min(right + 2, petal.columns) {
+    world.nick(Spot { ..start, column })
   }
-}
 
-// The blade is three cells wide, so even a tap severs a vein.
-fn nick_around(edit world: World, spot: Spot) {
-  for column in max(spot.column - 1, 0)..min(spot.column + 2, petal.columns) {
-    world.nick(Spot { ..spot, column })
-  }
+  Spot { ..start, column: spot.column }
 }
