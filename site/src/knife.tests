@@ -53,3 +53,12 @@ test "a stroke cuts every column that it passes over, however fast it is" (
     expect cuts_in(world, spot.petal).any(cut => cut.column == spot.column)
   }
 }
+
+test "a tap on a drooping petal cuts that one, and not the one behind it" {
+  var world = World(1, [2; 6])
+  world.move_strand(Strand { first: 0, last: 5 }, :in_air(vec2(0, 70)))
+  for _ in 0..3600 { world.step() }
+  at = world.poses[13].point(0.6, 0.75)
+  slash(edit world, at, at, 0)
+  for number in 0..42 { expect cuts_in(world, number).is_empty() == (number != 13) }
+}
