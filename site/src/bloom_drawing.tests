@@ -1,0 +1,34 @@
+import ./petal { PetalNumber }
+
+type Percent = Int where 0 <= it <= 100
+
+// The first row of patches is the petal's base, which can be seen through.
+type Triangle = Int where patches_across * 2 <= it < patches_across * patches_along * 2
+
+fn middle_of(pose: Pose, triangle: Triangle) -> Vec2 {
+  var sum = Vec2.zero()
+  for corner in 0..3 {
+    place = sheet_corner(triangle * 3 + corner)
+    sum += pose.point(place.x, place.y)
+  }
+
+  sum / 3
+}
+
+fn is_drawn_near(pose: Pose, at: Vec2) -> Bool {
+  List
+    .filled_by(61 * 61, k => pose.point(F32(k % 61) / 30 - 1, F32(k / 61) / 60))
+    .any(place => (place - at).length() < 0.6)
+}
+
+test "however the bloom hangs, the knife finds the petal that's drawn under it, or one in front" (
+  seed: u8,
+  wilt: Percent,
+  number: PetalNumber,
+  triangle: Triangle,
+) {
+  poses = bloom.arrange(seed).map(pose => Pose { ..pose, wilt: F32(wilt) / 100 })
+  at = middle_of(poses[number], triangle)
+  found = bloom.spot_at(poses, at) else panic("no petal was found")
+  expect found.petal >= number and is_drawn_near(poses[found.petal], at)
+}
