@@ -116,27 +116,66 @@ pub fn Pose.stir(edit self, wind: Vec2, time: F32) {
   @flutter = gust * wind.length() * 0.7
 }
 
-// The cell of the uppermost petal here whose inner side is nearest to this point.
-pub fn spot_at(poses: [Pose], at: Vec2) -> Spot? {
-  require poses.size == petal_count
+// ## What's at a place in the room
 
-  number = try poses.find_last_where(pose => pose.covers(at))
-  spots = List.filled_by(petal.cell_count, k => Spot.numbered(number * petal.cell_count + k))
-  spots.min_by(
-    spot => (poses[number].point(across_of(spot.column), along_of(F32(spot.row))) - at).length()
-  )
-}
+// A petal is drawn as a sheet of this many patches, each of two triangles.
+pub const patches_across = 36
+pub const patches_along = 8
 
-// A point is inside the outline if a line from it to the right crosses that an odd number of times.
-fn Pose.covers(self, at: Vec2) -> Bool {
-  rim = List.filled_by(13, k => @point(F32(k) / 6 - 1, 1))
-  outline = rim + [@point(1, 0.6), @root, @point(-1, 0.6), rim[0]]
-  var is_inside = false
-  for k in 1..outline.size {
-    (a, b) = (outline[k - 1], outline[k])
-    if (a.y > at.y) == (b.y > at.y) { continue }
-    if at.x < mix(a.x, b.x, (at.y - a.y) / (b.y - a.y)) { is_inside = not is_inside }
+// The corners of a petal's patches, row by row, and of a box around them all.
+type Sheet { corners: List<Vec2>, top_left: Vec2, bottom_right: Vec2 }
+  claim @corners.size == (patches_across + 1) * (patches_along + 1)
+
+fn Sheet.of(pose: Pose) -> Sheet {
+  corners = List.filled_by((patches_across + 1) * (patches_along + 1), k => {
+    (column, row) = (k % (patches_across + 1), k / (patches_across + 1))
+    pose.point(F32(column) / F32(patches_across) * 2 - 1, F32(row) / F32(patches_along))
+  })
+
+  var top_left = pose.root, bottom_right = pose.root
+  for corner in corners {
+    (top_left, bottom_right) = (top_left.min(corner), bottom_right.max(corner))
   }
 
-  is_inside
+  Sheet { corners, top_left, bottom_right }
+}
+
+// A wilted petal can fold over itself, so its outline wouldn't say what it covers.
+fn Sheet.covers(self, at: Vec2) -> Bool {
+  if not (@top_left.x <= at.x <= @bottom_right.x and @top_left.y <= at.y <= @bottom_right.y) {
+    return false
+  }
+
+  for row in 0..patches_along {
+    for column in 0..patches_across {
+      inner = row * (patches_across + 1) + column
+      outer = inner + patches_across + 1
+      (b, c) = (@corners[inner + 1], @corners[outer])
+      if is_within(at, @corners[inner], b, c) or is_within(at, @corners[outer + 1], b, c) {
+        return true
+      }
+    }
+  }
+
+  false
+}
+
+// A point is within a triangle if it's on the same side of all three edges.
+fn is_within(at: Vec2, a: Vec2, b: Vec2, c: Vec2) -> Bool {
+  (ab, bc, ca) = ((b - a).cross(at - a), (c - b).cross(at - b), (a - c).cross(at - c))
+  (min(ab, min(bc, ca)) < 0) != (max(ab, max(bc, ca)) > 0)
+}
+
+// For each place, the cell of the uppermost petal there whose inner side is nearest to it.
+pub fn spots_at(poses: [Pose], places: [Vec2]) -> List<Spot?> {
+  require poses.size == petal_count
+
+  sheets = poses.map(Sheet.of)
+  places.map(at => {
+    number = try sheets.find_last_where(sheet => sheet.covers(at))
+    spots = List.filled_by(petal.cell_count, k => Spot.numbered(number * petal.cell_count + k))
+    spots.min_by(
+      spot => (poses[number].point(across_of(spot.column), along_of(F32(spot.row))) - at).length()
+    )
+  })
 }

@@ -7,7 +7,7 @@ import shading {
   vec2, white,
 }
 import ./air { Air }
-import ./bloom { Pose }
+import ./bloom { Pose, patches_across, patches_along }
 import ./cell { Cell }
 import ./colors
 import ./instances { item_at }
@@ -15,10 +15,6 @@ import ./petal { Spot }
 import ./plumbing { Plumbing }
 import ./room { Scene }
 import ./shapes { coverage }
-
-// A petal is a sheet of this many patches, each of two triangles.
-const patches_across = 36
-const patches_along = 8
 
 const wound = rgb(0.05, 0.03, 0.025)
 const cut_bit: u32 = 1 << 24

@@ -29,6 +29,6 @@ test "however the bloom hangs, the knife finds the petal that's drawn under it, 
 ) {
   poses = bloom.arrange(seed).map(pose => Pose { ..pose, wilt: F32(wilt) / 100 })
   at = middle_of(poses[number], triangle)
-  found = bloom.spot_at(poses, at) else panic("no petal was found")
+  found = bloom.spots_at(poses, [at])[0] else panic("no petal was found")
   expect found.petal >= number and is_drawn_near(poses[found.petal], at)
 }

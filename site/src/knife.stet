@@ -40,8 +40,8 @@ pub fn stroke(edit world: World, from: Vec2, to: Vec2, began: Spot?) -> Spot? {
 
   var latest = began
   steps = ((to - from).length() / stride).ceil().to_int_clamped(1, 500)
-  for step in 1..=steps {
-    found = bloom.spot_at(world.poses, from.mix(to, F32(step) / F32(steps)))
+  path = List.filled_by(steps, k => from.mix(to, F32(k + 1) / F32(steps)))
+  for found in bloom.spots_at(world.poses, path) {
     latest = found.map(spot => cut_to(edit world, spot, latest))
   }
 

@@ -46,7 +46,7 @@ test "a stroke cuts every column that it passes over, however fast it is" (
   slash(edit world, from, to, moves)
 
   count = ((to - from).length() * 10).to_int_clamped(1, 1000)
-  path = List.filled_by(count, k => bloom.spot_at(world.poses, from.mix(to, F32(k) / F32(count))))
+  path = bloom.spots_at(world.poses, List.filled_by(count, k => from.mix(to, F32(k) / F32(count))))
   for k in 5..count - 5 {
     spot = path[k] else continue
     if spot.row < 2 or path[k - 5..k + 6].any(near => near?.petal != spot.petal) { continue }
