@@ -1,4 +1,5 @@
 import shading { vec2 }
+import ./jars { Place }
 import ./ledger { Tally }
 import ./petal { Spot }
 import ./sap { Sap }
@@ -83,4 +84,20 @@ test "the board warns of a strand that's left in the air" {
   var classroom = Classroom()
   classroom.world.move_strand(stem.Strand { first: 0, last: 1 }, :in_air(vec2(-20, 68)))
   expect classroom.advice().starts_with("A strand can't drink in the air.")
+}
+
+// A flower that drinks at this place for some steps, and then has clear water for some more.
+fn after_a_sip(place: Place, sip: Int, rinse: Int) -> Classroom {
+  var classroom = Classroom { world: World(1, [place; 6]) }
+  for _ in 0..sip { classroom.step() }
+  classroom.world.move_strand(stem.Strand { first: 0, last: 5 }, :in_jar(3))
+  for _ in 0..rinse { classroom.step() }
+  classroom
+}
+
+test "a flower with pale pink edges gets its photograph" {
+  var classroom = after_a_sip(1, 12, 1800)
+  expect sap_at(classroom, 5, 9).red > 42 * 20_000
+  classroom.apply(:new_flower)
+  expect classroom.photos.size == 1
 }
