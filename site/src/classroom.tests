@@ -1,4 +1,6 @@
-import shading { vec2 }
+import shading { vec2, vec3 }
+import ./bloom_drawing
+import ./colors
 import ./jars { Place }
 import ./ledger { Tally }
 import ./petal { Spot }
@@ -100,4 +102,29 @@ test "a flower with pale pink edges gets its photograph" {
   expect sap_at(classroom, 5, 9).red > 42 * 20_000
   classroom.apply(:new_flower)
   expect classroom.photos.size == 1
+}
+
+// Whether the picture dims any cell's red, green or blue by a tenth or more.
+fn shows_color(world: World) -> Bool {
+  bloom_drawing.dye_pixels(world.plumbing).any(pixel => {
+    tint =
+      colors.tint(vec3(F32(pixel & 255), F32((pixel >> 8) & 255), F32((pixel >> 16) & 255)) / 255)
+    min(tint.r, min(tint.g, tint.b)) <= 0.9
+  })
+}
+
+type Sip = Int where 0 <= it <= 20
+type Rinse = Int where 0 <= it <= 400
+
+test "any flower that shows color is photographed, however the next one is started" (
+  place: Place,
+  sip: Sip,
+  rinse: Rinse,
+  next: Experiment?,
+) {
+  set_time_limit(2m)
+  var classroom = after_a_sip(place, sip, rinse)
+  (is_colored, photo) = (shows_color(classroom.world), Photo.of(classroom.world))
+  classroom.apply(if next is some(experiment) { :start(experiment) } else { :new_flower })
+  if is_colored { expect classroom.photos == [photo] }
 }
