@@ -62,10 +62,11 @@ fn Classroom.start_over(edit self, experiment: Experiment?) {
   @experiment = experiment
 }
 
-// A flower that's still white isn't worth a place on the board.
+// A flower that still looks white isn't worth a place on the board. Dye begins to show at about a
+// twentieth of a cell's room.
 fn Classroom.take_photo(edit self) {
   petals = @world.plumbing.cells[stem.cell_count..]
-  if petals.all(cell => cell.sap.all_dye() < cell.room() / 2) { return }
+  if petals.all(cell => cell.sap.all_dye() < cell.room() / 20) { return }
   @photos.insert(0, Photo.of(@world))
   @photos.truncate(photos.most_kept)
 }
