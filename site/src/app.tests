@@ -274,3 +274,17 @@ test "the world runs on after its window is squeezed flat, or stretched past any
   pass_time(tab, 0s)
   expect tab.attribute("Cut", "aria-pressed") == "true" and shade_at(tab, 32, 91) == :green
 }
+
+test "a jar that's let go while the GPU is missing doesn't follow the pointer afterward" {
+  set_time_limit(10m)
+  tab = open_page(480, 360)
+  point_at(tab, vec2(-19, 90))
+  tab.pointer_down()
+  tab.lose_gpu()
+  wait(3s)
+  tab.pointer_up()
+  wait(4s)
+  point_at(tab, vec2(32, 90))
+  pass_time(tab, 1s)
+  expect [shade_at(tab, -17, 91), shade_at(tab, 32, 91)] == [:red, :green]
+}
