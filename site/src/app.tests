@@ -288,3 +288,35 @@ test "a jar that's let go while the GPU is missing doesn't follow the pointer af
   pass_time(tab, 1s)
   expect [shade_at(tab, -17, 91), shade_at(tab, 32, 91)] == [:red, :green]
 }
+
+type Mishap = gpu_lost_briefly | gpu_missing | tab_hidden | another_finger | touch_canceled
+
+test "whatever happens during a drag, the hand is empty once the finger is off the screen" {
+  set_time_limit(10m)
+  tab = open_page(480, 360)
+  (x, y) = on_canvas(tab, vec2(-19, 90))
+  for mishap in Mishap.all {
+    tab.finger_down(css("canvas"), x, y)
+    wait(200ms)
+    expect tab.attribute(css("canvas"), "class") == "cursor-grabbing"
+    match mishap {
+      :gpu_lost_briefly => tab.lose_gpu(missing_for: 1s)
+      :gpu_missing => {
+        tab.lose_gpu()
+        wait(3s)
+      }
+      :tab_hidden => {
+        tab.hide()
+        wait(3s)
+        tab.show()
+      }
+      :another_finger => tab.finger_down(css("canvas"), 5.0, 5.0, finger: 2)
+      :touch_canceled => tab.cancel_touch()
+    }
+
+    if mishap != :touch_canceled { tab.finger_up() }
+    if mishap == :another_finger { tab.finger_up(finger: 2) }
+    wait(4s)
+    expect (mishap, tab.attribute(css("canvas"), "class")) == (mishap, "cursor-grab")
+  }
+}
