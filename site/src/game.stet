@@ -47,6 +47,8 @@ task find_gpu {
   loop {
     @has_gpu = await gpu.start()
     if @has_gpu == true {
+      // Input is dropped while there's no GPU, and that may have included the end of a drag.
+      make(:release)
       await gpu.lost()
       @has_gpu = none
       @gpus_lost += 1
