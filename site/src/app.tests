@@ -320,3 +320,13 @@ test "whatever happens during a drag, the hand is empty once the finger is off t
     expect (mishap, tab.attribute(css("canvas"), "class")) == (mishap, "cursor-grab")
   }
 }
+
+test "the fan stays on when its key is held a little too long" {
+  set_time_limit(10m)
+  tab = open_page(480, 360)
+  tab.key_down("f")
+  tab.key_repeat("f")
+  tab.key_up("f")
+  wait(200ms)
+  expect tab.attribute("Fan", "aria-pressed") == "true"
+}
