@@ -321,12 +321,24 @@ test "whatever happens during a drag, the hand is empty once the finger is off t
   }
 }
 
-test "the fan stays on when its key is held a little too long" {
+test "holding any button's key does no more than pressing it" {
   set_time_limit(10m)
   tab = open_page(480, 360)
-  tab.key_down("f")
-  tab.key_repeat("f")
-  tab.key_up("f")
-  wait(200ms)
-  expect tab.attribute("Fan", "aria-pressed") == "true"
+  for command in commands.tools + commands.switches {
+    tab.key_down(command.keys)
+    for _ in 0..2 {
+      wait(100ms)
+      expect tab.attribute(command.label, "aria-pressed") == "true"
+      tab.key_repeat(command.keys)
+    }
+
+    tab.key_up(command.keys)
+  }
+
+  // Another new flower would bring the knife back.
+  tab.key_down("n")
+  tab.click("Move")
+  tab.key_repeat("n")
+  wait(100ms)
+  expect tab.attribute("Move", "aria-pressed") == "true"
 }
