@@ -27,7 +27,11 @@ view Page() {
 
   <main
     class="dark"
-    on.keydown={if @listener.press(event, commands.all) is some(action) { commands.run(action) }}
+    on.keydown={
+      if @listener.press(event, commands.all) is some(action) and not event.repeat {
+        commands.run(action)
+      }
+    }
   >
     <div class="stage">
       <Picture/>
