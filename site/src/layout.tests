@@ -1,10 +1,67 @@
-import test_tabs { css }
-import ./viewer { open_page }
+import shading { Vec2, vec2 }
+import test_tabs { BoundingBox, BrowserTab, css, wait }
+import ./jars
+import ./photos
+import ./room
+import ./viewer { on_canvas, open_page, tap }
 
 with test_tabs
 
-test "the board's totals can be read on a phone that's held sideways" {
+// What a browser leaves of phones and tablets, each held both ways, and of some laptops.
+const windows = [
+  (320, 480), (375, 553), (390, 664), (390, 800), (768, 1024),
+  (667, 331), (740, 340), (844, 340), (1024, 700),
+  (800, 620), (960, 664), (1366, 650), (1920, 970),
+]
+
+fn box_around(tab: BrowserTab, middle: Vec2, half_size: Vec2) -> BoundingBox {
+  ((x, y), (right, bottom)) =
+    (on_canvas(tab, middle - half_size), on_canvas(tab, middle + half_size))
+  BoundingBox { x, y, width: right - x, height: bottom - y }
+}
+
+fn faults_in(tab: BrowserTab) -> List<Text> {
+  stage = tab.bounding_box(css("canvas"))
+  shown = room.view_for(F32(stage.width / stage.height))
+  writing = tab.bounding_boxes(css(".chalk h1, .chalk h2, .chalk p, .ledger li"))
+  prints = List.filled_by(4, k => box_around(tab, photos.place_for(k, shown), vec2(7, 7.8)))
+  row = box_around(tab, vec2(0, jars.mouth_y + jars.height / 2), vec2(38, jars.height / 2))
+
+  var faults = List<Text>()
+  if (writing + prints).any(
+    box => box.x < 0 or box.x + box.width > stage.width or box.y + box.height > stage.height
+  ) {
+    faults.push("something runs off the board")
+  }
+
+  if writing.any(box => writing.count(other => box.overlaps(other)) > 1) {
+    faults.push("the writing overlaps")
+  }
+
+  if writing.any(box => prints.any(print => box.overlaps(print))) {
+    faults.push("there's writing on a photograph")
+  }
+
+  if tab.bounding_boxes(css(".toast")).any(box => box.overlaps(row)) {
+    faults.push("a notice covers the jars")
+  }
+
+  faults
+}
+
+test "in any window, the writing, the photographs and the jars are all in plain view" {
   set_time_limit(10m)
-  tab = open_page(740, 340)
-  for box in tab.bounding_boxes(css(".ledger li")) { expect box.x + box.width <= 740 }
+  tab = open_page()
+  tab.click("Water")
+  for _ in 0..3 { tap(tab, vec2(-32, 94)) }
+  tab.click("Move")
+
+  var found = List<Text>()
+  for (width, height) in windows {
+    tab.resize(width, height)
+    wait(100ms)
+    found += faults_in(tab).map(fault => "{width} by {height}: {fault}")
+  }
+
+  expect found.join("\n") == ""
 }

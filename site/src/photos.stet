@@ -37,7 +37,7 @@ pub fn Photo.print(self) -> Texture {
 }
 
 // They hang on both sides of the flower, or in a row above it if the window is too narrow for that.
-fn place_for(number: Int, shown: Camera2d) -> Vec2 {
+pub fn place_for(number: Int, shown: Camera2d) -> Vec2 {
   require 0 <= number < most_kept
 
   if shown.size.x < 112 { return vec2(F32(number) * 18 - 27, -6) }
