@@ -25,7 +25,7 @@ canvas { position: absolute; inset: 0; width: 100%; height: 100%; touch-action: 
 .chalk h1 { font-size: 1.7em; }
 .chalk p { margin: 0; color: var(--faint-chalk); }
 .lesson { left: 4cqh; }
-.ledger { right: 4cqh; text-align: right; }
+.ledger { right: 4cqh; min-width: min-content; text-align: right; }
 .ledger h2 { font-size: 1.2em; }
 .ledger p { font-size: 0.8em; }
 .ledger ul { display: inline-grid; gap: 0.15em; margin: 0.4em 0 0; padding: 0; }
@@ -53,4 +53,6 @@ canvas { position: absolute; inset: 0; width: 100%; height: 100%; touch-action: 
 [data-tool="red"] > svg { fill: var(--red); }
 [data-tool="yellow"] > svg { fill: var(--yellow); }
 [data-tool="blue"] > svg { fill: var(--blue); }
-.toasts { --toasts-inset: auto 1rem 8rem auto; }
+
+/* A notice answers a tap on a jar, so it keeps clear of them. */
+.toasts { --toasts-inset: 0.5rem 1rem auto auto; }

@@ -36,11 +36,11 @@ pub fn Photo.print(self) -> Texture {
   )
 }
 
-// They hang on both sides of the flower, or in a row above it if the window is too narrow for that.
+// They hang on both sides of the flower, or under its leaves if the window is too narrow for that.
 pub fn place_for(number: Int, shown: Camera2d) -> Vec2 {
   require 0 <= number < most_kept
 
-  if shown.size.x < 112 { return vec2(F32(number) * 18 - 27, -6) }
+  if shown.size.x < 112 { return vec2([F32(-32), 32, -16, 16][number], 69.5) }
   [vec2(-47, 31), vec2(47, 56), vec2(-47, 69), vec2(49, 74)][number]
 }
 
