@@ -14,11 +14,17 @@ html, body { margin: 0; height: 100%; overflow: hidden; background: #1d3637; }
 main { position: fixed; inset: 0; display: flex; flex-direction: column; color: var(--chalk); }
 
 /* The picture, and the writing on its chalkboard. 1cqh is one of the room's units in a wide window. */
-.stage { position: relative; flex: 1; container-type: size; background: #1d3637; }
+.stage { position: relative; flex: 1; overflow: clip; container-type: size; background: #1d3637; }
 canvas { position: absolute; inset: 0; width: 100%; height: 100%; touch-action: none; }
 .cursor-grab { cursor: grab; }
 .cursor-grabbing { cursor: grabbing; }
 .cursor-crosshair { cursor: crosshair; }
+
+/* The keyboard's pointer shows only while it has the focus. */
+.ring { position: absolute; width: 14px; height: 14px; translate: -50% -50%; border-radius: 50%; pointer-events: none; }
+.ring:focus { outline: 3px solid white; outline-offset: 0; box-shadow: 0 0 0 5px black, inset 0 0 0 2px black; }
+.ring-help { display: none; position: absolute; inset: auto 0 0; margin: 0; text-align: center; font-size: 13px; background: #000a; pointer-events: none; }
+.ring:focus + .ring-help { display: block; }
 
 .chalk { position: absolute; top: 3cqh; width: min(50cqw - 39cqh, 52cqh); font: clamp(11px, 2.15cqh, 28px) / 1.35 var(--font-heading); pointer-events: none; user-select: none; }
 .chalk h1, .chalk h2 { margin: 0 0 0.35em; color: var(--chalk); line-height: 1.1; }

@@ -12,6 +12,7 @@ import ./commands
 import ./flower
 import ./game
 import ./plumbing { Plumbing }
+import ./ring { Ring }
 import ./room
 import ./toolbar { Toolbar }
 import ./world { World }
@@ -37,6 +38,7 @@ view Page() {
       <Picture/>
       <Lesson/>
       <Ledger/>
+      <Ring/>
       if game.has_gpu == false { <p class="no-gpu">"This page needs WebGPU."</p> }
     </div>
     <Toolbar/>

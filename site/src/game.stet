@@ -25,6 +25,7 @@ pub var advice = ""
 pub var tallies: List<Tally> = []
 pub var switched_on: List<Kind> = []
 pub var cursor = Cursor.arrow
+pub var shown = room.view_for(1.6)
 
 var screen: HTMLCanvasElement? = none
 var gpus_lost = 0
@@ -97,6 +98,7 @@ task play {
 
 fn report(classroom: Classroom) {
   world = classroom.world
+  @shown = world.shown
   @tool = classroom.hand.tool
   @advice = classroom.advice()
   @cursor = cursor_for(classroom.hand, world)
