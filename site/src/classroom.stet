@@ -79,14 +79,21 @@ pub fn Classroom.step(edit self) {
   claim @world.is_a_step_after(old @world)
   claim @world.plumbing.keeps_cuts_of(old @world.plumbing)
 
-  // Time adds nothing, though an experiment may use the dropper.
-  claim if old @experiment is none { @world.plumbing.added == old @world.plumbing.added }
+  // Time adds and cuts nothing, except at the very step that an experiment has set for a cue.
+  claim (old self).is_at_a_cue()
+    or (@world.plumbing.added == old @world.plumbing.added
+      and @world.plumbing.links == old @world.plumbing.links)
 
   if @latest_cue() is some(cue) and cue.second * steps_per_second == @world.steps {
     cue.perform(edit @world)
   }
 
   @world.step()
+}
+
+spec fn Classroom.is_at_a_cue(self) -> Bool {
+  @experiment is some(experiment)
+    and any cue in experiments.cues(experiment) { cue.second * steps_per_second == @world.steps }
 }
 
 fn Classroom.latest_cue(self) -> Cue? {

@@ -17,7 +17,7 @@ pub fn dose(held: Sap, dye: Dye?) -> Sap {
   claim if succeeds { result.water == 0 or held.water + result.water <= capacity }
 
   // It's one whole drop of the dye and nothing else, or as much of a squirt of water as will fit.
-  claim if succeeds { is_a_dose(result, dye) }
+  claim if succeeds { has_gained(result, Sap {}, dye) }
   claim if succeeds and dye is none { result.water == min(squirt, capacity - held.water) }
   claim fails
     == if dye is none {
@@ -37,15 +37,12 @@ pub fn dose(held: Sap, dye: Dye?) -> Sap {
   drop
 }
 
-spec fn is_a_dose(sap: Sap, dye: Dye?) -> Bool {
-  (sap.water > 0) == (dye is none) and has_gained(sap, Sap {}, dye)
-}
-
-// There's exactly one more drop of this dye, if there is one, and no change in any other.
+// There's exactly one more drop of this dye and no other change, or with no dye, only more water.
 pub spec fn has_gained(now: Sap, before: Sap, dye: Dye?) -> Bool {
-  every color: Dye {
-    now.amount_of(color) == before.amount_of(color) + if dye == color { drop_size } else { 0 }
-  }
+  (if dye is none { now.water > before.water } else { now.water == before.water })
+    and every color: Dye {
+      now.amount_of(color) == before.amount_of(color) + if dye == color { drop_size } else { 0 }
+    }
 }
 
 expect dose(Sap {}, :yellow) == Sap { yellow: 1_000_000_000 }
