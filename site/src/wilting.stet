@@ -22,6 +22,9 @@ pub fn wilt_of(plumbing: Plumbing, number: PetalNumber) -> Thousandths {
   claim (result == 0) == (water_in(plumbing, number) * 4 >= room_in(plumbing, number) * 3)
   claim if water_in(plumbing, number) * 5 <= room_in(plumbing, number) { result == 1000 }
 
+  // It gets there by degrees: a petal that's half full has wilted by about half.
+  claim if water_in(plumbing, number) * 2 == room_in(plumbing, number) { 400 <= result <= 600 }
+
   shortfall = firm_from - fullness(petal.cells_of(plumbing, number))
   (shortfall * 1000 / (firm_from - limp_at)).clamp(0, 1000)
 }

@@ -122,6 +122,9 @@ pub fn World.step(edit self) {
   claim @is_a_step_after(old self)
   claim @plumbing.added == old @plumbing.added and @plumbing.links == old @plumbing.links
 
+  // A jar that no strand stands in is left as it was.
+  claim every jar, was in old @plumbing.jars { @sources().has(jar) or @plumbing.jars[jar] == was }
+
   @steps += 1
   @air.step()
   for edit jar in @jars { jar.step() }
