@@ -11,7 +11,7 @@ pub const head_radius: F32 = 7.5
 pub const spot_radius: F32 = 11
 
 // A head stays this far from the middle of the bloom. The lamp's light lands as far in front of it,
-// so moving the lamp can put its spot on any petal.
+// so pulling the lamp back draws its spot out toward the rim, as far as the window has room.
 const throw: F32 = 38
 
 // Each is a head on a bendy neck, which always faces the bloom. `power` follows the switch

@@ -32,3 +32,16 @@ test "however the bloom hangs, the knife finds the petal that's drawn under it, 
   found = bloom.spots_at(poses, [at])[0] else panic("no petal was found")
   expect found.petal >= number and is_drawn_near(poses[found.petal], at)
 }
+
+test "every petal's rim hangs lower the more it has wilted" (
+  seed: u8,
+  wilt: Percent,
+  less: Percent,
+) {
+  if less >= wilt { return }
+  for pose in bloom.arrange(seed) {
+    (limper, firmer) =
+      (Pose { ..pose, wilt: F32(wilt) / 100 }, Pose { ..pose, wilt: F32(less) / 100 })
+    expect limper.point(0, 1).y > firmer.point(0, 1).y
+  }
+}

@@ -4,7 +4,7 @@ import ./colors
 import ./jars { Place }
 import ./ledger { Tally }
 import ./petal { Spot }
-import ./sap { Sap }
+import ./sap { Dye, Sap }
 
 fn run(edit classroom: Classroom, seconds: Int) {
   for _ in 0..seconds * 60 { classroom.step() }
@@ -29,6 +29,22 @@ fn sap_at(classroom: Classroom, column: Int, row: Int) -> Sap {
 
 test "the rainbow stands each vein in its own jar" {
   expect after(:rainbow, 7).world.sources() == [0, 1, 3, 2, 5, 4]
+}
+
+test "the rainbow ends with a wedge of each color, from violet round to blue" {
+  set_time_limit(2m)
+  world = after(:rainbow, 29).world
+  var wedges = List.filled(6, Sap {})
+  for k in 0..42 * 110 {
+    spot = Spot.numbered(k)
+    wedges[world.poses[spot.petal].feeder(spot.column)].mix_in(
+      world.plumbing.cells[spot.cell()].sap
+    )
+  }
+
+  // The dyes that make up at least three tenths of each wedge.
+  expect wedges.map(sap => Dye.all.filter(dye => sap.amount_of(dye) * 10 >= sap.all_dye() * 3))
+    == [[:red, :blue], [:red], [:red, :yellow], [:yellow], [:yellow, :blue], [:blue]]
 }
 
 test "painted edges end with nearly all of the dye in the rims" {
