@@ -1,7 +1,7 @@
 // The shape of the bloom: where each petal grows, and how it hangs.
 import math { pi, tau }
 import shading { Vec2, cos, direction, fract, mix, random, sin, smoothstep, vec2 }
-import ./petal { Spot }
+import ./petal { PetalNumber, Spot }
 import ./stem { Vein }
 
 pub const center = vec2(0, 32.5)
@@ -122,38 +122,54 @@ pub fn Pose.stir(edit self, wind: Vec2, time: F32) {
 pub const patches_across = 36
 pub const patches_along = 8
 
-// The corners of a petal's patches, row by row, and of a box around them all.
-type Sheet { corners: List<Vec2>, top_left: Vec2, bottom_right: Vec2 }
-  claim @corners.size == (patches_across + 1) * (patches_along + 1)
+// For each place, the cell of the uppermost petal there whose inner side is nearest to it.
+pub fn spots_at(poses: [Pose], places: [Vec2]) -> List<Spot?> {
+  require poses.size == petal_count
 
-fn Sheet.of(pose: Pose) -> Sheet {
-  corners = List.filled_by((patches_across + 1) * (patches_along + 1), k => {
-    (column, row) = (k % (patches_across + 1), k / (patches_across + 1))
-    pose.point(F32(column) / F32(patches_across) * 2 - 1, F32(row) / F32(patches_along))
-  })
-
-  var top_left = pose.root, bottom_right = pose.root
-  for corner in corners {
-    (top_left, bottom_right) = (top_left.min(corner), bottom_right.max(corner))
+  var found: List<Spot?> = List.filled(places.size, none)
+  for number, pose in reverse poses {
+    // A whole sheet is slow to work out, so that's only done for the few petals that are near.
+    (low, high) = pose.rough_box()
+    near = List.filled_by(places.size, k => k)
+      .filter(k => found[k] is none and places[k].max(low).min(high) == places[k])
+    if near.is_empty() { continue }
+    sheet = pose.corners(patches_across, patches_along)
+    for k in near {
+      if covers(sheet, places[k]) { found[k] = pose.nearest_spot(number, places[k]) }
+    }
   }
 
-  Sheet { corners, top_left, bottom_right }
+  found
+}
+
+// The corners of a sheet of this many patches, row by row.
+fn Pose.corners(self, across: u8, along: u8) -> List<Vec2> {
+  claim result.size == (across + 1) * (along + 1)
+
+  width = Int(across) + 1
+  List.filled_by(
+    width * (Int(along) + 1),
+    k => @point(F32(k % width) / F32(across) * 2 - 1, F32(k / width) / F32(along)),
+  )
+}
+
+// Opposite corners of a box around the petal, with a margin for its ruffles.
+fn Pose.rough_box(self) -> (Vec2, Vec2) {
+  var low = @root, high = @root
+  for corner in @corners(4, 2) { (low, high) = (low.min(corner), high.max(corner)) }
+  (low - 4, high + 4)
 }
 
 // A wilted petal can fold over itself, so its outline wouldn't say what it covers.
-fn Sheet.covers(self, at: Vec2) -> Bool {
-  if not (@top_left.x <= at.x <= @bottom_right.x and @top_left.y <= at.y <= @bottom_right.y) {
-    return false
-  }
+fn covers(sheet: [Vec2], at: Vec2) -> Bool {
+  require sheet.size == (patches_across + 1) * (patches_along + 1)
 
   for row in 0..patches_along {
     for column in 0..patches_across {
       inner = row * (patches_across + 1) + column
       outer = inner + patches_across + 1
-      (b, c) = (@corners[inner + 1], @corners[outer])
-      if is_within(at, @corners[inner], b, c) or is_within(at, @corners[outer + 1], b, c) {
-        return true
-      }
+      (b, c) = (sheet[inner + 1], sheet[outer])
+      if is_within(at, sheet[inner], b, c) or is_within(at, sheet[outer + 1], b, c) { return true }
     }
   }
 
@@ -166,16 +182,7 @@ fn is_within(at: Vec2, a: Vec2, b: Vec2, c: Vec2) -> Bool {
   (min(ab, min(bc, ca)) < 0) != (max(ab, max(bc, ca)) > 0)
 }
 
-// For each place, the cell of the uppermost petal there whose inner side is nearest to it.
-pub fn spots_at(poses: [Pose], places: [Vec2]) -> List<Spot?> {
-  require poses.size == petal_count
-
-  sheets = poses.map(Sheet.of)
-  places.map(at => {
-    number = try sheets.find_last_where(sheet => sheet.covers(at))
-    spots = List.filled_by(petal.cell_count, k => Spot.numbered(number * petal.cell_count + k))
-    spots.min_by(
-      spot => (poses[number].point(across_of(spot.column), along_of(F32(spot.row))) - at).length()
-    )
-  })
+fn Pose.nearest_spot(self, number: PetalNumber, at: Vec2) -> Spot? {
+  List.filled_by(petal.cell_count, k => Spot.numbered(number * petal.cell_count + k))
+    .min_by(spot => (@point(across_of(spot.column), along_of(F32(spot.row))) - at).length())
 }
