@@ -62,3 +62,11 @@ test "a tap on a drooping petal cuts that one, and not the one behind it" {
   slash(edit world, at, at, 0)
   for number in 0..42 { expect cuts_in(world, number).is_empty() == (number != 13) }
 }
+
+test "a stroke that starts slowly is cut from where it started" {
+  var slow = World(0), quick = World(0)
+  (from, to) = (bloom.center + vec2(1.8, 0.4), bloom.center + vec2(0.4, 1.8))
+  slash(edit slow, from, to, 2)
+  slash(edit quick, from, to, 1)
+  for number in 0..42 { expect cuts_in(slow, number) == cuts_in(quick, number) }
+}
