@@ -110,7 +110,8 @@ fn Hand.press(edit self, at: Vec2, edit world: World) {
 }
 
 fn Hand.move(edit self, at: Vec2, edit world: World) {
-  from = replace(edit @at, at) else at
+  from = @tapped_at else @at else at
+  @at = at
   grip = @grip else return
   if @tapped_at is some(start) and (at - start).length() < 1 { return }
   @tapped_at = none
