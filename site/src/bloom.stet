@@ -130,7 +130,8 @@ pub fn spots_at(poses: [Pose], places: [Vec2]) -> List<Spot?> {
   for number, pose in reverse poses {
     // A whole sheet is slow to work out, so that's only done for the few petals that are near.
     (low, high) = pose.rough_box()
-    near = List.filled_by(places.size, k => k)
+    near = List
+      .filled_by(places.size, k => k)
       .filter(k => found[k] is none and places[k].max(low).min(high) == places[k])
     if near.is_empty() { continue }
     sheet = pose.corners(patches_across, patches_along)
@@ -183,6 +184,7 @@ fn is_within(at: Vec2, a: Vec2, b: Vec2, c: Vec2) -> Bool {
 }
 
 fn Pose.nearest_spot(self, number: PetalNumber, at: Vec2) -> Spot? {
-  List.filled_by(petal.cell_count, k => Spot.numbered(number * petal.cell_count + k))
+  List
+    .filled_by(petal.cell_count, k => Spot.numbered(number * petal.cell_count + k))
     .min_by(spot => (@point(across_of(spot.column), along_of(F32(spot.row))) - at).length())
 }
