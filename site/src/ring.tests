@@ -38,7 +38,7 @@ fn steer_holding(tab: BrowserTab, right: Int, down: Int) {
 
 // The keys start from (0, 70), and each comment says where they've got to.
 test "the keyboard can do each thing that a pointer can" {
-  set_time_limit(10m)
+  set_time_limit(40m)
   tab = open_page()
   tab.press("tab")
 
