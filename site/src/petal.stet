@@ -73,7 +73,7 @@ pub fn grow(edit plumbing: Plumbing, feeder: fn(Column) -> Vein) {
   for k in 0..cell_count {
     invariant plumbing.added.water == old plumbing.added.water + k * cell_size * water_per_size
 
-    plumbing.add_cell(cell_size)
+    plumbing.add_cell(cell_size, feeder(k % columns))
   }
 
   for k in 0..cell_count {

@@ -5,16 +5,19 @@ must not panic
 import ./cell { Cell, CellSize, Thousandths, pull, stays_between, water_per_size }
 import ./parts { is_trade }
 import ./sap { Dye, Sap, has_flowed, transfer }
+import ./stem { Vein }
 
 pub type Millionths = Int where 0 <= it <= 1_000_000
 
 // A way for water to pass between two cells, in either direction.
 pub data Link { a: Size, b: Size, ease: Thousandths, is_cut: Bool = false }
 
-// `added` is everything that has been put in, including the water that the flower came with.
+// `veins` says which of the stem's veins each cell belongs to, or is fed by. `added` is everything
+// that has been put in, including the water that the flower came with.
 pub type Plumbing {
   pub readonly jars: List<Sap>,
   pub readonly cells: List<Cell> = [],
+  pub readonly veins: List<Vein> = [],
   pub readonly links: List<Link> = [],
   pub readonly added: Sap = Sap {},
   pub readonly evaporated: Size = 0,
@@ -29,6 +32,7 @@ pub type Plumbing {
     == @added.water
   claim every link in @links { link.a < link.b < @cells.size }
   claim every cell in @cells { cell.is_within_room() }
+  claim @veins.size == @cells.size
   // Only these methods change what anything holds, and each one's claims say just how.
   claim every method except [add_cell, pour, drink, evaporate, seep_through] {
     @jars == old @jars and @cells == old @cells
@@ -39,12 +43,13 @@ pub fn Plumbing.new(jar_count: u8) -> Plumbing { Plumbing { jars: List.filled(ja
 // ## Building
 
 // Adds a cell that's full of clear water. Cells are numbered in the order that they're added.
-pub fn Plumbing.add_cell(edit self, size: CellSize) {
+pub fn Plumbing.add_cell(edit self, size: CellSize, vein: Vein) {
   require @added.water + size * water_per_size <= Size.largest()
   claim @cells == old @cells + [Cell { size, sap: Sap { water: size * water_per_size } }]
-  claim @jars == old @jars and @links == old @links
+  claim @veins == old @veins + [vein] and @jars == old @jars and @links == old @links
 
   @cells.push(Cell { size, sap: Sap { water: size * water_per_size } })
+  @veins.push(vein)
   @added.water += size * water_per_size
 }
 
@@ -169,12 +174,13 @@ pub fn Plumbing.seep_through(edit self, number: Size) {
 }
 
 pub spec fn Plumbing.differs_only_in_cells(self, other: Plumbing) -> Bool {
-  (@jars, @links, @added, @evaporated) == (other.jars, other.links, other.added, other.evaporated)
+  (@jars, @veins, @links, @added, @evaporated)
+    == (other.jars, other.veins, other.links, other.added, other.evaporated)
 }
 
-// The links are the same ones, and no cut has healed.
+// The links are the same ones, between the same veins' tissue, and no cut has healed.
 pub spec fn Plumbing.keeps_cuts_of(self, earlier: Plumbing) -> Bool {
-  @links.size == earlier.links.size and every k, link in earlier.links {
+  @veins == earlier.veins and @links.size == earlier.links.size and every k, link in earlier.links {
     @links[k] == link or @links[k] == Link { ..link, is_cut: true }
   }
 }

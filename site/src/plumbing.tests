@@ -4,7 +4,7 @@ import ./seeping { seep }
 fn wick() -> Plumbing {
   var plumbing = Plumbing(1)
   plumbing.pour(0, Sap { water: 10_000_000, red: 10_000_000 })
-  for _ in 0..4 { plumbing.add_cell(1) }
+  for _ in 0..4 { plumbing.add_cell(1, 0) }
   for k in 0..3 { plumbing.join(k, k + 1, 1000) }
   plumbing
 }

@@ -40,7 +40,7 @@ pub fn grow(edit plumbing: Plumbing) {
   for k in 0..cell_count {
     invariant plumbing.cells.size == k and plumbing.added.water == k * cell_size * water_per_size
 
-    plumbing.add_cell(cell_size)
+    plumbing.add_cell(cell_size, k % vein_count)
   }
 
   for below in 0..rising_link_count { plumbing.join(below, below + vein_count, 1000) }
@@ -63,6 +63,21 @@ pub fn is_slit(plumbing: Plumbing, seam: Seam) -> Bool {
   proved require plumbing.links.size >= link_count
 
   plumbing.links[link_across(seam, 0)].is_cut
+}
+
+// No open link, anywhere in the flower, has a slit between the veins that its two cells belong to.
+pub spec fn keeps_strands_apart(plumbing: Plumbing) -> Bool {
+  plumbing.links.size >= link_count and every link in plumbing.links {
+    link.is_cut or every seam: Seam {
+      if is_between(seam, plumbing.veins[link.a], plumbing.veins[link.b]) {
+        not is_slit(plumbing, seam)
+      }
+    }
+  }
+}
+
+spec fn is_between(seam: Seam, one: Vein, other: Vein) -> Bool {
+  min(one, other) <= seam < max(one, other)
 }
 
 // The strands, from left to right.

@@ -3,7 +3,7 @@ import shading { vec2 }
 import ./classroom { Classroom }
 import ./petal { Spot }
 import ./sap { Sap }
-import ./stem { Strand }
+import ./stem { Seam, Strand }
 import ./world { World }
 
 const left_third = Strand { first: 0, last: 1 }
@@ -84,4 +84,25 @@ test "the thirsty side never holds any blue" {
     for _ in 0..60 { classroom.step() }
     expect dyes_in(classroom.world, left_half).2 == 0
   }
+}
+
+type Seams = List<Seam> where it.size <= 6
+
+// The claims take the plumbing's word for which vein feeds each cell, so this doesn't.
+test "slits cut every link between two strands' tissue and no other, and mark no petal" (
+  seed: u8,
+  seams: Seams,
+) {
+  var world = World(seed, [2; 6])
+  for seam in seams { world.slit(seam) }
+  strand_numbers = List.filled_by(
+    world.plumbing.cells.size,
+    cell => Set.of(seams).count(seam => seam < vein_of(world, cell)),
+  )
+
+  wrong = world.plumbing.links.filter(
+    link => link.is_cut == (strand_numbers[link.a] == strand_numbers[link.b])
+  )
+  expect wrong.first() is none
+  for k in 0..42 * 110 { expect not petal.is_nicked(world.plumbing, Spot.numbered(k)) }
 }

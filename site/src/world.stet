@@ -38,6 +38,8 @@ pub type World {
   claim every dye: Dye { @plumbing.added.amount_of(dye) % jars.drop_size == 0 }
   // Each petal is posed with just the wilt that its own water gives it.
   claim wilting.is_shown(@plumbing, @poses)
+  // Once slit, one strand's tissue has no way left to another's.
+  claim stem.keeps_strands_apart(@plumbing)
   // A cut never heals.
   claim every method { @plumbing.keeps_cuts_of(old @plumbing) }
   // Only time and the dropper change what the jars and the flower hold.
