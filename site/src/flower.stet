@@ -17,7 +17,7 @@ const stem_rounds = 20
 pub fn grow(jar_count: u8, petal_count: Size, feeder: fn(PetalNumber, Column) -> Vein) -> Plumbing {
   require petal_count <= bloom.petal_count
   claim result.cells.size == stem.cell_count + petal_count * petal.cell_count
-  claim petal.has_petals(result, petal_count)
+  claim petal.has_petals(result, petal_count) and stem.is_whole(result)
   claim result.jars == List.filled(jar_count, Sap {})
   claim result.added == Sap { water: stem.full_water + petal_count * petal.full_water }
 

@@ -32,12 +32,12 @@ fn cut_pairs(plumbing: Plumbing) -> List<(Int, Int)> {
   plumbing.links.filter(link => link.is_cut).map(link => (Int(link.a), Int(link.b)))
 }
 
-test "a slit cuts every link across its seam below the fork, and no other" {
+test "a slit cuts every link across its seam, below the tape and above it, and no other" {
   var plumbing = six_petals()
   seam = each(0..5)
   stem.slit(edit plumbing, seam)
   expect cut_pairs(plumbing)
-    == List.filled_by(12, level => (level * 6 + seam, level * 6 + seam + 1))
+    == List.filled_by(14, level => (level * 6 + seam, level * 6 + seam + 1))
   expect stem.strands(plumbing)
     == [Strand { first: 0, last: seam }, Strand { first: seam + 1, last: 5 }]
 }
@@ -56,7 +56,7 @@ test "each half of a slit stem takes its own dye to its own petals" {
   for number in 0..6 {
     red = petal.cells_of(plumbing, number).sum(cell => cell.sap.red)
     blue = petal.cells_of(plumbing, number).sum(cell => cell.sap.blue)
-    expect if number < 3 { red > 1_000_000 > blue * 100 } else { blue > 1_000_000 > red * 100 }
+    expect if number < 3 { red > 1_000_000 and blue == 0 } else { blue > 1_000_000 and red == 0 }
     expect wilt_of(plumbing, number) == 0
   }
 }

@@ -14,7 +14,7 @@ const cell_size = 2
 pub const full_water = cell_count * cell_size * water_per_size
 
 // Water spreads sideways slowly, and hardly at all between tissue that different veins of the stem
-// feed.
+// feed. A slit between those veins stops even that.
 const sideways_ease = 120
 const border_ease = 10
 
@@ -70,20 +70,21 @@ pub fn grow(edit plumbing: Plumbing, feeder: fn(Column) -> Vein) {
   claim plumbing.added.water == old plumbing.added.water + full_water
 
   first = plumbing.cells.size
+  feeders: List<Vein> = List.filled_by(columns, column => feeder(column))
   for k in 0..cell_count {
     invariant plumbing.added.water == old plumbing.added.water + k * cell_size * water_per_size
 
-    plumbing.add_cell(cell_size, feeder(k % columns))
+    plumbing.add_cell(cell_size, feeders[k % columns])
   }
 
   for k in 0..cell_count {
     inner = if k < columns {
-      stem.cell_at(feeder(k), stem.level_count - 1)
+      stem.cell_at(feeders[k], stem.level_count - 1)
     } else {
       first + k - columns
     }
 
-    plumbing.join(inner, first + k, outward_ease(k % columns, k / columns))
+    plumbing.join(inner, first + k, outward_ease(k % columns, k / columns, feeders))
   }
 
   // The rim is a fringe of separate teeth, so dye that gets there is never rinsed sideways.
@@ -92,15 +93,21 @@ pub fn grow(edit plumbing: Plumbing, feeder: fn(Column) -> Vein) {
 
     column = k % columns
     if column == 0 { continue }
-    ease = if feeder(column - 1) == feeder(column) { sideways_ease } else { border_ease }
+    ease = if feeders[column - 1] == feeders[column] { sideways_ease } else { border_ease }
     plumbing.join(first + k - 1, first + k, ease)
   }
 }
 
 // How easily water enters a cell from the one inside it. The veins fray out before the rim, which
 // is fed evenly.
-fn outward_ease(column: Column, row: Row) -> Thousandths {
-  if row == rows - 1 { 260 } else if is_vein(column) { 1000 } else { 50 + row * 14 }
+fn outward_ease(column: Column, row: Row, feeders: [Vein]) -> Thousandths {
+  if row == rows - 1 { return 260 }
+  if is_vein(column) { return 1000 }
+
+  // A column between veins lives on what they give it sideways. If a slit could part it from them
+  // all, it has to carry enough water of its own, or the petal would droop.
+  own = feeders.get(column)
+  if feeders.get(column - 1) == own or feeders.get(column + 1) == own { 50 + row * 14 } else { 350 }
 }
 
 // Cuts across the petal, just on the inner side of this cell.

@@ -1,12 +1,13 @@
 // The stem: six veins that run side by side, from the cut end up to the bloom. Its cells and links
 // are the first in the plumbing.
 import ./cell { water_per_size }
-import ./plumbing { Plumbing }
+import ./parts { is_severed }
+import ./plumbing { Link, Plumbing }
 
 pub const vein_count = 6
 pub const seam_count = vein_count - 1
 
-// Level 0 is the cut end. A slit parts the levels below the fork.
+// Level 0 is the cut end. Below the fork, which is at the tape, strands can go their own ways.
 pub const level_count = 14
 pub const fork_level = 12
 
@@ -36,27 +37,41 @@ pub fn grow(edit plumbing: Plumbing) {
   require plumbing.cells.is_empty() and plumbing.added.water == 0
   claim plumbing.cells.size == cell_count and plumbing.links.size == link_count
   claim plumbing.added.water == full_water
+  claim is_whole(plumbing)
 
   for k in 0..cell_count {
     invariant plumbing.cells.size == k and plumbing.added.water == k * cell_size * water_per_size
+    invariant every cell, vein in plumbing.veins { vein == cell % vein_count }
 
     plumbing.add_cell(cell_size, k % vein_count)
   }
 
   for below in 0..rising_link_count { plumbing.join(below, below + vein_count, 1000) }
-  for level in 0..level_count {
-    ease = if level < fork_level { 4 } else { 1 }
-    for seam in 0..seam_count {
-      plumbing.join(cell_at(seam, level), cell_at(seam + 1, level), ease)
+  for k in 0..seam_count * level_count {
+    invariant plumbing.links.size == rising_link_count + k
+    invariant every seam in 0..min(k, seam_count) {
+      plumbing.links[link_across(seam, 0)] == Link { a: seam, b: seam + 1, ease: 4 }
     }
+
+    (level, seam) = (k / seam_count, k % seam_count)
+    ease = if level < fork_level { 4 } else { 1 }
+    plumbing.join(cell_at(seam, level), cell_at(seam + 1, level), ease)
   }
 }
 
+// Parts the veins on one side of a seam from those on the other, all the way to the petals' rims.
+// The first and last veins meet at the bottom of the bloom, so any slit parts them too.
 pub fn slit(edit plumbing: Plumbing, seam: Seam) {
-  proved require plumbing.links.size >= link_count
   claim plumbing.is_only_cut_since(old plumbing)
+  claim every number, was in old plumbing.links {
+    plumbing.links[number].is_cut
+      == (was.is_cut or is_between(seam, plumbing.veins[was.a], plumbing.veins[was.b]))
+  }
 
-  for level in 0..fork_level { plumbing.cut(link_across(seam, level)) }
+  for number in 0..plumbing.links.size {
+    link = plumbing.links[number]
+    if (plumbing.veins[link.a] <= seam) != (plumbing.veins[link.b] <= seam) { plumbing.cut(number) }
+  }
 }
 
 pub fn is_slit(plumbing: Plumbing, seam: Seam) -> Bool {
@@ -65,9 +80,21 @@ pub fn is_slit(plumbing: Plumbing, seam: Seam) -> Bool {
   plumbing.links[link_across(seam, 0)].is_cut
 }
 
+// The link that `is_slit` goes by does join the veins on either side of its seam.
+pub spec fn has_seams(plumbing: Plumbing) -> Bool {
+  plumbing.links.size >= link_count and every seam: Seam {
+    link = plumbing.links[link_across(seam, 0)]
+    plumbing.veins[link.a] == seam and plumbing.veins[link.b] == seam + 1
+  }
+}
+
+pub spec fn is_whole(plumbing: Plumbing) -> Bool {
+  has_seams(plumbing) and every seam: Seam { not is_slit(plumbing, seam) }
+}
+
 // No open link, anywhere in the flower, has a slit between the veins that its two cells belong to.
 pub spec fn keeps_strands_apart(plumbing: Plumbing) -> Bool {
-  plumbing.links.size >= link_count and every link in plumbing.links {
+  has_seams(plumbing) and every link in plumbing.links {
     link.is_cut or every seam: Seam {
       if is_between(seam, plumbing.veins[link.a], plumbing.veins[link.b]) {
         not is_slit(plumbing, seam)
@@ -80,10 +107,24 @@ spec fn is_between(seam: Seam, one: Vein, other: Vein) -> Bool {
   min(one, other) <= seam < max(one, other)
 }
 
+// So the claims about a part that's cut off all around hold for each strand's tissue.
+pub proof fn each_strand_is_severed(plumbing: Plumbing, strand: Strand, tissue: Set<Int>) {
+  require keeps_strands_apart(plumbing) and strands(plumbing).has(strand)
+  require every cell, vein in plumbing.veins {
+    tissue.has(cell) == (strand.first <= vein <= strand.last)
+  }
+
+  claim is_severed(tissue, plumbing.links)
+}
+
 // The strands, from left to right.
 pub fn strands(plumbing: Plumbing) -> List<Strand> {
   proved require plumbing.links.size >= link_count
   claim result.last() is some(strand) and strand.last == vein_count - 1
+  claim every strand in result {
+    (strand.first == 0 or is_slit(plumbing, strand.first - 1))
+      and (strand.last == vein_count - 1 or is_slit(plumbing, strand.last))
+  }
 
   var found = List<Strand>(), first: Vein = 0
   for seam in 0..seam_count {

@@ -130,7 +130,7 @@ fn paint_calyx(edit color: Rgba, at: Vec2, scene: Scene) {
   paint(edit color, leaf_green * (roundness * bracts), coverage(cup, scene.pixel))
 }
 
-// Masking tape holds the flower to the board, and a slit stops there.
+// Masking tape holds the flower to the board, and holds its strands together above.
 fn paint_tape(edit color: Rgba, at: Vec2, scene: Scene) {
   on_tape = (at - vec2(0, fork_y - 0.6)).rotate(vec2(0.997, 0.07))
   tape = box_distance(on_tape, vec2(6 + noise(on_tape * vec2(0.1, 3)) * 0.6, 1.3), 0)

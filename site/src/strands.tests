@@ -106,3 +106,14 @@ test "slits cut every link between two strands' tissue and no other, and mark no
   expect wrong.first() is none
   for k in 0..42 * 110 { expect not petal.is_nicked(world.plumbing, Spot.numbered(k)) }
 }
+
+// The petals' water has settled by the end of these twelve seconds.
+test "no slits make a petal droop in still air" (seed: u8, seams: Seams) {
+  set_time_limit(5m)
+  var world = World(seed, [3; 6])
+  for seam in seams { world.slit(seam) }
+  for _ in 0..720 {
+    world.step()
+    expect world.poses.all(pose => pose.wilt == 0)
+  }
+}

@@ -75,7 +75,13 @@ pub fn World.move_strand(edit self, strand: Strand, rest: Rest) {
   for vein in strand.first..=strand.last { @tips[vein].rest = rest }
 }
 
-pub fn World.slit(edit self, seam: Seam) { stem.slit(edit @plumbing, seam) }
+pub fn World.slit(edit self, seam: Seam) {
+  claim every other: Seam {
+    stem.is_slit(@plumbing, other) == (other == seam or stem.is_slit(old @plumbing, other))
+  }
+
+  stem.slit(edit @plumbing, seam)
+}
 
 pub fn World.nick(edit self, spot: Spot) { petal.nick(edit @plumbing, spot) }
 
