@@ -70,3 +70,28 @@ test "a stroke that starts slowly is cut from where it started" {
   slash(edit quick, from, to, 1)
   for number in 0..42 { expect cuts_in(slow, number) == cuts_in(quick, number) }
 }
+
+fn strand_sizes(world: World) -> List<Int> {
+  stem.strands(world.plumbing).map(strand => strand.last - strand.first + 1)
+}
+
+test "a swipe across a new flower's stem, or down it, slits it in half" {
+  (from, to) = each((vec2(-15, 68), vec2(15, 68)), (vec2(0, 56), vec2(4, 76)))
+  var world = World(2, [3; 6])
+  slash(edit world, from, to, each(1, 8))
+  expect strand_sizes(world) == [3, 3]
+  for _ in 0..60 { world.step() }
+  expect world.sources() == [3, 3, 3, 4, 4, 4]
+}
+
+test "a swipe across every strand slits only the first that can be slit" {
+  var world = World(1)
+  moves = each(1, 8, 100)
+  slash(edit world, vec2(-15, 55), vec2(15, 55), moves)
+  expect strand_sizes(world) == [2, 2, 2]
+  slash(edit world, vec2(-38, 72), vec2(30, 72), moves)
+  expect strand_sizes(world) == [1, 1, 2, 2]
+  for _ in 0..each(0, 60) { world.step() }
+  slash(edit world, vec2(-38, 72), vec2(30, 72), moves)
+  expect strand_sizes(world) == [1, 1, 1, 1, 2]
+}
