@@ -95,3 +95,58 @@ test "a swipe across every strand slits only the first that can be slit" {
   slash(edit world, vec2(-38, 72), vec2(30, 72), moves)
   expect strand_sizes(world) == [1, 1, 1, 1, 2]
 }
+
+// The strands of two or more veins that are drawn at a place below the tape, which ends at 62.7.
+// Each is taken to reach `margin` farther than it does.
+fn wide_strands_at(world: World, at: Vec2, margin: F32) -> List<Strand> {
+  if at.y + margin < 62.7 { return [] }
+  world.ribbons().filter_map(ribbon => {
+    veins = ribbon.strand.last - ribbon.strand.first + 1
+    is_over = List
+      .filled_by(301, k => ribbon.curve.point(F32(k) / 300))
+      .any(middle => (middle - at).length() < F32(veins) * 0.33 + margin)
+    if veins >= 2 and is_over { ribbon.strand } else { none }
+  })
+}
+
+// Walks along the line. There's more than one answer only where it's too close to call.
+fn first_strands_along(world: World, from: Vec2, to: Vec2) -> List<Strand?> {
+  var answers = List<Strand?>()
+  for k in 0..=1000 {
+    at = from.mix(to, F32(k) / 1000)
+    for strand in wide_strands_at(world, at, 0.1) { answers.push(strand) }
+    if not wide_strands_at(world, at, -0.1).is_empty() { return answers }
+  }
+
+  answers.push(none)
+  answers
+}
+
+// The world after a tap on this strand's middle seam, which has any odd vein to its right.
+fn halved(take world: World, strand: Strand?) -> World {
+  if strand is some(wide) {
+    slit(edit world, wide.first + (wide.last - wide.first + 1) / 2 - 1)
+  }
+
+  world
+}
+
+// Few places, so that neighboring veins often make one strand.
+type Crowded = Int where 1 <= it <= 3
+
+test "any stroke that starts off the stem halves the first strand in its way, and no other" (
+  places: [Crowded; 6],
+  ends: [(Offset, Offset); 2],
+  moves: Moves,
+) {
+  set_time_limit(2m)
+  fresh = World(1, [places[0], places[1], places[2], places[3], places[4], places[5]])
+  [from, to] = ends.map(((x, y)) => vec2(F32(x) / 5, 72 + F32(y) / 8)) else panic("two")
+  if seam_at(fresh, from) is not none { return }
+  var world = copy fresh
+  slash(edit world, from, to, moves)
+  expect first_strands_along(fresh, from, to).any(strand => {
+    expected = halved(fresh, strand)
+    strand_sizes(world) == strand_sizes(expected) and world.tips == expected.tips
+  })
+}
