@@ -30,8 +30,13 @@ pub table dye_in(tool: Tool) -> Dye? {
 // Places are in the room's units.
 pub type Gesture = pick_up(Tool) | switch(Kind) | press(Vec2) | move(Vec2) | release
 
-// A blade remembers the last spot that it cut, and an appliance where its head is from the pointer.
-pub type Grip = jar(JarNumber) | strand(Strand) | blade(Spot?) | appliance(Kind, offset: Vec2)
+// A blade remembers the last spot that it cut, and whether this stroke has made its one slit. An
+// appliance remembers where its head is from the pointer.
+pub type Grip =
+  | jar(JarNumber)
+  | strand(Strand)
+  | blade(Spot?, has_slit: Bool)
+  | appliance(Kind, offset: Vec2)
 
 // `tapped_at` is where the pointer went down, until it has moved far enough to count as a drag.
 pub type Hand {
@@ -100,7 +105,7 @@ fn Hand.press(edit self, at: Vec2, edit world: World) {
     :knife => if knife.seam_at(world, at) is some(seam) {
       knife.slit(edit world, seam)
     } else {
-      @grip = :blade(knife.stroke(edit world, at, at, none))
+      @grip = :blade(knife.stroke(edit world, at, at, none), false)
     }
     :lens => {}
     :red | :yellow | :blue | :water => if @aimed_jar(world) is some(jar) {
@@ -118,7 +123,11 @@ fn Hand.move(edit self, at: Vec2, edit world: World) {
   match grip {
     :jar(number) => world.jars[number].carry_to(at.x)
     :strand(strand) => world.move_strand(strand, :in_air(at))
-    :blade(latest) => @grip = :blade(knife.stroke(edit world, from, at, latest))
+    :blade(latest, has_slit) => {
+      crossed = if has_slit { none } else { knife.seam_along(world, from, at) }
+      if crossed is some(seam) { knife.slit(edit world, seam) }
+      @grip = :blade(knife.stroke(edit world, from, at, latest), has_slit or crossed is not none)
+    }
     :appliance(kind, offset) => {
       world.move_appliance(kind, at + offset)
       world.air.appliance(kind).is_on = true
@@ -133,7 +142,7 @@ fn Hand.release(edit self, edit world: World) {
     :strand(strand) => if world.tips[strand.first].rest is :in_air(at) {
       world.move_strand(strand, tips.rest_for(at))
     }
-    :blade(_) => {}
+    :blade(_, _) => {}
     :appliance(kind, _) => if @tapped_at is not none { world.air.switch(kind) }
   }
 }

@@ -3,21 +3,43 @@ import shading { Vec2 }
 import ./bloom
 import ./jars { Place }
 import ./petal { Spot }
-import ./ribbons
+import ./ribbons { Ribbon, tape_bottom_y }
 import ./stem { Seam, Strand }
 import ./world { World }
 
 // A stroke looks for the petal under it each time that it has gone this far.
 const stride: F32 = 0.5
 
-// The seam that the knife would slit from here. A strand of a single vein has none left.
+// A strand of a single vein has no seam left to slit.
+fn wide_ribbons(world: World) -> List<Ribbon> {
+  world.ribbons().filter(ribbon => ribbon.strand.first < ribbon.strand.last)
+}
+
+// The seam that a press would slit from here.
 pub fn seam_at(world: World, at: Vec2) -> Seam? {
-  wide = world.ribbons().filter(ribbon => ribbon.strand.first < ribbon.strand.last)
-  ribbon = try ribbons.under(wide, at)
+  ribbon = try ribbons.under(wide_ribbons(world), at)
   along = ribbon.curve.nearest(at)
   off_center = (at - ribbon.curve.point(along)).dot(ribbon.curve.sideways(along))
   Strand { first, last } = ribbon.strand
   (F32(first + last) / 2 + off_center / ribbons.vein_width).to_int_clamped(first, last - 1)
+}
+
+// The middle seam of the first strand that a line passes over below the tape. Any odd vein is to
+// its right.
+pub fn seam_along(world: World, from: Vec2, to: Vec2) -> Seam? {
+  (start, end) = try below_tape(from, to)
+  touched = wide_ribbons(world)
+    .filter_map(ribbon => ribbon.first_touch(start, end).map(distance => (distance, ribbon.strand)))
+  (_, strand) = try touched.min_by(((distance, _)) => distance)
+  (strand.first + strand.last - 1) / 2
+}
+
+// The two ends of the part of a line that's below the tape.
+fn below_tape(from: Vec2, to: Vec2) -> (Vec2, Vec2)? {
+  if max(from.y, to.y) <= tape_bottom_y { return none }
+  if min(from.y, to.y) >= tape_bottom_y { return (from, to) }
+  edge = from.mix(to, (tape_bottom_y - from.y) / (to.y - from.y))
+  if from.y < to.y { (edge, to) } else { (from, edge) }
 }
 
 // One of the two new strands springs into the next jar, if that's free, so the slit is plain to

@@ -150,3 +150,48 @@ test "any stroke that starts off the stem halves the first strand in its way, an
     strand_sizes(world) == strand_sizes(expected) and world.tips == expected.tips
   })
 }
+
+test "a swipe leaves an odd vein on the right, from whichever side it comes" {
+  (veins, sizes) = each((2, [1, 1]), (3, [1, 2]), (4, [2, 2]), (5, [2, 3]))
+  var world = World(1, [3; 6])
+  for seam in veins - 1..5 { world.slit(seam) }
+  side = each(F32(-1), F32(1))
+  slash(edit world, vec2(15 * side, 68), vec2(-15 * side, 68), 1)
+  expect strand_sizes(world)[..2] == sizes
+}
+
+test "a swipe along the tape, or one that stops short of the stem, slits nothing" {
+  (from, to) = each(
+    (vec2(-15, 59), vec2(15, 59)),
+    (vec2(-15, 62.5), vec2(15, 62.5)),
+    (vec2(0, 56), vec2(0, 62.5)),
+    (vec2(-15, 68), vec2(-2.5, 68)),
+  )
+
+  var world = World(2, [3; 6])
+  slash(edit world, from, to, each(1, 8))
+  expect strand_sizes(world) == [6]
+}
+
+test "one move that's far longer than the window still slits the first strand that it meets" {
+  var world = World(1)
+  slash(edit world, vec2(5000, 72), vec2(-5000, 72), 1)
+  expect strand_sizes(world) == [2, 2, 1, 1]
+}
+
+test "a swipe that slits the stem still cuts the petals on its way, before and after" {
+  (from, to) = each((vec2(0, 40), vec2(2, 100)), (vec2(2, 100), vec2(0, 40)))
+  var world = World(2, [3; 6]), unslittable = World(2, [0, 1, 2, 3, 4, 5])
+  slash(edit world, from, to, 8)
+  slash(edit unslittable, from, to, 8)
+  expect strand_sizes(world) == [3, 3]
+  cuts = List.filled_by(42, number => cuts_in(world, number))
+  expect cuts.any(spots => not spots.is_empty())
+  expect cuts == List.filled_by(42, number => cuts_in(unslittable, number))
+}
+
+test "a stroke whose press slit a strand slits no other" {
+  var world = World(1)
+  slash(edit world, world.ribbons()[0].curve.point(0.6), vec2(30, 72), each(1, 8))
+  expect strand_sizes(world) == [1, 1, 2, 2]
+}

@@ -1,5 +1,5 @@
 // The shape of the stem, as ribbons that run from the fork to each strand's tip.
-import shading { Vec2, abs, vec2 }
+import shading { Vec2, abs, sqrt, vec2 }
 import ./jars
 import ./plumbing { Plumbing }
 import ./stem { Strand }
@@ -8,6 +8,7 @@ import ./tips { Tip }
 pub const vein_width: F32 = 0.66
 pub const top_y: F32 = 53
 pub const fork_y: F32 = 62
+pub const tape_bottom_y = fork_y + 0.7
 
 // A cubic Bézier curve.
 pub data Curve { start: Vec2, leaving: Vec2, arriving: Vec2, end: Vec2 }
@@ -49,6 +50,19 @@ fn Curve.distance_to(self, at: Vec2) -> F32 { (@point(@nearest(at)) - at).length
 pub fn under(ribbons: [Ribbon], at: Vec2) -> Ribbon? {
   nearest = try ribbons.min_by(ribbon => ribbon.curve.distance_to(at))
   if nearest.curve.distance_to(at) < 4.5 { nearest } else { none }
+}
+
+// How far a straight line has gone when it's first over the ribbon, if it ever is. The ribbon is
+// taken as a close row of discs, so a line of any length is sure to find it.
+pub fn Ribbon.first_touch(self, from: Vec2, to: Vec2) -> F32? {
+  radius = F32(@strand.last - @strand.first + 1) / 2 * vein_width
+  way = try (to - from).normalize()
+  List.filled_by(201, k => @curve.point(F32(k) / 200) - from).filter_map(middle => {
+    (ahead, aside) = (middle.dot(way), middle.cross(way))
+    half_chord = sqrt(max(radius * radius - aside * aside, 0))
+    (enters, leaves) = (max(ahead - half_chord, 0), min(ahead + half_chord, (to - from).length()))
+    if enters < leaves { enters } else { none }
+  }).min()
 }
 
 // A strand leaves the fork heading down, swings out, and comes down again into its jar.

@@ -8,7 +8,7 @@ import shading {
 }
 import ./colors
 import ./plumbing { Plumbing }
-import ./ribbons { Curve, Ribbon, fork_y, top_y, vein_width }
+import ./ribbons { Curve, Ribbon, fork_y, tape_bottom_y, top_y, vein_width }
 import ./room { Scene }
 import ./shapes { box_distance, coverage, paint }
 import ./stem { Seam }
@@ -132,7 +132,7 @@ fn paint_calyx(edit color: Rgba, at: Vec2, scene: Scene) {
 
 // Masking tape holds the flower to the board, and holds its strands together above.
 fn paint_tape(edit color: Rgba, at: Vec2, scene: Scene) {
-  on_tape = (at - vec2(0, fork_y - 0.6)).rotate(vec2(0.997, 0.07))
+  on_tape = (at - vec2(0, tape_bottom_y - 1.3)).rotate(vec2(0.997, 0.07))
   tape = box_distance(on_tape, vec2(6 + noise(on_tape * vec2(0.1, 3)) * 0.6, 1.3), 0)
   bulge = smoothstep(3, 1.6, abs(at.x)) * at.x * -0.1
   paint(edit color, rgb(0, 0, 0), smoothstep(0.7, -0.2, tape) * 0.4)
