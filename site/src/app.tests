@@ -90,7 +90,8 @@ test "the knife leaves a dark gash in a petal, and slits off a strand that moves
   tab.click("Cut")
   pass_time(tab, 0s)
   expect tab.attribute("Cut", "aria-pressed") == "true"
-  expect tab.has_text(css(".lesson p"), "Tap a strand to slit it in two.")
+  expect tab.texts(css(".lesson p"))
+    == ["Tap a strand to slit it in two. Or cut a petal: dye may find a way around, but cut tips dry up."]
   drag(tab, vec2(18, 32), vec2(18, 34))
   drag(tab, vec2(10, 71), vec2(10, 71))
   pass_time(tab, 1s)

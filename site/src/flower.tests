@@ -92,3 +92,13 @@ test "a petal that's cut right across stays white beyond the cut, and wilts alon
   expect petal.cells_of(plumbing, 0)[3 * petal.columns..].all(cell => cell.sap.red == 0)
   expect wilt_of(plumbing, 0) > 700 and wilt_of(plumbing, 1) == 0
 }
+
+// The knife's advice promises both.
+test "dye finds a way around a small cut, unless that's at the rim, where the tips dry up" {
+  var plumbing = six_petals()
+  row = each(1..petal.rows)
+  for column in 4..=6 { petal.nick(edit plumbing, Spot { petal: 0, column, row }) }
+  stand(edit plumbing, red_jar, red_jar, 60)
+  tip = sap_at(plumbing, 5, 9)
+  expect if row == 9 { tip.red == 0 and tip.water < 1000 } else { tip.red > 100_000 }
+}

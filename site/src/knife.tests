@@ -195,3 +195,13 @@ test "a stroke whose press slit a strand slits no other" {
   slash(edit world, world.ribbons()[0].curve.point(0.6), vec2(30, 72), each(1, 8))
   expect strand_sizes(world) == [1, 1, 2, 2]
 }
+
+test "a stroke along a petal still cuts across it" {
+  var world = World(1)
+  pose = copy world.poses[41]
+  slash(edit world, pose.point(0, 0.5), pose.point(0, 0.95), 4)
+  cuts = cuts_in(world, 41)
+  expect cuts.size >= 3 and cuts.all(cut => cut.row == cuts[0].row)
+  expect world.plumbing.links.count(link => link.is_cut)
+    == World(1).plumbing.links.count(link => link.is_cut) + cuts.size
+}
