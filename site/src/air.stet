@@ -10,15 +10,15 @@ pub type Kind = fan | lamp
 pub const head_radius: F32 = 7.5
 pub const spot_radius: F32 = 11
 
-// A head stays this far from the middle of the bloom. The lamp's light lands as far in front of it,
-// so pulling the lamp back draws its spot out toward the rim, as far as the window has room.
+// A head stays this far from the middle of the bloom. Until the lamp is aimed, its light lands as
+// far in front of it, so pulling it back draws its spot out toward the rim.
 const throw: F32 = 38
 
-// Each is a head on a bendy neck, which always faces the bloom. `power` follows the switch
-// smoothly, from 0 to 1.
-pub data Appliance { head: Vec2, is_on: Bool = false, power: F32 = 0 }
+// Each is a head on a bendy neck. It faces the middle of the bloom unless it has a `target`, which
+// only the lamp is ever given. `power` follows the switch smoothly, from 0 to 1.
+pub data Appliance { head: Vec2, target: Vec2? = none, is_on: Bool = false, power: F32 = 0 }
 
-pub fn Appliance.aim(self) -> Vec2 { (bloom.center - @head).normalize_or_zero() }
+pub fn Appliance.aim(self) -> Vec2 { ((@target else bloom.center) - @head).normalize_or_zero() }
 
 // Moves the head as near to a place as it can get, while it stays in view and clear of the bloom.
 pub fn Appliance.move_to(edit self, wanted: Vec2, view: Camera2d) {
@@ -58,7 +58,8 @@ pub fn Air.step(edit self) {
   @spin = (@spin + @fan.power * 0.42).floor_mod(tau)
 }
 
-pub fn Air.spot(self) -> Vec2 { @lamp.head + @lamp.aim() * throw }
+// The middle of the lamp's light, for both the picture and the drying.
+pub fn Air.spot(self) -> Vec2 { @lamp.target else (@lamp.head + @lamp.aim() * throw) }
 
 // The lamp's warmth at a place, from 0 to 1.
 pub fn Air.heat_at(self, at: Vec2) -> F32 {

@@ -44,19 +44,22 @@ pub fn draw_appliances(edit pass: RenderPass, scene: Scene, shown: Camera2d, air
   )
 }
 
-pub fn draw_draft_and_beam(edit pass: RenderPass, scene: Scene, air: Air) {
+pub fn draw_draft(edit pass: RenderPass, scene: Scene, air: Air) {
   pass.draw_quads(
     gpu.Buffer.of([air.fan].filter(fan => fan.power > 0.01)),
     :add,
     fan => Quad.stroke(fan.head + fan.aim() * 28, fan.head + fan.aim() * 45, 30),
     (pixel, _) => white.with_alpha(draft(pixel.position_2d(), air, scene)),
   )
+}
+
+pub fn draw_beam(edit pass: RenderPass, scene: Scene, air: Air) {
   pass.draw_quads(
     gpu.Buffer.of([air.lamp].filter(lamp => lamp.power > 0.01)),
     :add,
     lamp => Quad.stroke(lamp.head, air.spot(), 16),
     (pixel, lamp) => lamplight.with_alpha(
-      beam(facing(lamp, pixel.position_2d()), scene) * lamp.power
+      beam(facing(lamp, pixel.position_2d()), (air.spot() - lamp.head).length(), scene) * lamp.power
     ),
   )
 }
@@ -84,7 +87,7 @@ fn stand(appliance: Appliance, foot_x: F32, color: Rgb) -> List<Knob> {
   ] + beads
 }
 
-// A place as an appliance sees it: x is toward the bloom, and y is toward its underside.
+// A place as an appliance sees it: x is the way that it faces, and y is toward its underside.
 fn facing(appliance: Appliance, at: Vec2) -> Vec2 {
   (aim, offset) = (appliance.aim(), at - appliance.head)
   vec2(offset.dot(aim), aim.cross(offset) * (if aim.x < 0 { -1 } else { 1 }))
@@ -157,10 +160,12 @@ fn draft(at: Vec2, air: Air, scene: Scene) -> F32 {
   streaks * air.wind_at(at) * 0.13
 }
 
-// A cone of light with dust turning in it, and a halo around the bulb.
-fn beam(at: Vec2, scene: Scene) -> F32 {
-  width = mix(6, spot_radius * 1.2, saturate((at.x - 3) / 35))
-  cone = smoothstep(1.05, 0.7, abs(at.y) / width) * smoothstep(3, 5, at.x) * smoothstep(44, 0, at.x)
+// A cone of light with dust turning in it, and a halo around the bulb. The cone ends at the spot,
+// which is `reach` away.
+fn beam(at: Vec2, reach: F32, scene: Scene) -> F32 {
+  width = mix(6, spot_radius * 1.2, saturate((at.x - 3) / max(reach - 3, 1)))
+  cone = smoothstep(1.05, 0.7, abs(at.y) / width) * smoothstep(3, 5, at.x)
+    * smoothstep(reach + 6, 0, at.x)
   dust = 0.75 + 0.4 * noise(vec2(at.y / width * 5, scene.time * 0.3))
   cone * dust * 0.2 + smoothstep(13, 0, (at - vec2(4.5, 0)).length()).powi(3) * 0.4
 }

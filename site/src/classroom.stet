@@ -113,5 +113,9 @@ pub fn Classroom.advice(self) -> Text {
     return "A strand can't drink in the air. Drop it in a jar, or its petals will droop."
   }
 
+  if @hand.tool == :move and @world.air.lamp.is_on {
+    return "Tap or drag on the bloom to aim the lamp. Drag a jar or a strand to change what the flower drinks."
+  }
+
   @hand.tool.hint
 }

@@ -54,8 +54,11 @@ fn draw_room(
   air_drawing.draw_appliances(edit pass, scene, world.shown, world.air)
   stem_drawing.draw(edit pass, scene, world.plumbing, world.tips, hand.marked_seam(world))
   jar_drawing.draw(edit pass, scene, world.jars, world.plumbing.jars)
+
+  // The beam passes behind the bloom, so the only petals that look lit are those that it warms.
+  air_drawing.draw_beam(edit pass, scene, world.air)
   bloom_drawing.draw(edit pass, scene, world.poses, dyes, world.air)
-  air_drawing.draw_draft_and_beam(edit pass, scene, world.air)
+  air_drawing.draw_draft(edit pass, scene, world.air)
   vapor.draw(edit pass, world.wisps)
   if hand.aimed_jar(world) is some(jar) {
     dropper_drawing.draw(edit pass, scene, world.jars[jar], dye_in(hand.tool))

@@ -1,6 +1,7 @@
 // What the pointer does to the world.
 import shading { Vec2, vec2 }
 import ./air { Kind }
+import ./bloom
 import ./jars { JarNumber }
 import ./knife
 import ./petal { Spot }
@@ -37,6 +38,7 @@ pub type Grip =
   | strand(Strand)
   | blade(Spot?, has_slit: Bool)
   | appliance(Kind, offset: Vec2)
+  | lamplight
 
 // `tapped_at` is where the pointer went down, until it has moved far enough to count as a drag.
 pub type Hand {
@@ -61,8 +63,14 @@ pub fn Hand.apply(edit self, gesture: Gesture, edit world: World) {
   }
 }
 
-// What a press here would take hold of. A strand is out of reach where it's inside a jar.
+// What a press here would take hold of, with Move. Whatever is behind a petal is out of reach.
 pub fn grip_at(world: World, at: Vec2) -> Grip? {
+  grip = try thing_at(world, at)
+  if is_on_bloom(world, at) { none } else { grip }
+}
+
+// A strand is out of reach where it's inside a jar.
+fn thing_at(world: World, at: Vec2) -> Grip? {
   if appliance_at(world, at) is some(grip) { return grip }
   if jars.under(world.jars, at) is some(number) { return :jar(number) }
   :strand((try ribbons.under(world.ribbons(), at)).strand)
@@ -75,6 +83,14 @@ fn appliance_at(world: World, at: Vec2) -> Grip? {
   }
 
   none
+}
+
+fn is_on_bloom(world: World, at: Vec2) -> Bool {
+  bloom.spots_at(world.poses, [at]).any(spot => spot is not none)
+}
+
+fn can_aim_lamp_at(world: World, at: Vec2) -> Bool {
+  world.air.lamp.is_on and is_on_bloom(world, at)
 }
 
 // The seam that a press would slit now.
@@ -98,10 +114,13 @@ fn Hand.press(edit self, at: Vec2, edit world: World) {
   (@at, @tapped_at) = (at, at)
 
   // The fan and the lamp answer to any tool.
-  @grip = appliance_at(world, at)
+  @grip = if @tool == :move { grip_at(world, at) } else { appliance_at(world, at) }
   if @grip is not none { return }
   match @tool {
-    :move => @grip = grip_at(world, at)
+    :move => if can_aim_lamp_at(world, at) {
+      @grip = :lamplight
+      world.air.lamp.target = at
+    }
     :knife => if knife.seam_at(world, at) is some(seam) {
       knife.slit(edit world, seam)
     } else {
@@ -130,8 +149,10 @@ fn Hand.move(edit self, at: Vec2, edit world: World) {
     }
     :appliance(kind, offset) => {
       world.move_appliance(kind, at + offset)
+      world.air.appliance(kind).target = none
       world.air.appliance(kind).is_on = true
     }
+    :lamplight => if can_aim_lamp_at(world, at) { world.air.lamp.target = at }
   }
 }
 
@@ -142,7 +163,7 @@ fn Hand.release(edit self, edit world: World) {
     :strand(strand) => if world.tips[strand.first].rest is :in_air(at) {
       world.move_strand(strand, tips.rest_for(at))
     }
-    :blade(_, _) => {}
+    :blade(_, _) | :lamplight => {}
     :appliance(kind, _) => if @tapped_at is not none { world.air.switch(kind) }
   }
 }
