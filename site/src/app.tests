@@ -1,8 +1,9 @@
 import shading { vec2 }
 import test_tabs { BrowserTab, css, wait }
+import ./bloom
 import ./viewer {
-  color_at, contrast_along, count_along, drag, on_canvas, open_page, pass_time, point_at,
-  roughness_along, shade_at, tap,
+  color_at, contrast_along, count_along, drag, is_lamplit, on_canvas, open_page, pass_time,
+  point_at, roughness_along, shade_at, tap,
 }
 
 with test_tabs
@@ -90,13 +91,23 @@ test "the knife leaves a dark gash in a petal, and slits off a strand that moves
   tab.click("Cut")
   pass_time(tab, 0s)
   expect tab.attribute("Cut", "aria-pressed") == "true"
-  expect tab.texts(css(".lesson p"))
-    == ["Tap a strand to slit it in two. Or cut a petal: dye may find a way around, but cut tips dry up."]
+  expect tab.texts(css(".lesson p")) == [
+    "Tap a strand to slit it in two. Or cut a petal: dye may find a way around, but cut tips dry up.",
+  ]
   drag(tab, vec2(18, 32), vec2(18, 34))
   drag(tab, vec2(10, 71), vec2(10, 71))
   pass_time(tab, 1s)
   expect count_along(tab, vec2(16, 33), vec2(20, 33), :dark) > 0
   expect count_along(tab, vec2(28, 76), vec2(35, 76), :green) > 0
+}
+
+test "a swipe across a new flower's stem sends half of it to the blue jar" {
+  set_time_limit(10m)
+  tab = open_page()
+  tab.click("New flower")
+  drag(tab, vec2(-15, 68), vec2(15, 68))
+  pass_time(tab, 8s)
+  expect [shade_at(tab, -0.33, 58.8), shade_at(tab, 0.33, 58.8)] == [:green, :blue]
 }
 
 test "the dropper hangs over a jar, and its red drops turn yellow water orange" {
@@ -150,6 +161,24 @@ test "the lamp and the fan are drawn where they're dragged, and light up their b
 
   // The top of the bloom still has its water, so neither of them droops it.
   expect shade_at(tab, 0, 10) == :white
+}
+
+test "the lamp's light is seen at whichever rim is tapped, and on no petal far from there" {
+  set_time_limit(20m)
+  (width, height) = each((720, 480), (390, 800))
+  tab = open_page(width, height)
+
+  // A new flower stands in clear water, so it stays white.
+  for button in ["New flower", "Move", "Lamp"] { tab.click(button) }
+  pass_time(tab, 2s)
+  expect tab.has_text(css(".lesson p"), "Tap or drag on the bloom to aim the lamp.")
+  rims = bloom.arrange(2)[..11].map(pose => pose.point(0, 0.92))
+  for rim in rims {
+    tap(tab, rim)
+    pass_time(tab, 0s)
+    expect is_lamplit(tab, rim)
+    expect not rims.any(other => (other - rim).length() > 16 and is_lamplit(tab, other))
+  }
 }
 
 fn brightness_above_bloom(tab: BrowserTab) -> Int {

@@ -54,7 +54,9 @@ test "in any window, the writing, the photographs and the jars are all in plain 
   tab = open_page()
   tab.click("Water")
   for _ in 0..3 { tap(tab, vec2(-32, 94)) }
-  tab.click("Move")
+
+  // These bring up the three longest pieces of ordinary advice.
+  for button in each(["Move"][..], ["Cut"][..], ["Move", "Lamp"][..]) { tab.click(button) }
 
   var found = List<Text>()
   for (width, height) in windows {

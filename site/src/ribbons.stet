@@ -57,12 +57,15 @@ pub fn under(ribbons: [Ribbon], at: Vec2) -> Ribbon? {
 pub fn Ribbon.first_touch(self, from: Vec2, to: Vec2) -> F32? {
   radius = F32(@strand.last - @strand.first + 1) / 2 * vein_width
   way = try (to - from).normalize()
-  List.filled_by(201, k => @curve.point(F32(k) / 200) - from).filter_map(middle => {
-    (ahead, aside) = (middle.dot(way), middle.cross(way))
-    half_chord = sqrt(max(radius * radius - aside * aside, 0))
-    (enters, leaves) = (max(ahead - half_chord, 0), min(ahead + half_chord, (to - from).length()))
-    if enters < leaves { enters } else { none }
-  }).min()
+  List
+    .filled_by(201, k => @curve.point(F32(k) / 200) - from)
+    .filter_map(middle => {
+      (ahead, aside) = (middle.dot(way), middle.cross(way))
+      half_chord = sqrt(max(radius * radius - aside * aside, 0))
+      (enters, leaves) = (max(ahead - half_chord, 0), min(ahead + half_chord, (to - from).length()))
+      if enters < leaves { enters } else { none }
+    })
+    .min()
 }
 
 // A strand leaves the fork heading down, swings out, and comes down again into its jar.

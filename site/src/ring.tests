@@ -1,6 +1,6 @@
 import shading { vec2 }
 import test_tabs { BrowserTab, css }
-import ./viewer { count_along, open_page, pass_time, roughness_along, shade_at }
+import ./viewer { count_along, is_lamplit, open_page, pass_time, roughness_along, shade_at }
 
 with test_tabs
 
@@ -79,4 +79,19 @@ test "the keyboard can do each thing that a pointer can" {
   pass_time(tab, 0s)
   expect tab.has_text(css(".lesson p"), "A strand can't drink in the air.")
   expect tab.attribute(css("canvas"), "class") != "cursor-grabbing"
+}
+
+test "the keyboard aims the lamp, by a tap or a drag" {
+  set_time_limit(20m)
+  tab = open_page(480, 360)
+  tab.press("tab")
+  for key in ["n", "m", "l"] { tab.press(key) }
+  steer(tab, 0, -30)
+  tab.press("space")  // (0, 10)
+  pass_time(tab, 1s)
+  expect is_lamplit(tab, vec2(0, 10)) and not is_lamplit(tab, vec2(-20, 20))
+  steer(tab, 0, 5)
+  steer_holding(tab, -10, 0)  // (-20, 20)
+  pass_time(tab, 0s)
+  expect is_lamplit(tab, vec2(-20, 20)) and not is_lamplit(tab, vec2(0, 10))
 }

@@ -92,3 +92,10 @@ pub fn roughness_along(tab: BrowserTab, from: Vec2, to: Vec2) -> Int {
   reds = List.filled_by(20, k => color_at(tab, from.mix(to, F32(k) / 19)).r)
   List.filled_by(19, k => (reds[k + 1] - reds[k]).abs()).sum()
 }
+
+// Whether a white petal here looks golden. The margin is small, since a lit rim is as bright as the
+// screen can show, and then the light only takes a little from its blue.
+pub fn is_lamplit(tab: BrowserTab, at: Vec2) -> Bool {
+  color = color_at(tab, at)
+  color.g - color.b > 8
+}
