@@ -34,6 +34,8 @@ canvas { position: absolute; inset: 0; width: 100%; height: 100%; touch-action: 
 .ledger { right: 4cqh; min-width: min-content; text-align: right; }
 .ledger h2 { font-size: 1.2em; }
 .ledger p { font-size: 0.8em; }
+.ledger .clock { margin-bottom: 0.4em; color: var(--chalk); font-size: 1em; line-height: 1.1; font-variant-numeric: tabular-nums; white-space: nowrap; }
+.clock time { margin-right: 0.2em; font-size: 1.7em; font-weight: bold; }
 .ledger ul { display: inline-grid; gap: 0.15em; margin: 0.4em 0 0; padding: 0; }
 .ledger li { display: flex; justify-content: space-between; gap: 0.8em; margin: 0; font-variant-numeric: tabular-nums; white-space: nowrap; }
 .dye-red { color: color-mix(in srgb, var(--red) 60%, white); }
@@ -44,7 +46,7 @@ canvas { position: absolute; inset: 0; width: 100%; height: 100%; touch-action: 
 /* This is where room.view_for starts to leave space above the flower. */
 @container (aspect-ratio < 1.45) {
   .chalk { top: 2cqh; width: 45cqw; font-size: clamp(11px, min(1.9cqh, 3cqw), 24px); }
-  .chalk h1 { font-size: 1.4em; }
+  .chalk h1, .clock time { font-size: 1.4em; }
   .lesson { left: 4cqw; }
   .ledger { right: 4cqw; }
 }

@@ -1,4 +1,5 @@
 // The writing on the chalkboard.
+import ./clock
 import ./game
 import ./ledger { Tally, as_drops }
 
@@ -11,6 +12,10 @@ pub view Lesson() {
 
 pub view Ledger() {
   <section class="chalk ledger">
+    <p class="clock" role="timer">
+      <time>{clock.as_time(game.reading.seconds)}</time>
+      " {game.reading.milliliters} ml drunk"
+    </p>
     <h2>"Where is the dye?"</h2>
     <p>"in the jars + in the flower = drops added"</p>
     <ul>

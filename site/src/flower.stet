@@ -13,6 +13,9 @@ import ./sap { Sap }
 // The stem's vessels are far wider than a petal's, so water is let through them more often.
 const stem_rounds = 20
 
+// The water that a whole flower has in it when it's grown, before any jar.
+const own_water = stem.full_water + bloom.petal_count * petal.full_water
+
 // `feeder` is given a petal's number and a column, and says which of the stem's veins feeds that.
 pub fn grow(jar_count: u8, petal_count: Size, feeder: fn(PetalNumber, Column) -> Vein) -> Plumbing {
   require petal_count <= bloom.petal_count
@@ -32,6 +35,14 @@ pub fn grow(jar_count: u8, petal_count: Size, feeder: fn(PetalNumber, Column) ->
   // A flower comes from the shop a little thirsty, so its first drink races up the stem.
   plumbing.evaporate(List.filled(plumbing.cells.size, 220_000))
   plumbing
+}
+
+// All the water that was ever put in the jars, less what's still there.
+pub fn water_drunk(plumbing: Plumbing) -> Int {
+  // It's just what the flower holds or has given to the air, beyond its own water.
+  claim result == plumbing.cells.sum(cell => cell.sap.water) + plumbing.evaporated - own_water
+
+  plumbing.added.water - own_water - plumbing.jars.sum(jar => jar.water)
 }
 
 // How fast each cell dries with no fan or lamp. The stem is waxy, and loses nothing.

@@ -5,6 +5,7 @@ import graphics { Texture }
 import widgets/toasts
 import ./air { Kind }
 import ./classroom { Classroom, Input }
+import ./clock { Reading }
 import ./drawing
 import ./hand { Gesture, Hand, Tool, grip_at }
 import ./ledger { Tally }
@@ -22,6 +23,7 @@ pub var is_hurried = false
 // These are copied from the classroom at each frame, for the page's elements to show.
 pub var tool = Tool.move
 pub var advice = ""
+pub var reading = Reading {}
 pub var tallies: List<Tally> = []
 pub var switched_on: List<Kind> = []
 pub var cursor = Cursor.arrow
@@ -103,6 +105,7 @@ fn report(classroom: Classroom) {
   @advice = classroom.advice()
   @cursor = cursor_for(classroom.hand, world)
   @switched_on = Kind.all.filter(kind => world.air.appliance(kind).is_on)
+  @reading = clock.read(world)
   @tallies = Dye.all.map(dye => ledger.tally(world, dye))
 }
 

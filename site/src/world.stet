@@ -3,7 +3,7 @@ import shading { Camera2d, Vec2 }
 import ./air { Air, Kind }
 import ./bloom { Pose }
 import ./dropper { has_gained }
-import ./flower
+import ./flower { water_drunk }
 import ./jars { Jar, JarNumber, Place, Splash }
 import ./petal { PetalNumber, Spot }
 import ./plumbing { Millionths, Plumbing, dried }
@@ -44,10 +44,14 @@ pub type World {
   claim every method { @plumbing.keeps_cuts_of(old @plumbing) }
   // Only time and the dropper change what the jars and the flower hold.
   claim every method except [step, squeeze_dropper] { @plumbing.is_only_cut_since(old @plumbing) }
+  // Only time changes how much the flower has drunk. Topping up a jar doesn't.
+  claim every method except [step] { water_drunk(@plumbing) == water_drunk(old @plumbing) }
 
 // A white flower, with each vein standing at one of these places. The stem is slit where they
 // differ.
 pub fn World.new(seed: Int, places: [Place; stem.vein_count] = [1, 1, 2, 2, 4, 4]) -> World {
+  claim result.steps == 0 and water_drunk(result.plumbing) == 0
+
   var poses = bloom.arrange(seed)
   var plumbing =
     flower.grow(jars.count, poses.size, (number, column) => poses[number].feeder(column))
@@ -132,6 +136,10 @@ pub fn World.step(edit self) {
 
   // A jar that no strand stands in is left as it was.
   claim every jar, was in old @plumbing.jars { @sources().has(jar) or @plumbing.jars[jar] == was }
+
+  // What the flower has drunk goes up by exactly what the jars lose.
+  claim water_drunk(@plumbing) - water_drunk(old @plumbing)
+    == (old @plumbing.jars).sum(jar => jar.water) - @plumbing.jars.sum(jar => jar.water)
 
   @steps += 1
   @air.step()
