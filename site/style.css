@@ -58,6 +58,9 @@ canvas { position: absolute; inset: 0; width: 100%; height: 100%; touch-action: 
 .toolbar > div > button > svg { width: 24px; height: 24px; color: inherit; }
 .toolbar > div > button:hover { background: #ffffff22; }
 .toolbar > div > button[aria-pressed="true"] { background: #f6e9d6; color: #402a18; }
+.toolbar > .time { flex-basis: 100%; justify-content: center; align-items: center; gap: 6px; }
+.toolbar > .time > button { flex-direction: row; gap: 4px; height: 34px; padding: 0 8px; }
+.toolbar > .time > button > svg { width: 20px; height: 20px; }
 [data-tool="red"] > svg { fill: var(--red); }
 [data-tool="yellow"] > svg { fill: var(--yellow); }
 [data-tool="blue"] > svg { fill: var(--blue); }

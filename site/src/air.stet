@@ -20,6 +20,8 @@ pub data Appliance { head: Vec2, target: Vec2? = none, is_on: Bool = false, powe
 
 pub fn Appliance.aim(self) -> Vec2 { ((@target else bloom.center) - @head).normalize_or_zero() }
 
+pub fn Appliance.follow_switch(edit self) { @power = mix(@power, if @is_on { 1 } else { 0 }, 0.06) }
+
 // Moves the head as near to a place as it can get, while it stays in view and clear of the bloom.
 pub fn Appliance.move_to(edit self, wanted: Vec2, view: Camera2d) {
   offset = wanted - bloom.center
@@ -50,11 +52,7 @@ pub fn Air.appliance(self, kind: Kind) -> edit Appliance {
 pub fn Air.switch(edit self, kind: Kind) { @appliance(kind).is_on = not @appliance(kind).is_on }
 
 pub fn Air.step(edit self) {
-  for kind in Kind.all {
-    edit appliance = @appliance(kind)
-    appliance.power = mix(appliance.power, if appliance.is_on { 1 } else { 0 }, 0.06)
-  }
-
+  for kind in Kind.all { @appliance(kind).follow_switch() }
   @spin = (@spin + @fan.power * 0.42).floor_mod(tau)
 }
 

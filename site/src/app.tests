@@ -354,7 +354,7 @@ test "whatever happens during a drag, the hand is empty once the finger is off t
 test "holding any button's key does no more than pressing it" {
   set_time_limit(10m)
   tab = open_page(480, 360)
-  for command in commands.tools + commands.switches {
+  for command in commands.tools + commands.switches + [commands.pause] {
     tab.key_down(command.keys)
     for _ in 0..2 {
       wait(100ms)

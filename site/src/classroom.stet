@@ -5,18 +5,21 @@ import ./experiments { Cue, Experiment, starting_place }
 import ./hand { Gesture, Hand, dye_in }
 import ./photos { Photo }
 import ./room { steps_per_second }
+import ./settling { Nudges, Setup }
 import ./stem
 import ./world { World }
 
 // An experiment's last words stay on the board for this many seconds.
 const closing_seconds = 15
 
-pub type Input = gesture(Gesture) | new_flower | start(Experiment)
+pub type Input = gesture(Gesture) | new_flower | start(Experiment) | switch_pause
 
 pub type Classroom {
   pub readonly world: World,
   pub readonly hand: Hand = Hand(),
   experiment: Experiment? = none,
+  pub readonly is_paused: Bool = false,
+  nudges: Nudges = Nudges {},
   pub readonly photos: List<Photo> = [],
   pub readonly flower_count: Int = 1,
 }
@@ -47,10 +50,17 @@ pub fn Classroom.apply(edit self, input: Input) {
   }
 
   match input {
-    :gesture(gesture) => @hand.apply(gesture, edit @world)
+    :gesture(gesture) => @make(gesture)
     :new_flower => @start_over(none)
     :start(experiment) => @start_over(experiment)
+    :switch_pause => @is_paused = not @is_paused
   }
+}
+
+fn Classroom.make(edit self, gesture: Gesture) {
+  before = Setup.of(@world)
+  @hand.apply(gesture, edit @world)
+  if @is_paused { @nudges.note(before, @world) }
 }
 
 // Brings a whole white flower and fresh jars. With no experiment, the knife is ready to slit it.
@@ -59,7 +69,8 @@ fn Classroom.start_over(edit self, experiment: Experiment?) {
   @take_photo()
   @flower_count += 1
   @world = World(@flower_count, [starting_place; stem.vein_count])
-  @experiment = experiment
+  (@experiment, @nudges) = (experiment, Nudges {})
+  if experiment is not none { @is_paused = false }
 }
 
 // A flower that still looks white isn't worth a place on the board. Dye begins to show at about a
@@ -76,7 +87,14 @@ pub fn Classroom.resize(edit self, aspect: F32) { @world.resize(aspect) }
 pub fn Classroom.step(edit self) {
   claim never panics except [World.step]  // That counts the steps.
   claim terminates
-  claim @world.is_a_step_after(old @world)
+  claim if old @is_paused {
+    @world.has_stood_still_since(old @world)
+  } else {
+    @world.is_a_step_after(old @world)
+  }
+
+  // Unless a tool has moved something during the pause, nothing at all changes.
+  claim if old @is_paused and old @nudges == Nudges {} { identical(self, old self) }
   claim @world.plumbing.keeps_cuts_of(old @world.plumbing)
 
   // Time adds and cuts nothing, except at the very step that an experiment has set for a cue.
@@ -84,6 +102,8 @@ pub fn Classroom.step(edit self) {
     or (@world.plumbing.added == old @world.plumbing.added
       and @world.plumbing.links == old @world.plumbing.links)
 
+  if @is_paused { return @nudges.settle(edit @world) }
+  @nudges = Nudges {}
   if @latest_cue() is some(cue) and cue.second * steps_per_second == @world.steps {
     cue.perform(edit @world)
   }
@@ -113,6 +133,7 @@ pub fn Classroom.advice(self) -> Text {
     return "A strand can't drink in the air. Drop it in a jar, or its petals will droop."
   }
 
+  if @is_paused { return "Paused. Every tool still works. Press Pause or P to go on." }
   if @hand.tool == :move and @world.air.lamp.is_on {
     return "Tap or drag on the bloom to aim the lamp. Drag a jar or a strand to change what the flower drinks."
   }

@@ -5,7 +5,7 @@ import ./air { Kind }
 import ./game
 import ./hand { Tool }
 
-pub type Action = pick_up(Tool) | switch(Kind) | hurry | new_flower
+pub type Action = pick_up(Tool) | switch(Kind) | hurry | pause | new_flower
 
 pub const tools: List<Command<Action>> = [
   Command { id: :pick_up(:move), label: "Move", keys: "m" },
@@ -23,9 +23,10 @@ pub const switches: List<Command<Action>> = [
   Command { id: :hurry, label: "Faster", keys: "s" },
 ]
 
+pub const pause = Command { id: Action.pause, label: "Pause", keys: "p" }
 pub const new_flower = Command { id: Action.new_flower, label: "New flower", keys: "n" }
 
-pub const all = tools + switches + [new_flower]
+pub const all = tools + switches + [pause, new_flower]
 
 pub table icon_of(action: Action) -> icons.Drawing {
   :pick_up(:move)  => icons.hand
@@ -36,6 +37,7 @@ pub table icon_of(action: Action) -> icons.Drawing {
   :switch(:fan)    => icons.fan
   :switch(:lamp)   => icons.lamp_desk
   :hurry           => icons.fast_forward
+  :pause           => icons.pause
   :new_flower      => icons.flower_2
 }
 
@@ -44,6 +46,7 @@ pub fn run(action: Action) {
     :pick_up(tool) => game.make(:pick_up(tool))
     :switch(kind) => game.make(:switch(kind))
     :hurry => game.switch_speed()
+    :pause => game.send(:switch_pause)
     :new_flower => game.send(:new_flower)
   }
 }
@@ -54,6 +57,7 @@ pub fn is_on(action: Action) -> Bool? {
     :pick_up(tool) => game.tool == tool
     :switch(kind) => game.switched_on.has(kind)
     :hurry => game.is_hurried
+    :pause => game.is_paused
     :new_flower => none
   }
 }

@@ -23,6 +23,7 @@ pub var is_hurried = false
 // These are copied from the classroom at each frame, for the page's elements to show.
 pub var tool = Tool.move
 pub var advice = ""
+pub var is_paused = false
 pub var reading = Reading {}
 pub var tallies: List<Tally> = []
 pub var switched_on: List<Kind> = []
@@ -105,6 +106,7 @@ fn report(classroom: Classroom) {
   @advice = classroom.advice()
   @cursor = cursor_for(classroom.hand, world)
   @switched_on = Kind.all.filter(kind => world.air.appliance(kind).is_on)
+  @is_paused = classroom.is_paused
   @reading = clock.read(world)
   @tallies = Dye.all.map(dye => ledger.tally(world, dye))
 }

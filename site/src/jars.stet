@@ -113,9 +113,10 @@ pub fn move(edit jars: [Jar; count], number: JarNumber, place: Place) {
   jars[number].place = place
 }
 
+pub fn Splash.step(edit self) { @age += room.step_seconds }
+
 // A jar that's carried passes in front of the row, and one that's sliding home passes behind it.
-pub fn Jar.step(edit self) {
-  @splash.age += room.step_seconds
+pub fn Jar.slide(edit self) {
   home = foot_of(@place)
   detour = vec2(0, -min(abs(home.x - @foot.x) * 0.2, 2.5))
   goal = if @carried_to is some(x) { vec2(x, home.y + 2.2) } else { home + detour }

@@ -3,27 +3,14 @@ import shading { Vec2, vec2 }
 import ./air { Air, Kind }
 import ./bloom
 import ./classroom { Classroom, Input }
-import ./hand { Gesture, Tool }
+import ./hand { Tool }
 import ./petal { Spot }
+import ./pupil { drag, make, run, tap }
 
 const wide: F32 = 1.6
 const phone: F32 = 0.56
 const top_petal = vec2(0, 11)
 const bottom_petal = vec2(-4, 49)
-
-fn make(edit classroom: Classroom, gestures: [Gesture]) {
-  for gesture in gestures { classroom.apply(:gesture(gesture)) }
-}
-
-fn tap(edit classroom: Classroom, at: Vec2) { make(edit classroom, [:press(at), :release]) }
-
-fn drag(edit classroom: Classroom, from: Vec2, to: Vec2) {
-  make(edit classroom, [:press(from), :move(to), :release])
-}
-
-fn run(edit classroom: Classroom, steps: Int) {
-  for _ in 0..steps { classroom.step() }
-}
 
 fn with_lamp_on(aspect: F32) -> Classroom {
   var classroom = Classroom()

@@ -8,6 +8,9 @@ import ./game
 
 pub view Toolbar() {
   <div class="toolbar">
+    <div class="time" role="group" aria-label="Time">
+      <CommandButton command={commands.pause}/>
+    </div>
     <div role="group" aria-label="Tools">
       for command in commands.tools key command.label { <CommandButton command={command}/> }
     </div>

@@ -130,6 +130,11 @@ pub spec fn World.is_a_step_after(self, earlier: World) -> Bool {
   flower.has_only_seeped(@plumbing, dried(earlier.plumbing.cells, earlier.drying), @sources())
 }
 
+// Nothing has dried, drunk or wilted, and the clock is where it was.
+pub spec fn World.has_stood_still_since(self, earlier: World) -> Bool {
+  identical(self, World { ..earlier, jars: @jars, tips: @tips, air: @air })
+}
+
 pub fn World.step(edit self) {
   claim @is_a_step_after(old self)
   claim @plumbing.added == old @plumbing.added and @plumbing.links == old @plumbing.links
@@ -143,7 +148,11 @@ pub fn World.step(edit self) {
 
   @steps += 1
   @air.step()
-  for edit jar in @jars { jar.step() }
+  for edit jar in @jars {
+    jar.splash.step()
+    jar.slide()
+  }
+
   for edit tip in @tips { tip.step(@jars) }
   flower.step(edit @plumbing, @sources(), @drying)
   wilting.show(@plumbing, edit @poses)

@@ -1,0 +1,18 @@
+// Helpers with which a test acts on a classroom, without the page. Places are in the room's units.
+import shading { Vec2 }
+import ./classroom { Classroom }
+import ./hand { Gesture }
+
+pub fn make(edit classroom: Classroom, gestures: [Gesture]) {
+  for gesture in gestures { classroom.apply(:gesture(gesture)) }
+}
+
+pub fn tap(edit classroom: Classroom, at: Vec2) { make(edit classroom, [:press(at), :release]) }
+
+pub fn drag(edit classroom: Classroom, from: Vec2, to: Vec2) {
+  make(edit classroom, [:press(from), :move(to), :release])
+}
+
+pub fn run(edit classroom: Classroom, steps: Int) {
+  for _ in 0..steps { classroom.step() }
+}
