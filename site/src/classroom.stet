@@ -1,8 +1,9 @@
-// One visit to the page: the flower on the table, the hand, any experiment that's running, and
-// photographs of the latest flowers.
+// One visit to the page: the flower on the table and its past, the hand, any experiment that's
+// running, and the latest photographs.
 import ./dropper { has_gained }
 import ./experiments { Cue, Experiment, starting_place }
 import ./hand { Gesture, Hand, dye_in }
+import ./history { History }
 import ./photos { Photo }
 import ./room { steps_per_second }
 import ./settling { Nudges, Setup }
@@ -12,10 +13,13 @@ import ./world { World }
 // An experiment's last words stay on the board for this many seconds.
 const closing_seconds = 15
 
-pub type Input = gesture(Gesture) | new_flower | start(Experiment) | switch_pause
+pub type Input = gesture(Gesture) | new_flower | start(Experiment) | switch_pause | go_to(second: Int)
 
+// `world` is the moment that's shown. While that's an earlier one, the `present` waits here.
 pub type Classroom {
   pub readonly world: World,
+  present: World? = none,
+  pub readonly history: History = History(),
   pub readonly hand: Hand = Hand(),
   experiment: Experiment? = none,
   pub readonly is_paused: Bool = false,
@@ -24,6 +28,8 @@ pub type Classroom {
   pub readonly flower_count: Int = 1,
 }
   claim @photos.size <= photos.most_kept
+  claim @history.leads_up_to(if @present is some(present) { present.steps } else { @world.steps })
+  claim @present is none or (@is_paused and @history.has_kept(@world))
   // The page changes the flower only through these two, so their claims cover all that it does.
   claim every pub method except [apply, step] { @world.plumbing == old @world.plumbing }
 
@@ -53,14 +59,58 @@ pub fn Classroom.apply(edit self, input: Input) {
     :gesture(gesture) => @make(gesture)
     :new_flower => @start_over(none)
     :start(experiment) => @start_over(experiment)
-    :switch_pause => @is_paused = not @is_paused
+    :switch_pause => {
+      @make_this_the_present()
+      @is_paused = not @is_paused
+    }
+    :go_to(second) => @go_to(second)
   }
 }
 
 fn Classroom.make(edit self, gesture: Gesture) {
+  // In the past, it's tried on a copy first, since only a change forgets the later moments.
+  if @present is not none {
+    var trial = copy @world
+    hand = copy @hand
+    @hand.apply(gesture, edit trial)
+    if trial == @world { return }
+    @hand = hand
+    @make_this_the_present()
+  }
+
   before = Setup.of(@world)
   @hand.apply(gesture, edit @world)
   if @is_paused { @nudges.note(before, @world) }
+}
+
+// A second that's too old gives the oldest, and one that the clock hasn't left gives the present.
+fn Classroom.go_to(edit self, second: Int) {
+  @is_paused = true
+  @hand.lose_grip()
+  shown = @world.shown
+  if @history.at(max(second, @history.first)) is some(kept) {
+    left = replace(edit @world, kept)
+    if @present is none { @present = left }
+  } else {
+    if @present.take() is some(present) { @world = present }
+    @let_go()
+  }
+
+  @world.fit_to(shown)
+}
+
+fn Classroom.make_this_the_present(edit self) {
+  if @present is none { return }
+  @history.forget_from(@world.steps / steps_per_second)
+  (@present, @nudges) = (none, Nudges {})
+  @let_go()
+}
+
+// The hand that held a jar or a strand at this moment has gone.
+fn Classroom.let_go(edit self) {
+  before = Setup.of(@world)
+  @world.let_go()
+  @nudges.note(before, @world)
 }
 
 // Brings a whole white flower and fresh jars. With no experiment, the knife is ready to slit it.
@@ -69,7 +119,8 @@ fn Classroom.start_over(edit self, experiment: Experiment?) {
   @take_photo()
   @flower_count += 1
   @world = World(@flower_count, [starting_place; stem.vein_count])
-  (@experiment, @nudges) = (experiment, Nudges {})
+  (@present, @history, @nudges) = (none, History(), Nudges {})
+  @experiment = experiment
   if experiment is not none { @is_paused = false }
 }
 
@@ -82,7 +133,8 @@ fn Classroom.take_photo(edit self) {
   @photos.truncate(photos.most_kept)
 }
 
-pub fn Classroom.resize(edit self, aspect: F32) { @world.resize(aspect) }
+// `aspect` is the window's width over its height.
+pub fn Classroom.resize(edit self, aspect: F32) { @world.fit_to(room.view_for(aspect)) }
 
 pub fn Classroom.step(edit self) {
   claim never panics except [World.step]  // That counts the steps.
@@ -102,8 +154,12 @@ pub fn Classroom.step(edit self) {
     or (@world.plumbing.added == old @world.plumbing.added
       and @world.plumbing.links == old @world.plumbing.links)
 
+  if @present is not none { return }
   if @is_paused { return @nudges.settle(edit @world) }
   @nudges = Nudges {}
+
+  // A second is kept from before its cue, so going on from there performs that cue once.
+  @history.record(@world)
   if @latest_cue() is some(cue) and cue.second * steps_per_second == @world.steps {
     cue.perform(edit @world)
   }
@@ -131,6 +187,10 @@ pub fn Classroom.advice(self) -> Text {
   if @latest_cue() is some(cue) { return cue.caption }
   if @hand.tool == :move and @world.tips.any(tip => tip.rest is :in_air(_)) {
     return "A strand can't drink in the air. Drop it in a jar, or its petals will droop."
+  }
+
+  if @present is not none {
+    return "Paused in the past. Press Pause or P to go on from here, and forget what came later."
   }
 
   if @is_paused { return "Paused. Every tool still works. Press Pause or P to go on." }

@@ -63,6 +63,9 @@ pub fn Hand.apply(edit self, gesture: Gesture, edit world: World) {
   }
 }
 
+// The table has been changed under it, so the rest of this drag does nothing.
+pub fn Hand.lose_grip(edit self) { (@grip, @tapped_at) = (none, none) }
+
 // What a press here would take hold of, with Move. Whatever is behind a petal is out of reach.
 pub fn grip_at(world: World, at: Vec2) -> Grip? {
   grip = try thing_at(world, at)

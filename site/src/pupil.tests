@@ -16,3 +16,9 @@ pub fn drag(edit classroom: Classroom, from: Vec2, to: Vec2) {
 pub fn run(edit classroom: Classroom, steps: Int) {
   for _ in 0..steps { classroom.step() }
 }
+
+// Lets the clock run until it gets to this second.
+pub fn run_to(edit classroom: Classroom, second: Int) {
+  if classroom.is_paused { classroom.apply(:switch_pause) }
+  run(edit classroom, second * 60 - classroom.world.steps)
+}

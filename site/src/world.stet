@@ -79,6 +79,14 @@ pub fn World.move_strand(edit self, strand: Strand, rest: Rest) {
   for vein in strand.first..=strand.last { @tips[vein].rest = rest }
 }
 
+// Drops whatever is in hand where it is. A strand that had been left in the air stays there.
+pub fn World.let_go(edit self) {
+  for number in 0..jars.count { jars.put_down(edit @jars, number) }
+  for edit tip in @tips {
+    if tip.rest is :in_air(at) { tip.rest = tips.rest_for(at) }
+  }
+}
+
 pub fn World.slit(edit self, seam: Seam) {
   claim every other: Seam {
     stem.is_slit(@plumbing, other) == (other == seam or stem.is_slit(old @plumbing, other))
@@ -115,10 +123,10 @@ pub fn World.move_appliance(edit self, kind: Kind, to: Vec2) {
   @air.appliance(kind).move_to(to, @shown)
 }
 
-// `aspect` is the window's width over its height.
-pub fn World.resize(edit self, aspect: F32) {
-  if room.view_for(aspect) == @shown { return }
-  @shown = room.view_for(aspect)
+// Keeps the fan and the lamp in view.
+pub fn World.fit_to(edit self, shown: Camera2d) {
+  if shown == @shown { return }
+  @shown = shown
   for kind in Kind.all { @move_appliance(kind, @air.appliance(kind).head) }
 }
 

@@ -1,0 +1,205 @@
+// Going back in time.
+import shading { Vec2, vec2 }
+import ./classroom { Classroom, Input }
+import ./clock { Reading }
+import ./hand { Tool }
+import ./ledger
+import ./pupil { drag, make, run, run_to, tap }
+import ./sap { Dye }
+import ./jars
+
+fn with_new_flower() -> Classroom {
+  var classroom = Classroom()
+  classroom.apply(:switch_pause)
+  classroom.apply(:new_flower)
+  classroom
+}
+
+// The slider's two ends, in seconds.
+fn reach(classroom: Classroom) -> (Int, Int) { (classroom.history.first, classroom.history.end()) }
+
+fn drops_of(classroom: Classroom, dye: Dye) -> Int {
+  ledger.tally(classroom.world, dye).added / 100
+}
+
+fn is_whole(classroom: Classroom) -> Bool {
+  classroom.world.plumbing.links == World(1).plumbing.links
+}
+
+test "the same minute takes 26 ml in still air, and 37 with the fan" {
+  set_time_limit(2m)
+  var classroom = with_new_flower()
+  run_to(edit classroom, 62)
+  classroom.apply(:go_to(30))
+  expect clock.read(classroom.world) == Reading { seconds: 30, milliliters: 13 }
+  classroom.apply(:go_to(60))
+  expect clock.read(classroom.world) == Reading { seconds: 60, milliliters: 26 }
+
+  classroom.apply(:go_to(0))
+  make(edit classroom, [:switch(:fan)])
+  run(edit classroom, each(0, 120))
+  run_to(edit classroom, 62)
+  classroom.apply(:go_to(60))
+  expect clock.read(classroom.world) == Reading { seconds: 60, milliliters: 37 }
+}
+
+test "a second is kept with the setting up that was done while paused there" {
+  var classroom = with_new_flower()
+  drag(edit classroom, vec2(-15, 68), vec2(15, 68))
+  run(edit classroom, 60)
+  make(edit classroom, [:pick_up(:move)])
+  drag(edit classroom, classroom.world.ribbons()[0].curve.point(0.4), vec2(-19, 85))
+  run(edit classroom, 600)
+  set_up = copy classroom.world
+  run_to(edit classroom, 20)
+  classroom.apply(:go_to(0))
+  expect classroom.world == set_up and classroom.world.sources() == [1, 1, 1, 4, 4, 4]
+  expect classroom.world.plumbing.cells.all(cell => cell.sap.all_dye() == 0)
+}
+
+test "going back undoes a cut and a drop, and only a change forgets them" {
+  set_time_limit(2m)
+  var classroom = Classroom()
+  run(edit classroom, 630)
+  make(edit classroom, [:pick_up(:knife), :press(vec2(18, 32)), :release, :pick_up(:red)])
+  tap(edit classroom, vec2(-19, 88))
+  run_to(edit classroom, 20)
+  classroom.apply(:go_to(10))
+  expect is_whole(classroom) and drops_of(classroom, :red) == 9
+  classroom.apply(:go_to(11))
+  expect not is_whole(classroom) and drops_of(classroom, :red) == 10
+
+  classroom.apply(:go_to(10))
+  make(edit classroom, [:pick_up(:lens), :press(vec2(18, 32)), :move(vec2(0, 20)), :release])
+  classroom.resize(0.56)
+  make(edit classroom, [:pick_up(:water)])
+  expect tap(edit classroom, vec2(-32, 88)) fails _
+  make(edit classroom, [:pick_up(:knife)])
+  drag(edit classroom, vec2(-38, 2), vec2(-30, 2))
+  make(edit classroom, [:pick_up(:move), :press(vec2(-19, 90)), :release, :pick_up(:blue)])
+  run(edit classroom, 60)
+  expect reach(classroom) == (0, 20) and classroom.advice().starts_with("Paused in the past.")
+
+  tap(edit classroom, vec2(19, 88))
+  expect reach(classroom) == (0, 10) and drops_of(classroom, :blue) == 14 and classroom.is_paused
+  run_to(edit classroom, 20)
+  expect is_whole(classroom) and drops_of(classroom, :red) == 9
+}
+
+test "each kind of change makes that moment the present" {
+  var classroom = Classroom()
+  make(edit classroom, [:switch(:lamp)])
+  run_to(edit classroom, 2)
+  classroom.apply(:go_to(1))
+  (tool, from, to) = each(
+    (Tool.move, vec2(-19, 90), vec2(-15, 90)),
+    (Tool.move, vec2(-2, 73), vec2(-30, 65)),
+    (Tool.move, vec2(0, 11), vec2(0, 11)),
+    (Tool.lens, vec2(-53, 48), vec2(-53, 48)),
+    (Tool.lens, vec2(53, 38), vec2(50, 20)),
+    (Tool.knife, vec2(18, 32), vec2(18, 32)),
+    (Tool.knife, vec2(10, 71), vec2(10, 71)),
+    (Tool.water, vec2(-19, 88), vec2(-19, 88)),
+  )
+
+  make(edit classroom, [:pick_up(tool)])
+  drag(edit classroom, from, to)
+  changed = copy classroom.world
+  expect reach(classroom) == (0, 1)
+  classroom.apply(:go_to(0))
+  classroom.apply(:go_to(2))
+  expect classroom.world == changed
+}
+
+test "an experiment's moves are made again, once each" {
+  set_time_limit(2m)
+  var classroom = Classroom()
+  classroom.apply(:start(:stripes))
+  run_to(edit classroom, 40)
+  first_time = copy classroom.world
+  classroom.apply(:go_to(27))
+  expect drops_of(classroom, :red) == 9 and classroom.world.sources() == [4, 4, 4, 4, 4, 4]
+  expect classroom.advice().starts_with("Let blue soak in")
+  for second in [27, 28, 29] {
+    classroom.apply(:go_to(second))
+    run_to(edit classroom, 40)
+    expect classroom.world == first_time and drops_of(classroom, :red) == 12
+  }
+}
+
+test "the slider reaches back two minutes by the clock, and what's forgotten stays so" {
+  set_time_limit(4m)
+  var classroom = with_new_flower()
+  run_to(edit classroom, 240)
+  expect reach(classroom) == (120, 240)
+  run(edit classroom, 59)
+  classroom.apply(:switch_pause)
+  expect reach(classroom) == (120, 241) and classroom.world.plumbing.jars[3].water == 0
+  make(edit classroom, [:pick_up(:water)])
+  tap(edit classroom, vec2(6, 88))
+  expect clock.read(classroom.world) == Reading { seconds: 240, milliliters: 100 }
+
+  classroom.apply(:go_to(119))
+  expect classroom.world.steps == 120 * 60
+  run_to(edit classroom, 130)
+  expect reach(classroom) == (120, 130)
+}
+
+test "a jar that was in hand is let go there, when that moment becomes the present" {
+  var classroom = Classroom()
+  run_to(edit classroom, 4)
+  make(edit classroom, [:press(vec2(-19, 90)), :move(vec2(30, 90))])
+  run_to(edit classroom, 7)
+  make(edit classroom, [:move(vec2(-19, 90)), :release])
+  classroom.apply(:go_to(5))
+  run(edit classroom, 60)
+  expect classroom.world.jars[1].carried_to == 30
+  classroom.apply(each(Input.switch_pause, :gesture(:switch(:fan))))
+  run(edit classroom, 120)
+  expect classroom.world.jars.map(jar => jar.place) == [0, 5, 2, 3, 4, 1]
+  expect jars.standing_at(classroom.world.jars, 5) == 1 and classroom.world.sources()[0] == 5
+}
+
+test "so is a strand, into a jar or into the air" {
+  var classroom = Classroom()
+  (held_at, source) = each<(Vec2, Size?)>((vec2(-32, 80), 0), (vec2(-30, 65), none))
+  make(edit classroom, [:press(vec2(-2, 73)), :move(held_at)])
+  run_to(edit classroom, 2)
+  make(edit classroom, [:move(vec2(32, 80)), :release])
+  classroom.apply(:go_to(1))
+  run_to(edit classroom, 2)
+  expect classroom.world.sources() == [1, 1, source, source, 4, 4]
+}
+
+test "moving the slider empties the hand, and the rest of its drag forgets nothing" {
+  var classroom = Classroom()
+  make(edit classroom, [:press(vec2(-19, 90)), :move(vec2(30, 90))])
+  run_to(edit classroom, 2)
+  classroom.apply(:go_to(0))
+  make(edit classroom, [:move(vec2(0, 90)), :release])
+  expect reach(classroom) == (0, 2)
+  classroom.apply(:go_to(2))
+  run(edit classroom, 120)
+  expect classroom.world.steps == 120 and jars.standing_at(classroom.world.jars, 5) == 1
+}
+
+test "the fan and the lamp come back in view of today's window" {
+  var classroom = Classroom()
+  run_to(edit classroom, 2)
+  classroom.resize(0.56)
+  on_phone = copy classroom.world.air
+  classroom.apply(:go_to(1))
+  expect classroom.world.air == on_phone and on_phone.fan.head.x > -34
+  classroom.resize(0.3)
+  classroom.apply(:go_to(2))
+  expect classroom.world.shown == room.view_for(0.3)
+}
+
+test "starting over forgets the past, from wherever the slider is" {
+  var classroom = Classroom()
+  run_to(edit classroom, 2)
+  classroom.apply(:go_to(each(1, 2)))
+  classroom.apply(:new_flower)
+  classroom.apply(:go_to(each(0, 1, 2)))
+  expect reach(classroom) == (0, 0) and classroom.world == World(2, [3; 6]) and classroom.is_paused
+}
