@@ -61,6 +61,9 @@ canvas { position: absolute; inset: 0; width: 100%; height: 100%; touch-action: 
 .toolbar > .time { flex-basis: 100%; justify-content: center; align-items: center; gap: 6px; }
 .toolbar > .time > button { flex-direction: row; gap: 4px; height: 34px; padding: 0 8px; }
 .toolbar > .time > button > svg { width: 20px; height: 20px; }
+.time > input { flex: 0 1 40rem; min-width: 0; height: 34px; margin: 0; accent-color: #f6e9d6; }
+.time > input[aria-disabled="true"] { opacity: 0.4; }
+.time > time { color: #f6e9d6; font-size: 12px; font-variant-numeric: tabular-nums; }
 [data-tool="red"] > svg { fill: var(--red); }
 [data-tool="yellow"] > svg { fill: var(--yellow); }
 [data-tool="blue"] > svg { fill: var(--blue); }

@@ -133,6 +133,10 @@ fn Classroom.take_photo(edit self) {
   @photos.truncate(photos.most_kept)
 }
 
+pub fn Classroom.present_steps(self) -> Int {
+  if @present is some(present) { present.steps } else { @world.steps }
+}
+
 // `aspect` is the window's width over its height.
 pub fn Classroom.resize(edit self, aspect: F32) { @world.fit_to(room.view_for(aspect)) }
 

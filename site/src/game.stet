@@ -5,7 +5,7 @@ import graphics { Texture }
 import widgets/toasts
 import ./air { Kind }
 import ./classroom { Classroom, Input }
-import ./clock { Reading }
+import ./clock { Reading, Slider }
 import ./drawing
 import ./hand { Gesture, Hand, Tool, grip_at }
 import ./ledger { Tally }
@@ -24,6 +24,7 @@ pub var is_hurried = false
 pub var tool = Tool.move
 pub var advice = ""
 pub var is_paused = false
+pub var slider = Slider {}
 pub var reading = Reading {}
 pub var tallies: List<Tally> = []
 pub var switched_on: List<Kind> = []
@@ -43,6 +44,12 @@ pub fn send(input: Input) {
 }
 
 pub fn make(gesture: Gesture) { send(:gesture(gesture)) }
+
+// The thumb moves at once, so that a second key in the same frame goes on from there.
+pub fn go_to(second: Int) {
+  @slider.at = second
+  send(:go_to(second))
+}
 
 pub fn switch_speed() { @is_hurried = not @is_hurried }
 
@@ -107,6 +114,7 @@ fn report(classroom: Classroom) {
   @cursor = cursor_for(classroom.hand, world)
   @switched_on = Kind.all.filter(kind => world.air.appliance(kind).is_on)
   @is_paused = classroom.is_paused
+  @slider = clock.slider_for(classroom)
   @reading = clock.read(world)
   @tallies = Dye.all.map(dye => ledger.tally(world, dye))
 }

@@ -1,9 +1,11 @@
 // The clock, Pause, the slider and the photographs, on the page.
 import shading { vec2 }
 import test_tabs { BrowserTab, css }
-import ./viewer { count_along, drag, open_page, pass_time }
+import ./viewer { count_along, drag, open_page, pass_time, shade_at, tap }
 
 with test_tabs
+
+const slider = "Go back in time"
 
 fn clock_in(tab: BrowserTab) -> Text { tab.texts(css(".clock")).join("") }
 
@@ -38,4 +40,47 @@ test "a flower is slit and stood in two jars while it's paused, and Show me unpa
   tab.click("Sunset")
   pass_time(tab, 1s)
   expect clock_in(tab).starts_with("0:01") and tab.attribute("Pause", "aria-pressed") == "false"
+}
+
+fn ends_of_slider(tab: BrowserTab) -> List<Text> { tab.texts(css(".time time")) }
+
+test "the picture and the board follow the slider both ways, while it's still held" {
+  set_time_limit(10m)
+  tab = open_page(480, 400)
+  pass_time(tab, 16s)
+  box = tab.bounding_box(slider)
+  tab.point_at(slider, box.width - 8, box.height / 2)
+  tab.pointer_down()
+  tab.point_at(slider, 0.0, box.height / 2)
+  pass_time(tab, 1s)
+  expect clock_in(tab) == "0:00 0 ml drunk" and shade_at(tab, -20, 34) == :white
+  expect tab.texts(css(".ledger span"))[0] == "9.00 + 0.00 = 9"
+  expect tab.attribute("Pause", "aria-pressed") == "true"
+    and ends_of_slider(tab) == ["0:00", "0:16"]
+
+  tab.point_at(slider, box.width, box.height / 2)
+  pass_time(tab, 0s)
+  expect clock_in(tab) == "0:16 7 ml drunk" and shade_at(tab, -20, 34) == :red
+  tab.pointer_up()
+}
+
+test "the keyboard goes back a second at a time, and a drop or unpausing forgets what came later" {
+  set_time_limit(10m)
+  tab = open_page(480, 400)
+  pass_time(tab, 5s)
+  for key in ["tab", "tab", "tab", "left", "left", "left", "left", "right"] { tab.press(key) }
+  pass_time(tab, 0s)
+  expect clock_in(tab).starts_with("0:03") and ends_of_slider(tab) == ["0:00", "0:05"]
+  expect tab.attribute(slider, "aria-valuetext") == "0:03"
+
+  tab.press("b")
+  tap(tab, vec2(19, 88))
+  pass_time(tab, 0s)
+  expect ends_of_slider(tab) == ["0:00", "0:03"]
+  expect tab.attribute(slider, "aria-valuetext") == "The present"
+
+  for key in ["left", "left", "left", "p"] { tab.press_in(slider, key) }
+  pass_time(tab, 1s)
+  expect ends_of_slider(tab) == ["0:00", "0:01"] and tab.value(slider) == "2"
+  expect tab.texts(css(".ledger span"))[2].ends_with("= 13")
 }

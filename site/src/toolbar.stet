@@ -2,6 +2,7 @@
 import icons { Icon }
 import widgets/menus
 import widgets/shortcuts { Command }
+import ./clock { as_time }
 import ./commands { Action }
 import ./experiments { Experiment }
 import ./game
@@ -10,6 +11,7 @@ pub view Toolbar() {
   <div class="toolbar">
     <div class="time" role="group" aria-label="Time">
       <CommandButton command={commands.pause}/>
+      <TimeSlider/>
     </div>
     <div role="group" aria-label="Tools">
       for command in commands.tools key command.label { <CommandButton command={command}/> }
@@ -22,6 +24,24 @@ pub view Toolbar() {
       <CommandButton command={commands.new_flower}/>
     </div>
   </div>
+}
+
+// With nothing to go back to it's only dimmed, since disabling it would take the focus away.
+view TimeSlider() {
+  <time>{as_time(game.slider.first)}</time>
+  <input
+    type="range"
+    aria-label="Go back in time"
+    aria-valuetext={
+      if game.slider.at == game.slider.last { "The present" } else { as_time(game.slider.at) }
+    }
+    aria-disabled={game.slider.first == game.slider.last}
+    min={game.slider.first}
+    max={game.slider.last}
+    value={game.slider.at}
+    on.input={game.go_to(value)}
+  />
+  <time>{as_time(game.slider.age)}</time>
 }
 
 view ExperimentMenu() {
