@@ -51,6 +51,8 @@ pub fn Air.appliance(self, kind: Kind) -> edit Appliance {
 
 pub fn Air.switch(edit self, kind: Kind) { @appliance(kind).is_on = not @appliance(kind).is_on }
 
+pub fn Air.switched_on(self) -> List<Kind> { Kind.all.filter(kind => @appliance(kind).is_on) }
+
 pub fn Air.step(edit self) {
   for kind in Kind.all { @appliance(kind).follow_switch() }
   @spin = (@spin + @fan.power * 0.42).floor_mod(tau)

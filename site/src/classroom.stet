@@ -13,7 +13,13 @@ import ./world { World }
 // An experiment's last words stay on the board for this many seconds.
 const closing_seconds = 15
 
-pub type Input = gesture(Gesture) | new_flower | start(Experiment) | switch_pause | go_to(second: Int)
+pub type Input =
+  | gesture(Gesture)
+  | new_flower
+  | start(Experiment)
+  | switch_pause
+  | go_to(second: Int)
+  | take_photo
 
 // `world` is the moment that's shown. While that's an earlier one, the `present` waits here.
 pub type Classroom {
@@ -25,7 +31,7 @@ pub type Classroom {
   pub readonly is_paused: Bool = false,
   nudges: Nudges = Nudges {},
   pub readonly photos: List<Photo> = [],
-  pub readonly flower_count: Int = 1,
+  flower_count: Int = 1,
 }
   claim @photos.size <= photos.most_kept
   claim @history.leads_up_to(if @present is some(present) { present.steps } else { @world.steps })
@@ -64,6 +70,7 @@ pub fn Classroom.apply(edit self, input: Input) {
       @is_paused = not @is_paused
     }
     :go_to(second) => @go_to(second)
+    :take_photo => @pin_up(Photo.of(@world))
   }
 }
 
@@ -116,7 +123,7 @@ fn Classroom.let_go(edit self) {
 // Brings a whole white flower and fresh jars. With no experiment, the knife is ready to slit it.
 fn Classroom.start_over(edit self, experiment: Experiment?) {
   @hand.apply(:pick_up(if experiment is none { :knife } else { :move }), edit @world)
-  @take_photo()
+  @take_last_photo()
   @flower_count += 1
   @world = World(@flower_count, [starting_place; stem.vein_count])
   (@present, @history, @nudges) = (none, History(), Nudges {})
@@ -126,10 +133,15 @@ fn Classroom.start_over(edit self, experiment: Experiment?) {
 
 // A flower that still looks white isn't worth a place on the board. Dye begins to show at about a
 // twentieth of a cell's room.
-fn Classroom.take_photo(edit self) {
+fn Classroom.take_last_photo(edit self) {
   petals = @world.plumbing.cells[stem.cell_count..]
   if petals.all(cell => cell.sap.all_dye() < cell.room() / 20) { return }
-  @photos.insert(0, Photo.of(@world))
+  photo = Photo.of(@world)
+  if @photos.first() != photo { @pin_up(photo) }
+}
+
+fn Classroom.pin_up(edit self, take photo: Photo) {
+  @photos.insert(0, photo)
   @photos.truncate(photos.most_kept)
 }
 
@@ -197,7 +209,10 @@ pub fn Classroom.advice(self) -> Text {
     return "Paused in the past. Press Pause or P to go on from here, and forget what came later."
   }
 
-  if @is_paused { return "Paused. Every tool still works. Press Pause or P to go on." }
+  if @is_paused {
+    return "Paused. Every tool still works. Press Pause or P to go on."
+  }
+
   if @hand.tool == :move and @world.air.lamp.is_on {
     return "Tap or drag on the bloom to aim the lamp. Drag a jar or a strand to change what the flower drinks."
   }

@@ -5,7 +5,7 @@ import ./air { Kind }
 import ./game
 import ./hand { Tool }
 
-pub type Action = pick_up(Tool) | switch(Kind) | hurry | pause | new_flower
+pub type Action = pick_up(Tool) | switch(Kind) | hurry | pause | photo | new_flower
 
 pub const tools: List<Command<Action>> = [
   Command { id: :pick_up(:move), label: "Move", keys: "m" },
@@ -24,9 +24,10 @@ pub const switches: List<Command<Action>> = [
 ]
 
 pub const pause = Command { id: Action.pause, label: "Pause", keys: "p" }
+pub const photo = Command { id: Action.photo, label: "Photo", keys: "t" }
 pub const new_flower = Command { id: Action.new_flower, label: "New flower", keys: "n" }
 
-pub const all = tools + switches + [pause, new_flower]
+pub const all = tools + switches + [pause, photo, new_flower]
 
 pub table icon_of(action: Action) -> icons.Drawing {
   :pick_up(:move)  => icons.hand
@@ -38,6 +39,7 @@ pub table icon_of(action: Action) -> icons.Drawing {
   :switch(:lamp)   => icons.lamp_desk
   :hurry           => icons.fast_forward
   :pause           => icons.pause
+  :photo           => icons.camera
   :new_flower      => icons.flower_2
 }
 
@@ -47,6 +49,7 @@ pub fn run(action: Action) {
     :switch(kind) => game.make(:switch(kind))
     :hurry => game.switch_speed()
     :pause => game.send(:switch_pause)
+    :photo => game.send(:take_photo)
     :new_flower => game.send(:new_flower)
   }
 }
@@ -58,6 +61,6 @@ pub fn is_on(action: Action) -> Bool? {
     :switch(kind) => game.switched_on.has(kind)
     :hurry => game.is_hurried
     :pause => game.is_paused
-    :new_flower => none
+    :photo | :new_flower => none
   }
 }

@@ -9,6 +9,7 @@ import ./clock { Reading, Slider }
 import ./drawing
 import ./hand { Gesture, Hand, Tool, grip_at }
 import ./ledger { Tally }
+import ./photos { Photo }
 import ./room { step_seconds }
 import ./sap { Dye }
 import ./world { World }
@@ -72,7 +73,7 @@ task find_gpu {
 // The classroom keeps nothing on the GPU, so it just waits while there isn't one.
 task play {
   var classroom = Classroom()
-  var prints = List<Texture>(), printed_for = (0, 0)
+  var prints = List<Texture>(), printed = List<Photo>(), printed_on = 0
   var last_frame = await Window.next_frame(), unspent = step_seconds / 4
   loop {
     now = await Window.next_frame()
@@ -95,9 +96,9 @@ task play {
       unspent -= step_seconds
     }
 
-    // The photographs are printed again for each new flower, and for each new GPU.
-    edition = (classroom.flower_count, @gpus_lost)
-    if replace(edit printed_for, edition) != edition {
+    // The photographs are printed again when one is added, and for each new GPU.
+    if printed != classroom.photos or printed_on != @gpus_lost {
+      (printed, printed_on) = (classroom.photos, @gpus_lost)
       prints = classroom.photos.map(photo => photo.print())
     }
 
@@ -112,7 +113,7 @@ fn report(classroom: Classroom) {
   @tool = classroom.hand.tool
   @advice = classroom.advice()
   @cursor = cursor_for(classroom.hand, world)
-  @switched_on = Kind.all.filter(kind => world.air.appliance(kind).is_on)
+  @switched_on = world.air.switched_on()
   @is_paused = classroom.is_paused
   @slider = clock.slider_for(classroom)
   @reading = clock.read(world)

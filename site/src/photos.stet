@@ -1,12 +1,13 @@
-// Photographs of earlier flowers, which are pinned to the board.
+// Photographs of the flower, which are pinned to the board.
 import gpu
 import graphics { RenderPass, Texture }
 import shading {
   Camera2d, Quad, Rgba, Vec2, black, direction, rgb, sin, smoothstep, transparent, vec2,
 }
-import ./air { Air }
+import ./air { Air, Kind }
 import ./bloom { Pose }
 import ./bloom_drawing
+import ./clock { Reading }
 import ./room { Scene }
 import ./shapes { box_distance, coverage, paint }
 import ./world { World }
@@ -17,11 +18,21 @@ pub const most_kept = 4
 const print_pixels = 384
 const subject = Camera2d { top_left: bloom.center - vec2(37, 38), size: vec2(74, 74) }
 
-pub type Photo { poses: List<Pose>, dyes: List<u32> }
+pub type Photo {
+  poses: List<Pose>,
+  dyes: List<u32>,
+  pub readonly reading: Reading,
+  pub readonly switched_on: List<Kind>,
+}
   claim @dyes.size == bloom.petal_count * petal.cell_count
 
 pub fn Photo.of(world: World) -> Photo {
-  Photo { poses: world.poses, dyes: bloom_drawing.dye_pixels(world.plumbing) }
+  Photo {
+    poses: world.poses,
+    dyes: bloom_drawing.dye_pixels(world.plumbing),
+    reading: clock.read(world),
+    switched_on: world.air.switched_on(),
+  }
 }
 
 // Draws the photograph, to be kept for as long as the GPU is.

@@ -1,6 +1,6 @@
 // The clock, Pause, the slider and the photographs, on the page.
 import shading { vec2 }
-import test_tabs { BrowserTab, css }
+import test_tabs { BrowserTab, css, wait }
 import ./viewer { count_along, drag, open_page, pass_time, shade_at, tap }
 
 with test_tabs
@@ -83,4 +83,27 @@ test "the keyboard goes back a second at a time, and a drop or unpausing forgets
   pass_time(tab, 1s)
   expect ends_of_slider(tab) == ["0:00", "0:01"] and tab.value(slider) == "2"
   expect tab.texts(css(".ledger span"))[2].ends_with("= 13")
+}
+
+test "Photo pins up the flower and keeps it, and a new flower doesn't pin it up again" {
+  set_time_limit(10m)
+  tab = open_page(720, 520)
+  pass_time(tab, 20s)
+  tab.click("Pause")
+
+  // A photograph is printed just once, in the frame after the click, so that has to be drawn.
+  tab.set_gpu_drawing(true)
+  tab.click("Photo")
+  pass_time(tab, 0s)
+  expect shade_at(tab, -20, 34) == :red and shade_at(tab, -50, 31.5) == :red
+  tab.click("New flower")
+  pass_time(tab, 0s)
+  expect shade_at(tab, -50, 31.5) == :red and shade_at(tab, 44, 56) == :dark
+  expect clock_in(tab) == "0:00 0 ml drunk" and tab.attribute("Pause", "aria-pressed") == "true"
+  expect tab.attribute(slider, "aria-disabled") == "true"
+
+  tab.set_gpu_drawing(true)
+  tab.press("t")
+  wait(100ms)
+  expect shade_at(tab, -50, 30) == :white and shade_at(tab, 44, 56) == :red
 }

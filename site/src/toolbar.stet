@@ -12,6 +12,7 @@ pub view Toolbar() {
     <div class="time" role="group" aria-label="Time">
       <CommandButton command={commands.pause}/>
       <TimeSlider/>
+      <CommandButton command={commands.photo}/>
     </div>
     <div role="group" aria-label="Tools">
       for command in commands.tools key command.label { <CommandButton command={command}/> }
