@@ -15,9 +15,10 @@ main { position: fixed; inset: 0; display: flex; flex-direction: column; color: 
 
 /* The picture, and the writing on its chalkboard. 1cqh is one of the room's units in a wide window. */
 .stage { position: relative; flex: 1; overflow: clip; container-type: size; background: #1d3637; }
-canvas { position: absolute; inset: 0; width: 100%; height: 100%; touch-action: none; }
+.stage > canvas { position: absolute; inset: 0; width: 100%; height: 100%; touch-action: none; }
 .cursor-grab { cursor: grab; }
 .cursor-grabbing { cursor: grabbing; }
+.cursor-pointer { cursor: pointer; }
 .cursor-crosshair { cursor: crosshair; }
 
 /* The keyboard's pointer shows only while it has the focus. */
@@ -67,6 +68,20 @@ canvas { position: absolute; inset: 0; width: 100%; height: 100%; touch-action: 
 [data-tool="red"] > svg { fill: var(--red); }
 [data-tool="yellow"] > svg { fill: var(--yellow); }
 [data-tool="blue"] > svg { fill: var(--blue); }
+
+/* Opened photographs are side by side, or one above the other in an upright window. */
+dialog.comparison { --side: min(50vw - 48px, 100dvh - 150px); width: fit-content; max-width: none; max-height: none; padding: 8px; background: #1d3637; text-align: center; }
+.comparison .prints { display: flex; justify-content: center; gap: 8px; margin: 0 0 8px; }
+.comparison figure { margin: 0; padding: 6px 6px 4px; border-radius: 3px; background: #ece8dc; }
+.comparison canvas { display: block; width: var(--side); height: var(--side); margin: auto; background: #272c3f; }
+.comparison figcaption { margin: 4px 0 0; color: #2b2620; font: 13px / 1.25 var(--font-heading); }
+.comparison figcaption b { display: block; font-size: 16px; }
+.comparison button { margin: 0; }
+
+@media (orientation: portrait) {
+  dialog.comparison { --side: min(100vw - 48px, 50dvh - 96px); }
+  .comparison .prints { flex-direction: column; }
+}
 
 /* A notice answers a tap on a jar, so it keeps clear of them. */
 .toasts { --toasts-inset: 0.5rem 1rem auto auto; }

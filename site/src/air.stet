@@ -3,6 +3,7 @@ import math { tau }
 import shading { Camera2d, Vec2, clamp, exp, mix, smoothstep, sqrt, vec2 }
 import ./bloom
 import ./plumbing { Millionths }
+import ./ribbons { Curve }
 import ./room
 
 pub type Kind = fan | lamp
@@ -20,7 +21,9 @@ pub data Appliance { head: Vec2, target: Vec2? = none, is_on: Bool = false, powe
 
 pub fn Appliance.aim(self) -> Vec2 { ((@target else bloom.center) - @head).normalize_or_zero() }
 
-pub fn Appliance.follow_switch(edit self) { @power = mix(@power, if @is_on { 1 } else { 0 }, 0.06) }
+pub fn Appliance.follow_switch(edit self) {
+  @power = mix(@power, if @is_on { 1 } else { 0 }, 0.06)
+}
 
 // Moves the head as near to a place as it can get, while it stays in view and clear of the bloom.
 pub fn Appliance.move_to(edit self, wanted: Vec2, view: Camera2d) {
@@ -47,6 +50,19 @@ pub data Air {
 
 pub fn Air.appliance(self, kind: Kind) -> edit Appliance {
   if kind == :fan { @fan } else { @lamp }
+}
+
+// The bendy neck runs from its foot on the table to the back of the head.
+pub fn Air.neck(self, kind: Kind, shown: Camera2d) -> Curve {
+  appliance = @appliance(kind)
+  foot = vec2(min(62, shown.size.x / 2 - 4) * (if kind == :fan { -1 } else { 1 }), 90.5)
+  back = appliance.head - appliance.aim() * 7
+  Curve {
+    start: foot,
+    leaving: foot - vec2(0, 26),
+    arriving: back - appliance.aim() * 13,
+    end: back,
+  }
 }
 
 pub fn Air.switch(edit self, kind: Kind) { @appliance(kind).is_on = not @appliance(kind).is_on }

@@ -19,9 +19,8 @@ const beads_per_neck = 110
 data Knob { at: Vec2, radii: Vec2, color: Rgb }
 
 pub fn draw_appliances(edit pass: RenderPass, scene: Scene, shown: Camera2d, air: Air) {
-  foot_x = min(62, shown.size.x / 2 - 4)
   pass.draw_quads(
-    gpu.Buffer.of(stand(air.fan, -foot_x, mint) + stand(air.lamp, foot_x, coral)),
+    gpu.Buffer.of(stand(air.neck(:fan, shown), mint) + stand(air.neck(:lamp, shown), coral)),
     :alpha,
     knob => Quad.rectangle(knob.at, knob.radii * 2 + 1, 0),
     (pixel, knob) => {
@@ -65,16 +64,8 @@ pub fn draw_beam(edit pass: RenderPass, scene: Scene, air: Air) {
 }
 
 // A neck, and its foot on the table.
-fn stand(appliance: Appliance, foot_x: F32, color: Rgb) -> List<Knob> {
-  foot = vec2(foot_x, 90.5)
-  back = appliance.head - appliance.aim() * 7
-  neck = Curve {
-    start: foot,
-    leaving: foot - vec2(0, 26),
-    arriving: back - appliance.aim() * 13,
-    end: back,
-  }
-
+fn stand(neck: Curve, color: Rgb) -> List<Knob> {
+  foot = neck.start
   beads = List.filled_by(beads_per_neck, k => Knob {
     at: neck.point(F32(k + 2) / F32(beads_per_neck + 1)),
     radii: vec2(0.75, 0.75),

@@ -9,6 +9,7 @@ import widgets/toasts
 import widgets/tooltips
 import ./board { Ledger, Lesson }
 import ./commands
+import ./comparison { Comparison }
 import ./flower
 import ./game
 import ./plumbing { Plumbing }
@@ -42,6 +43,7 @@ view Page() {
       if game.has_gpu == false { <p class="no-gpu">"This page needs WebGPU."</p> }
     </div>
     <Toolbar/>
+    if not game.captions.is_empty() { <Comparison/> }
     <tooltips.Tooltips/>
     <toasts.ToastList/>
   </main>

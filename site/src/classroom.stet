@@ -1,8 +1,9 @@
 // One visit to the page: the flower on the table and its past, the hand, any experiment that's
 // running, and the latest photographs.
+import shading { Vec2 }
 import ./dropper { has_gained }
 import ./experiments { Cue, Experiment, starting_place }
-import ./hand { Gesture, Hand, dye_in }
+import ./hand { Gesture, Hand, dye_in, is_board_hidden }
 import ./history { History }
 import ./photos { Photo }
 import ./room { steps_per_second }
@@ -20,8 +21,10 @@ pub type Input =
   | switch_pause
   | go_to(second: Int)
   | take_photo
+  | close_photos
 
 // `world` is the moment that's shown. While that's an earlier one, the `present` waits here.
+// `opened` has the photographs that are being shown large.
 pub type Classroom {
   pub readonly world: World,
   present: World? = none,
@@ -31,6 +34,7 @@ pub type Classroom {
   pub readonly is_paused: Bool = false,
   nudges: Nudges = Nudges {},
   pub readonly photos: List<Photo> = [],
+  pub readonly opened: List<Photo> = [],
   flower_count: Int = 1,
 }
   claim @photos.size <= photos.most_kept
@@ -62,7 +66,10 @@ pub fn Classroom.apply(edit self, input: Input) {
   }
 
   match input {
-    :gesture(gesture) => @make(gesture)
+    :gesture(gesture) => {
+      if gesture == :release { @open_tapped_photo() }
+      @make(gesture)
+    }
     :new_flower => @start_over(none)
     :start(experiment) => @start_over(experiment)
     :switch_pause => {
@@ -71,6 +78,7 @@ pub fn Classroom.apply(edit self, input: Input) {
     }
     :go_to(second) => @go_to(second)
     :take_photo => @pin_up(Photo.of(@world))
+    :close_photos => @opened = []
   }
 }
 
@@ -145,6 +153,18 @@ fn Classroom.pin_up(edit self, take photo: Photo) {
   @photos.truncate(photos.most_kept)
 }
 
+// The number of the photograph that can be seen at this place.
+pub fn Classroom.photo_at(self, at: Vec2) -> Size? {
+  number = try photos.under(@photos.size, @world.shown, at)
+  if is_board_hidden(@world, at) { none } else { number }
+}
+
+fn Classroom.open_tapped_photo(edit self) {
+  if @hand.idle_tap() is some(at) and @photo_at(at) is some(number) {
+    @opened = photos.with_neighbor(@photos, number)
+  }
+}
+
 pub fn Classroom.present_steps(self) -> Int {
   if @present is some(present) { present.steps } else { @world.steps }
 }
@@ -155,7 +175,7 @@ pub fn Classroom.resize(edit self, aspect: F32) { @world.fit_to(room.view_for(as
 pub fn Classroom.step(edit self) {
   claim never panics except [World.step]  // That counts the steps.
   claim terminates
-  claim if old @is_paused {
+  claim if old @is_paused or not old @opened.is_empty() {
     @world.has_stood_still_since(old @world)
   } else {
     @world.is_a_step_after(old @world)
@@ -170,7 +190,7 @@ pub fn Classroom.step(edit self) {
     or (@world.plumbing.added == old @world.plumbing.added
       and @world.plumbing.links == old @world.plumbing.links)
 
-  if @present is not none { return }
+  if @present is not none or not @opened.is_empty() { return }
   if @is_paused { return @nudges.settle(edit @world) }
   @nudges = Nudges {}
 

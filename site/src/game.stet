@@ -7,16 +7,15 @@ import ./air { Kind }
 import ./classroom { Classroom, Input }
 import ./clock { Reading, Slider }
 import ./drawing
-import ./hand { Gesture, Hand, Tool, grip_at }
+import ./hand { Gesture, Tool, grip_at }
 import ./ledger { Tally }
-import ./photos { Photo }
+import ./photos { Caption, Photo }
 import ./room { step_seconds }
 import ./sap { Dye }
-import ./world { World }
 
 const hurried_speed = 4
 
-pub type Cursor = arrow | grab | grabbing | crosshair
+pub type Cursor = arrow | grab | grabbing | crosshair | pointer
 
 pub var has_gpu: Bool? = none
 pub var is_hurried = false
@@ -29,16 +28,28 @@ pub var slider = Slider {}
 pub var reading = Reading {}
 pub var tallies: List<Tally> = []
 pub var switched_on: List<Kind> = []
+pub var captions: List<Caption> = []
 pub var cursor = Cursor.arrow
 pub var shown = room.view_for(1.6)
 
 var screen: HTMLCanvasElement? = none
 var gpus_lost = 0
 
+// The canvas for each photograph that's open.
+var easels = Map<Int, HTMLCanvasElement>()
+
 // The classroom belongs to the task that plays it, so input waits here for the next frame.
 var inputs: List<Input> = []
 
 pub fn draw_on(canvas: HTMLCanvasElement) { @screen = canvas }
+
+pub fn enlarge_on(number: Int, canvas: HTMLCanvasElement) { @easels[number] = canvas }
+
+// This doesn't wait for a frame, so it works even while there's no GPU.
+pub fn close_photos() {
+  (@captions, @easels) = ([], Map())
+  @inputs.push(:close_photos)
+}
 
 pub fn send(input: Input) {
   if @has_gpu != false { @inputs.push(input) }
@@ -104,6 +115,9 @@ task play {
 
     report(classroom)
     drawing.draw(classroom.world, classroom.hand, prints, canvas)
+    for number, photo in classroom.opened {
+      if @easels.get(number) is some(easel) { photo.enlarge(easel) }
+    }
   }
 }
 
@@ -112,16 +126,20 @@ fn report(classroom: Classroom) {
   @shown = world.shown
   @tool = classroom.hand.tool
   @advice = classroom.advice()
-  @cursor = cursor_for(classroom.hand, world)
+  @cursor = cursor_for(classroom)
   @switched_on = world.air.switched_on()
   @is_paused = classroom.is_paused
   @slider = clock.slider_for(classroom)
+  @captions = classroom.opened.map(photo => photo.caption)
   @reading = clock.read(world)
   @tallies = Dye.all.map(dye => ledger.tally(world, dye))
 }
 
-fn cursor_for(hand: Hand, world: World) -> Cursor {
+fn cursor_for(classroom: Classroom) -> Cursor {
+  hand = classroom.hand
   if hand.tool != :move { return :crosshair }
   if hand.grip is not none { return :grabbing }
-  if hand.at is some(at) and grip_at(world, at) is not none { :grab } else { :arrow }
+  at = hand.at else return :arrow
+  if grip_at(classroom.world, at) is not none { return :grab }
+  if classroom.photo_at(at) is not none { :pointer } else { :arrow }
 }

@@ -40,7 +40,7 @@ pub type Grip =
   | appliance(Kind, offset: Vec2)
   | lamplight
 
-// `tapped_at` is where the pointer went down, until it has moved far enough to count as a drag.
+// `tapped_at` is where the pointer went down, until it's up or has moved far enough to be a drag.
 pub type Hand {
   pub readonly tool: Tool = :move,
   pub readonly at: Vec2? = none,
@@ -92,6 +92,15 @@ fn is_on_bloom(world: World, at: Vec2) -> Bool {
   bloom.spots_at(world.poses, [at]).any(spot => spot is not none)
 }
 
+// Whether anything is in front of the board here. A strand and a neck count only where they're
+// drawn, with a little to spare.
+pub fn is_board_hidden(world: World, at: Vec2) -> Bool {
+  thing_at(world, at) is some(:appliance(_, _) | :jar(_))
+    or world.ribbons().any(ribbon => ribbon.curve.distance_to(at) < ribbon.half_width() + 0.5)
+    or Kind.all.any(kind => world.air.neck(kind, world.shown).distance_to(at) < 1.25)
+    or is_on_bloom(world, at)
+}
+
 fn can_aim_lamp_at(world: World, at: Vec2) -> Bool {
   world.air.lamp.is_on and is_on_bloom(world, at)
 }
@@ -106,6 +115,11 @@ pub fn Hand.aimed_jar(self, world: World) -> Size? {
   at = try @at
   if @tool is not :red | :yellow | :blue | :water or at.y < ribbons.fork_y { return none }
   jars.under(world.jars, vec2(at.x, max(at.y, jars.mouth_y)))
+}
+
+// The place of a press with Move, if letting go now would be a tap that does nothing to the table.
+pub fn Hand.idle_tap(self) -> Vec2? {
+  if @tool == :move and @grip is none | some(:strand(_)) { @tapped_at } else { none }
 }
 
 pub fn Hand.lens_at(self) -> Vec2? {
@@ -139,9 +153,9 @@ fn Hand.press(edit self, at: Vec2, edit world: World) {
 fn Hand.move(edit self, at: Vec2, edit world: World) {
   from = @tapped_at else @at else at
   @at = at
-  grip = @grip else return
   if @tapped_at is some(start) and (at - start).length() < 1 { return }
   @tapped_at = none
+  grip = @grip else return
   match grip {
     :jar(number) => world.jars[number].carry_to(at.x)
     :strand(strand) => world.move_strand(strand, :in_air(at))
@@ -160,6 +174,7 @@ fn Hand.move(edit self, at: Vec2, edit world: World) {
 }
 
 fn Hand.release(edit self, edit world: World) {
+  is_tap = @tapped_at.take() is not none
   grip = @grip.take() else return
   match grip {
     :jar(number) => jars.put_down(edit world.jars, number)
@@ -167,6 +182,6 @@ fn Hand.release(edit self, edit world: World) {
       world.move_strand(strand, tips.rest_for(at))
     }
     :blade(_, _) | :lamplight => {}
-    :appliance(kind, _) => if @tapped_at is not none { world.air.switch(kind) }
+    :appliance(kind, _) => if is_tap { world.air.switch(kind) }
   }
 }

@@ -1,7 +1,8 @@
 import ./classroom { Classroom }
-import ./pupil { make, run, run_to }
+import ./hand { Tool }
+import ./pupil { drag, make, run, run_to, tap }
 
-fn seconds_of(shown: [Photo]) -> List<Int> { shown.map(photo => photo.reading.seconds) }
+fn seconds_of(shown: [Photo]) -> List<Int> { shown.map(photo => photo.caption.reading.seconds) }
 
 // It has a photograph from each of the seconds 1 to `count`.
 fn with_photos(count: Int) -> Classroom {
@@ -47,4 +48,107 @@ test "starting over photographs the flower, unless the newest photograph shows e
   classroom.apply(:new_flower)
   expect classroom.photos[0] == last
   expect classroom.photos.size == count + if meanwhile == :nothing { 0 } else { 1 }
+}
+
+fn opened_by_tap(classroom: Classroom, at: Vec2) -> List<Int> {
+  var tapped = copy classroom
+  tap(edit tapped, at)
+  seconds_of(tapped.opened)
+}
+
+test "a tap opens a photograph with the next older one, or the next newer if it's the oldest" {
+  (count, pairs) = each<(Int, List<List<Int>>)>(
+    (0, [[], [], [], []]),
+    (1, [[1], [], [], []]),
+    (2, [[2, 1], [1, 2], [], []]),
+    (4, [[4, 3], [3, 2], [2, 1], [1, 2]]),
+  )
+
+  var classroom = with_photos(count)
+  classroom.resize(each(1.6, 0.56))
+  expect List.filled_by(4, k => opened_by_tap(classroom, place_for(k, classroom.world.shown)))
+    == pairs
+}
+
+test "only a tap with Move opens one, and only on its paper" {
+  var classroom = with_photos(1)
+  at = vec2(-47, 31)
+  expect opened_by_tap(classroom, at + vec2(6, 6)) == [1]
+  expect opened_by_tap(classroom, at + vec2(0, -9)) == []
+  drag(edit classroom, at, at + vec2(3, 0))
+  for tool in Tool.all.filter(tool => tool != :move) {
+    make(edit classroom, [:pick_up(tool), :press(at), :release])
+  }
+
+  make(edit classroom, [:press(at), :pick_up(:move), :release])
+  expect classroom.opened.is_empty()
+  tap(edit classroom, at)
+  classroom.apply(:close_photos)
+  make(edit classroom, [:release])
+  expect classroom.opened.is_empty()
+}
+
+test "a head, a neck or a strand in front of a photograph takes the press" {
+  var classroom = with_photos(4)
+  drag(edit classroom, vec2(53, 38), vec2(47, 56))
+  tap(edit classroom, vec2(47, 56))
+  expect classroom.opened.is_empty() and not classroom.world.air.lamp.is_on
+
+  drag(edit classroom, vec2(-53, 48), vec2(-20, 64))
+  on_neck = classroom.world.air.neck(:fan, classroom.world.shown).point(0.5)
+  expect under(4, classroom.world.shown, on_neck) == 2 and opened_by_tap(classroom, on_neck) == []
+
+  classroom.resize(0.56)
+  on_strand = classroom.world.ribbons()[2].curve.point(0.55)
+  expect under(4, classroom.world.shown, on_strand) == 3
+  expect opened_by_tap(classroom, on_strand) == []
+
+  // Beside a strand a tap opens it, but a drag still takes the strand.
+  beside = on_strand + vec2(2, -2)
+  expect opened_by_tap(classroom, beside) == [1, 2]
+  drag(edit classroom, beside, vec2(32, 85))
+  expect classroom.opened.is_empty() and classroom.world.tips[5].rest == :in_jar(5)
+}
+
+// These only just reach a photograph, as when the fan blows a limp petal.
+test "so would a petal or a jar" {
+  expect hand.is_board_hidden(World(1), each(vec2(-20, 34), vec2(-32, 80)))
+  expect not hand.is_board_hidden(World(1), vec2(-32, 69))
+}
+
+test "the clock waits while photographs are open, and opening them forgets nothing" {
+  var classroom = with_photos(2)
+  before = copy classroom.world
+  tap(edit classroom, vec2(-47, 31))
+  run(edit classroom, 60)
+  expect classroom.world == before and not classroom.is_paused
+  classroom.apply(:close_photos)
+  run(edit classroom, 60)
+  expect classroom.world.steps == 180
+
+  classroom.apply(:go_to(1))
+  tap(edit classroom, vec2(-47, 31))
+  expect seconds_of(classroom.opened) == [2, 1]
+  classroom.apply(:close_photos)
+  expect classroom.is_paused and classroom.history.end() == 3
+}
+
+test "a pause among sliding jars, and a look at a photograph, leave the rainbow just the same" {
+  set_time_limit(2m)
+  var steady = Classroom()
+  steady.apply(:start(:rainbow))
+  var watched = copy steady
+  run_to(edit steady, 30)
+
+  run(edit watched, 185)
+  watched.apply(:switch_pause)
+  run(edit watched, 300)
+  run_to(edit watched, 12)
+  watched.apply(:take_photo)
+  tap(edit watched, vec2(-47, 31))
+  run(edit watched, 100)
+  expect seconds_of(watched.opened) == [12]
+  watched.apply(:close_photos)
+  run_to(edit watched, 30)
+  expect watched.world == steady.world
 }

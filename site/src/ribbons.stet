@@ -26,6 +26,8 @@ pub fn Curve.sideways(self, t: F32) -> Vec2 {
 
 pub data Ribbon { strand: Strand, curve: Curve }
 
+pub fn Ribbon.half_width(self) -> F32 { F32(@strand.last - @strand.first + 1) / 2 * vein_width }
+
 pub fn of_strands(plumbing: Plumbing, tips: [Tip; stem.vein_count]) -> List<Ribbon> {
   proved require plumbing.links.size >= stem.link_count
 
@@ -44,7 +46,7 @@ pub fn Curve.nearest(self, at: Vec2) -> F32 {
   best
 }
 
-fn Curve.distance_to(self, at: Vec2) -> F32 { (@point(@nearest(at)) - at).length() }
+pub fn Curve.distance_to(self, at: Vec2) -> F32 { (@point(@nearest(at)) - at).length() }
 
 // The nearest ribbon to a point, if it's near enough for a small child to have meant it.
 pub fn under(ribbons: [Ribbon], at: Vec2) -> Ribbon? {
@@ -55,7 +57,7 @@ pub fn under(ribbons: [Ribbon], at: Vec2) -> Ribbon? {
 // How far a straight line has gone when it's first over the ribbon, if it ever is. The ribbon is
 // taken as a close row of discs, so a line of any length is sure to find it.
 pub fn Ribbon.first_touch(self, from: Vec2, to: Vec2) -> F32? {
-  radius = F32(@strand.last - @strand.first + 1) / 2 * vein_width
+  radius = @half_width()
   way = try (to - from).normalize()
   List
     .filled_by(201, k => @curve.point(F32(k) / 200) - from)

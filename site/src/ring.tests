@@ -1,5 +1,5 @@
 import shading { vec2 }
-import test_tabs { BrowserTab, css }
+import test_tabs { BrowserTab, css, wait }
 import ./viewer { count_along, is_lamplit, open_page, pass_time, roughness_along, shade_at }
 
 with test_tabs
@@ -94,4 +94,17 @@ test "the keyboard aims the lamp, by a tap or a drag" {
   steer_holding(tab, -10, 0)  // (-20, 20)
   pass_time(tab, 0s)
   expect is_lamplit(tab, vec2(-20, 20)) and not is_lamplit(tab, vec2(0, 10))
+}
+
+test "the keyboard takes a photograph, opens it and closes it" {
+  set_time_limit(10m)
+  tab = open_page(390, 664)
+  for key in ["tab", "l", "t"] { tab.press(key) }
+  steer(tab, -15, 0)
+  tab.press("space")  // (-30, 70)
+  wait(200ms)
+  expect tab.texts(css("figcaption")) == ["0:00, 0 ml Fan off, lamp on"]
+  tab.press("enter")
+  wait(200ms)
+  expect tab.count(css("figure")) == 0 and tab.is_focused("Pointer")
 }

@@ -1,7 +1,7 @@
 // The clock, Pause, the slider and the photographs, on the page.
 import shading { vec2 }
-import test_tabs { BrowserTab, css, wait }
-import ./viewer { count_along, drag, open_page, pass_time, shade_at, tap }
+import test_tabs { BrowserTab, TestColor, css, wait }
+import ./viewer { count_along, drag, open_page, pass_time, point_at, shade_at, tap }
 
 with test_tabs
 
@@ -106,4 +106,46 @@ test "Photo pins up the flower and keeps it, and a new flower doesn't pin it up 
   tab.press("t")
   wait(100ms)
   expect shade_at(tab, -50, 30) == :white and shade_at(tab, 44, 56) == :red
+}
+
+fn captions_in(tab: BrowserTab) -> List<Text> { tab.texts(css("figcaption")) }
+
+// The color on the left side of the bloom, in the first or second photograph that's open.
+fn left_of_bloom(tab: BrowserTab, number: Int) -> TestColor {
+  canvas = css("figure:nth-child({number}) canvas")
+  side = tab.bounding_box(canvas).width
+  tab.color_at(canvas, side * 17 / 74, side * 39.5 / 74)
+}
+
+test "a tap opens two photographs large, and the clock waits until they're closed" {
+  set_time_limit(10m)
+  tab = open_page(720, 520)
+  tab.press("t")
+  tab.press("f")
+  pass_time(tab, 15s)
+  tab.press("t")
+  point_at(tab, vec2(-47, 31))
+  wait(100ms)
+  expect tab.attribute(css("canvas"), "class") == "cursor-pointer"
+  tap(tab, vec2(-47, 31))
+  pass_time(tab, 3s)
+  expect captions_in(tab) == ["0:15, 9 ml Fan on, lamp off", "0:00, 0 ml Fan off, lamp off"]
+  expect clock_in(tab).starts_with("0:15")
+  (dyed, white) = (left_of_bloom(tab, 1), left_of_bloom(tab, 2))
+  expect dyed.r > dyed.g + 50 and white.g > 140 and white.r - white.g < 20
+
+  tab.press("escape")
+  pass_time(tab, 1s)
+  expect captions_in(tab) == [] and clock_in(tab).starts_with("0:16")
+
+  // They can be closed while the GPU is missing, and stay closed.
+  tap(tab, vec2(47, 56))
+  wait(200ms)
+  expect captions_in(tab) == ["0:00, 0 ml Fan off, lamp off", "0:15, 9 ml Fan on, lamp off"]
+  tab.lose_gpu()
+  wait(3s)
+  tab.click("Close")
+  expect captions_in(tab) == []
+  wait(5s)
+  expect captions_in(tab) == [] and not clock_in(tab).starts_with("0:16")
 }
