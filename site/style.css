@@ -52,6 +52,24 @@ main { position: fixed; inset: 0; display: flex; flex-direction: column; color: 
   .ledger { right: 4cqw; }
 }
 
+/* On a phone that space is short, so the writing closes up and sheds words to stay off the bloom. */
+@container (aspect-ratio < 1.45) and (height < 620px) {
+  .chalk { line-height: 1.2; }
+  .ledger h2 { display: none; }
+}
+
+@container (aspect-ratio < 1.45) and (height < 490px) {
+  .chalk h1 { font-size: 1em; white-space: nowrap; }
+  .clock time { font-size: 1.2em; }
+  .ledger .clock { margin: 0; }
+  .ledger ul { gap: 0; margin-top: 0.2em; }
+}
+
+@container (aspect-ratio < 1.45) and (height < 400px) {
+  .chalk { top: 1cqh; line-height: 1.1; }
+  .ledger .key { display: none; }
+}
+
 /* The toolbar is the front of the table. */
 .toolbar { display: flex; flex-wrap: wrap; justify-content: center; gap: 2px 28px; padding: 6px; background: linear-gradient(#6b4a2b, #4d331d 12%, #402a18); }
 .toolbar > div { display: flex; gap: 2px; }
@@ -59,15 +77,23 @@ main { position: fixed; inset: 0; display: flex; flex-direction: column; color: 
 .toolbar > div > button > svg { width: 24px; height: 24px; color: inherit; }
 .toolbar > div > button:hover { background: #ffffff22; }
 .toolbar > div > button[aria-pressed="true"] { background: #f6e9d6; color: #402a18; }
-.toolbar > .time { flex-basis: 100%; justify-content: center; align-items: center; gap: 6px; }
-.toolbar > .time > button { flex-direction: row; gap: 4px; height: 34px; padding: 0 8px; }
+.toolbar > .time { flex-basis: 100%; min-width: 0; justify-content: center; align-items: center; gap: 6px; }
+.toolbar > .time > button { flex: none; flex-direction: row; gap: 4px; height: 34px; padding: 0 8px; }
 .toolbar > .time > button > svg { width: 20px; height: 20px; }
-.time > input { flex: 0 1 40rem; min-width: 0; height: 34px; margin: 0; accent-color: #f6e9d6; }
+.time > input { flex: 0 1 40rem; min-width: 0; height: 34px; margin: 0; }
 .time > input[aria-disabled="true"] { opacity: 0.4; }
 .time > time { color: #f6e9d6; font-size: 12px; font-variant-numeric: tabular-nums; }
 [data-tool="red"] > svg { fill: var(--red); }
 [data-tool="yellow"] > svg { fill: var(--yellow); }
 [data-tool="blue"] > svg { fill: var(--blue); }
+
+/* A short window has smaller buttons, so that the slider takes no room from the picture. */
+@media (height < 600px) {
+  .toolbar { gap: 1px 10px; padding: 3px 6px; }
+  .toolbar > div > button { gap: 0; height: 40px; min-width: min(46px, 13vw); }
+  .toolbar > div > button > svg { width: 20px; height: 20px; }
+  .toolbar > .time > button, .time > input { height: 30px; }
+}
 
 /* Opened photographs are side by side, or one above the other in an upright window. */
 dialog.comparison { --side: min(50vw - 48px, 100dvh - 150px); width: fit-content; max-width: none; max-height: none; padding: 8px; background: #1d3637; text-align: center; }

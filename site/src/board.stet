@@ -17,7 +17,7 @@ pub view Ledger() {
       " {game.reading.milliliters} ml drunk"
     </p>
     <h2>"Where is the dye?"</h2>
-    <p>"in the jars + in the flower = drops added"</p>
+    <p class="key">"in the jars + in the flower = drops added"</p>
     <ul>
       for tally in game.tallies { <Sum tally={tally}/> }
     </ul>

@@ -1,5 +1,6 @@
 import shading { Vec2, vec2 }
 import test_tabs { BoundingBox, BrowserTab, css, wait }
+import ./bloom { Pose }
 import ./jars
 import ./photos
 import ./room
@@ -18,6 +19,10 @@ fn box_around(tab: BrowserTab, middle: Vec2, half_size: Vec2) -> BoundingBox {
   ((x, y), (right, bottom)) =
     (on_canvas(tab, middle - half_size), on_canvas(tab, middle + half_size))
   BoundingBox { x, y, width: right - x, height: bottom - y }
+}
+
+fn outline_of(poses: [Pose]) -> List<Vec2> {
+  poses[..11].flat_map(pose => List.filled_by(9, k => pose.point(F32(k) / 4 - 1, 1)))
 }
 
 fn faults_in(tab: BrowserTab) -> List<Text> {
@@ -46,6 +51,21 @@ fn faults_in(tab: BrowserTab) -> List<Text> {
     faults.push("a notice covers the jars")
   }
 
+  rims = List.filled_by(4, k => bloom.arrange(k + 1)).flat_map(outline_of)
+  if stage.width < stage.height and rims.any(at => {
+    share = (at - shown.top_left) / shown.size
+    (x, y) = (F64(share.x) * stage.width, F64(share.y) * stage.height)
+    writing.any(box => box.overlaps(BoundingBox { x, y, width: 1, height: 1 }))
+  }) {
+    faults.push("there's writing on the bloom")
+  }
+
+  controls = tab.bounding_boxes(css(".toolbar button, .toolbar input"))
+  if controls.any(box => box.x < 0 or box.x + box.width > stage.width or box.overlaps(stage)) {
+    faults.push("a control is off the table's edge")
+  }
+
+  if tab.bounding_box(css(".toolbar input")).width < 80 { faults.push("the slider is too short") }
   faults
 }
 
@@ -66,4 +86,24 @@ test "in any window, the writing, the photographs and the jars are all in plain 
   }
 
   expect found.join("\n") == ""
+}
+
+test "in any window, opened photographs fit, and are larger than they were on the board" {
+  set_time_limit(10m)
+  tab = open_page()
+  for _ in 0..2 { tab.press("t") }
+  tap(tab, vec2(-47, 31))
+  for (width, height) in windows {
+    tab.resize(width, height)
+    wait(100ms)
+    boxes = tab.bounding_boxes(css("figure, dialog button"))
+    expect boxes.size == 3 and boxes.all(box => boxes.count(other => box.overlaps(other)) == 1)
+    for box in boxes {
+      expect box.x >= 0 and box.x + box.width <= F64(width)
+      expect box.y >= 0 and box.y + box.height <= F64(height)
+    }
+
+    pinned = tab.bounding_box(css(".stage canvas")).height * 0.126
+    expect tab.bounding_boxes(css("figure canvas")).all(box => box.width > pinned * 3)
+  }
 }
