@@ -1,8 +1,8 @@
-import shading { vec2 }
+import shading { Vec2, vec2 }
 import test_tabs { BrowserTab, css, wait }
 import ./bloom
 import ./viewer {
-  color_at, contrast_along, count_along, drag, is_lamplit, on_canvas, open_page, pass_time,
+  Shade, color_at, contrast_along, count_along, drag, is_lamplit, on_canvas, open_page, pass_time,
   point_at, roughness_along, shade_at, tap,
 }
 
@@ -178,6 +178,34 @@ test "the lamp's light is seen at whichever rim is tapped, and on no petal far f
     pass_time(tab, 0s)
     expect is_lamplit(tab, rim)
     expect not rims.any(other => (other - rim).length() > 16 and is_lamplit(tab, other))
+  }
+}
+
+// The sum of the red, green and blue at each of 20 places along a line.
+fn light_along(tab: BrowserTab, from: Vec2, to: Vec2) -> List<Int> {
+  List
+    .filled_by(20, k => color_at(tab, from.mix(to, F32(k) / 19)))
+    .map(color => color.r + color.g + color.b)
+}
+
+test "the lamp's spot is plain on red, yellow and blue petals, and each keeps its color" {
+  set_time_limit(10m)
+  tab = open_page(480, 400)
+  pass_time(tab, 40s)
+  for key in ["p", "l"] { tab.press(key) }
+  places = [(vec2(-20, 34), Shade.red), (vec2(0, 14), Shade.yellow), (vec2(20, 38), Shade.blue)]
+  unlit = places.map(((at, _)) => light_along(tab, at - vec2(4, 0), at + vec2(4, 0)).sum())
+  for k, (at, shade) in places {
+    tap(tab, at)
+    pass_time(tab, 1s)
+    expect count_along(tab, at - vec2(4, 0), at + vec2(4, 0), shade) >= 15
+
+    // Lit yellow is as bright as the screen can show, so it gains less, and relies on its edge.
+    gain = (light_along(tab, at - vec2(4, 0), at + vec2(4, 0)).sum() - unlit[k]) / 20
+    expect gain > if shade == :yellow { 40 } else { 60 }
+    inward = (bloom.center - at).normalize_or_zero()
+    edge = light_along(tab, at + inward * 10, at + inward * 12.5).sorted()
+    expect edge[19] - edge[0] > 220
   }
 }
 

@@ -63,16 +63,16 @@ pub fn draw(edit pass: RenderPass, scene: Scene, poses: [Pose], dyes: Texture, a
       pose = item_at(petals.items(), layer / 2)
       place = sheet_corner(corner) * (if layer % 2 == 0 { shadow_reach(pose) } else { vec2(1, 1) })
       at = pose.point(place.x, place.y)
-      (scene.view.project(at), (place, air.heat_at(at)))
+      (scene.view.project(at), (place, at))
     },
-    (pixel, (place, heat), layer) => {
+    (pixel, (place, at), layer) => {
       pose = item_at(petals.items(), layer / 2)
       tissue = tissue_at(dyes, layer / 2, place)
       gash = gash_depth(dyes, layer / 2, pose, place)
       edge = edge_distance(pose, place)
       inside = coverage(edge, pixel.derivative(_ => edge).length() * 1.2 + 0.001)
       if layer % 2 == 0 { return shadow(pose, place, tissue) }
-      lit = surface(pose, place, tissue, edge, scene) * white.mix(rgb(1.45, 1.22, 0.9), heat)
+      lit = in_lamplight(surface(pose, place, tissue, edge, scene), air.heat_at(at))
       lit.mix(wound, coverage(-gash, scene.pixel))
         .with_alpha(inside * smoothstep(0.02, 0.25, place.y))
     },
@@ -138,6 +138,19 @@ fn surface(pose: Pose, place: Vec2, tissue: Rgba, edge: F32, scene: Scene) -> Rg
   if scene.shows_cells { light += 0.08 - cell_walls(place, tissue.a) * 0.4 }
   in_shade = color * color.mix(white, 0.3) * rgb(0.52, 0.4 + color.b * 0.08, 0.47)
   in_shade.mix(color * rgb(1, 0.99, 0.95), light)
+}
+
+// The spot lifts a petal's shadows without changing its hue, and adds a glow that even deep dye
+// shows. Neither makes yellow much brighter, so its edge is a bright line in a ring of shade.
+fn in_lamplight(color: Rgb, heat: F32) -> Rgb {
+  (least, most) =
+    (min(color.r, min(color.g, color.b)), max(color.r, max(color.g, max(color.b, 0.001))))
+
+  // Only a white petal turns golden, since a blue one would turn green.
+  gold = rgb(1, 0.92, 0.55).mix(white, smoothstep(0.85, 0.55, least / most))
+  glow = mix(0.85, 0.19, smoothstep(0.28, 0.5, heat))
+  lit = (color * gold * 1.15 / most.pow(0.75)).mix(rgb(1.2, 1.05, 0.6), glow)
+  (color * (1 - smoothstep(0, 0.2, heat) * 0.6)).mix(lit, smoothstep(0.2, 0.3, heat))
 }
 
 // About how far a place is outside the petal's outline, whose rim is cut into uneven teeth.

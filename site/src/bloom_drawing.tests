@@ -1,3 +1,4 @@
+import shading { vec3 }
 import ./petal { PetalNumber }
 
 type Percent = Int where 0 <= it <= 100
@@ -43,5 +44,31 @@ test "every petal's rim hangs lower the more it has wilted" (
     (limper, firmer) =
       (Pose { ..pose, wilt: F32(wilt) / 100 }, Pose { ..pose, wilt: F32(less) / 100 })
     expect limper.point(0, 1).y > firmer.point(0, 1).y
+  }
+}
+
+// What a screen can show of a color.
+fn channels(color: Rgb) -> List<F32> { [min(color.r, 1), min(color.g, 1), min(color.b, 1)] }
+
+fn lightness(color: Rgb) -> F32 {
+  shown = channels(color)
+  shown[0] * 0.21 + shown[1] * 0.72 + shown[2] * 0.07
+}
+
+test "the lamp's spot stands out on any mixture of dyes, and the dye still shows in it" {
+  depths: List<F32> = [0, 0.5, 1]
+  tint = colors.tint(vec3(each(depths), each(depths), each(depths)))
+  color = tint * each<F32>(0.5, 0.9)
+  (shade, edge, middle) =
+    (in_lamplight(color, 0.2), in_lamplight(color, 0.3), in_lamplight(color, 1))
+  expect in_lamplight(color, 0) == color
+  expect lightness(edge) > lightness(shade) * 2.5 and lightness(middle) > lightness(color) * 1.05
+
+  // Wherever the dye has much more of one channel than of another, it plainly still has.
+  (dyed, lit) = (channels(tint), channels(middle))
+  for more in 0..3 {
+    for less in 0..3 {
+      if dyed[more] - dyed[less] > 0.3 { expect lit[more] - lit[less] > 0.15 }
+    }
   }
 }
