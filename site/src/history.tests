@@ -2,7 +2,8 @@
 import shading { Vec2, vec2 }
 import ./classroom { Classroom, Input }
 import ./clock { Reading }
-import ./hand { Tool }
+import ./experiments { Experiment }
+import ./hand { Gesture, Tool }
 import ./ledger
 import ./pupil { drag, make, run, run_to, tap }
 import ./sap { Dye }
@@ -202,4 +203,88 @@ test "starting over forgets the past, from wherever the slider is" {
   classroom.apply(:new_flower)
   classroom.apply(:go_to(each(0, 1, 2)))
   expect reach(classroom) == (0, 0) and classroom.world == World(2, [3; 6]) and classroom.is_paused
+}
+
+type Steps = Int where 1 <= it <= 70
+type Second = Int where 0 <= it <= 6
+type Look = wait(Steps) | pause | go_to(Second) | photo | open | close | zoom | refused_drop
+type Looks = List<Look> where it.size <= 16
+
+test "however a class pauses, goes back and photographs, the flower goes on to do the same" (
+  experiment: Experiment,
+  looks: Looks,
+) {
+  set_time_limit(4m)
+  var classroom = Classroom()
+  classroom.apply(:start(experiment))
+  run(edit classroom, 170)
+  var steady = Classroom()
+  steady.apply(:start(experiment))
+  for look in looks {
+    match look {
+      :wait(steps) => run(edit classroom, steps)
+      :pause => classroom.apply(:switch_pause)
+      :go_to(second) => classroom.apply(:go_to(second))
+      :photo => classroom.apply(:take_photo)
+      :open => make(edit classroom, [:pick_up(:move), :press(vec2(-47, 31)), :release])
+      :close => classroom.apply(:close_photos)
+      :zoom => make(edit classroom, [:pick_up(:lens), :press(vec2(0, 20)), :release])
+      :refused_drop => {
+        make(edit classroom, [:pick_up(:water)])
+
+        // The green jar is full. Only the rainbow drinks from it, and moves it first.
+        if classroom.world.jars[5].place != 5 { continue }
+        expect tap(edit classroom, vec2(32, 88)) fails _
+      }
+    }
+  }
+
+  run(edit steady, classroom.world.steps)
+  expect classroom.world == steady.world
+}
+
+type Meddle = wait(Steps) | pause | go_to(Second) | drip | cut | swap | fan
+type Meddles = List<Meddle> where it.size <= 16
+
+table gestures_for(meddle: Meddle) -> List<Gesture> {
+  :drip => [:pick_up(:red), :press(vec2(-32, 88)), :release]
+  :cut  => [:pick_up(:knife), :press(vec2(18, 32)), :release]
+  :swap => [:pick_up(:move), :press(vec2(-19, 90)), :move(vec2(19, 90)), :release]
+  :fan  => [:switch(:fan)]
+  else  => []
+}
+
+// The model keeps every second's table in a list, and the present beside it.
+test "whatever is changed and when, each second comes back as the clock last left it" (
+  meddles: Meddles,
+) {
+  set_time_limit(4m)
+  var classroom = Classroom(), kept = List<World>(), present = World(1)
+  for meddle in [Meddle.wait(61)] + meddles {
+    before = copy classroom.world
+    match meddle {
+      :wait(steps) => for _ in 0..steps {
+        if not classroom.is_paused and classroom.world.steps % 60 == 0 {
+          kept.push(classroom.world)
+        }
+
+        classroom.step()
+      }
+      :pause => classroom.apply(:switch_pause)
+      :go_to(second) => {
+        classroom.apply(:go_to(second))
+        expect classroom.is_paused
+        expect classroom.world == if second < kept.size { kept[second] } else { present }
+        continue
+      }
+      else => make(edit classroom, gestures_for(meddle)) catch _ { continue }
+    }
+
+    if not classroom.is_paused or classroom.world != before {
+      present = classroom.world
+      kept.retain(world => world.steps < present.steps)
+    }
+
+    expect reach(classroom) == (0, kept.size)
+  }
 }
