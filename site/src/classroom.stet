@@ -3,9 +3,11 @@
 import shading { Vec2 }
 import ./dropper { has_gained }
 import ./experiments { Cue, Experiment, starting_place }
+import ./flower { water_drunk }
 import ./hand { Gesture, Hand, dye_in, is_board_hidden }
 import ./history { History }
 import ./photos { Photo }
+import ./plumbing { Plumbing }
 import ./room { steps_per_second }
 import ./settling { Nudges, Setup }
 import ./stem
@@ -38,7 +40,9 @@ pub type Classroom {
   flower_count: Int = 1,
 }
   claim @photos.size <= photos.most_kept
+  // The slider reaches the present, and each earlier second for up to two minutes.
   claim @history.leads_up_to(if @present is some(present) { present.steps } else { @world.steps })
+  // The past is only looked at. The clock is paused, and what's shown stays as it was kept.
   claim @present is none or (@is_paused and @history.has_kept(@world))
   // The page changes the flower only through these two, so their claims cover all that it does.
   claim every pub method except [apply, step] { @world.plumbing == old @world.plumbing }
@@ -64,6 +68,52 @@ pub fn Classroom.apply(edit self, input: Input) {
         and @hand.tool is :red | :yellow | :blue | :water
         and has_gained(@world.plumbing.added, old @world.plumbing.added, dye_in(@hand.tool)))
   }
+
+  // Nor does one move the clock, or change how much the flower has drunk.
+  claim if input is :gesture(_) {
+    @world.steps == old @world.steps
+      and water_drunk(@world.plumbing) == water_drunk(old @world.plumbing)
+  }
+
+  // Going back shows that second as it was kept, and loses neither the present nor any other.
+  claim if input is :go_to(second) {
+    @is_paused
+      and identical(@history, old @history)
+      and identical(@present_plumbing(), (old self).present_plumbing())
+      and if (old @history).at(max(second, old @history.first)) is some(kept) {
+        @world.is_a_view_of(kept)
+      } else {
+        @present is none
+      }
+  }
+
+  // Pausing, unpausing in the present and photographing leave all that the clock goes on from.
+  claim if input is :take_photo | :close_photos
+      or (input is :switch_pause and old @present is none) {
+    identical(self, Classroom {
+      ..old self,
+      is_paused: @is_paused,
+      photos: @photos,
+      opened: @opened,
+    })
+  }
+
+  // Unpausing in the past goes on from just that flower and what was in its jars.
+  claim if input is :switch_pause {
+    @present is none
+      and @world.steps == old @world.steps
+      and identical(@world.plumbing, old @world.plumbing)
+  }
+
+  // No input alters a second that's kept, and only starting over forgets an earlier one.
+  claim if input is :new_flower | :start(_) {
+    @history.end() == 0 and @world.steps == 0
+  } else {
+    @history.first == old @history.first and @history.is_part_of(old @history)
+  }
+
+  // Only a gesture during a pause sets anything moving there.
+  claim if input is :gesture(_) and not old @is_paused { @nudges == old @nudges }
 
   match input {
     :gesture(gesture) => {
@@ -123,6 +173,8 @@ fn Classroom.make_this_the_present(edit self) {
 
 // The hand that held a jar or a strand at this moment has gone.
 fn Classroom.let_go(edit self) {
+  proved require @present is none
+
   before = Setup.of(@world)
   @world.let_go()
   @nudges.note(before, @world)
@@ -130,8 +182,8 @@ fn Classroom.let_go(edit self) {
 
 // Brings a whole white flower and fresh jars. With no experiment, the knife is ready to slit it.
 fn Classroom.start_over(edit self, experiment: Experiment?) {
-  @hand.apply(:pick_up(if experiment is none { :knife } else { :move }), edit @world)
   @take_last_photo()
+  @hand.apply(:pick_up(if experiment is none { :knife } else { :move }), edit @world)
   @flower_count += 1
   @world = World(@flower_count, [starting_place; stem.vein_count])
   (@present, @history, @nudges) = (none, History(), Nudges {})
@@ -165,6 +217,10 @@ fn Classroom.open_tapped_photo(edit self) {
   }
 }
 
+spec fn Classroom.present_plumbing(self) -> Plumbing {
+  if @present is some(present) { present.plumbing } else { @world.plumbing }
+}
+
 pub fn Classroom.present_steps(self) -> Int {
   if @present is some(present) { present.steps } else { @world.steps }
 }
@@ -175,15 +231,26 @@ pub fn Classroom.resize(edit self, aspect: F32) { @world.fit_to(room.view_for(as
 pub fn Classroom.step(edit self) {
   claim never panics except [World.step]  // That counts the steps.
   claim terminates
-  claim if old @is_paused or not old @opened.is_empty() {
-    @world.has_stood_still_since(old @world)
-  } else {
+  claim @world.plumbing.keeps_cuts_of(old @world.plumbing)
+  spec is_running = not old @is_paused and old @opened.is_empty()
+  claim if is_running {
     @world.is_a_step_after(old @world)
+      and @world.steps == old @world.steps + 1
+      and @nudges == Nudges {}
+  } else {
+    @world.has_stood_still_since(old @world) and identical(@history, old @history)
   }
 
-  // Unless a tool has moved something during the pause, nothing at all changes.
-  claim if old @is_paused and old @nudges == Nudges {} { identical(self, old self) }
-  claim @world.plumbing.keeps_cuts_of(old @world.plumbing)
+  // Unless a tool has moved something during a pause, nothing at all changes while the clock waits.
+  claim if not is_running and old @nudges == Nudges {} { identical(self, old self) }
+
+  // The clock keeps each whole second as it leaves it, and forgets only what's over two minutes
+  // old.
+  claim if is_running { @history.has_recorded(old @world, old @history) }
+
+  // The water drunk goes up by exactly what the jars lose.
+  claim water_drunk(@world.plumbing) - water_drunk(old @world.plumbing)
+    == (old @world.plumbing.jars).sum(jar => jar.water) - @world.plumbing.jars.sum(jar => jar.water)
 
   // Time adds and cuts nothing, except at the very step that an experiment has set for a cue.
   claim (old self).is_at_a_cue()
@@ -193,10 +260,11 @@ pub fn Classroom.step(edit self) {
   if @present is not none or not @opened.is_empty() { return }
   if @is_paused { return @nudges.settle(edit @world) }
   @nudges = Nudges {}
+  latest = @latest_cue()
 
   // A second is kept from before its cue, so going on from there performs that cue once.
   @history.record(@world)
-  if @latest_cue() is some(cue) and cue.second * steps_per_second == @world.steps {
+  if latest is some(cue) and cue.second * steps_per_second == @world.steps {
     cue.perform(edit @world)
   }
 

@@ -83,6 +83,8 @@ pub table cues(experiment: Experiment) -> [Cue] {
 pub fn Cue.perform(self, edit world: World) {
   claim world.plumbing.keeps_cuts_of(old world.plumbing)
   claim world.plumbing.cells == old world.plumbing.cells and world.drying == old world.drying
+  claim world.steps == old world.steps
+    and world.plumbing.added.water == old world.plumbing.added.water
 
   for move in @moves {
     match move {

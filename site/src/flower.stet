@@ -42,6 +42,7 @@ pub fn water_drunk(plumbing: Plumbing) -> Int {
   // It's just what the flower holds or has given to the air, beyond its own water.
   claim result == plumbing.cells.sum(cell => cell.sap.water) + plumbing.evaporated - own_water
 
+  prove plumbing.jars.sum(jar => jar.water) <= plumbing.added.water
   plumbing.added.water - own_water - plumbing.jars.sum(jar => jar.water)
 }
 

@@ -25,18 +25,34 @@ pub spec fn History.leads_up_to(self, steps: Int) -> Bool {
     and 0 <= steps / steps_per_second - @first <= kept_seconds
 }
 
-// It has this world's second, with just the same flower and the same water and dye in the jars.
 pub spec fn History.has_kept(self, world: World) -> Bool {
-  @at(world.steps / steps_per_second) is some(kept)
-    and kept.steps == world.steps
-    and identical(kept.plumbing, world.plumbing)
+  @at(world.steps / steps_per_second) is some(kept) and world.is_a_view_of(kept)
+}
+
+// Each second that it has is just as the other history has it.
+pub spec fn History.is_part_of(self, other: History) -> Bool {
+  every k, world in @worlds {
+    other.at(@first + k) is some(same) and identical(world, same)
+  }
+}
+
+// It's the earlier history, with this world if that's at a whole second, and without any second
+// that's too old after the next step.
+pub spec fn History.has_recorded(self, world: World, earlier: History) -> Bool {
+  @first == max(earlier.first, (world.steps + 1) / steps_per_second - kept_seconds)
+    and every k, kept in @worlds {
+      if earlier.at(@first + k) is some(same) {
+        identical(kept, same)
+      } else {
+        identical(kept, world)
+      }
+    }
 }
 
 // The clock is about to take a step from this world.
 pub fn History.record(edit self, world: World) {
   proved require @leads_up_to(world.steps)
-  claim @leads_up_to(world.steps + 1)
-  claim @first == max(old @first, (world.steps + 1) / steps_per_second - kept_seconds)
+  claim @leads_up_to(world.steps + 1) and @has_recorded(world, old self)
 
   if world.steps % steps_per_second == 0 { @worlds.push(world) }
   if world.steps - @first * steps_per_second == (kept_seconds + 1) * steps_per_second - 1 {

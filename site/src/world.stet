@@ -1,6 +1,6 @@
 // Everything on the table, and how it moves from one step to the next.
 import shading { Camera2d, Vec2 }
-import ./air { Air, Kind }
+import ./air { Air, Appliance, Kind }
 import ./bloom { Pose }
 import ./dropper { has_gained }
 import ./flower { water_drunk }
@@ -125,9 +125,22 @@ pub fn World.move_appliance(edit self, kind: Kind, to: Vec2) {
 
 // Keeps the fan and the lamp in view.
 pub fn World.fit_to(edit self, shown: Camera2d) {
+  claim @is_a_view_of(old self)
+
   if shown == @shown { return }
   @shown = shown
   for kind in Kind.all { @move_appliance(kind, @air.appliance(kind).head) }
+}
+
+// It's the same in every way, except perhaps for the window and where that has put the two heads.
+pub spec fn World.is_a_view_of(self, other: World) -> Bool {
+  air = Air {
+    ..other.air,
+    fan: Appliance { ..other.air.fan, head: @air.fan.head },
+    lamp: Appliance { ..other.air.lamp, head: @air.lamp.head },
+  }
+
+  identical(self, World { ..other, air, shown: @shown })
 }
 
 // The clock for animations, in seconds. It starts again each hour, before an F32 gets too coarse.
@@ -144,7 +157,7 @@ pub spec fn World.has_stood_still_since(self, earlier: World) -> Bool {
 }
 
 pub fn World.step(edit self) {
-  claim @is_a_step_after(old self)
+  claim @is_a_step_after(old self) and @steps == old @steps + 1
   claim @plumbing.added == old @plumbing.added and @plumbing.links == old @plumbing.links
 
   // A jar that no strand stands in is left as it was.
