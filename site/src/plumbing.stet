@@ -13,9 +13,11 @@ pub type Millionths = Int where 0 <= it <= 1_000_000
 pub data Link { a: Size, b: Size, ease: Thousandths, is_cut: Bool = false }
 
 // `veins` says which of the stem's veins each cell belongs to, or is fed by. `added` is everything
-// that has been put in, including the water that the flower came with.
+// that has been put in, including the water that the flower came with. `given` has all the dye that
+// has been put in each jar, wherever it is now.
 pub type Plumbing {
   pub readonly jars: List<Sap>,
+  pub readonly given: List<Sap>,
   pub readonly cells: List<Cell> = [],
   pub readonly veins: List<Vein> = [],
   pub readonly links: List<Link> = [],
@@ -38,7 +40,9 @@ pub type Plumbing {
     @jars == old @jars and @cells == old @cells
   }
 
-pub fn Plumbing.new(jar_count: u8) -> Plumbing { Plumbing { jars: List.filled(jar_count, Sap {}) } }
+pub fn Plumbing.new(jar_count: u8) -> Plumbing {
+  Plumbing { jars: List.filled(jar_count, Sap {}), given: List.filled(jar_count, Sap {}) }
+}
 
 // ## Building
 
@@ -79,9 +83,10 @@ pub fn Plumbing.pour(edit self, jar: Size, sap: Sap) {
 
   claim @added.water == old @added.water + sap.water
   claim every other, before in old @jars { other == jar or @jars[other] == before }
-  claim identical(self, Plumbing { ..old self, jars: @jars, added: @added })
+  claim identical(self, Plumbing { ..old self, jars: @jars, given: @given, added: @added })
 
   @jars[jar].mix_in(sap)
+  @given[jar].mix_in(Sap { ..sap, water: 0 })
   @added.mix_in(sap)
 }
 

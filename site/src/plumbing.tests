@@ -48,6 +48,17 @@ test "a jar that's drunk dry has given up all of its dye" {
   expect plumbing.cells.sum(cell => cell.sap.red) == 10_000_000
 }
 
+test "each jar's dye is remembered, wherever it has got to" {
+  var plumbing = Plumbing(2)
+  plumbing.add_cell(1, 0)
+  plumbing.evaporate([500_000])
+  plumbing.pour(1, Sap { water: 100, red: 7 })
+  plumbing.drink(1, 0)
+  plumbing.pour(1, Sap { water: 5, red: 1, blue: 2 })
+  expect plumbing.jars == [Sap {}, Sap { water: 5, red: 1, blue: 2 }]
+  expect plumbing.given == [Sap {}, Sap { red: 8, blue: 2 }]
+}
+
 test "water runs back down a link if the thirst is at that end" {
   var plumbing = wick()
   plumbing.evaporate([500_000, 0, 0, 0])
