@@ -6,6 +6,7 @@ import ./experiments { Cue, Experiment, starting_place }
 import ./flower { water_drunk }
 import ./hand { Gesture, Hand, dye_in, is_board_hidden }
 import ./history { History }
+import ./jars { Lineup }
 import ./photos { Photo }
 import ./plumbing { Plumbing }
 import ./room { steps_per_second }
@@ -19,6 +20,7 @@ const closing_seconds = 15
 pub type Input =
   | gesture(Gesture)
   | new_flower
+  | same_jars
   | start(Experiment)
   | switch_pause
   | go_to(second: Int)
@@ -106,7 +108,7 @@ pub fn Classroom.apply(edit self, input: Input) {
   }
 
   // No input alters a second that's kept, and only starting over forgets an earlier one.
-  claim if input is :new_flower | :start(_) {
+  claim if input is :new_flower | :same_jars | :start(_) {
     @history.end() == 0 and @world.steps == 0
   } else {
     @history.first == old @history.first and @history.is_part_of(old @history)
@@ -120,8 +122,9 @@ pub fn Classroom.apply(edit self, input: Input) {
       if gesture == :release { @open_tapped_photo() }
       @make(gesture)
     }
-    :new_flower => @start_over(none)
-    :start(experiment) => @start_over(experiment)
+    :new_flower => @start_over(Lineup.usual(), none)
+    :same_jars => @start_over(Lineup.of(@world.jars, @world.plumbing), none)
+    :start(experiment) => @start_over(Lineup.usual(), experiment)
     :switch_pause => {
       @make_this_the_present()
       @is_paused = not @is_paused
@@ -180,12 +183,12 @@ fn Classroom.let_go(edit self) {
   @nudges.note(before, @world)
 }
 
-// Brings a whole white flower and fresh jars. With no experiment, the knife is ready to slit it.
-fn Classroom.start_over(edit self, experiment: Experiment?) {
+// Brings a whole white flower and full jars. With no experiment, the knife is ready to slit it.
+fn Classroom.start_over(edit self, lineup: Lineup, experiment: Experiment?) {
   @take_last_photo()
   @hand.apply(:pick_up(if experiment is none { :knife } else { :move }), edit @world)
   @flower_count += 1
-  @world = World(@flower_count, [starting_place; stem.vein_count])
+  @world = World(@flower_count, [starting_place; stem.vein_count], lineup: lineup)
   (@present, @history, @nudges) = (none, History(), Nudges {})
   @experiment = experiment
   if experiment is not none { @is_paused = false }

@@ -137,10 +137,12 @@ test "any flower that shows color is photographed, however the next one is start
   sip: Sip,
   rinse: Rinse,
   next: Experiment?,
+  keeps_jars: Bool,
 ) {
   set_time_limit(2m)
   var classroom = after_a_sip(place, sip, rinse)
   (is_colored, photo) = (shows_color(classroom.world), Photo.of(classroom.world))
-  classroom.apply(if next is some(experiment) { :start(experiment) } else { :new_flower })
+  plain = if keeps_jars { Input.same_jars } else { :new_flower }
+  classroom.apply(if next is some(experiment) { :start(experiment) } else { plain })
   if is_colored { expect classroom.photos == [photo] }
 }

@@ -5,16 +5,9 @@ import ./clock { Reading }
 import ./experiments { Experiment }
 import ./hand { Gesture, Tool }
 import ./ledger
-import ./pupil { drag, make, run, run_to, tap }
+import ./pupil { drag, make, run, run_to, tap, with_new_flower }
 import ./sap { Dye }
 import ./jars
-
-fn with_new_flower() -> Classroom {
-  var classroom = Classroom()
-  classroom.apply(:switch_pause)
-  classroom.apply(:new_flower)
-  classroom
-}
 
 // The slider's two ends, in seconds.
 fn reach(classroom: Classroom) -> (Int, Int) { (classroom.history.first, classroom.history.end()) }

@@ -30,6 +30,25 @@ pub table Mix | reds: Int | yellows: Int | blues: Int {
   green       | 0         | 5            | 4
 }
 
+fn Mix.dye(self) -> Sap {
+  Sap { red: @reds * drop_size, yellow: @yellows * drop_size, blue: @blues * drop_size }
+}
+
+// How the jars are to be set out for a new flower: each one's place, and the dye that goes in it.
+pub type Lineup { pub readonly places: [Place; count], pub readonly mixtures: List<Sap> }
+
+pub fn Lineup.usual() -> Lineup {
+  Lineup { places: [0, 1, 2, 3, 4, 5], mixtures: Mix.all.map(mix => mix.dye()) }
+}
+
+// These jars again, each with all the dye that it was given. One that's in hand is let go first.
+pub fn Lineup.of(take row: [Jar; count], plumbing: Plumbing) -> Lineup {
+  put_all_down(edit row)
+  var places: [Place; count] = [0; count]
+  for number, jar in row { places[number] = jar.place }
+  Lineup { places, mixtures: plumbing.given }
+}
+
 // How far above a jar's foot the dropper is held.
 pub const drop_height = height + 3
 
@@ -52,25 +71,23 @@ pub fn foot_of(place: Place) -> Vec2 {
 }
 
 // Fills the plumbing's jars, and stands them in a row.
-pub fn set_out(edit plumbing: Plumbing) -> [Jar; count] {
+pub fn set_out(edit plumbing: Plumbing, lineup: Lineup) -> [Jar; count] {
   proved require plumbing.jars == List.filled(count, Sap {})
   proved require plumbing.added.water <= capacity and plumbing.added.all_dye() == 0
   claim every dye: Dye { plumbing.added.amount_of(dye) % drop_size == 0 }
   claim every jar in plumbing.jars { jar.water == capacity }
 
-  for number, mix in Mix.all {
+  for number, mixture in lineup.mixtures {
     invariant plumbing.added.water <= (number + 1) * capacity
-    invariant plumbing.added.all_dye() <= number * 20 * drop_size
     invariant every k, jar in plumbing.jars {
       jar.water == if k < number { capacity } else { 0 }
     }
 
-    (red, yellow, blue) = (mix.reds * drop_size, mix.yellows * drop_size, mix.blues * drop_size)
-    plumbing.pour(number, Sap { water: capacity, red, yellow, blue })
+    plumbing.pour(number, Sap { ..mixture, water: capacity })
   }
 
   var row = [standing_jar(0); count]
-  for place in 1..count { row[place] = standing_jar(place) }
+  for number, place in lineup.places { row[number] = standing_jar(place) }
   row
 }
 
@@ -101,6 +118,10 @@ pub fn Jar.carry_to(edit self, x: F32) { @carried_to = clamp(x, -38, 38) }
 
 pub fn put_down(edit jars: [Jar; count], number: JarNumber) {
   if jars[number].carried_to.take() is some(x) { move(edit jars, number, nearest_place(x)) }
+}
+
+pub fn put_all_down(edit jars: [Jar; count]) {
+  for number in 0..count { put_down(edit jars, number) }
 }
 
 // The jar that was at this place goes to where this one came from, so no other is disturbed.

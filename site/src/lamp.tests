@@ -87,7 +87,7 @@ test "switching the lamp off during a drag leaves the spot where it was" {
 test "starting over forgets the aim" {
   var classroom = with_lamp_on(wide)
   tap(edit classroom, top_petal)
-  classroom.apply(each(Input.new_flower, :start(:sunset)))
+  classroom.apply(each(Input.new_flower, :same_jars, :start(:sunset)))
   expect classroom.world.air == Air {}
 }
 

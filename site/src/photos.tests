@@ -1,4 +1,4 @@
-import ./classroom { Classroom }
+import ./classroom { Classroom, Input }
 import ./hand { Tool }
 import ./pupil { drag, make, run, run_to, tap }
 
@@ -45,7 +45,7 @@ test "starting over photographs the flower, unless the newest photograph shows e
   }
 
   (last, count) = (Photo.of(classroom.world), classroom.photos.size)
-  classroom.apply(:new_flower)
+  classroom.apply(each(Input.new_flower, :same_jars))
   expect classroom.photos[0] == last
   expect classroom.photos.size == count + if meanwhile == :nothing { 0 } else { 1 }
 }

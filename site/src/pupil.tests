@@ -3,6 +3,14 @@ import shading { Vec2 }
 import ./classroom { Classroom }
 import ./hand { Gesture }
 
+// It's paused, with a whole stem in the clear jar and the knife in hand.
+pub fn with_new_flower() -> Classroom {
+  var classroom = Classroom()
+  classroom.apply(:switch_pause)
+  classroom.apply(:new_flower)
+  classroom
+}
+
 pub fn make(edit classroom: Classroom, gestures: [Gesture]) {
   for gesture in gestures { classroom.apply(:gesture(gesture)) }
 }

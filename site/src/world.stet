@@ -4,7 +4,7 @@ import ./air { Air, Appliance, Kind }
 import ./bloom { Pose }
 import ./dropper { has_gained }
 import ./flower { water_drunk }
-import ./jars { Jar, JarNumber, Place, Splash }
+import ./jars { Jar, JarNumber, Lineup, Place, Splash }
 import ./petal { PetalNumber, Spot }
 import ./plumbing { Millionths, Plumbing, dried }
 import ./ribbons { Ribbon }
@@ -49,13 +49,17 @@ pub type World {
 
 // A white flower, with each vein standing at one of these places. The stem is slit where they
 // differ.
-pub fn World.new(seed: Int, places: [Place; stem.vein_count] = [1, 1, 2, 2, 4, 4]) -> World {
+pub fn World.new(
+  seed: Int,
+  places: [Place; stem.vein_count] = [1, 1, 2, 2, 4, 4],
+  lineup: Lineup = Lineup.usual(),
+) -> World {
   claim result.steps == 0 and water_drunk(result.plumbing) == 0
 
   var poses = bloom.arrange(seed)
   var plumbing =
     flower.grow(jars.count, poses.size, (number, column) => poses[number].feeder(column))
-  row = jars.set_out(edit plumbing)
+  row = jars.set_out(edit plumbing, lineup)
   for seam in 0..stem.seam_count {
     if places[seam] != places[seam + 1] { stem.slit(edit plumbing, seam) }
   }
@@ -81,7 +85,7 @@ pub fn World.move_strand(edit self, strand: Strand, rest: Rest) {
 
 // Drops whatever is in hand where it is. A strand that had been left in the air stays there.
 pub fn World.let_go(edit self) {
-  for number in 0..jars.count { jars.put_down(edit @jars, number) }
+  jars.put_all_down(edit @jars)
   for edit tip in @tips {
     if tip.rest is :in_air(at) { tip.rest = tips.rest_for(at) }
   }
