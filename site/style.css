@@ -87,12 +87,27 @@ main { position: fixed; inset: 0; display: flex; flex-direction: column; color: 
 [data-tool="yellow"] > svg { fill: var(--yellow); }
 [data-tool="blue"] > svg { fill: var(--blue); }
 
+/* In a narrow window the buttons close up, since another row would take room from the picture. */
+@media (width < 860px) {
+  .toolbar { justify-content: space-evenly; column-gap: 8px; }
+  .toolbar > div > button { min-width: min(55px, 13vw); }
+}
+
+@media (width < 360px) {
+  .toolbar > div > button { padding: 0 2px; font-size: 11px; }
+}
+
 /* A short window has smaller buttons, so that the slider takes no room from the picture. */
 @media (height < 600px) {
-  .toolbar { gap: 1px 10px; padding: 3px 6px; }
+  .toolbar { gap: 1px 8px; padding: 3px 6px; }
   .toolbar > div > button { gap: 0; height: 40px; min-width: min(46px, 13vw); }
   .toolbar > div > button > svg { width: 20px; height: 20px; }
   .toolbar > .time > button, .time > input { height: 30px; }
+}
+
+/* On a phone that's held sideways, they all fit in one row. */
+@media (height < 600px) and (width > 630px) {
+  .toolbar > div > button { min-width: min(46px, 6.1vw); }
 }
 
 /* Opened photographs are side by side, or one above the other in an upright window. */

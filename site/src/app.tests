@@ -394,9 +394,11 @@ test "holding any button's key does no more than pressing it" {
   }
 
   // Another new flower would bring the knife back.
-  tab.key_down("n")
-  tab.click("Move")
-  tab.key_repeat("n")
-  wait(100ms)
-  expect tab.attribute("Move", "aria-pressed") == "true"
+  for key in ["n", "j"] {
+    tab.key_down(key)
+    tab.click("Move")
+    tab.key_repeat(key)
+    wait(100ms)
+    expect tab.attribute("Move", "aria-pressed") == "true"
+  }
 }

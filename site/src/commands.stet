@@ -5,7 +5,7 @@ import ./air { Kind }
 import ./game
 import ./hand { Tool }
 
-pub type Action = pick_up(Tool) | switch(Kind) | hurry | pause | photo | new_flower
+pub type Action = pick_up(Tool) | switch(Kind) | hurry | pause | photo | new_flower | same_jars
 
 pub const tools: List<Command<Action>> = [
   Command { id: :pick_up(:move), label: "Move", keys: "m" },
@@ -26,8 +26,9 @@ pub const switches: List<Command<Action>> = [
 pub const pause = Command { id: Action.pause, label: "Pause", keys: "p" }
 pub const photo = Command { id: Action.photo, label: "Photo", keys: "t" }
 pub const new_flower = Command { id: Action.new_flower, label: "New flower", keys: "n" }
+pub const same_jars = Command { id: Action.same_jars, label: "Same jars", keys: "j" }
 
-pub const all = tools + switches + [pause, photo, new_flower]
+pub const all = tools + switches + [pause, photo, new_flower, same_jars]
 
 pub table icon_of(action: Action) -> icons.Drawing {
   :pick_up(:move)  => icons.hand
@@ -41,6 +42,7 @@ pub table icon_of(action: Action) -> icons.Drawing {
   :pause           => icons.pause
   :photo           => icons.camera
   :new_flower      => icons.flower_2
+  :same_jars       => icons.test_tubes
 }
 
 pub fn run(action: Action) {
@@ -51,6 +53,7 @@ pub fn run(action: Action) {
     :pause => game.send(:switch_pause)
     :photo => game.send(:take_photo)
     :new_flower => game.send(:new_flower)
+    :same_jars => game.send(:same_jars)
   }
 }
 
@@ -61,6 +64,6 @@ pub fn is_on(action: Action) -> Bool? {
     :switch(kind) => game.switched_on.has(kind)
     :hurry => game.is_hurried
     :pause => game.is_paused
-    :photo | :new_flower => none
+    :photo | :new_flower | :same_jars => none
   }
 }

@@ -65,6 +65,12 @@ fn faults_in(tab: BrowserTab) -> List<Text> {
     faults.push("a control is off the table's edge")
   }
 
+  // The slider has a row, and the other buttons share two, or just one in a wide window.
+  rows = Set.of(tab.bounding_boxes(css(".toolbar > div")).map(box => box.y.to_int_clamped(0, 9999)))
+  if rows.size > if stage.width < stage.height { 3 } else { 2 } {
+    faults.push("the buttons take a row from the picture")
+  }
+
   if tab.bounding_box(css(".toolbar input")).width < 80 { faults.push("the slider is too short") }
   faults
 }

@@ -23,6 +23,7 @@ pub view Toolbar() {
     <div role="group" aria-label="Start over">
       <ExperimentMenu/>
       <CommandButton command={commands.new_flower}/>
+      <CommandButton command={commands.same_jars}/>
     </div>
   </div>
 }
