@@ -6,10 +6,11 @@ import ./experiments { Cue, Experiment, starting_place }
 import ./flower { water_drunk }
 import ./hand { Gesture, Hand, dye_in, is_board_hidden }
 import ./history { History }
-import ./jars { Lineup }
+import ./jars { Lineup, Mix }
 import ./photos { Photo }
 import ./plumbing { Plumbing }
 import ./room { steps_per_second }
+import ./sap { Dye, Sap }
 import ./settling { Nudges, Setup }
 import ./stem
 import ./world { World }
@@ -112,6 +113,45 @@ pub fn Classroom.apply(edit self, input: Input) {
     @history.end() == 0 and @world.steps == 0
   } else {
     @history.first == old @history.first and @history.is_part_of(old @history)
+  }
+
+  // Every new flower is white and uncut, and stands in the fourth place among full, still jars.
+  claim if input is :new_flower | :same_jars | :start(_) {
+    @world.plumbing.is_white()
+      and @world.plumbing.is_uncut()
+      and every tip in @world.tips { tip.rest == :in_jar(3) }
+      and every jar in @world.plumbing.jars { jar.water == jars.capacity }
+      and every jar in @world.jars { identical(jar, jars.standing_jar(jar.place)) }
+  }
+
+  // New flower and Show me bring the usual jars, in their usual order.
+  claim if input is :new_flower | :start(_) {
+    every number, mix in Mix.all {
+      @world.jars[number].place == number
+        and @world.plumbing.jars[number] == Sap { ..mix.dye(), water: jars.capacity }
+    }
+  }
+
+  // With Same jars, each holds just the dye that it was given. Only a jar in hand changes the
+  // order.
+  claim if input is :same_jars {
+    every number, given in old @world.plumbing.given {
+      @world.plumbing.jars[number] == Sap { ..given, water: jars.capacity }
+    }
+  }
+
+  claim if input is :same_jars and every jar in old @world.jars { jar.carried_to is none } {
+    every number, was in old @world.jars { @world.jars[number].place == was.place }
+  }
+
+  // So no total on the board changes, and no jar loses any of the dye that's in it.
+  claim if input is :same_jars {
+    every dye: Dye {
+      @world.plumbing.added.amount_of(dye) == (old @world.plumbing.added).amount_of(dye)
+    }
+      and every number, was in old @world.plumbing.jars {
+        was.has_no_more_dye_than(@world.plumbing.jars[number])
+      }
   }
 
   // Only a gesture during a pause sets anything moving there.
@@ -258,6 +298,7 @@ pub fn Classroom.step(edit self) {
   // Time adds and cuts nothing, except at the very step that an experiment has set for a cue.
   claim (old self).is_at_a_cue()
     or (@world.plumbing.added == old @world.plumbing.added
+      and @world.plumbing.given == old @world.plumbing.given
       and @world.plumbing.links == old @world.plumbing.links)
 
   if @present is not none or not @opened.is_empty() { return }

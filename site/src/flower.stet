@@ -20,7 +20,8 @@ const own_water = stem.full_water + bloom.petal_count * petal.full_water
 pub fn grow(jar_count: u8, petal_count: Size, feeder: fn(PetalNumber, Column) -> Vein) -> Plumbing {
   require petal_count <= bloom.petal_count
   claim result.cells.size == stem.cell_count + petal_count * petal.cell_count
-  claim petal.has_petals(result, petal_count) and stem.is_whole(result)
+  claim petal.has_petals(result, petal_count) and stem.is_whole(result) and result.is_uncut()
+  claim result.is_white()
   claim result.jars == List.filled(jar_count, Sap {})
   claim result.added == Sap { water: stem.full_water + petal_count * petal.full_water }
 
@@ -69,6 +70,7 @@ pub fn step(edit plumbing: Plumbing, sources: [Size?], drying: [Millionths]) {
 
   spec dry = dried(old plumbing.cells, drying)
   claim plumbing.added == old plumbing.added and plumbing.links == old plumbing.links
+  claim plumbing.given == old plumbing.given
   claim plumbing.cells.size == old plumbing.cells.size
     and plumbing.jars.size == old plumbing.jars.size
   claim has_only_seeped(plumbing, dry, sources)

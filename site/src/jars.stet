@@ -30,12 +30,17 @@ pub table Mix | reds: Int | yellows: Int | blues: Int {
   green       | 0         | 5            | 4
 }
 
-fn Mix.dye(self) -> Sap {
+pub fn Mix.dye(self) -> Sap {
   Sap { red: @reds * drop_size, yellow: @yellows * drop_size, blue: @blues * drop_size }
 }
 
 // How the jars are to be set out for a new flower: each one's place, and the dye that goes in it.
 pub type Lineup { pub readonly places: [Place; count], pub readonly mixtures: List<Sap> }
+  claim @mixtures.size == count
+  claim every dye: Dye {
+    total = @mixtures.sum(jar => jar.amount_of(dye))
+    total <= Size.largest() and total % drop_size == 0
+  }
 
 pub fn Lineup.usual() -> Lineup {
   Lineup { places: [0, 1, 2, 3, 4, 5], mixtures: Mix.all.map(mix => mix.dye()) }
@@ -43,6 +48,9 @@ pub fn Lineup.usual() -> Lineup {
 
 // These jars again, each with all the dye that it was given. One that's in hand is let go first.
 pub fn Lineup.of(take row: [Jar; count], plumbing: Plumbing) -> Lineup {
+  proved require plumbing.jars.size == count
+  proved require every dye: Dye { plumbing.added.amount_of(dye) % drop_size == 0 }
+
   put_all_down(edit row)
   var places: [Place; count] = [0; count]
   for number, jar in row { places[number] = jar.place }
@@ -75,12 +83,17 @@ pub fn set_out(edit plumbing: Plumbing, lineup: Lineup) -> [Jar; count] {
   proved require plumbing.jars == List.filled(count, Sap {})
   proved require plumbing.added.water <= capacity and plumbing.added.all_dye() == 0
   claim every dye: Dye { plumbing.added.amount_of(dye) % drop_size == 0 }
-  claim every jar in plumbing.jars { jar.water == capacity }
+  claim lineup.is_set_out(result, plumbing)
+  claim plumbing.cells == old plumbing.cells and plumbing.links == old plumbing.links
 
   for number, mixture in lineup.mixtures {
     invariant plumbing.added.water <= (number + 1) * capacity
     invariant every k, jar in plumbing.jars {
-      jar.water == if k < number { capacity } else { 0 }
+      jar == if k < number { Sap { ..lineup.mixtures[k], water: capacity } } else { Sap {} }
+    }
+
+    invariant every dye: Dye {
+      plumbing.added.amount_of(dye) == lineup.mixtures[..number].sum(jar => jar.amount_of(dye))
     }
 
     plumbing.pour(number, Sap { ..mixture, water: capacity })
@@ -91,7 +104,15 @@ pub fn set_out(edit plumbing: Plumbing, lineup: Lineup) -> [Jar; count] {
   row
 }
 
-fn standing_jar(place: Place) -> Jar { Jar { place, foot: foot_of(place) } }
+// Each jar stands still in its place, full of water and with just its own mixture.
+pub spec fn Lineup.is_set_out(self, row: [Jar; count], plumbing: Plumbing) -> Bool {
+  plumbing.jars.size == count and every number in 0..count {
+    identical(row[number], standing_jar(@places[number]))
+      and plumbing.jars[number] == Sap { ..@mixtures[number], water: capacity }
+  }
+}
+
+pub fn standing_jar(place: Place) -> Jar { Jar { place, foot: foot_of(place) } }
 
 // The number of the jar that's standing at a place, if there is one.
 pub fn standing_at(jars: [Jar; count], place: Place) -> Size? {

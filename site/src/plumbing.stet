@@ -29,6 +29,12 @@ pub type Plumbing {
     @jars.sum(jar => jar.amount_of(dye)) + @cells.sum(cell => cell.sap.amount_of(dye))
       == @added.amount_of(dye)
   }
+  // Each drop was given to one of the jars, and none holds more of a dye than it was given.
+  claim @given.size == @jars.size
+  claim every dye: Dye {
+    @given.sum(jar => jar.amount_of(dye)) == @added.amount_of(dye)
+  }
+  claim every number, jar in @jars { jar.has_no_more_dye_than(@given[number]) }
   // Water only ever leaves by evaporating.
   claim @jars.sum(jar => jar.water) + @cells.sum(cell => cell.sap.water) + @evaporated
     == @added.water
@@ -39,6 +45,7 @@ pub type Plumbing {
   claim every method except [add_cell, pour, drink, evaporate, seep_through] {
     @jars == old @jars and @cells == old @cells
   }
+  claim every method except [pour] { @given == old @given }
 
 pub fn Plumbing.new(jar_count: u8) -> Plumbing {
   Plumbing { jars: List.filled(jar_count, Sap {}), given: List.filled(jar_count, Sap {}) }
@@ -84,6 +91,14 @@ pub fn Plumbing.pour(edit self, jar: Size, sap: Sap) {
   claim @added.water == old @added.water + sap.water
   claim every other, before in old @jars { other == jar or @jars[other] == before }
   claim identical(self, Plumbing { ..old self, jars: @jars, given: @given, added: @added })
+
+  // The dye is counted as given to this jar, and to no other.
+  claim every number, before in old @given {
+    every dye: Dye {
+      @given[number].amount_of(dye)
+        == before.amount_of(dye) + if number == jar { sap.amount_of(dye) } else { 0 }
+    }
+  }
 
   @jars[jar].mix_in(sap)
   @given[jar].mix_in(Sap { ..sap, water: 0 })
@@ -179,8 +194,16 @@ pub fn Plumbing.seep_through(edit self, number: Size) {
 }
 
 pub spec fn Plumbing.differs_only_in_cells(self, other: Plumbing) -> Bool {
-  (@jars, @veins, @links, @added, @evaporated)
-    == (other.jars, other.veins, other.links, other.added, other.evaporated)
+  (@jars, @given, @veins, @links, @added, @evaporated)
+    == (other.jars, other.given, other.veins, other.links, other.added, other.evaporated)
+}
+
+pub spec fn Plumbing.is_white(self) -> Bool {
+  every cell in @cells { cell.sap.all_dye() == 0 }
+}
+
+pub spec fn Plumbing.is_uncut(self) -> Bool {
+  every link in @links { not link.is_cut }
 }
 
 // The links are the same ones, between the same veins' tissue, and no cut has healed.
@@ -193,5 +216,6 @@ pub spec fn Plumbing.keeps_cuts_of(self, earlier: Plumbing) -> Bool {
 // There may be new cuts, but no water or dye has been added or moved.
 pub spec fn Plumbing.is_only_cut_since(self, earlier: Plumbing) -> Bool {
   @keeps_cuts_of(earlier)
-    and (@jars, @cells, @added) == (earlier.jars, earlier.cells, earlier.added)
+    and (@jars, @given, @cells, @added)
+      == (earlier.jars, earlier.given, earlier.cells, earlier.added)
 }

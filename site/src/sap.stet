@@ -21,6 +21,10 @@ expect Dye.all.map(dye => Sap { water: 1, red: 2, yellow: 3, blue: 4 }.amount_of
 
 pub fn Sap.all_dye(self) -> Int { @red + @yellow + @blue }
 
+pub spec fn Sap.has_no_more_dye_than(self, other: Sap) -> Bool {
+  @red <= other.red and @yellow <= other.yellow and @blue <= other.blue
+}
+
 pub fn Sap.add_dye(edit self, dye: Dye, amount: Size) {
   require @amount_of(dye) + amount <= Size.largest()
 

@@ -55,6 +55,9 @@ pub fn World.new(
   lineup: Lineup = Lineup.usual(),
 ) -> World {
   claim result.steps == 0 and water_drunk(result.plumbing) == 0
+  claim lineup.is_set_out(result.jars, result.plumbing) and result.plumbing.is_white()
+  claim every vein, place in places { result.tips[vein].rest == :in_jar(place) }
+  claim if every place in places { place == places[0] } { result.plumbing.is_uncut() }
 
   var poses = bloom.arrange(seed)
   var plumbing =
@@ -115,6 +118,7 @@ pub fn World.squeeze_dropper(edit self, jar: JarNumber, dye: Dye?) {
   // It all goes into this jar.
   claim @plumbing.cells == old @plumbing.cells
   claim every other, was in old @plumbing.jars { other == jar or @plumbing.jars[other] == was }
+  claim every other, was in old @plumbing.given { other == jar or @plumbing.given[other] == was }
 
   before = @plumbing.jars[jar]
   dose = dropper.dose(before, dye)
@@ -163,6 +167,7 @@ pub spec fn World.has_stood_still_since(self, earlier: World) -> Bool {
 pub fn World.step(edit self) {
   claim @is_a_step_after(old self) and @steps == old @steps + 1
   claim @plumbing.added == old @plumbing.added and @plumbing.links == old @plumbing.links
+  claim @plumbing.given == old @plumbing.given
 
   // A jar that no strand stands in is left as it was.
   claim every jar, was in old @plumbing.jars { @sources().has(jar) or @plumbing.jars[jar] == was }
