@@ -186,6 +186,31 @@ test "an experiment ends, and the jars stay as it had mixed and sent them" {
   expect classroom.advice() == Tool.knife.hint
 }
 
+type Situation = running | paused | in_the_past | comparing
+
+test "with the usual jars, it does exactly what New flower does" {
+  var classroom = Classroom()
+  make(edit classroom, [:switch(:lamp), :press(vec2(0, 11)), :release])
+  drag(edit classroom, vec2(-53, 48), vec2(-50, 20))
+  drag(edit classroom, vec2(-2, 73), vec2(-30, 65))
+  run_to(edit classroom, 9)
+  match each(Situation.all) {
+    :running => {}
+    :paused => classroom.apply(:switch_pause)
+    :in_the_past => classroom.apply(:go_to(each(0, 8)))
+    :comparing => {
+      classroom.apply(:take_photo)
+      tap(edit classroom, vec2(-47, 33))
+      expect classroom.opened.size == 1
+    }
+  }
+
+  var other = copy classroom
+  classroom.apply(:same_jars)
+  other.apply(:new_flower)
+  expect classroom == other
+}
+
 type Steps = Int where 1 <= it <= 90
 type Second = Int where 0 <= it <= 3
 

@@ -9,6 +9,15 @@ test "the dropper runs out when there's too much dye to count" {
   expect world.squeeze_dropper(3, :blue) succeeds
 }
 
+test "a jar with all the dye that can be counted is set out again with every drop" {
+  var plumbing = World(1).plumbing
+  plumbing.pour(3, Sap { red: (Size.largest() / jars.drop_size - 9) * jars.drop_size })
+  var world = World(2, [3; 6], lineup: Lineup.of(World(1).jars, plumbing))
+  expect world.plumbing.jars == plumbing.jars
+  for _ in 0..600 { world.step() }
+  expect world.squeeze_dropper(2, :red) fails dropper.Refusal.used_up
+}
+
 test "the fan and the lamp only stir a petal from where its water leaves it" {
   var world = World(1)
   world.air.switch(each(Kind.all))
