@@ -205,3 +205,25 @@ test "a stroke along a petal still cuts across it" {
   expect world.plumbing.links.count(link => link.is_cut)
     == World(1).plumbing.links.count(link => link.is_cut) + cuts.size
 }
+
+// The seam that has the dotted line while the knife is held here.
+fn dotted_at(world: World, at: Vec2) -> Seam? {
+  var hand = Hand(), untouched = copy world
+  hand.apply(:pick_up(:knife), edit untouched)
+  hand.apply(:move(at), edit untouched)
+  hand.marked_seam(world)
+}
+
+test "a second tap on the red strand slits nothing, but a stroke from there slits the yellow" {
+  var world = World(1)
+  at = vec2(-4, 67)
+  slash(edit world, at, at, 0)
+  for steps in [0, 120] {
+    for _ in 0..steps { world.step() }
+    slash(edit world, at, at, 0)
+    expect strand_sizes(world) == [1, 1, 2, 2] and dotted_at(world, at) is none
+  }
+
+  slash(edit world, at, vec2(1, 67), each(1, 8))
+  expect strand_sizes(world) == [1, 1, 1, 1, 2]
+}
