@@ -227,3 +227,51 @@ test "a second tap on the red strand slits nothing, but a stroke from there slit
   slash(edit world, at, vec2(1, 67), each(1, 8))
   expect strand_sizes(world) == [1, 1, 1, 1, 2]
 }
+
+// The strand that a person would say a place belongs to: the last one drawn there, or else the one
+// whose edge is nearest, if that's within reach. There's more than one answer only where it's too
+// close to call.
+fn owners_of(world: World, at: Vec2) -> List<Strand?> {
+  measured = world.ribbons().map(ribbon => {
+    middles = List.filled_by(501, k => (ribbon.curve.point(F32(k) / 500) - at).length())
+    to_middle = middles.min() else panic("no places")
+    veins = ribbon.strand.last - ribbon.strand.first + 1
+    (ribbon.strand, to_middle, to_middle - F32(veins) * 0.33)
+  })
+
+  var owners = List<Strand?>()
+  for (strand, to_middle, to_edge) in reverse measured {
+    is_outdone =
+      measured.any(((_, middle, edge)) => middle < 4.4 and max(edge, 0) + 0.1 < max(to_edge, 0))
+    if to_middle < 4.6 and not is_outdone { owners.push(strand) }
+    if to_edge < -0.1 { return owners }
+  }
+
+  if measured.all(((_, middle, _)) => middle > 4.4) { owners.push(none) }
+  owners
+}
+
+test "any tap slits the strand that it's on or nearest to, along the dotted line, and no other" (
+  places: [Crowded; 6],
+  across: Offset,
+  depth: u8,
+) {
+  set_time_limit(2m)
+  fresh = World(1, [places[0], places[1], places[2], places[3], places[4], places[5]])
+  for k in -20..10 {
+    at = vec2(F32(k) + F32(across) / 400, 63.5 + F32(depth % 29) / 2)
+    var world = copy fresh
+    slash(edit world, at, at, 0)
+    seams: List<Seam> = [0, 1, 2, 3, 4]
+    made = seams.filter(
+      seam => stem.is_slit(world.plumbing, seam) and not stem.is_slit(fresh.plumbing, seam)
+    )
+
+    expect made.size <= 1 and made.first() == dotted_at(fresh, at)
+    slit_strand = made.first().map(seam => stem.strand_of(fresh.plumbing, seam))
+    owners = owners_of(fresh, at)
+      .map(owner => if owner is some(strand) and strand.first < strand.last { owner } else { none })
+
+    expect owners.has(slit_strand)
+  }
+}
