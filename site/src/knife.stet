@@ -11,13 +11,12 @@ import ./world { World }
 const stride: F32 = 0.5
 
 // A strand of a single vein has no seam left to slit.
-fn wide_ribbons(world: World) -> List<Ribbon> {
-  world.ribbons().filter(ribbon => ribbon.strand.first < ribbon.strand.last)
-}
+fn has_seam(ribbon: Ribbon) -> Bool { ribbon.strand.first < ribbon.strand.last }
 
 // The seam that a press would slit from here.
 pub fn seam_at(world: World, at: Vec2) -> Seam? {
-  ribbon = try ribbons.under(wide_ribbons(world), at)
+  ribbon = try ribbons.under(world.ribbons(), at)
+  if not has_seam(ribbon) { return none }
   along = ribbon.curve.nearest(at)
   off_center = (at - ribbon.curve.point(along)).dot(ribbon.curve.sideways(along))
   Strand { first, last } = ribbon.strand
@@ -28,7 +27,8 @@ pub fn seam_at(world: World, at: Vec2) -> Seam? {
 // its right.
 pub fn seam_along(world: World, from: Vec2, to: Vec2) -> Seam? {
   (start, end) = try below_tape(from, to)
-  touched = wide_ribbons(world)
+  touched = world.ribbons()
+    .filter(has_seam)
     .filter_map(ribbon => ribbon.first_touch(start, end).map(distance => (distance, ribbon.strand)))
   (_, strand) = try touched.min_by(((distance, _)) => distance)
   (strand.first + strand.last - 1) / 2

@@ -1,7 +1,8 @@
 // The shape of the stem, as ribbons that run from the fork to each strand's tip.
-import shading { Vec2, abs, sqrt, vec2 }
+import shading { Vec2, abs, mix, sqrt, vec2 }
 import ./jars
 import ./plumbing { Plumbing }
+import ./shapes { box_distance }
 import ./stem { Strand }
 import ./tips { Tip }
 
@@ -35,12 +36,19 @@ pub fn of_strands(plumbing: Plumbing, tips: [Tip; stem.vein_count]) -> List<Ribb
     .map(strand => Ribbon { strand, curve: bend(strand, tips[strand.first].at) })
 }
 
-// How far along the curve its nearest point to `at` is.
+// How far along the curve its nearest point to `at` is. A vein is narrower than the first search's
+// steps, so a second looks between them.
 pub fn Curve.nearest(self, at: Vec2) -> F32 {
-  var best: F32 = 0
+  rough = @nearest_between(0, 1, at)
+  @nearest_between(max(rough - 0.02, 0), min(rough + 0.02, 1), at)
+}
+
+fn Curve.nearest_between(self, low: F32, high: F32, at: Vec2) -> F32 {
+  var best = low, least = (@point(low) - at).length()
   for k in 1..=60 {
-    t = F32(k) / 60
-    if (@point(t) - at).length() < (@point(best) - at).length() { best = t }
+    t = mix(low, high, F32(k) / 60)
+    distance = (@point(t) - at).length()
+    if distance < least { (best, least) = (t, distance) }
   }
 
   best
@@ -48,10 +56,21 @@ pub fn Curve.nearest(self, at: Vec2) -> F32 {
 
 pub fn Curve.distance_to(self, at: Vec2) -> F32 { (@point(@nearest(at)) - at).length() }
 
-// The nearest ribbon to a point, if it's near enough for a small child to have meant it.
+// How far a place is outside the ribbon, which is 0 wherever that's drawn.
+pub fn Ribbon.gap_to(self, at: Vec2) -> F32 {
+  along = @curve.nearest(at)
+  (offset, sideways) = (at - @curve.point(along), @curve.sideways(along))
+  on_slice = vec2(offset.dot(sideways), offset.cross(sideways))
+  max(box_distance(on_slice, vec2(@half_width(), 0.05), 0), 0)
+}
+
+// The ribbon that's drawn in front at a place, or else the nearest, if it's near enough for a small
+// child to have meant it. Later ones are drawn over earlier ones.
 pub fn under(ribbons: [Ribbon], at: Vec2) -> Ribbon? {
-  nearest = try ribbons.min_by(ribbon => ribbon.curve.distance_to(at))
-  if nearest.curve.distance_to(at) < 4.5 { nearest } else { none }
+  ribbons
+    .filter(ribbon => ribbon.curve.distance_to(at) < 4.5)
+    .reversed()
+    .min_by(ribbon => ribbon.gap_to(at))
 }
 
 // How far a straight line has gone when it's first over the ribbon, if it ever is. The ribbon is
