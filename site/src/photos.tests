@@ -1,6 +1,6 @@
 import ./classroom { Classroom, Input }
 import ./hand { Tool }
-import ./pupil { drag, make, run, run_to, tap }
+import ./pupil { drag, make, run, run_to, tap, with_new_flower }
 
 fn seconds_of(shown: [Photo]) -> List<Int> { shown.map(photo => photo.caption.reading.seconds) }
 
@@ -48,6 +48,45 @@ test "starting over photographs the flower, unless the newest photograph shows e
   classroom.apply(each(Input.new_flower, :same_jars))
   expect classroom.photos[0] == last
   expect classroom.photos.size == count + if meanwhile == :nothing { 0 } else { 1 }
+}
+
+// A new flower, with these drops in the jar that it stands in.
+fn standing_in(drops: [Tool]) -> Classroom {
+  var classroom = with_new_flower()
+  for tool in drops {
+    make(edit classroom, [:pick_up(tool), :press(vec2(6, 88)), :release])
+  }
+
+  classroom
+}
+
+test "starting over again and again leaves the orange flower's photograph on the board, alone" {
+  var classroom = standing_in([:red, :red, :red, :yellow, :yellow, :yellow, :yellow])
+  run_to(edit classroom, 30)
+  orange = Photo.of(classroom.world)
+  for _ in 0..5 {
+    classroom.apply(:same_jars)
+    run(edit classroom, 90)
+  }
+
+  expect seconds_of(classroom.photos) == [30] and classroom.photos == [orange]
+}
+
+test "the opening flower is photographed once its veins are colored, and not before" {
+  (second, kept) = each<(Int, List<Int>)>((2, []), (10, [10]))
+  var classroom = Classroom()
+  run_to(edit classroom, second)
+  classroom.apply(:new_flower)
+  expect seconds_of(classroom.photos) == kept
+}
+
+test "one drop of blue is enough once it has reached the rims, but not while it's faint" {
+  set_time_limit(2m)
+  (second, kept) = each<(Int, List<Int>)>((10, []), (60, [60]))
+  var classroom = standing_in([:blue])
+  run_to(edit classroom, second)
+  classroom.apply(:new_flower)
+  expect seconds_of(classroom.photos) == kept
 }
 
 fn opened_by_tap(classroom: Classroom, at: Vec2) -> List<Int> {
