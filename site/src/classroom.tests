@@ -1,4 +1,5 @@
 import shading { vec2, vec3 }
+import ./bloom
 import ./bloom_drawing
 import ./colors
 import ./jars { Place }
@@ -120,29 +121,58 @@ test "a flower with pale pink edges gets its photograph" {
   expect classroom.photos.size == 1
 }
 
-// Whether the picture dims any cell's red, green or blue by a tenth or more.
-fn shows_color(world: World) -> Bool {
-  bloom_drawing.dye_pixels(world.plumbing).any(pixel => {
+test "a flower with one yellow wedge gets its photograph" {
+  var places: [Place; 6] = [3; 6]
+  places[each(0..6)] = 2
+  var classroom = Classroom { world: World(1, places) }
+  run(edit classroom, 8)
+  classroom.apply(:new_flower)
+  expect classroom.photos.size == 1
+}
+
+// How much dye dims the red, green or blue of the petal that's in view, at places all over the
+// bloom.
+fn dimming_in_view(world: World) -> List<F32> {
+  pixels = bloom_drawing.dye_pixels(world.plumbing)
+  grid = List.filled_by(1600, k => bloom.center + vec2(F32(k % 40), F32(k / 40)) * 1.7 - 33)
+  bloom.spots_at(world.poses, grid).filter_map(found => {
+    pixel = pixels[(try found).cell() - stem.cell_count]
     tint =
       colors.tint(vec3(F32(pixel & 255), F32((pixel >> 8) & 255), F32((pixel >> 16) & 255)) / 255)
-    min(tint.r, min(tint.g, tint.b)) <= 0.9
+    1 - min(tint.r, min(tint.g, tint.b))
   })
 }
 
-type Sip = Int where 0 <= it <= 20
-type Rinse = Int where 0 <= it <= 400
+type Drops = Int where 0 <= it <= 20
+type Sip = Int where 0 <= it <= 600
 
-test "any flower that shows color is photographed, however the next one is started" (
-  place: Place,
+// Each vein has a sip from its own jar, and then they all stand in the fourth, which may have had
+// drops. Between white and plainly colored, either answer will do.
+test "however the next is started, a colored flower is photographed and a white one never is" (
+  dye: Dye,
+  drops: Drops,
+  places: [Place; 6],
   sip: Sip,
-  rinse: Rinse,
   next: Experiment?,
   keeps_jars: Bool,
 ) {
   set_time_limit(2m)
-  var classroom = after_a_sip(place, sip, rinse)
-  (is_colored, photo) = (shows_color(classroom.world), Photo.of(classroom.world))
+  var classroom = Classroom { world: World(1, places) }
+  for _ in 0..drops { classroom.world.squeeze_dropper(3, dye) }
   plain = if keeps_jars { Input.same_jars } else { :new_flower }
-  classroom.apply(if next is some(experiment) { :start(experiment) } else { plain })
-  if is_colored { expect classroom.photos == [photo] }
+  for step in 0..=720 {
+    if step == sip {
+      classroom.world.move_strand(stem.Strand { first: 0, last: 5 }, :in_jar(3))
+    }
+
+    classroom.step()
+    if step % 90 != 0 { continue }
+    var after_starting = copy classroom
+    after_starting.apply(if next is some(experiment) { :start(experiment) } else { plain })
+    seen = dimming_in_view(classroom.world)
+    if seen.count(share => share > 0.1) < seen.size / 60 { expect after_starting.photos.is_empty() }
+    if seen.count(share => share > 0.5) > seen.size / 20 {
+      expect after_starting.photos == [Photo.of(classroom.world)]
+    }
+  }
 }
