@@ -39,6 +39,23 @@ pub fn dye_pixels(plumbing: Plumbing) -> List<u32> {
   })
 }
 
+// Only a petal's last four rows are sure to be in view. Color can be seen once the stain along one
+// of those is a seventh of the deepest, on average, since a fine vein has to be deeper than a rim.
+pub fn shows_color(pixels: [u32]) -> Bool {
+  require pixels.size == bloom.petal_count * petal.cell_count
+
+  for row in 0..bloom.petal_count * petal.rows {
+    if row % petal.rows < petal.rows - 4 { continue }
+    band = pixels[row * petal.columns..(row + 1) * petal.columns]
+    if band.sum(depth_of) >= 255 * petal.columns / 7 { return true }
+  }
+
+  false
+}
+
+// The depth of a pixel's stain, from 0 to 255.
+fn depth_of(pixel: u32) -> Int { max(pixel & 255, max((pixel >> 8) & 255, (pixel >> 16) & 255)) }
+
 pub fn dye_map(pixels: [u32]) -> Texture {
   require pixels.size == bloom.petal_count * petal.cell_count
 

@@ -234,13 +234,10 @@ fn Classroom.start_over(edit self, lineup: Lineup, experiment: Experiment?) {
   if experiment is not none { @is_paused = false }
 }
 
-// A flower that still looks white isn't worth a place on the board. Dye begins to show at about a
-// twentieth of a cell's room.
+// A flower that still looks white isn't worth a place on the board.
 fn Classroom.take_last_photo(edit self) {
-  petals = @world.plumbing.cells[stem.cell_count..]
-  if petals.all(cell => cell.sap.all_dye() < cell.room() / 20) { return }
   photo = Photo.of(@world)
-  if @photos.first() != photo { @pin_up(photo) }
+  if photo.shows_color() and @photos.first() != photo { @pin_up(photo) }
 }
 
 fn Classroom.pin_up(edit self, take photo: Photo) {

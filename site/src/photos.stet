@@ -33,6 +33,8 @@ pub fn Photo.of(world: World) -> Photo {
   }
 }
 
+pub fn Photo.shows_color(self) -> Bool { bloom_drawing.shows_color(@dyes) }
+
 // Draws the photograph, to be kept for as long as the GPU is.
 pub fn Photo.print(self) -> Texture {
   dyes = bloom_drawing.dye_map(@dyes)
