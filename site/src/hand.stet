@@ -111,10 +111,10 @@ pub fn Hand.marked_seam(self, world: World) -> Seam? {
 }
 
 // The jar that the dropper is over, if the hand is holding one.
-pub fn Hand.aimed_jar(self, world: World) -> Size? {
+pub fn Hand.aimed_jar(self, world: World) -> JarNumber? {
   at = try @at
   if @tool is not :red | :yellow | :blue | :water or at.y < ribbons.fork_y { return none }
-  jars.under(world.jars, vec2(at.x, max(at.y, jars.mouth_y)))
+  jars.under(world.jars, vec2(at.x, max(at.y, jars.mouth_y + jars.height / 2)))
 }
 
 // The place of a press with Move, if letting go now would be a tap that does nothing to the table.

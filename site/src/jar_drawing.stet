@@ -9,10 +9,8 @@ import ./colors
 import ./jars { Jar, half_width, height }
 import ./room { Scene }
 import ./sap { Sap }
-import ./shapes { box_distance, coverage, paint }
+import ./shapes { coverage, paint }
 
-// Jars are seen a little from above, so a circle is this much as high as it's wide.
-const foreshortening: F32 = 0.17
 const glass = rgb(0.7, 0.88, 0.9)
 
 const fall_seconds: F32 = 0.25
@@ -83,12 +81,7 @@ fn Look.cast_light(self, at: Vec2, scene: Scene) -> Rgba {
 }
 
 fn Look.color_at(self, at: Vec2, scene: Scene) -> Rgba {
-  radius = half_width - 0.8 * smoothstep(-11.8, -14, at.y)
-
-  // A ring around the jar bows down this far on the near side, and up as far on the other.
-  bow = sqrt(max(radius * radius - at.x * at.x, 0)) * foreshortening
-  body = box_distance(at + vec2(0, height / 2), vec2(radius, height / 2 + bow), 0.7)
-
+  (radius, bow, body) = (jars.radius_at(at), jars.bow_at(at), jars.outline_distance(at))
   var color = transparent
   paint(edit color, glass, 0.025 + 0.3 * smoothstep(-0.55, 0, body))
   paint(edit color, glass * @water.rgb(), 0.2 * smoothstep(-1.2, -0.9, at.y - bow))

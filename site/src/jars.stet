@@ -1,8 +1,9 @@
 // The row of jars on the table. What's in each one is kept in the plumbing, under the same number.
-import shading { Vec2, abs, clamp, vec2 }
+import shading { Vec2, abs, clamp, smoothstep, sqrt, vec2 }
 import ./plumbing { Plumbing }
 import ./room
 import ./sap { Dye, Sap }
+import ./shapes { box_distance }
 
 pub const count = 6
 pub const half_width: F32 = 5.3
@@ -122,17 +123,37 @@ pub fn standing_at(jars: [Jar; count], place: Place) -> Size? {
 // How far above the jar's foot the surface of its water is.
 pub fn water_level(sap: Sap) -> F32 { 1.2 + 10.3 * F32(sap.water) / F32(capacity) }
 
+// ## Their shape
+// In these three, `at` is measured from the jar's foot.
+
+// Jars are seen a little from above, so a circle is this much as high as it's wide.
+const foreshortening: F32 = 0.17
+
+pub fn radius_at(at: Vec2) -> F32 { half_width - 0.8 * smoothstep(-11.8, -14, at.y) }
+
+// A ring around the jar bows down this far on the near side, and up as far on the other.
+pub fn bow_at(at: Vec2) -> F32 { sqrt(max(radius_at(at).powi(2) - at.x * at.x, 0)) * foreshortening }
+
+pub fn outline_distance(at: Vec2) -> F32 {
+  box_distance(at + vec2(0, height / 2), vec2(radius_at(at), height / 2 + bow_at(at)), 0.7)
+}
+
+// How far a place in the room is outside the jar, which is 0 wherever that's drawn.
+pub fn Jar.gap_to(self, at: Vec2) -> F32 { max(outline_distance(at - @foot), 0) }
+
 // ## Moving them
 
 pub fn nearest_place(x: F32) -> Place {
   (x / spacing + F32(count) / 2).to_int_clamped(0, count - 1)
 }
 
-// The number of the jar that covers this point.
-pub fn under(jars: [Jar; count], at: Vec2) -> Size? {
-  jars.find_where(
-    jar => abs(at.x - jar.foot.x) < spacing / 2 and -2 < jar.foot.y - at.y < height + 1
-  )
+// The jar that's drawn in front at a place, or else the nearest, if the place only just misses it.
+// Those that stand lower on the table are in front, and then those with later numbers.
+pub fn under(jars: [Jar; count], at: Vec2) -> JarNumber? {
+  numbers: List<JarNumber> = List.filled_by(count, k => count - 1 - k)
+  numbers
+    .filter(k => abs(at.x - jars[k].foot.x) < spacing / 2 and -2 < jars[k].foot.y - at.y < height + 1)
+    .min_by(k => (jars[k].gap_to(at), -jars[k].foot.y))
 }
 
 pub fn Jar.carry_to(edit self, x: F32) { @carried_to = clamp(x, -38, 38) }
