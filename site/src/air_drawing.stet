@@ -5,7 +5,7 @@ import shading {
   Camera2d, Quad, Rgb, Rgba, Vec2, abs, cos, gray, mix, noise, rgb, saturate, sin, smoothstep,
   transparent, vec2, white,
 }
-import ./air { Air, Appliance, head_radius, spot_radius }
+import ./air { Air, Appliance, Kind, head_radius, spot_radius }
 import ./ribbons { Curve }
 import ./room { Scene }
 import ./shapes { box_distance, coverage, paint }
@@ -20,7 +20,7 @@ data Knob { at: Vec2, radii: Vec2, color: Rgb }
 
 pub fn draw_appliances(edit pass: RenderPass, scene: Scene, shown: Camera2d, air: Air) {
   pass.draw_quads(
-    gpu.Buffer.of(stand(air.neck(:fan, shown), mint) + stand(air.neck(:lamp, shown), coral)),
+    gpu.Buffer.of(stands(air, shown)),
     :alpha,
     knob => Quad.rectangle(knob.at, knob.radii * 2 + 1, 0),
     (pixel, knob) => {
@@ -63,6 +63,28 @@ pub fn draw_beam(edit pass: RenderPass, scene: Scene, air: Air) {
   )
 }
 
+// Whether a neck or its foot is drawn at a place.
+pub fn is_stand_at(air: Air, shown: Camera2d, at: Vec2) -> Bool {
+  stands(air, shown).any(knob => ((at - knob.at) / knob.radii).length() < 1)
+}
+
+// About how far a place is outside a head, which is 0 wherever that's drawn, and within the fan's
+// cage.
+pub fn gap_to_head(air: Air, kind: Kind, at: Vec2) -> F32 {
+  on_head = facing(air.appliance(kind), at)
+  max(0, match kind {
+    :fan => min(motor_distance(on_head), on_cage(on_head).length() - head_radius)
+    :lamp => min(
+      min(socket_distance(on_head), shade_distance(on_head)),
+      (opening_share(on_head) - 1) * 2.5,
+    )
+  })
+}
+
+fn stands(air: Air, shown: Camera2d) -> List<Knob> {
+  stand(air.neck(:fan, shown), mint) + stand(air.neck(:lamp, shown), coral)
+}
+
 // A neck, and its foot on the table.
 fn stand(neck: Curve, color: Rgb) -> List<Knob> {
   foot = neck.start
@@ -90,13 +112,17 @@ fn enamel(color: Rgb, place: Vec2) -> Rgb {
   color * max(1 - place.y * 0.35 - place.length_squared() * 0.35, 0) + gleam * 0.35
 }
 
+fn motor_distance(at: Vec2) -> F32 { box_distance(at + vec2(4.4, 0), vec2(3.6, 2.7), 2.3) }
+
+// The cage is turned toward the bloom, so it looks narrow.
+fn on_cage(at: Vec2) -> Vec2 { at / vec2(0.55, 1) }
+
 fn fan_head(at: Vec2, air: Air, scene: Scene) -> Rgba {
   var color = transparent
-  motor = box_distance(at + vec2(4.4, 0), vec2(3.6, 2.7), 2.3)
+  motor = motor_distance(at)
   paint(edit color, enamel(mint, (at + vec2(5, 0)) / vec2(5, 2.7)), coverage(motor, scene.pixel))
 
-  // The cage is turned toward the bloom, so it looks narrow.
-  on_disc = at / vec2(0.55, 1)
+  on_disc = on_cage(at)
   (radius, angle) = (on_disc.length(), on_disc.y.atan2(on_disc.x + 0.0001))
   blur = 0.1 + air.fan.power * 0.7
   blade = smoothstep(
@@ -122,20 +148,28 @@ fn fan_head(at: Vec2, air: Air, scene: Scene) -> Rgba {
   color
 }
 
+fn socket_distance(at: Vec2) -> F32 { box_distance(at + vec2(5.2, 0), vec2(2.6, 2.1), 1.2) }
+
+fn on_shade(at: Vec2) -> Vec2 { (at - vec2(3.5, 0)) / vec2(8, 6.6) }
+
+fn shade_distance(at: Vec2) -> F32 { max((on_shade(at).length() - 1) * 6.6, at.x - 3.5) }
+
+// This is 0 in the middle of the shade's opening, and 1 at its edge.
+fn opening_share(at: Vec2) -> F32 { ((at - vec2(3.5, 0)) / vec2(2, 6.6)).length() }
+
 fn lamp_head(at: Vec2, power: F32, scene: Scene) -> Rgba {
   var color = transparent
-  socket = box_distance(at + vec2(5.2, 0), vec2(2.6, 2.1), 1.2)
+  socket = socket_distance(at)
   paint(
     edit color,
     enamel(coral * 0.8, (at + vec2(5.5, 0)) / vec2(4, 2.1)),
     coverage(socket, scene.pixel),
   )
 
-  on_shade = (at - vec2(3.5, 0)) / vec2(8, 6.6)
-  shade = max((on_shade.length() - 1) * 6.6, at.x - 3.5)
-  paint(edit color, enamel(coral, on_shade + vec2(0.3, 0)), coverage(shade, scene.pixel))
+  shade = shade_distance(at)
+  paint(edit color, enamel(coral, on_shade(at) + vec2(0.3, 0)), coverage(shade, scene.pixel))
 
-  opening = ((at - vec2(3.5, 0)) / vec2(2, 6.6)).length()
+  opening = opening_share(at)
   lining = gray(0.4).mix(lamplight * 1.5, power) * (1.1 - opening * 0.4)
   paint(edit color, lining, coverage((opening - 1) * 2.5, scene.pixel))
   bulb = max((at - vec2(3, 0)).length() - 2.6, min((opening - 1) * 2, 3.5 - at.x))

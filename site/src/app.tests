@@ -309,6 +309,27 @@ test "the knife marks the seam that it's about to slit" {
   expect contrast_along(tab, vec2(0.05, 63.3), vec2(0.35, 66)) > 140
 }
 
+test "a strand that's drawn across the lamp gets the dotted line, and then the slit" {
+  set_time_limit(10m)
+  tab = open_page()
+  pass_time(tab, 3s)
+  tab.press("p")
+  drag(tab, vec2(53, 38), vec2(14, 68))
+  tab.press("l")
+  tab.press("c")
+  point_at(tab, vec2(14, 66))
+  pass_time(tab, 2s)
+  expect count_along(tab, vec2(11, 69), vec2(11, 72), :blue) > 0
+  expect count_along(tab, vec2(8, 68), vec2(13, 72), :white) == 0
+  point_at(tab, vec2(11, 70))
+  pass_time(tab, 0s)
+  expect count_along(tab, vec2(8, 68), vec2(13, 72), :white) > 0
+  tap(tab, vec2(11, 70))
+  pass_time(tab, 2s)
+  expect count_along(tab, vec2(28, 76), vec2(35, 76), :green) > 0
+  expect tab.attribute("Lamp", "aria-pressed") == "false"
+}
+
 test "the glass shows the walls of a petal's cells" {
   set_time_limit(10m)
   tab = open_page()

@@ -4,7 +4,7 @@ import shading { Vec2 }
 import ./dropper { has_gained }
 import ./experiments { Cue, Experiment, starting_place }
 import ./flower { water_drunk }
-import ./hand { Gesture, Hand, dye_in, is_board_hidden }
+import ./hand { Gesture, Hand, dye_in }
 import ./history { History }
 import ./jars { Lineup, Mix }
 import ./photos { Photo }
@@ -12,6 +12,7 @@ import ./plumbing { Plumbing }
 import ./room { steps_per_second }
 import ./sap { Dye, Sap }
 import ./settling { Nudges, Setup }
+import ./sight
 import ./stem
 import ./world { World }
 
@@ -180,14 +181,14 @@ fn Classroom.make(edit self, gesture: Gesture) {
   if @present is not none {
     var trial = copy @world
     hand = copy @hand
-    @hand.apply(gesture, edit trial)
+    @hand.apply(gesture, edit trial, photo_count: @photos.size)
     if trial == @world { return }
     @hand = hand
     @make_this_the_present()
   }
 
   before = Setup.of(@world)
-  @hand.apply(gesture, edit @world)
+  @hand.apply(gesture, edit @world, photo_count: @photos.size)
   if @is_paused { @nudges.note(before, @world) }
 }
 
@@ -247,8 +248,7 @@ fn Classroom.pin_up(edit self, take photo: Photo) {
 
 // The number of the photograph that can be seen at this place.
 pub fn Classroom.photo_at(self, at: Vec2) -> Size? {
-  number = try photos.under(@photos.size, @world.shown, at)
-  if is_board_hidden(@world, at) { none } else { number }
+  if sight.thing_at(@world, @photos.size, at) is some(:photo(number)) { number } else { none }
 }
 
 fn Classroom.open_tapped_photo(edit self) {

@@ -1,4 +1,4 @@
-// Draws the world, from back to front.
+// Draws the world, from back to front. sight.stet has to look through things in the reverse order.
 import browser
 import graphics { Frame, RenderPass, Texture }
 import shading { black, transparent }
@@ -52,7 +52,7 @@ fn draw_room(
   pass.fill(pixel => room.backdrop(pixel.position_2d(), scene))
   photos.draw(edit pass, scene, world.shown, prints)
   air_drawing.draw_appliances(edit pass, scene, world.shown, world.air)
-  stem_drawing.draw(edit pass, scene, world.plumbing, world.tips, hand.marked_seam(world))
+  stem_drawing.draw(edit pass, scene, world.plumbing, world.tips, hand.marked_seam(world, prints.size))
   jar_drawing.draw(edit pass, scene, world.jars, world.plumbing.jars)
 
   // The beam passes behind the bloom, so the only petals that look lit are those that it warms.
@@ -60,7 +60,7 @@ fn draw_room(
   bloom_drawing.draw(edit pass, scene, world.poses, dyes, world.air)
   air_drawing.draw_draft(edit pass, scene, world.air)
   vapor.draw(edit pass, world.wisps)
-  if hand.aimed_jar(world) is some(jar) {
+  if hand.aimed_jar(world, prints.size) is some(jar) {
     dropper_drawing.draw(edit pass, scene, world.jars[jar], dye_in(hand.tool))
   }
 }

@@ -140,6 +140,6 @@ fn cursor_for(classroom: Classroom) -> Cursor {
   if hand.tool != :move { return :crosshair }
   if hand.grip is not none { return :grabbing }
   at = hand.at else return :arrow
-  if grip_at(classroom.world, at) is not none { return :grab }
+  if grip_at(classroom.world, classroom.photos.size, at) is not none { return :grab }
   if classroom.photo_at(at) is not none { :pointer } else { :arrow }
 }

@@ -1,12 +1,13 @@
 // What the pointer does to the world.
 import shading { Vec2, vec2 }
 import ./air { Kind }
-import ./bloom
 import ./jars { JarNumber }
 import ./knife
 import ./petal { Spot }
+import ./photos { PhotoCount }
 import ./ribbons
 import ./sap { Dye }
+import ./sight
 import ./stem { Seam, Strand }
 import ./tips
 import ./world { World }
@@ -50,14 +51,15 @@ pub type Hand {
 
 pub fn Hand.new() -> Hand { Hand {} }
 
-pub fn Hand.apply(edit self, gesture: Gesture, edit world: World) {
+// `photo_count` is how many photographs hang on the board.
+pub fn Hand.apply(edit self, gesture: Gesture, edit world: World, photo_count: PhotoCount = 0) {
   match gesture {
     :pick_up(tool) => {
       @release(edit world)
       @tool = tool
     }
     :switch(kind) => world.air.switch(kind)
-    :press(at) => @press(at, edit world)
+    :press(at) => @press(at, edit world, photo_count)
     :move(at) => @move(at, edit world)
     :release => @release(edit world)
   }
@@ -66,55 +68,37 @@ pub fn Hand.apply(edit self, gesture: Gesture, edit world: World) {
 // The table has been changed under it, so the rest of this drag does nothing.
 pub fn Hand.lose_grip(edit self) { (@grip, @tapped_at) = (none, none) }
 
-// What a press here would take hold of, with Move. Whatever is behind a petal is out of reach.
-pub fn grip_at(world: World, at: Vec2) -> Grip? {
-  grip = try thing_at(world, at)
-  if is_on_bloom(world, at) { none } else { grip }
-}
-
-// A strand is out of reach where it's inside a jar.
-fn thing_at(world: World, at: Vec2) -> Grip? {
-  if appliance_at(world, at) is some(grip) { return grip }
-  if jars.under(world.jars, at) is some(number) { return :jar(number) }
-  :strand((try ribbons.under(world.ribbons(), at)).strand)
-}
-
-fn appliance_at(world: World, at: Vec2) -> Grip? {
-  for kind in [Kind.lamp, Kind.fan] {
-    offset = world.air.appliance(kind).head - at
-    if offset.length() < air.head_radius + 1 { return :appliance(kind, offset) }
+// What a press here would take hold of, with Move. A photograph can't be dragged, so a drag from
+// one still takes a strand that's just beside it.
+pub fn grip_at(world: World, photo_count: PhotoCount, at: Vec2) -> Grip? {
+  match try sight.thing_at(world, photo_count, at) {
+    :jar(number) => :jar(number)
+    :strand(ribbon) => :strand(ribbon.strand)
+    :head(kind) => :appliance(kind, world.air.appliance(kind).head - at)
+    :photo(_) => :strand((try ribbons.under(world.ribbons(), at)).strand)
+    :petal | :scenery => none
   }
-
-  none
-}
-
-fn is_on_bloom(world: World, at: Vec2) -> Bool {
-  bloom.spots_at(world.poses, [at]).any(spot => spot is not none)
-}
-
-// Whether anything is in front of the board here. A strand and a neck count only where they're
-// drawn, with a little to spare.
-pub fn is_board_hidden(world: World, at: Vec2) -> Bool {
-  thing_at(world, at) is some(:appliance(_, _) | :jar(_))
-    or world.ribbons().any(ribbon => ribbon.curve.distance_to(at) < ribbon.half_width() + 0.5)
-    or Kind.all.any(kind => world.air.neck(kind, world.shown).distance_to(at) < 1.25)
-    or is_on_bloom(world, at)
 }
 
 fn can_aim_lamp_at(world: World, at: Vec2) -> Bool {
-  world.air.lamp.is_on and is_on_bloom(world, at)
+  world.air.lamp.is_on and sight.is_on_bloom(world, at)
 }
 
 // The seam that a press would slit now.
-pub fn Hand.marked_seam(self, world: World) -> Seam? {
-  if @tool == :knife and @grip is none { knife.seam_at(world, try @at) } else { none }
+pub fn Hand.marked_seam(self, world: World, photo_count: PhotoCount) -> Seam? {
+  if @tool == :knife and @grip is none { knife.seam_at(world, photo_count, try @at) } else { none }
 }
 
-// The jar that the dropper is over, if the hand is holding one.
-pub fn Hand.aimed_jar(self, world: World) -> JarNumber? {
+// The jar that the dropper is over, if the hand is holding one. It hangs in front of whatever is
+// between the tape and the jars, except for a head or a petal.
+pub fn Hand.aimed_jar(self, world: World, photo_count: PhotoCount) -> JarNumber? {
   at = try @at
   if @tool is not :red | :yellow | :blue | :water or at.y < ribbons.fork_y { return none }
-  jars.under(world.jars, vec2(at.x, max(at.y, jars.mouth_y + jars.height / 2)))
+  match sight.thing_at(world, photo_count, at) {
+    some(:jar(number)) => number
+    some(:head(_) | :petal) => none
+    else => jars.under(world.jars, vec2(at.x, max(at.y, jars.mouth_y + jars.height / 2)))
+  }
 }
 
 // The place of a press with Move, if letting go now would be a tap that does nothing to the table.
@@ -126,25 +110,26 @@ pub fn Hand.lens_at(self) -> Vec2? {
   if @tool == :lens and @grip is none { @at } else { none }
 }
 
-fn Hand.press(edit self, at: Vec2, edit world: World) {
+fn Hand.press(edit self, at: Vec2, edit world: World, photo_count: PhotoCount) {
   @release(edit world)
   (@at, @tapped_at) = (at, at)
 
   // The fan and the lamp answer to any tool.
-  @grip = if @tool == :move { grip_at(world, at) } else { appliance_at(world, at) }
+  grip = grip_at(world, photo_count, at)
+  if @tool == :move or grip is some(:appliance(_, _)) { @grip = grip }
   if @grip is not none { return }
   match @tool {
     :move => if can_aim_lamp_at(world, at) {
       @grip = :lamplight
       world.air.lamp.target = at
     }
-    :knife => if knife.seam_at(world, at) is some(seam) {
+    :knife => if knife.seam_at(world, photo_count, at) is some(seam) {
       knife.slit(edit world, seam)
     } else {
       @grip = :blade(knife.stroke(edit world, at, at, none), false)
     }
     :lens => {}
-    :red | :yellow | :blue | :water => if @aimed_jar(world) is some(jar) {
+    :red | :yellow | :blue | :water => if @aimed_jar(world, photo_count) is some(jar) {
       world.squeeze_dropper(jar, dye_in(@tool))
     }
   }

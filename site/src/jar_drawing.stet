@@ -46,6 +46,11 @@ fn water_color(sap: Sap) -> Rgba {
   colors.of_water(stain).with_alpha(mix(0.15, 1, stain.max_abs_component()))
 }
 
+// Whether the jar's dye hides what's behind it at a place in the room. About three drops do.
+pub fn is_opaque_at(jar: Jar, sap: Sap, at: Vec2) -> Bool {
+  jar.gap_to(at) == 0 and jar.foot.y - at.y < jars.water_level(sap) and water_color(sap).a > 0.75
+}
+
 pub fn draw(edit pass: RenderPass, scene: Scene, row: [Jar], contents: [Sap]) {
   require contents.size == row.size
 

@@ -3,7 +3,9 @@ import shading { Vec2 }
 import ./bloom
 import ./jars { Place }
 import ./petal { Spot }
+import ./photos { PhotoCount }
 import ./ribbons { Ribbon, tape_bottom_y }
+import ./sight
 import ./stem { Seam, Strand }
 import ./world { World }
 
@@ -14,8 +16,8 @@ const stride: F32 = 0.5
 fn has_seam(ribbon: Ribbon) -> Bool { ribbon.strand.first < ribbon.strand.last }
 
 // The seam that a press would slit from here.
-pub fn seam_at(world: World, at: Vec2) -> Seam? {
-  ribbon = try ribbons.under(world.ribbons(), at)
+pub fn seam_at(world: World, photo_count: PhotoCount, at: Vec2) -> Seam? {
+  ribbon = try sight.ribbon_at(world, photo_count, at)
   if not has_seam(ribbon) { return none }
   along = ribbon.curve.nearest(at)
   off_center = (at - ribbon.curve.point(along)).dot(ribbon.curve.sideways(along))

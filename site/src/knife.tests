@@ -142,7 +142,7 @@ test "any stroke that starts off the stem halves the first strand in its way, an
   set_time_limit(2m)
   fresh = World(1, [places[0], places[1], places[2], places[3], places[4], places[5]])
   [from, to] = ends.map(((x, y)) => vec2(F32(x) / 5, 72 + F32(y) / 8)) else panic("two")
-  if seam_at(fresh, from) is not none { return }
+  if seam_at(fresh, 0, from) is not none { return }
   var world = copy fresh
   slash(edit world, from, to, moves)
   expect first_strands_along(fresh, from, to).any(strand => {
@@ -211,7 +211,7 @@ fn dotted_at(world: World, at: Vec2) -> Seam? {
   var hand = Hand(), untouched = copy world
   hand.apply(:pick_up(:knife), edit untouched)
   hand.apply(:move(at), edit untouched)
-  hand.marked_seam(world)
+  hand.marked_seam(world, 0)
 }
 
 test "a second tap on the red strand slits nothing, but a stroke from there slits the yellow" {

@@ -16,6 +16,8 @@ import ./petal
 
 pub const most_kept = 4
 
+pub type PhotoCount = Int where 0 <= it <= most_kept
+
 const print_pixels = 384
 const backdrop = rgb(0.02, 0.025, 0.05)
 const subject = Camera2d { top_left: bloom.center - vec2(37, 38), size: vec2(74, 74) }
@@ -74,8 +76,7 @@ fn tilt_of(number: Int) -> Vec2 { direction(sin(F32(number) * 2.6 + 4) * 0.08) }
 fn paper_distance(at: Vec2) -> F32 { box_distance(at, vec2(7, 7.8), 0.2) }
 
 // The number of the photograph that hangs at this place, when there are `count` of them.
-pub fn under(count: Int, shown: Camera2d, at: Vec2) -> Size? {
-  require count <= most_kept
+pub fn under(count: PhotoCount, shown: Camera2d, at: Vec2) -> Size? {
   claim if result is some(number) { number < count }
 
   for number in 0..count {

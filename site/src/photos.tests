@@ -1,6 +1,7 @@
 import ./classroom { Classroom, Input }
 import ./hand { Tool }
 import ./pupil { drag, make, run, run_to, tap, with_new_flower }
+import ./sight
 
 fn seconds_of(shown: [Photo]) -> List<Int> { shown.map(photo => photo.caption.reading.seconds) }
 
@@ -151,8 +152,11 @@ test "a head, a neck or a strand in front of a photograph takes the press" {
 
 // These only just reach a photograph, as when the fan blows a limp petal.
 test "so would a petal or a jar" {
-  expect hand.is_board_hidden(World(1), each(vec2(-20, 34), vec2(-32, 80)))
-  expect not hand.is_board_hidden(World(1), vec2(-32, 69))
+  var world = World(1)
+  world.fit_to(room.view_for(0.56))
+  expect sight.thing_at(world, 4, vec2(-20, 34)) == :petal
+  expect sight.thing_at(world, 4, vec2(-32, 80)) == :jar(0)
+  expect sight.thing_at(world, 4, vec2(-32, 69)) == :photo(0)
 }
 
 test "the clock waits while photographs are open, and opening them forgets nothing" {

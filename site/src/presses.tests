@@ -16,7 +16,7 @@ fn strand_sizes(classroom: Classroom) -> List<Int> {
 }
 
 fn has_dotted_line(classroom: Classroom) -> Bool {
-  classroom.hand.marked_seam(classroom.world) is not none
+  classroom.hand.marked_seam(classroom.world, classroom.photos.size) is not none
 }
 
 fn is_petal_cut_at(world: World, at: Vec2) -> Bool {
@@ -74,6 +74,44 @@ test "where two jars overlap, the one in front gets the drop, or is taken" {
     == [false, false, true, false, true, true]
   drag(edit classroom, vec2(-19, 90), vec2(32, 90))
   expect classroom.world.jars[4].place == 5
+}
+
+test "on the bare board, a press reaches the nearest thing that it only just misses" {
+  var classroom = Classroom()
+  drag(edit classroom, vec2(53, 38), vec2(24, 66))
+  (at, taken) = each<(Vec2, List<Seen>)>(
+    (vec2(-8, 66), [:strand(Strand { first: 0, last: 1 })]),
+    (vec2(17, 71.5), [:strand(Strand { first: 4, last: 5 })]),
+    (vec2(16.5, 66), [:head(:lamp)]),
+    (vec2(-47, 45), [:head(:fan)]),
+    (vec2(38, 90), [:jar(5, none)]),
+    (vec2(-21, 98), []),
+    (vec2(-20, 64), []),
+  )
+
+  var after = copy classroom
+  make(edit after, gestures_for(:drag_move, at))
+  expect touched(classroom, after) == taken
+}
+
+test "the knife slits a stem that shows through a jar or above the tape, but not one that's hidden" {
+  (drops, at, sizes) = each<(Int, Vec2, List<Int>)>(
+    (0, vec2(6.4, 90), [3, 3]),
+    (0, vec2(10, 90), [6]),
+    (5, vec2(6.4, 90), [6]),
+    (5, vec2(6.2, 82), [3, 3]),
+    (0, vec2(0, 58.8), [3, 3]),
+    (0, vec2(0, 61.4), [6]),
+    (0, vec2(3, 58.8), [6]),
+  )
+
+  var classroom = with_new_flower()
+  for _ in 0..drops {
+    make(edit classroom, [:pick_up(:red), :press(vec2(6, 88)), :release])
+  }
+
+  make(edit classroom, [:pick_up(:knife), :press(at), :release])
+  expect strand_sizes(classroom) == sizes
 }
 
 // ## Any press, against a plain painter
@@ -193,7 +231,7 @@ fn is_right(seen: Seen, attempt: Try, found: [Seen]) -> Bool {
 
     // The dropper hangs over a jar from anywhere above it, and a photograph can't be dragged.
     (:strand(_) | :photo | :scenery, :tap_dropper) => found.all(thing => thing is :jar(_, _))
-    (:photo, :drag_move) => found.all(thing => thing is :strand(_) | :head(_))
+    (:photo, :drag_move) => found.all(thing => thing is :strand(_))
     else => found.is_empty()
   }
 }

@@ -54,21 +54,25 @@ fn Curve.nearest_between(self, low: F32, high: F32, at: Vec2) -> F32 {
   best
 }
 
-pub fn Curve.distance_to(self, at: Vec2) -> F32 { (@point(@nearest(at)) - at).length() }
+fn Curve.distance_to(self, at: Vec2) -> F32 { (@point(@nearest(at)) - at).length() }
 
-// How far a place is outside the ribbon, which is 0 wherever that's drawn.
+// How far a place is outside the ribbon, which is 0 wherever that's drawn. Its veins go straight on
+// up from the fork.
 pub fn Ribbon.gap_to(self, at: Vec2) -> F32 {
   along = @curve.nearest(at)
   (offset, sideways) = (at - @curve.point(along), @curve.sideways(along))
   on_slice = vec2(offset.dot(sideways), offset.cross(sideways))
-  max(box_distance(on_slice, vec2(@half_width(), 0.05), 0), 0)
+  below = box_distance(on_slice, vec2(@half_width(), 0.05), 0)
+  rise = (fork_y - top_y) / 2
+  above = box_distance(at - @curve.start + vec2(0, rise), vec2(@half_width(), rise), 0)
+  max(min(below, above), 0)
 }
 
 // The ribbon that's drawn in front at a place, or else the nearest, if it's near enough for a small
 // child to have meant it. Later ones are drawn over earlier ones.
 pub fn under(ribbons: [Ribbon], at: Vec2) -> Ribbon? {
   ribbons
-    .filter(ribbon => ribbon.curve.distance_to(at) < 4.5)
+    .filter(ribbon => ribbon.curve.distance_to(at) < 4.5 or ribbon.gap_to(at) == 0)
     .reversed()
     .min_by(ribbon => ribbon.gap_to(at))
 }

@@ -19,6 +19,8 @@ import ./petal
 const segments = 48
 const leaf_green = rgb(0.2, 0.42, 0.13)
 const pith = rgb(0.55, 0.74, 0.38)
+const trimmings_middle = vec2(0, 50)
+const trimmings_size = vec2(36, 30)
 
 // A length of stem. `veins` and `levels` each say where it starts and ends among the stem's cells.
 data Piece { curve: Curve, veins: Vec2, levels: Vec2 }
@@ -69,10 +71,10 @@ pub fn draw(
   )
 
   pass.draw_quads(
-    gpu.Buffer.of([vec2(0, 50)]),
+    gpu.Buffer.of([trimmings_middle]),
     :premultiplied,
-    center => Quad.rectangle(center, vec2(36, 30), 0),
-    (pixel, _) => neck(pixel.position_2d(), scene),
+    center => Quad.rectangle(center, trimmings_size, 0),
+    (pixel, _) => trimmings(pixel.position_2d(), scene.pixel),
   )
 }
 
@@ -99,39 +101,44 @@ fn stain_at(stains: [Vec3], vein: F32, level: F32) -> Vec3 {
   item_at(stains, stem.cell_at(column, level.to_int_clamped(0, stem.level_count - 1)))
 }
 
-fn neck(at: Vec2, scene: Scene) -> Rgba {
+// Whether the calyx, a leaf or the tape is drawn at a place. Their shadows don't count.
+pub fn is_trimming_at(at: Vec2) -> Bool {
+  box_distance(at - trimmings_middle, trimmings_size / 2, 0) < 0 and trimmings(at, 0.01).a > 0.5
+}
+
+fn trimmings(at: Vec2, pixel: F32) -> Rgba {
   var color = transparent
-  paint_leaf(edit color, vec2(at.x - 1.7, at.y - 59.8), 15, scene)
-  paint_leaf(edit color, vec2(-at.x - 1.7, at.y - 60), 12.5, scene)
-  paint_calyx(edit color, at, scene)
-  paint_tape(edit color, at, scene)
+  paint_leaf(edit color, vec2(at.x - 1.7, at.y - 59.8), 15, pixel)
+  paint_leaf(edit color, vec2(-at.x - 1.7, at.y - 60), 12.5, pixel)
+  paint_calyx(edit color, at, pixel)
+  paint_tape(edit color, at, pixel)
   color
 }
 
 // A narrow leaf that arches up and to the right from where `at` is zero.
-fn paint_leaf(edit color: Rgba, at: Vec2, length: F32, scene: Scene) {
+fn paint_leaf(edit color: Rgba, at: Vec2, length: F32, pixel: F32) {
   along = at.x / length
   if not 0 < along < 1 { return }
   off_rib = at.y + along * (0.9 - along * 0.72) * length
   blade = abs(off_rib) - (0.7 + along * 2.2) * (1 - along)
-  shade = 1.05 - 0.35 * coverage(-off_rib, scene.pixel) + along * 0.3
-  paint(edit color, leaf_green * rgb(0.9, 0.95, 1.4) * shade, coverage(blade, scene.pixel * 1.3))
+  shade = 1.05 - 0.35 * coverage(-off_rib, pixel) + along * 0.3
+  paint(edit color, leaf_green * rgb(0.9, 0.95, 1.4) * shade, coverage(blade, pixel * 1.3))
 }
 
 // The green cup that the petals grow from.
-fn paint_calyx(edit color: Rgba, at: Vec2, scene: Scene) {
+fn paint_calyx(edit color: Rgba, at: Vec2, pixel: F32) {
   half_width = 2 + 3.6 * smoothstep(58.5, 48, at.y)
   across = at.x / half_width
   cup = max(abs(at.x) - half_width, at.y - 57.6 + across * across * 0.5)
   bract_edge = at.y - 52.6 - abs(fract(across * 1.1 + 0.5) - 0.5) * 5
   bracts =
-    0.85 - 0.3 * smoothstep(-1.2, 0, bract_edge) + 0.6 * coverage(-bract_edge, scene.pixel * 2)
+    0.85 - 0.3 * smoothstep(-1.2, 0, bract_edge) + 0.6 * coverage(-bract_edge, pixel * 2)
   roundness = 1.2 - 0.5 * (across + 0.3) * (across + 0.3) + cos(across * 22) * 0.04
-  paint(edit color, leaf_green * (roundness * bracts), coverage(cup, scene.pixel))
+  paint(edit color, leaf_green * (roundness * bracts), coverage(cup, pixel))
 }
 
 // Masking tape holds the flower to the board, and holds its strands together above.
-fn paint_tape(edit color: Rgba, at: Vec2, scene: Scene) {
+fn paint_tape(edit color: Rgba, at: Vec2, pixel: F32) {
   on_tape = (at - vec2(0, tape_bottom_y - 1.3)).rotate(vec2(0.997, 0.07))
   tape = box_distance(on_tape, vec2(6 + noise(on_tape * vec2(0.1, 3)) * 0.6, 1.3), 0)
   bulge = smoothstep(3, 1.6, abs(at.x)) * at.x * -0.1
@@ -139,6 +146,6 @@ fn paint_tape(edit color: Rgba, at: Vec2, scene: Scene) {
   paint(
     edit color,
     rgb(0.76, 0.66, 0.43) * (0.9 + bulge + noise(at * 5) * 0.08),
-    coverage(tape, scene.pixel),
+    coverage(tape, pixel),
   )
 }
