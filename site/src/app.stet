@@ -8,6 +8,7 @@ import widgets/shortcuts
 import widgets/toasts
 import widgets/tooltips
 import ./board { Ledger, Lesson }
+import ./classroom { Classroom }
 import ./commands
 import ./comparison { Comparison }
 import ./flower
@@ -23,6 +24,10 @@ claim never uses Plumbing.drink except [flower.step]
 
 // Once a flower has been set out, only the dropper adds to its jars.
 claim never uses Plumbing.pour except [World.new, World.squeeze_dropper]
+
+// Only the classroom works out what part of the room the window shows. Whatever else needs that is
+// told, since a second sum from another measure of the window could come out differently.
+claim never uses room.view_for except [Classroom.resize]
 
 view Page() {
   var listener = shortcuts.Listener()

@@ -30,7 +30,7 @@ pub var tallies: List<Tally> = []
 pub var switched_on: List<Kind> = []
 pub var captions: List<Caption> = []
 pub var cursor = Cursor.arrow
-pub var shown = room.view_for(1.6)
+pub var shown = room.first_view
 
 var screen: HTMLCanvasElement? = none
 var gpus_lost = 0

@@ -23,6 +23,9 @@ pub fn view_for(aspect: F32) -> Camera2d {
   }
 }
 
+// This stands in until the window has been measured.
+pub const first_view = view_for(1.6)
+
 pub fn backdrop(at: Vec2, scene: Scene) -> Rgb {
   daylight = 0.55 + 0.75 * exp(-((at - vec2(-6, 45)) / vec2(70, 75)).length_squared())
   chalkboard(at).mix(table(at), coverage(table_top - at.y, scene.pixel)) * daylight

@@ -25,7 +25,7 @@ pub type World {
   pub readonly drying: List<Millionths>,
   pub air: Air = Air {},
   pub readonly wisps: List<Wisp> = [],
-  pub readonly shown: Camera2d = room.view_for(1.6),
+  pub readonly shown: Camera2d = room.first_view,
   pub readonly steps: Int = 0,
 }
   // Its lists fit the flower and the row of jars.
