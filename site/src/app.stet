@@ -84,8 +84,8 @@ view Picture() {
   ></canvas>
 }
 
+// The canvas is filled by the part of the room that was last drawn.
 fn place_of(event: PointerEvent) -> Vec2 {
   size = vec2(F32(event.width), F32(event.height)).max(vec2(1, 1))
-  shown = room.view_for(size.x / size.y)
-  shown.top_left + vec2(F32(event.x), F32(event.y)) / size * shown.size
+  game.shown.top_left + vec2(F32(event.x), F32(event.y)) / size * game.shown.size
 }
