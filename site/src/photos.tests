@@ -176,6 +176,33 @@ test "the clock waits while photographs are open, and opening them forgets nothi
   expect classroom.is_paused and classroom.history.end() == 3
 }
 
+test "a tap beside a strand that was in hand opens the photograph, and only a drag forgets" {
+  set_time_limit(2m)
+  var classroom = Classroom()
+  classroom.resize(0.76)
+  classroom.apply(:take_photo)
+  run_to(edit classroom, 2)
+  make(edit classroom, [:press(vec2(-12, 70)), :move(vec2(-30, 76))])
+  run_to(edit classroom, 4)
+  make(edit classroom, [:release])
+  run_to(edit classroom, 30)
+  latest = copy classroom.world
+
+  classroom.apply(:go_to(3))
+  tap(edit classroom, vec2(-32, 72))
+  expect seconds_of(classroom.opened) == [0]
+  classroom.apply(:close_photos)
+  expect classroom.history.end() == 30
+  classroom.apply(:go_to(30))
+  expect classroom.world == latest
+
+  classroom.apply(:go_to(3))
+  drag(edit classroom, vec2(-32, 72), vec2(6, 85))
+  run(edit classroom, 120)
+  expect classroom.opened.is_empty() and classroom.world.sources() == [3, 3, 2, 2, 4, 4]
+  expect classroom.history.end() == 3 and classroom.present_steps() == 180
+}
+
 test "a pause among sliding jars, and a look at a photograph, leave the rainbow just the same" {
   set_time_limit(2m)
   var steady = Classroom()
