@@ -79,6 +79,11 @@ pub fn Classroom.apply(edit self, input: Input) {
       and water_drunk(@world.plumbing) == water_drunk(old @world.plumbing)
   }
 
+  // A gesture that opens a photograph changes nothing on the table, and forgets no moment.
+  claim if input is :gesture(_) and not identical(@opened, old @opened) {
+    identical(self, Classroom { ..old self, hand: @hand, opened: @opened })
+  }
+
   // Going back shows that second as it was kept, and loses neither the present nor any other.
   claim if input is :go_to(second) {
     @is_paused

@@ -165,6 +165,31 @@ test "so is a strand, into a jar or into the air" {
   expect classroom.world.sources() == [1, 1, source, source, 4, 4]
 }
 
+type Across = Int where -36 <= it <= 36
+type Down = Int where 64 <= it <= 90
+
+test "whatever was in hand and wherever, a tap with Move on it or around it forgets nothing" (
+  is_jar: Bool,
+  x: Across,
+  y: Down,
+) {
+  set_time_limit(2m)
+  var classroom = Classroom()
+  classroom.resize(0.76)
+  for _ in 0..4 { classroom.apply(:take_photo) }
+  held_at = vec2(F32(x), F32(y))
+  make(edit classroom, [:press(if is_jar { vec2(-19, 90) } else { vec2(-12, 70) }), :move(held_at)])
+  run_to(edit classroom, 2)
+  classroom.apply(:go_to(1))
+  shown = copy classroom.world
+  middle = if is_jar { vec2(held_at.x, 90) } else { shown.tips[0].at }
+  for k in 0..25 {
+    tap(edit classroom, middle + vec2(F32(k % 5 - 2), F32(k / 5 - 2)) * 2)
+    classroom.apply(:close_photos)
+    expect reach(classroom) == (0, 2) and classroom.world == shown
+  }
+}
+
 test "moving the slider empties the hand, and the rest of its drag forgets nothing" {
   var classroom = Classroom()
   make(edit classroom, [:press(vec2(-19, 90)), :move(vec2(30, 90))])
