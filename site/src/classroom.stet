@@ -1,6 +1,5 @@
 // One visit to the page: the flower on the table and its past, the hand, any experiment that's
 // running, and the latest photographs.
-import shading { Vec2 }
 import ./dropper { has_gained }
 import ./experiments { Cue, Experiment, starting_place }
 import ./flower { water_drunk }
@@ -12,7 +11,6 @@ import ./plumbing { Plumbing }
 import ./room { steps_per_second }
 import ./sap { Dye, Sap }
 import ./settling { Nudges, Setup }
-import ./sight
 import ./stem
 import ./world { World }
 
@@ -44,6 +42,7 @@ pub type Classroom {
   flower_count: Int = 1,
 }
   claim @photos.size <= photos.most_kept
+  claim if @hand.tapped_photo is some(number) { number < @photos.size }
   // The slider reaches the present, and each earlier second for up to two minutes.
   claim @history.leads_up_to(if @present is some(present) { present.steps } else { @world.steps })
   // The past is only looked at. The clock is paused, and what's shown stays as it was kept.
@@ -164,8 +163,10 @@ pub fn Classroom.apply(edit self, input: Input) {
   claim if input is :gesture(_) and not old @is_paused { @nudges == old @nudges }
 
   match input {
-    :gesture(gesture) => {
-      if gesture == :release { @open_tapped_photo() }
+    :gesture(gesture) => if gesture == :release and @hand.tapped_photo is some(number) {
+      @opened = photos.with_neighbor(@photos, number)
+      @hand.lose_grip()
+    } else {
       @make(gesture)
     }
     :new_flower => @start_over(Lineup.usual(), none)
@@ -249,17 +250,6 @@ fn Classroom.take_last_photo(edit self) {
 fn Classroom.pin_up(edit self, take photo: Photo) {
   @photos.insert(0, photo)
   @photos.truncate(photos.most_kept)
-}
-
-// The number of the photograph that can be seen at this place.
-pub fn Classroom.photo_at(self, at: Vec2) -> Size? {
-  if sight.thing_at(@world, @photos.size, at) is some(:photo(number)) { number } else { none }
-}
-
-fn Classroom.open_tapped_photo(edit self) {
-  if @hand.idle_tap() is some(at) and @photo_at(at) is some(number) {
-    @opened = photos.with_neighbor(@photos, number)
-  }
 }
 
 spec fn Classroom.present_plumbing(self) -> Plumbing {

@@ -12,6 +12,7 @@ import ./ledger { Tally }
 import ./photos { Caption, Photo }
 import ./room { step_seconds }
 import ./sap { Dye }
+import ./sight
 
 const hurried_speed = 4
 
@@ -140,6 +141,7 @@ fn cursor_for(classroom: Classroom) -> Cursor {
   if hand.tool != :move { return :crosshair }
   if hand.grip is not none { return :grabbing }
   at = hand.at else return :arrow
-  if grip_at(classroom.world, classroom.photos.size, at) is not none { return :grab }
-  if classroom.photo_at(at) is not none { :pointer } else { :arrow }
+  (world, photo_count) = (classroom.world, classroom.photos.size)
+  if grip_at(world, photo_count, at) is not none { return :grab }
+  if sight.photo_at(world, photo_count, at) is not none { :pointer } else { :arrow }
 }

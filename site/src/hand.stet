@@ -42,11 +42,13 @@ pub type Grip =
   | lamplight
 
 // `tapped_at` is where the pointer went down, until it's up or has moved far enough to be a drag.
+// For just as long, `tapped_photo` is the photograph that Move went down on, if any.
 pub type Hand {
   pub readonly tool: Tool = :move,
   pub readonly at: Vec2? = none,
   pub readonly grip: Grip? = none,
   tapped_at: Vec2? = none,
+  pub readonly tapped_photo: Size? = none,
 }
 
 pub fn Hand.new() -> Hand { Hand {} }
@@ -65,8 +67,8 @@ pub fn Hand.apply(edit self, gesture: Gesture, edit world: World, photo_count: P
   }
 }
 
-// The table has been changed under it, so the rest of this drag does nothing.
-pub fn Hand.lose_grip(edit self) { (@grip, @tapped_at) = (none, none) }
+// The rest of this tap or drag does nothing.
+pub fn Hand.lose_grip(edit self) { (@grip, @tapped_at, @tapped_photo) = (none, none, none) }
 
 // What a press here would take hold of, with Move. A photograph can't be dragged, so a drag from
 // one still takes a strand that's just beside it.
@@ -75,7 +77,7 @@ pub fn grip_at(world: World, photo_count: PhotoCount, at: Vec2) -> Grip? {
     :jar(number) => :jar(number)
     :strand(ribbon) => :strand(ribbon.strand)
     :head(kind) => :appliance(kind, world.air.appliance(kind).head - at)
-    :photo(_) => :strand((try ribbons.under(world.ribbons(), at)).strand)
+    :photo => :strand((try ribbons.under(world.ribbons(), at)).strand)
     :petal | :scenery => none
   }
 }
@@ -101,11 +103,6 @@ pub fn Hand.aimed_jar(self, world: World, photo_count: PhotoCount) -> JarNumber?
   }
 }
 
-// The place of a press with Move, if letting go now would be a tap that does nothing to the table.
-pub fn Hand.idle_tap(self) -> Vec2? {
-  if @tool == :move and @grip is none | some(:strand(_)) { @tapped_at } else { none }
-}
-
 pub fn Hand.lens_at(self) -> Vec2? {
   if @tool == :lens and @grip is none { @at } else { none }
 }
@@ -113,6 +110,7 @@ pub fn Hand.lens_at(self) -> Vec2? {
 fn Hand.press(edit self, at: Vec2, edit world: World, photo_count: PhotoCount) {
   @release(edit world)
   (@at, @tapped_at) = (at, at)
+  if @tool == :move { @tapped_photo = sight.photo_at(world, photo_count, at) }
 
   // The fan and the lamp answer to any tool.
   grip = grip_at(world, photo_count, at)
@@ -139,7 +137,7 @@ fn Hand.move(edit self, at: Vec2, edit world: World) {
   from = @tapped_at else @at else at
   @at = at
   if @tapped_at is some(start) and (at - start).length() < 1 { return }
-  @tapped_at = none
+  (@tapped_at, @tapped_photo) = (none, none)
   grip = @grip else return
   match grip {
     :jar(number) => world.jars[number].carry_to(at.x)
@@ -158,12 +156,14 @@ fn Hand.move(edit self, at: Vec2, edit world: World) {
   }
 }
 
+// A tap has moved nothing, so it puts nothing down, even what was in hand at a past moment.
 fn Hand.release(edit self, edit world: World) {
-  is_tap = @tapped_at.take() is not none
-  grip = @grip.take() else return
+  (held, is_tap) = (@grip, @tapped_at is not none)
+  @lose_grip()
+  grip = held else return
   match grip {
-    :jar(number) => jars.put_down(edit world.jars, number)
-    :strand(strand) => if world.tips[strand.first].rest is :in_air(at) {
+    :jar(number) => if not is_tap { jars.put_down(edit world.jars, number) }
+    :strand(strand) => if not is_tap and world.tips[strand.first].rest is :in_air(at) {
       world.move_strand(strand, tips.rest_for(at))
     }
     :blade(_, _) | :lamplight => {}

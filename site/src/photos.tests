@@ -150,13 +150,25 @@ test "a head, a neck or a strand in front of a photograph takes the press" {
   expect classroom.opened.is_empty() and classroom.world.tips[5].rest == :in_jar(5)
 }
 
+test "a tap that began on a strand opens nothing, even if the strand has moved off by its end" {
+  var classroom = with_photos(4)
+  classroom.resize(0.56)
+  at = classroom.world.ribbons()[2].curve.point(0.55)
+  drag(edit classroom, at, vec2(6, 85))
+  make(edit classroom, [:press(at)])
+  run(edit classroom, 60)
+  expect opened_by_tap(classroom, at) == [1, 2]
+  make(edit classroom, [:release])
+  expect classroom.opened.is_empty()
+}
+
 // These only just reach a photograph, as when the fan blows a limp petal.
 test "so would a petal or a jar" {
   var world = World(1)
   world.fit_to(room.view_for(0.56))
   expect sight.thing_at(world, 4, vec2(-20, 34)) == :petal
   expect sight.thing_at(world, 4, vec2(-32, 80)) == :jar(0)
-  expect sight.thing_at(world, 4, vec2(-32, 69)) == :photo(0)
+  expect sight.thing_at(world, 4, vec2(-32, 69)) == :photo
 }
 
 test "the clock waits while photographs are open, and opening them forgets nothing" {

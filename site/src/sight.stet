@@ -11,7 +11,7 @@ import ./stem_drawing
 import ./world { World }
 
 // Scenery does nothing, but hides what's behind it: the calyx, leaves, tape, necks and feet.
-pub type Thing = petal | jar(JarNumber) | strand(Ribbon) | head(Kind) | photo(Size) | scenery
+pub type Thing = petal | jar(JarNumber) | strand(Ribbon) | head(Kind) | photo | scenery
 
 // The thing that's drawn in front here. On the bare board or table, it's the nearest thing that a
 // press only just misses.
@@ -39,13 +39,20 @@ pub fn thing_at(world: World, photo_count: PhotoCount, at: Vec2) -> Thing? {
   }
 
   if air_drawing.is_stand_at(world.air, world.shown, at) { near.push((:scenery, 0)) }
-  if photos.under(photo_count, world.shown, at) is some(number) { near.push((:photo(number), 0)) }
+  if photos.under(photo_count, world.shown, at) is not none { near.push((:photo, 0)) }
   (thing, _) = try near.min_by(((_, gap)) => gap)
   thing
 }
 
 pub fn is_on_bloom(world: World, at: Vec2) -> Bool {
   bloom.spots_at(world.poses, [at]).any(spot => spot is not none)
+}
+
+pub fn photo_at(world: World, photo_count: PhotoCount, at: Vec2) -> Size? {
+  claim if result is some(number) { number < photo_count }
+
+  number = try photos.under(photo_count, world.shown, at)
+  if thing_at(world, photo_count, at) is some(:photo) { number } else { none }
 }
 
 // The strand that a press here belongs to, or the one that shows through a jar at just this place.

@@ -117,6 +117,31 @@ fn left_of_bloom(tab: BrowserTab, number: Int) -> TestColor {
   tab.color_at(canvas, side * 17 / 74, side * 39.5 / 74)
 }
 
+test "on a phone, opening a photograph beside a strand that was in hand leaves the slider whole" {
+  set_time_limit(10m)
+  tab = open_page(390, 664)
+  tab.press("t")
+  wait(2s)
+  point_at(tab, vec2(-12, 70))
+  tab.pointer_down()
+  point_at(tab, vec2(-30, 76))
+  wait(2s)
+  tab.pointer_up()
+  wait(26s)
+  tab.type(slider, "3")
+  wait(200ms)
+  tap(tab, vec2(-32, 72))
+  wait(200ms)
+  expect captions_in(tab) == ["0:00, 0 ml Fan off, lamp off"]
+  tab.click("Close")
+  wait(200ms)
+  expect ends_of_slider(tab) == ["0:00", "0:30"]
+
+  drag(tab, vec2(-32, 72), vec2(6, 85))
+  wait(200ms)
+  expect captions_in(tab) == [] and ends_of_slider(tab) == ["0:00", "0:03"]
+}
+
 test "a tap opens two photographs large, and the clock waits until they're closed" {
   set_time_limit(10m)
   tab = open_page(720, 520)
