@@ -54,7 +54,9 @@ pub fn shows_color(pixels: [u32]) -> Bool {
 }
 
 // The depth of a pixel's stain, from 0 to 255.
-fn depth_of(pixel: u32) -> Int { max(pixel & 255, max((pixel >> 8) & 255, (pixel >> 16) & 255)) }
+fn depth_of(pixel: u32) -> Int {
+  max(pixel & 255, max((pixel >> 8) & 255, (pixel >> 16) & 255))
+}
 
 pub fn dye_map(pixels: [u32]) -> Texture {
   require pixels.size == bloom.petal_count * petal.cell_count

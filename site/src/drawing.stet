@@ -52,7 +52,13 @@ fn draw_room(
   pass.fill(pixel => room.backdrop(pixel.position_2d(), scene))
   photos.draw(edit pass, scene, world.shown, prints)
   air_drawing.draw_appliances(edit pass, scene, world.shown, world.air)
-  stem_drawing.draw(edit pass, scene, world.plumbing, world.tips, hand.marked_seam(world, prints.size))
+  stem_drawing.draw(
+    edit pass,
+    scene,
+    world.plumbing,
+    world.tips,
+    hand.marked_seam(world, prints.size),
+  )
   jar_drawing.draw(edit pass, scene, world.jars, world.plumbing.jars)
 
   // The beam passes behind the bloom, so the only petals that look lit are those that it warms.

@@ -132,7 +132,9 @@ const foreshortening: F32 = 0.17
 pub fn radius_at(at: Vec2) -> F32 { half_width - 0.8 * smoothstep(-11.8, -14, at.y) }
 
 // A ring around the jar bows down this far on the near side, and up as far on the other.
-pub fn bow_at(at: Vec2) -> F32 { sqrt(max(radius_at(at).powi(2) - at.x * at.x, 0)) * foreshortening }
+pub fn bow_at(at: Vec2) -> F32 {
+  sqrt(max(radius_at(at).powi(2) - at.x * at.x, 0)) * foreshortening
+}
 
 pub fn outline_distance(at: Vec2) -> F32 {
   box_distance(at + vec2(0, height / 2), vec2(radius_at(at), height / 2 + bow_at(at)), 0.7)
@@ -152,7 +154,9 @@ pub fn nearest_place(x: F32) -> Place {
 pub fn under(jars: [Jar; count], at: Vec2) -> JarNumber? {
   numbers: List<JarNumber> = List.filled_by(count, k => count - 1 - k)
   numbers
-    .filter(k => abs(at.x - jars[k].foot.x) < spacing / 2 and -2 < jars[k].foot.y - at.y < height + 1)
+    .filter(
+      k => abs(at.x - jars[k].foot.x) < spacing / 2 and -2 < jars[k].foot.y - at.y < height + 1
+    )
     .min_by(k => (jars[k].gap_to(at), -jars[k].foot.y))
 }
 

@@ -131,8 +131,7 @@ fn paint_calyx(edit color: Rgba, at: Vec2, pixel: F32) {
   across = at.x / half_width
   cup = max(abs(at.x) - half_width, at.y - 57.6 + across * across * 0.5)
   bract_edge = at.y - 52.6 - abs(fract(across * 1.1 + 0.5) - 0.5) * 5
-  bracts =
-    0.85 - 0.3 * smoothstep(-1.2, 0, bract_edge) + 0.6 * coverage(-bract_edge, pixel * 2)
+  bracts = 0.85 - 0.3 * smoothstep(-1.2, 0, bract_edge) + 0.6 * coverage(-bract_edge, pixel * 2)
   roundness = 1.2 - 0.5 * (across + 0.3) * (across + 0.3) + cos(across * 22) * 0.04
   paint(edit color, leaf_green * (roundness * bracts), coverage(cup, pixel))
 }
