@@ -28,7 +28,7 @@ pub fn of_dropper(dye: Dye?) -> Rgb {
   of_water(stain_of(sap, 100))
 }
 
-// Blends between colors that were chosen by eye. All three dyes together make plum, and not mud.
+// Blends between colors that were chosen by eye. An uneven mix of all three dyes can be brown.
 fn hue(mixture: Vec3) -> Rgb {
   // Most of what the three have in common would only dull the color, so that's left out.
   common = min(mixture.x, min(mixture.y, mixture.z)) * 0.8
