@@ -145,7 +145,11 @@ test "any stroke that starts off the stem halves the first strand in its way, an
   if seam_at(fresh, 0, from) is not none { return }
   var world = copy fresh
   slash(edit world, from, to, moves)
-  expect first_strands_along(fresh, from, to).any(strand => {
+
+  // A finger that slips by less than a unit has only tapped.
+  is_tap = (from.mix(to, 1) - from).length() < 1
+  answers: List<Strand?> = if is_tap { [none] } else { first_strands_along(fresh, from, to) }
+  expect answers.any(strand => {
     expected = halved(fresh, strand)
     strand_sizes(world) == strand_sizes(expected) and world.tips == expected.tips
   })
@@ -226,6 +230,12 @@ test "a second tap on the red strand slits nothing, but a stroke from there slit
 
   slash(edit world, at, vec2(1, 67), each(1, 8))
   expect strand_sizes(world) == [1, 1, 1, 1, 2]
+}
+
+test "a shaky tap on a single vein doesn't slit the strand that it slips onto" {
+  var world = World(1, [1, 1, 2, 2, 1, 2])
+  slash(edit world, vec2(0, 66.125), vec2(0, 67), 1)
+  expect strand_sizes(world) == [2, 2, 1, 1]
 }
 
 // The strand that a person would say a place belongs to: the last one drawn there, or else the one

@@ -143,7 +143,10 @@ fn paint_at(classroom: Classroom, at: Vec2) -> Seen {
     neck = world.air.neck(kind, world.shown)
     (to_neck, to_foot) = (distance_to(neck, at), (at - neck.start).abs())
     if to_neck < 1 or (to_foot.x < 7.3 and to_foot.y < 3.1) { seen = :unsure }
-    if to_neck < 0.5 and (at - neck.start).length() > 3 { seen = :scenery }
+
+    // A neck is a row of beads, and the board shows between them when it's stretched.
+    beads = List.filled_by(110, k => neck.point(F32(k + 2) / 111))
+    if beads.any(bead => (bead - at).length() < 0.7) { seen = :scenery }
   }
 
   for kind in [Kind.fan, Kind.lamp] {
