@@ -5,16 +5,13 @@ import ./colors
 import ./jars { Place }
 import ./ledger { Tally }
 import ./petal { Spot }
+import ./pupil { run_seconds, run_steps }
 import ./sap { Dye, Sap }
-
-fn run(edit classroom: Classroom, seconds: Int) {
-  for _ in 0..seconds * 60 { classroom.step() }
-}
 
 fn after(experiment: Experiment, seconds: Int) -> Classroom {
   var classroom = Classroom()
   classroom.apply(:start(experiment))
-  run(edit classroom, seconds)
+  run_seconds(edit classroom, seconds)
   classroom
 }
 
@@ -73,7 +70,7 @@ test "the thirsty side droops and recovers, and then the board goes back to its 
   var classroom = after(:thirst, 37)
   expect 14 <= classroom.world.poses.count(pose => pose.wilt > 0.5) <= 24
   expect classroom.advice() == "Lift one half out. Which petals will droop?"
-  run(edit classroom, 20)
+  run_seconds(edit classroom, 20)
   expect classroom.world.poses.all(pose => pose.wilt == 0)
   expect classroom.advice().starts_with("Drag a jar")
 }
@@ -91,7 +88,7 @@ test "the board keeps photographs of the last four flowers that had any color" {
   set_time_limit(2m)
   var classroom = Classroom(), counts = List<Int>()
   for seconds in [0, 9, 9, 0, 9, 9, 9] {
-    run(edit classroom, seconds)
+    run_seconds(edit classroom, seconds)
     classroom.apply(:start(:sunset))
     counts.push(classroom.photos.size)
   }
@@ -108,9 +105,9 @@ test "the board warns of a strand that's left in the air" {
 // A flower that drinks at this place for some steps, and then has clear water for some more.
 fn after_a_sip(place: Place, sip: Int, rinse: Int) -> Classroom {
   var classroom = Classroom { world: World(1, [place; 6]) }
-  for _ in 0..sip { classroom.step() }
+  run_steps(edit classroom, sip)
   classroom.world.move_strand(stem.Strand { first: 0, last: 5 }, :in_jar(3))
-  for _ in 0..rinse { classroom.step() }
+  run_steps(edit classroom, rinse)
   classroom
 }
 
@@ -125,7 +122,7 @@ test "a flower with one yellow wedge gets its photograph" {
   var places: [Place; 6] = [3; 6]
   places[each(0..6)] = 2
   var classroom = Classroom { world: World(1, places) }
-  run(edit classroom, 8)
+  run_seconds(edit classroom, 8)
   classroom.apply(:new_flower)
   expect classroom.photos.size == 1
 }

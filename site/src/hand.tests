@@ -1,10 +1,7 @@
 import shading { vec2 }
 import ./dropper
 import ./sap { Sap }
-
-fn run(edit world: World, seconds: Int) {
-  for _ in 0..seconds * 60 { world.step() }
-}
+import ./specimen { age_seconds, cuts_in_bloom }
 
 fn drag(edit world: World, from: Vec2, to: Vec2, tool: Tool = :move) {
   var hand = Hand()
@@ -19,7 +16,7 @@ test "a jar that's dragged onto another trades places with it, under the same st
   var world = World(1)
   expect world.sources() == [1, 1, 2, 2, 4, 4]
   drag(edit world, vec2(-19, 90), vec2(21, 90))
-  run(edit world, 2)
+  age_seconds(edit world, 2)
   expect world.sources() == [4, 4, 2, 2, 1, 1]
 }
 
@@ -27,7 +24,7 @@ test "a strand gets nothing while its jar is being carried" {
   var world = World(1), hand = Hand()
   hand.apply(:press(vec2(-19, 90)), edit world)
   hand.apply(:move(vec2(0, 90)), edit world)
-  run(edit world, 1)
+  age_seconds(edit world, 1)
   expect world.sources() == [none, none, 2, 2, 4, 4]
   expect world.tips[0].at.y < jars.mouth_y
 }
@@ -36,14 +33,14 @@ test "a strand drinks from the jar that it's dropped in, once it gets there" {
   var world = World(1)
   drag(edit world, on_strand(world, 2), vec2(33, 85))
   expect world.sources() == [1, 1, 2, 2, none, none]
-  run(edit world, 1)
+  age_seconds(edit world, 1)
   expect world.sources() == [1, 1, 2, 2, 5, 5]
 }
 
 test "a strand that's left in the air wilts its own side of the bloom" {
   var world = World(1)
   drag(edit world, on_strand(world, 0), vec2(-30, 66))
-  run(edit world, 30)
+  age_seconds(edit world, 30)
   expect world.poses.count(pose => pose.wilt > 0.6) >= 8
   for pose in world.poses {
     feeders = List.filled_by(11, column => pose.feeder(column))
@@ -64,7 +61,7 @@ test "the knife slits the seam that it touches, and the right side springs into 
   seam = each(0..5)
   at = on_strand(world, 0) + vec2(F32(seam - 2) * 0.7, 0)
   drag(edit world, at, at, tool: :knife)
-  run(edit world, 1)
+  age_seconds(edit world, 1)
   expect world.sources() == List.filled_by(6, vein => Size.of(if vein <= seam { 2 } else { 3 }))
   expect stem.strands(world.plumbing).size == 2
 }
@@ -74,9 +71,8 @@ test "a wobbly stroke makes one cut across the petal that's under it" {
   uppermost = world.poses.size - 1
   pose = world.poses[uppermost]
   drag(edit world, pose.point(-0.8, 0.7), pose.point(0.8, 0.85), tool: :knife)
-  spots = List.filled_by(world.poses.size * 110, k => Spot.numbered(k))
-  cuts = spots.filter(spot => petal.is_nicked(world.plumbing, spot))
-  expect cuts == List.filled_by(11, column => Spot { petal: uppermost, column, row: 6 })
+  expect cuts_in_bloom(world)
+    == List.filled_by(11, column => Spot { petal: uppermost, column, row: 6 })
 }
 
 test "the knife does nothing to the board" {
@@ -105,7 +101,7 @@ test "a tap with the dropper puts one drop of its own color in the jar under it"
   // The clear jar trades places with the red one first, so its number isn't its place.
   var world = World(1)
   drag(edit world, vec2(6, 90), vec2(-19, 90))
-  run(edit world, 1)
+  age_seconds(edit world, 1)
   var expected = copy world.plumbing.jars
   expected[3].mix_in(drop)
   drag(edit world, vec2(-19, 88), vec2(-19, 88), tool: tool)
@@ -114,7 +110,7 @@ test "a tap with the dropper puts one drop of its own color in the jar under it"
 
 test "water tops a jar up to its brim, and no further" {
   var world = World(1)
-  run(edit world, 1)
+  age_seconds(edit world, 1)
   before = copy world.plumbing.jars[1]
   drag(edit world, vec2(-19, 88), vec2(-19, 88), tool: :water)
   expect drag(edit world, vec2(-19, 88), vec2(-19, 88), tool: :water) fails dropper.Refusal.brimming
@@ -127,8 +123,8 @@ test "the fan and the lamp each make the near side drink faster, and hardly touc
   (kind, near_jar, far_jar) = each((Kind.fan, 1, 4), (Kind.lamp, 4, 1))
   var still = World(1), world = World(1)
   world.air.switch(kind)
-  run(edit still, 20)
-  run(edit world, 20)
+  age_seconds(edit still, 20)
+  age_seconds(edit world, 20)
   gain = drunk_from(world, near_jar) - drunk_from(still, near_jar)
   expect gain > drunk_from(still, near_jar) / 2
   expect drunk_from(world, far_jar) - drunk_from(still, far_jar) < gain / 2

@@ -4,17 +4,11 @@ import ./classroom { Classroom, Input }
 import ./clock { Reading }
 import ./experiments { Experiment }
 import ./hand { Gesture, Tool }
-import ./ledger
-import ./pupil { drag, make, run, run_to, tap, with_new_flower }
-import ./sap { Dye }
+import ./pupil { drag, make, run_seconds, run_steps, run_to, tap, total_of, with_new_flower }
 import ./jars
 
 // The slider's two ends, in seconds.
 fn reach(classroom: Classroom) -> (Int, Int) { (classroom.history.first, classroom.history.end()) }
-
-fn drops_of(classroom: Classroom, dye: Dye) -> Int {
-  ledger.tally(classroom.world, dye).added / 100
-}
 
 fn is_whole(classroom: Classroom) -> Bool {
   classroom.world.plumbing.links == World(1).plumbing.links
@@ -31,7 +25,7 @@ test "the same minute takes 26 ml in still air, and 37 with the fan" {
 
   classroom.apply(:go_to(0))
   make(edit classroom, [:switch(:fan)])
-  run(edit classroom, each(0, 120))
+  run_seconds(edit classroom, each(0, 2))
   run_to(edit classroom, 62)
   classroom.apply(:go_to(60))
   expect clock.read(classroom.world) == Reading { seconds: 60, milliliters: 37 }
@@ -40,10 +34,10 @@ test "the same minute takes 26 ml in still air, and 37 with the fan" {
 test "a second is kept with the setting up that was done while paused there" {
   var classroom = with_new_flower()
   drag(edit classroom, vec2(-15, 68), vec2(15, 68))
-  run(edit classroom, 60)
+  run_seconds(edit classroom, 1)
   make(edit classroom, [:pick_up(:move)])
   drag(edit classroom, classroom.world.ribbons()[0].curve.point(0.4), vec2(-19, 85))
-  run(edit classroom, 600)
+  run_seconds(edit classroom, 10)
   set_up = copy classroom.world
   run_to(edit classroom, 20)
   classroom.apply(:go_to(0))
@@ -54,14 +48,14 @@ test "a second is kept with the setting up that was done while paused there" {
 test "going back undoes a cut and a drop, and only a change forgets them" {
   set_time_limit(2m)
   var classroom = Classroom()
-  run(edit classroom, 630)
+  run_steps(edit classroom, 630)
   make(edit classroom, [:pick_up(:knife), :press(vec2(18, 32)), :release, :pick_up(:red)])
   tap(edit classroom, vec2(-19, 88))
   run_to(edit classroom, 20)
   classroom.apply(:go_to(10))
-  expect is_whole(classroom) and drops_of(classroom, :red) == 9
+  expect is_whole(classroom) and total_of(classroom, :red) == 9
   classroom.apply(:go_to(11))
-  expect not is_whole(classroom) and drops_of(classroom, :red) == 10
+  expect not is_whole(classroom) and total_of(classroom, :red) == 10
 
   classroom.apply(:go_to(10))
   make(edit classroom, [:pick_up(:lens), :press(vec2(18, 32)), :move(vec2(0, 20)), :release])
@@ -71,13 +65,13 @@ test "going back undoes a cut and a drop, and only a change forgets them" {
   make(edit classroom, [:pick_up(:knife)])
   drag(edit classroom, vec2(-38, 2), vec2(-30, 2))
   make(edit classroom, [:pick_up(:move), :press(vec2(-19, 90)), :release, :pick_up(:blue)])
-  run(edit classroom, 60)
+  run_seconds(edit classroom, 1)
   expect reach(classroom) == (0, 20) and classroom.advice().starts_with("Paused in the past.")
 
   tap(edit classroom, vec2(19, 88))
-  expect reach(classroom) == (0, 10) and drops_of(classroom, :blue) == 14 and classroom.is_paused
+  expect reach(classroom) == (0, 10) and total_of(classroom, :blue) == 14 and classroom.is_paused
   run_to(edit classroom, 20)
-  expect is_whole(classroom) and drops_of(classroom, :red) == 9
+  expect is_whole(classroom) and total_of(classroom, :red) == 9
 }
 
 test "each kind of change makes that moment the present" {
@@ -112,12 +106,12 @@ test "an experiment's moves are made again, once each" {
   run_to(edit classroom, 40)
   first_time = copy classroom.world
   classroom.apply(:go_to(27))
-  expect drops_of(classroom, :red) == 9 and classroom.world.sources() == [4, 4, 4, 4, 4, 4]
+  expect total_of(classroom, :red) == 9 and classroom.world.sources() == [4, 4, 4, 4, 4, 4]
   expect classroom.advice().starts_with("Let blue soak in")
   for second in [27, 28, 29] {
     classroom.apply(:go_to(second))
     run_to(edit classroom, 40)
-    expect classroom.world == first_time and drops_of(classroom, :red) == 12
+    expect classroom.world == first_time and total_of(classroom, :red) == 12
   }
 }
 
@@ -126,7 +120,7 @@ test "the slider reaches back two minutes by the clock, and what's forgotten sta
   var classroom = with_new_flower()
   run_to(edit classroom, 240)
   expect reach(classroom) == (120, 240)
-  run(edit classroom, 59)
+  run_steps(edit classroom, 59)
   classroom.apply(:switch_pause)
   expect reach(classroom) == (120, 241) and classroom.world.plumbing.jars[3].water == 0
   make(edit classroom, [:pick_up(:water)])
@@ -146,10 +140,10 @@ test "a jar that was in hand is let go there, when that moment becomes the prese
   run_to(edit classroom, 7)
   make(edit classroom, [:move(vec2(-19, 90)), :release])
   classroom.apply(:go_to(5))
-  run(edit classroom, 60)
+  run_seconds(edit classroom, 1)
   expect classroom.world.jars[1].carried_to == 30
   classroom.apply(each(Input.switch_pause, :gesture(:switch(:fan))))
-  run(edit classroom, 120)
+  run_seconds(edit classroom, 2)
   expect classroom.world.jars.map(jar => jar.place) == [0, 5, 2, 3, 4, 1]
   expect jars.standing_at(classroom.world.jars, 5) == 1 and classroom.world.sources()[0] == 5
 }
@@ -198,7 +192,7 @@ test "moving the slider empties the hand, and the rest of its drag forgets nothi
   make(edit classroom, [:move(vec2(0, 90)), :release])
   expect reach(classroom) == (0, 2)
   classroom.apply(:go_to(2))
-  run(edit classroom, 120)
+  run_seconds(edit classroom, 2)
   expect classroom.world.steps == 120 and jars.standing_at(classroom.world.jars, 5) == 1
 }
 
@@ -235,12 +229,12 @@ test "however a class pauses, goes back and photographs, the flower goes on to d
   set_time_limit(4m)
   var classroom = Classroom()
   classroom.apply(:start(experiment))
-  run(edit classroom, 170)
+  run_steps(edit classroom, 170)
   var steady = Classroom()
   steady.apply(:start(experiment))
   for look in looks {
     match look {
-      :wait(steps) => run(edit classroom, steps)
+      :wait(steps) => run_steps(edit classroom, steps)
       :pause => classroom.apply(:switch_pause)
       :go_to(second) => classroom.apply(:go_to(second))
       :photo => classroom.apply(:take_photo)
@@ -257,7 +251,7 @@ test "however a class pauses, goes back and photographs, the flower goes on to d
     }
   }
 
-  run(edit steady, classroom.world.steps)
+  run_steps(edit steady, classroom.world.steps)
   expect classroom.world == steady.world
 }
 

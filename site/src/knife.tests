@@ -1,5 +1,6 @@
 import shading { vec2 }
 import ./hand { Hand }
+import ./specimen { age_seconds, cuts_in_bloom, cuts_in_petal, strand_sizes }
 
 // Draws the knife along a straight line, which the browser reports in this many moves.
 fn slash(edit world: World, from: Vec2, to: Vec2, moves: Int) {
@@ -13,19 +14,13 @@ fn slash(edit world: World, from: Vec2, to: Vec2, moves: Int) {
   hand.apply(:release, edit world)
 }
 
-fn cuts_in(world: World, number: Int) -> List<Spot> {
-  List
-    .filled_by(110, k => Spot.numbered(number * 110 + k))
-    .filter(spot => petal.is_nicked(world.plumbing, spot))
-}
-
 test "no dye gets past a quick stroke right across a small petal" {
   var world = World(1)
   pose = copy world.poses[41]
   slash(edit world, pose.point(-0.95, 0.5), pose.point(0.95, 0.5), 4)
-  for _ in 0..600 { world.step() }
+  age_seconds(edit world, 10)
   cells = petal.cells_of(world.plumbing, 41)
-  beyond = cuts_in(world, 41)[0].row * 11
+  beyond = cuts_in_petal(world, 41)[0].row * 11
   expect cells[..beyond].sum(cell => cell.sap.all_dye()) > 0
   expect cells[beyond..].sum(cell => cell.sap.all_dye()) == 0
 }
@@ -50,17 +45,19 @@ test "a stroke cuts every column that it passes over, however fast it is" (
   for k in 5..count - 5 {
     spot = path[k] else continue
     if spot.row < 2 or path[k - 5..k + 6].any(near => near?.petal != spot.petal) { continue }
-    expect cuts_in(world, spot.petal).any(cut => cut.column == spot.column)
+    expect cuts_in_petal(world, spot.petal).any(cut => cut.column == spot.column)
   }
 }
 
 test "a tap on a drooping petal cuts that one, and not the one behind it" {
   var world = World(1, [2; 6])
   world.move_strand(Strand { first: 0, last: 5 }, :in_air(vec2(0, 70)))
-  for _ in 0..3600 { world.step() }
+  age_seconds(edit world, 60)
   at = world.poses[13].point(0.6, 0.75)
   slash(edit world, at, at, 0)
-  for number in 0..42 { expect cuts_in(world, number).is_empty() == (number != 13) }
+  for number in 0..42 {
+    expect cuts_in_petal(world, number).is_empty() == (number != 13)
+  }
 }
 
 test "a stroke that starts slowly is cut from where it started" {
@@ -68,11 +65,7 @@ test "a stroke that starts slowly is cut from where it started" {
   (from, to) = (bloom.center + vec2(1.8, 0.4), bloom.center + vec2(0.4, 1.8))
   slash(edit slow, from, to, 2)
   slash(edit quick, from, to, 1)
-  for number in 0..42 { expect cuts_in(slow, number) == cuts_in(quick, number) }
-}
-
-fn strand_sizes(world: World) -> List<Int> {
-  stem.strands(world.plumbing).map(strand => strand.last - strand.first + 1)
+  expect cuts_in_bloom(slow) == cuts_in_bloom(quick)
 }
 
 test "a swipe across a new flower's stem, or down it, slits it in half" {
@@ -80,7 +73,7 @@ test "a swipe across a new flower's stem, or down it, slits it in half" {
   var world = World(2, [3; 6])
   slash(edit world, from, to, each(1, 8))
   expect strand_sizes(world) == [3, 3]
-  for _ in 0..60 { world.step() }
+  age_seconds(edit world, 1)
   expect world.sources() == [3, 3, 3, 4, 4, 4]
 }
 
@@ -91,7 +84,7 @@ test "a swipe across every strand slits only the first that can be slit" {
   expect strand_sizes(world) == [2, 2, 2]
   slash(edit world, vec2(-38, 72), vec2(30, 72), moves)
   expect strand_sizes(world) == [1, 1, 2, 2]
-  for _ in 0..each(0, 60) { world.step() }
+  age_seconds(edit world, each(0, 1))
   slash(edit world, vec2(-38, 72), vec2(30, 72), moves)
   expect strand_sizes(world) == [1, 1, 1, 1, 2]
 }
@@ -189,9 +182,8 @@ test "a swipe that slits the stem still cuts the petals on its way, before and a
   slash(edit world, from, to, 8)
   slash(edit unslittable, from, to, 8)
   expect strand_sizes(world) == [3, 3]
-  cuts = List.filled_by(42, number => cuts_in(world, number))
-  expect cuts.any(spots => not spots.is_empty())
-  expect cuts == List.filled_by(42, number => cuts_in(unslittable, number))
+  cuts = cuts_in_bloom(world)
+  expect not cuts.is_empty() and cuts == cuts_in_bloom(unslittable)
 }
 
 test "a stroke whose press slit a strand slits no other" {
@@ -204,7 +196,7 @@ test "a stroke along a petal still cuts across it" {
   var world = World(1)
   pose = copy world.poses[41]
   slash(edit world, pose.point(0, 0.5), pose.point(0, 0.95), 4)
-  cuts = cuts_in(world, 41)
+  cuts = cuts_in_petal(world, 41)
   expect cuts.size >= 3 and cuts.all(cut => cut.row == cuts[0].row)
   expect world.plumbing.links.count(link => link.is_cut)
     == World(1).plumbing.links.count(link => link.is_cut) + cuts.size
@@ -222,8 +214,8 @@ test "a second tap on the red strand slits nothing, but a stroke from there slit
   var world = World(1)
   at = vec2(-4, 67)
   slash(edit world, at, at, 0)
-  for steps in [0, 120] {
-    for _ in 0..steps { world.step() }
+  for seconds in [0, 2] {
+    age_seconds(edit world, seconds)
     slash(edit world, at, at, 0)
     expect strand_sizes(world) == [1, 1, 2, 2] and dotted_at(world, at) is none
   }

@@ -5,7 +5,7 @@ import ./bloom
 import ./classroom { Classroom, Input }
 import ./hand { Tool }
 import ./petal { Spot }
-import ./pupil { drag, make, run, tap }
+import ./pupil { drag, make, run_seconds, run_steps, tap }
 
 const wide: F32 = 1.6
 const phone: F32 = 0.56
@@ -26,7 +26,7 @@ fn faces(air: Air, at: Vec2) -> Bool {
 test "a tap just inside any petal's rim gives that place the lamp's full warmth" {
   set_time_limit(2m)
   var classroom = with_lamp_on(each(wide, phone))
-  run(edit classroom, 120)
+  run_seconds(edit classroom, 2)
   at_first = copy classroom.world.air
   for number in 0..42 {
     rim = Spot { petal: number, column: 5, row: 9 }
@@ -34,7 +34,7 @@ test "a tap just inside any petal's rim gives that place the lamp's full warmth"
     tap(edit classroom, at)
 
     // Each petal has its air measured once in 42 steps. A rim loses 6500 in still air.
-    run(edit classroom, 42)
+    run_steps(edit classroom, 42)
     air = classroom.world.air
     expect air.spot() == at and faces(air, at) and air.heat_at(at) > 0.99
     expect 13_400 < classroom.world.drying[rim.cell()] <= 13_500
@@ -44,7 +44,7 @@ test "a tap just inside any petal's rim gives that place the lamp's full warmth"
 
 test "the spot has the same size and warmth wherever it's aimed, and warms nowhere else" {
   var classroom = with_lamp_on(wide)
-  run(edit classroom, 120)
+  run_seconds(edit classroom, 2)
   unaimed = copy classroom.world.air
   tap(edit classroom, top_petal)
   offset = vec2(F32(each(-20..=20)), F32(each(-9, 0, 4)))
@@ -128,7 +128,7 @@ test "a petal that droops over the strands takes the press, with the lamp on or 
   set_time_limit(2m)
   var classroom = with_lamp_on(wide)
   drag(edit classroom, classroom.world.ribbons()[0].curve.point(0.4), vec2(-24, 70))
-  run(edit classroom, 3600)
+  run_seconds(edit classroom, 60)
   expect_petal_to_take_the_press(classroom, vec2(-3, 66))
 }
 

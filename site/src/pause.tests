@@ -3,12 +3,12 @@ import shading { vec2 }
 import ./classroom { Classroom }
 import ./experiments { Experiment }
 import ./jars
-import ./pupil { drag, make, run, tap }
+import ./pupil { drag, make, run_seconds, run_steps, tap }
 import ./hand { Gesture, Tool }
 
 fn pause_for(edit classroom: Classroom, steps: Int) {
   classroom.apply(:switch_pause)
-  run(edit classroom, steps)
+  run_steps(edit classroom, steps)
   classroom.apply(:switch_pause)
 }
 
@@ -18,10 +18,10 @@ test "strands that are moved while paused settle in their jars, and drink nothin
   classroom.apply(:new_flower)
   cells = copy classroom.world.plumbing.cells
   drag(edit classroom, vec2(-15, 68), vec2(15, 68))
-  run(edit classroom, 60)
+  run_seconds(edit classroom, 1)
   make(edit classroom, [:pick_up(:move)])
   drag(edit classroom, classroom.world.ribbons()[0].curve.point(0.4), vec2(-19, 85))
-  run(edit classroom, 600)
+  run_seconds(edit classroom, 10)
   expect classroom.world.sources() == [1, 1, 1, 4, 4, 4]
   expect classroom.world.steps == 0 and classroom.world.plumbing.cells == cells
 }
@@ -38,8 +38,8 @@ test "jars, strands, drops and switches come to rest while paused, just as they 
   for gestures in turns {
     make(edit running, gestures)
     make(edit paused, gestures)
-    run(edit running, 60)
-    run(edit paused, 60)
+    run_seconds(edit running, 1)
+    run_seconds(edit paused, 1)
     (world, expected) = (paused.world, running.world)
     expect world.jars.map(jar => jar.foot) == expected.jars.map(jar => jar.foot)
     expect world.tips == expected.tips
@@ -67,7 +67,7 @@ test "pausing at every step of an experiment's first seconds changes nothing tha
 test "a jar that was let go just before the pause waits, as does one that's held still" {
   var classroom = Classroom()
   make(edit classroom, [:switch(:fan), :press(vec2(-19, 90)), :move(vec2(21, 90))])
-  run(edit classroom, 3)
+  run_steps(edit classroom, 3)
   if each(true, false) { make(edit classroom, [:release]) }
   before = copy classroom.world
   pause_for(edit classroom, 60)
@@ -77,12 +77,12 @@ test "a jar that was let go just before the pause waits, as does one that's held
 test "an experiment's sliding jars wait, while a drop falls into one and the fan starts" {
   var classroom = Classroom()
   classroom.apply(:start(:rainbow))
-  run(edit classroom, 185)
+  run_steps(edit classroom, 185)
   classroom.apply(:switch_pause)
   before = copy classroom.world
   make(edit classroom, [:switch(:fan), :pick_up(:blue)])
   tap(edit classroom, before.jars[5].foot - vec2(0, 5))
-  run(edit classroom, 120)
+  run_seconds(edit classroom, 2)
   expect classroom.world.jars.any(jar => 1.9 < jar.splash.age < 2.1)
   expect classroom.world.air.fan.power > 0.99
   expect classroom.world.jars.map(jar => jar.foot) == before.jars.map(jar => jar.foot)

@@ -1,6 +1,6 @@
 import ./classroom { Classroom, Input }
 import ./hand { Tool }
-import ./pupil { drag, make, run, run_to, tap, with_new_flower }
+import ./pupil { drag, make, run_seconds, run_steps, run_to, tap, with_new_flower }
 import ./sight
 
 fn seconds_of(shown: [Photo]) -> List<Int> { shown.map(photo => photo.caption.reading.seconds) }
@@ -35,7 +35,7 @@ test "starting over photographs the flower, unless the newest photograph shows e
   meanwhile = each(Meanwhile.all)
   match meanwhile {
     :nothing => {}
-    :a_step => run(edit classroom, 1)
+    :a_step => run_steps(edit classroom, 1)
     :the_fan => make(edit classroom, [:switch(:fan)])
     :a_cut => make(edit classroom, [:pick_up(:knife), :press(bloom.center)])
     :another_photo => {
@@ -67,7 +67,7 @@ test "starting over again and again leaves the orange flower's photograph on the
   orange = Photo.of(classroom.world)
   for _ in 0..5 {
     classroom.apply(:same_jars)
-    run(edit classroom, 90)
+    run_steps(edit classroom, 90)
   }
 
   expect seconds_of(classroom.photos) == [30] and classroom.photos == [orange]
@@ -156,7 +156,7 @@ test "a tap that began on a strand opens nothing, even if the strand has moved o
   at = classroom.world.ribbons()[2].curve.point(0.55)
   drag(edit classroom, at, vec2(6, 85))
   make(edit classroom, [:press(at)])
-  run(edit classroom, 60)
+  run_seconds(edit classroom, 1)
   expect opened_by_tap(classroom, at) == [1, 2]
   make(edit classroom, [:release])
   expect classroom.opened.is_empty()
@@ -175,10 +175,10 @@ test "the clock waits while photographs are open, and opening them forgets nothi
   var classroom = with_photos(2)
   before = copy classroom.world
   tap(edit classroom, vec2(-47, 31))
-  run(edit classroom, 60)
+  run_seconds(edit classroom, 1)
   expect classroom.world == before and not classroom.is_paused
   classroom.apply(:close_photos)
-  run(edit classroom, 60)
+  run_seconds(edit classroom, 1)
   expect classroom.world.steps == 180
 
   classroom.apply(:go_to(1))
@@ -210,7 +210,7 @@ test "a tap beside a strand that was in hand opens the photograph, and only a dr
 
   classroom.apply(:go_to(3))
   drag(edit classroom, vec2(-32, 72), vec2(6, 85))
-  run(edit classroom, 120)
+  run_seconds(edit classroom, 2)
   expect classroom.opened.is_empty() and classroom.world.sources() == [3, 3, 2, 2, 4, 4]
   expect classroom.history.end() == 3 and classroom.present_steps() == 180
 }
@@ -222,13 +222,13 @@ test "a pause among sliding jars, and a look at a photograph, leave the rainbow 
   var watched = copy steady
   run_to(edit steady, 30)
 
-  run(edit watched, 185)
+  run_steps(edit watched, 185)
   watched.apply(:switch_pause)
-  run(edit watched, 300)
+  run_seconds(edit watched, 5)
   run_to(edit watched, 12)
   watched.apply(:take_photo)
   tap(edit watched, vec2(-47, 31))
-  run(edit watched, 100)
+  run_steps(edit watched, 100)
   expect seconds_of(watched.opened) == [12]
   watched.apply(:close_photos)
   run_to(edit watched, 30)

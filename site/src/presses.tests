@@ -4,16 +4,12 @@ import ./air { Kind }
 import ./bloom
 import ./classroom { Classroom }
 import ./hand { Gesture }
-import ./petal { Spot }
 import ./photos
-import ./pupil { drag, make, run, run_to, tap, with_new_flower }
+import ./pupil { drag, make, run_seconds, run_to, tap, with_new_flower }
 import ./ribbons { Curve }
+import ./specimen { cuts_in_bloom, cuts_in_petal, strand_sizes }
 import ./stem { Strand }
 import ./world { World }
-
-fn strand_sizes(classroom: Classroom) -> List<Int> {
-  stem.strands(classroom.world.plumbing).map(strand => strand.last - strand.first + 1)
-}
 
 fn has_dotted_line(classroom: Classroom) -> Bool {
   classroom.hand.marked_seam(classroom.world, classroom.photos.size) is not none
@@ -21,9 +17,7 @@ fn has_dotted_line(classroom: Classroom) -> Bool {
 
 fn is_petal_cut_at(world: World, at: Vec2) -> Bool {
   bloom.spots_at(world.poses, [at])[0] is some(spot)
-    and List
-      .filled_by(110, k => Spot.numbered(spot.petal * 110 + k))
-      .any(cell => petal.is_nicked(world.plumbing, cell))
+    and not cuts_in_petal(world, spot.petal).is_empty()
 }
 
 test "the knife cuts a petal that hangs down to the tape, and not the stem behind it" {
@@ -37,7 +31,7 @@ test "the knife cuts a petal that hangs down to the tape, and not the stem behin
   make(edit classroom, [:pick_up(:knife), :move(at)])
   expect not has_dotted_line(classroom)
   tap(edit classroom, at)
-  expect is_petal_cut_at(classroom.world, at) and strand_sizes(classroom) == [6]
+  expect is_petal_cut_at(classroom.world, at) and strand_sizes(classroom.world) == [6]
 }
 
 test "the knife cuts a petal's tip in front of the lamp, and leaves the lamp alone" {
@@ -58,7 +52,7 @@ test "a strand in front of the lamp can be slit or taken there" {
   lamp = copy classroom.world.air.lamp
   var cutting = copy classroom
   make(edit cutting, [:pick_up(:knife), :press(vec2(11, 70)), :release])
-  expect strand_sizes(cutting) == [2, 2, 1, 1] and cutting.world.air.lamp == lamp
+  expect strand_sizes(cutting.world) == [2, 2, 1, 1] and cutting.world.air.lamp == lamp
   drag(edit classroom, vec2(11, 70), vec2(32, 85))
   expect classroom.world.tips[5].rest == :in_jar(5) and classroom.world.air.lamp == lamp
 }
@@ -111,7 +105,7 @@ test "the knife slits a stem that shows through a jar or above the tape, but not
   }
 
   make(edit classroom, [:pick_up(:knife), :press(at), :release])
-  expect strand_sizes(classroom) == sizes
+  expect strand_sizes(classroom.world) == sizes
 }
 
 // ## Any press, against a plain painter
@@ -193,11 +187,7 @@ fn touched(before: Classroom, after: Classroom) -> List<Seen> {
     }
   }
 
-  for k in 0..42 * 110 {
-    spot = Spot.numbered(k)
-    if petal.is_nicked(now.plumbing, spot) and not found.has(:petal) { found.push(:petal) }
-  }
-
+  if not cuts_in_bloom(now).is_empty() { found.push(:petal) }
   for number in 0..6 {
     if now.jars[number] != was.jars[number] { found.push(:jar(number, none)) }
   }
@@ -263,7 +253,7 @@ fn crowded(is_phone: Bool, slits: [Bool; 3], goals: [Point; 6]) -> Classroom {
   }
 
   make(edit classroom, [:press(vec2(19, 90)), :move(goals[5].in_room())])
-  run(edit classroom, 60)
+  run_seconds(edit classroom, 1)
   make(edit classroom, [:release])
   classroom
 }

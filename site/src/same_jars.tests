@@ -6,8 +6,7 @@ import ./dropper
 import ./experiments { Experiment }
 import ./hand { Tool }
 import ./jars { Place, capacity, drop_size }
-import ./ledger
-import ./pupil { drag, make, run, run_to, tap, with_new_flower }
+import ./pupil { drag, make, run_seconds, run_steps, run_to, tap, totals, with_new_flower }
 import ./sap { Dye, Sap }
 import ./stem
 import ./world { World }
@@ -35,10 +34,6 @@ fn row_of(classroom: Classroom) -> List<Sap> {
   List.filled_by(6, place => {
     world.plumbing.jars[jars.standing_at(world.jars, place) else panic("no jar stands there")]
   })
-}
-
-fn totals(classroom: Classroom) -> List<Int> {
-  Dye.all.map(dye => ledger.tally(classroom.world, dye).added / 100)
 }
 
 fn is_white_and_whole(classroom: Classroom) -> Bool {
@@ -110,7 +105,7 @@ test "the jars are filled, the fan stops, and the clock starts again with no pas
   expect totals(classroom) == [9, 10, 15] and classroom.world.air.switched_on() == []
   expect clock.read(classroom.world) == Reading { seconds: 0, milliliters: 0 }
   expect not classroom.is_paused and classroom.history.end() == 0 and classroom.hand.tool == :knife
-  run(edit classroom, 30 * 60)
+  run_seconds(edit classroom, 30)
   expect clock.read(classroom.world) == Reading { seconds: 30, milliliters: 13 }
 }
 
@@ -142,7 +137,7 @@ test "a jar gets back all that was drunk from it, even if that's more than the d
 test "in the past, the jars that are kept are those of the moment that's shown" {
   var classroom = with_new_flower()
   run_to(edit classroom, 10)
-  run(edit classroom, 30)
+  run_steps(edit classroom, 30)
   squeeze(edit classroom, :red, 2)
   run_to(edit classroom, 20)
   (second, reds) = each((10, 0), (11, 1))
@@ -155,13 +150,13 @@ test "in the past, the jars that are kept are those of the moment that's shown" 
 test "a jar that's in hand is let go where it is, and the rest of its drag does nothing" {
   var classroom = with_new_flower()
   make(edit classroom, [:pick_up(:move), :press(jar_at(1)), :move(jar_at(3))])
-  run(edit classroom, each(0, 60))
+  run_seconds(edit classroom, each(0, 1))
   classroom.apply(:same_jars)
   expect row_of(classroom) == [violet, clear, yellow, red, blue, green]
   expect classroom.world.sources() == [1, 1, 1, 1, 1, 1]
   at_once = copy classroom.world
   make(edit classroom, [:move(vec2(0, 30)), :move(jar_at(5)), :release])
-  run(edit classroom, 60)
+  run_seconds(edit classroom, 1)
   expect classroom.world == at_once
 }
 
@@ -178,7 +173,7 @@ test "so is one that was in hand at the moment that's shown" {
 test "an experiment ends, and the jars stay as it had mixed and sent them" {
   var classroom = Classroom()
   classroom.apply(:start(:rainbow))
-  run(edit classroom, 185)
+  run_steps(edit classroom, 185)
   classroom.apply(:same_jars)
   expect row_of(classroom) == [violet, red, orange, yellow, green, blue]
   run_to(edit classroom, 6)

@@ -2,17 +2,15 @@
 import shading { vec2 }
 import ./classroom { Classroom }
 import ./petal { Spot }
+import ./pupil { run_seconds }
 import ./sap { Sap }
+import ./specimen { age_seconds, cuts_in_bloom }
 import ./stem { Seam, Strand }
 import ./world { World }
 
 const left_third = Strand { first: 0, last: 1 }
 const left_half = Strand { first: 0, last: 2 }
 const lifted = vec2(-24, 70)
-
-fn run(edit world: World, seconds: Int) {
-  for _ in 0..seconds * 60 { world.step() }
-}
 
 // This goes by where a cell is in the stem or the bloom, and asks the plumbing nothing.
 fn vein_of(world: World, cell: Int) -> Int {
@@ -41,12 +39,12 @@ test "a strand that's lifted out at once droops uncolored, and then takes only i
   set_time_limit(5m)
   var world = World(1)
   world.move_strand(left_third, :in_air(lifted))
-  run(edit world, 180)
+  age_seconds(edit world, 180)
   expect dyes_in(world, left_third) == (0, 0, 0)
   expect left_wilts(world) == List.filled(9, F32(1))
 
   world.move_strand(left_third, :in_jar(1))
-  run(edit world, 30)
+  age_seconds(edit world, 30)
   (red, yellow, blue) = dyes_in(world, left_third)
   expect red > 0 and yellow == 0 and blue == 0
   expect left_wilts(world) == List.filled(9, F32(0))
@@ -68,11 +66,11 @@ test "the opening flower stays firm, and each strand's tissue holds only its own
 test "a half that's slit off and lifted out keeps exactly the dye that it had" {
   set_time_limit(2m)
   var world = World(1, [4; 6])
-  run(edit world, 20)
+  age_seconds(edit world, 20)
   world.slit(2)
   world.move_strand(left_half, :in_air(lifted))
   when_slit = dyes_in(world, left_half)
-  run(edit world, 60)
+  age_seconds(edit world, 60)
   expect when_slit.2 > 0 and dyes_in(world, left_half) == when_slit
 }
 
@@ -81,7 +79,7 @@ test "the thirsty side never holds any blue" {
   var classroom = Classroom()
   classroom.apply(:start(:thirst))
   for _ in 0..60 {
-    for _ in 0..60 { classroom.step() }
+    run_seconds(edit classroom, 1)
     expect dyes_in(classroom.world, left_half).2 == 0
   }
 }
@@ -104,7 +102,7 @@ test "slits cut every link between two strands' tissue and no other, and mark no
     link => link.is_cut == (strand_numbers[link.a] == strand_numbers[link.b])
   )
   expect wrong.first() is none
-  for k in 0..42 * 110 { expect not petal.is_nicked(world.plumbing, Spot.numbered(k)) }
+  expect cuts_in_bloom(world).is_empty()
 }
 
 // The petals' water has settled by the end of these twelve seconds.

@@ -1,4 +1,5 @@
 import ./sap { Sap }
+import ./specimen { age_seconds }
 
 test "the dropper runs out when there's too much dye to count" {
   var plumbing = World(1).plumbing
@@ -14,14 +15,14 @@ test "a jar with all the dye that can be counted is set out again with every dro
   plumbing.pour(3, Sap { red: (Size.largest() / jars.drop_size - 9) * jars.drop_size })
   var world = World(2, [3; 6], lineup: Lineup.of(World(1).jars, plumbing))
   expect world.plumbing.jars == plumbing.jars
-  for _ in 0..600 { world.step() }
+  age_seconds(edit world, 10)
   expect world.squeeze_dropper(2, :red) fails dropper.Refusal.used_up
 }
 
 test "the fan and the lamp only stir a petal from where its water leaves it" {
   var world = World(1)
   world.air.switch(each(Kind.all))
-  for _ in 0..60 { world.step() }
+  age_seconds(edit world, 1)
   for number, fresh in World(1).poses {
     pose = world.poses[number]
     at_rest = Pose { ..fresh, wilt: F32(wilting.wilt_of(world.plumbing, number)) / 1000 }

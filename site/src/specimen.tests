@@ -1,0 +1,24 @@
+// Helpers with which a test ages a flower and examines it, without a classroom.
+import ./petal { Spot }
+import ./stem
+import ./world { World }
+
+pub fn age_seconds(edit world: World, seconds: Int) {
+  for _ in 0..seconds * 60 { world.step() }
+}
+
+// How many veins each strand has, from the left.
+pub fn strand_sizes(world: World) -> List<Int> {
+  stem.strands(world.plumbing).map(strand => strand.last - strand.first + 1)
+}
+
+// The cells of this petal that have a cut on their inner side.
+pub fn cuts_in_petal(world: World, number: Int) -> List<Spot> {
+  List
+    .filled_by(110, k => Spot.numbered(number * 110 + k))
+    .filter(spot => petal.is_nicked(world.plumbing, spot))
+}
+
+pub fn cuts_in_bloom(world: World) -> List<Spot> {
+  List.filled_by(42, number => number).flat_map(number => cuts_in_petal(world, number))
+}
