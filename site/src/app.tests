@@ -1,9 +1,12 @@
 import shading { Vec2, vec2 }
 import test_tabs { BrowserTab, css, wait }
 import ./bloom
+import ./landmarks {
+  blue_jar, clear_jar, fan_head, green_jar, lamp_head, red_jar, violet_jar, yellow_jar,
+}
 import ./viewer {
   Shade, color_at, contrast_along, count_along, drag, is_lamplit, on_canvas, open_page, pass_time,
-  point_at, roughness_along, shade_at, tap,
+  point_at, roughness_along, shade_at, sums_in, tap,
 }
 
 with test_tabs
@@ -40,7 +43,7 @@ test "each strand of the green stem fills with the dye that it stands in" {
 test "dragging a jar to another's place swaps them, and the strand there drinks the new color" {
   set_time_limit(10m)
   tab = open_page()
-  drag(tab, vec2(19, 90), vec2(-19, 90))
+  drag(tab, blue_jar, red_jar)
   pass_time(tab, 9s)
   expect [shade_at(tab, -17, 91), shade_at(tab, 17, 91)] == [:blue, :red]
   expect [shade_at(tab, -1, 58.8), shade_at(tab, 1, 58.8)] == [:blue, :red]
@@ -50,7 +53,7 @@ test "a second finger doesn't take a jar from the first" {
   set_time_limit(10m)
   tab = open_page()
   [red, blue, green] =
-    [vec2(-19, 90), vec2(19, 90), vec2(32, 90)].map(at => on_canvas(tab, at)) else panic("three")
+    [red_jar, blue_jar, green_jar].map(at => on_canvas(tab, at)) else panic("three")
   tab.finger_down(css("canvas"), red.0, red.1)
   tab.finger_down(css("canvas"), green.0, green.1, finger: 2)
   tab.finger_up(finger: 2)
@@ -73,7 +76,7 @@ test "the top of the bloom droops when its strand is lifted out" {
 test "the world is as it was left after the GPU is lost and found" {
   set_time_limit(10m)
   tab = open_page()
-  drag(tab, vec2(32, 90), vec2(-32, 90))
+  drag(tab, green_jar, violet_jar)
   pass_time(tab, 2s)
   tab.lose_gpu()
   wait(3s)
@@ -114,12 +117,12 @@ test "the dropper hangs over a jar, and its red drops turn yellow water orange" 
   set_time_limit(10m)
   tab = open_page()
   tab.click("Red")
-  for _ in 0..5 { tap(tab, vec2(-6, 88)) }
+  for _ in 0..5 { tap(tab, yellow_jar) }
   pass_time(tab, 3s)
   expect shade_at(tab, -6, 64) == :red and shade_at(tab, -4, 91) == :orange
 
   tab.click("Water")
-  tap(tab, vec2(32, 88))
+  tap(tab, green_jar)
   pass_time(tab, 0s)
   expect tab.is_visible("That jar is full to the top.")
 }
@@ -128,17 +131,15 @@ test "the board's sums follow the dye from the jars to the flower" {
   set_time_limit(10m)
   tab = open_page(480, 360)
   expect tab.texts(css(".ledger b")) == ["Red", "Yellow", "Blue"]
-  expect tab.texts(css(".ledger span"))
-    == ["9.00 + 0.00 = 9", "10.00 + 0.00 = 10", "13.00 + 0.00 = 13"]
+  expect sums_in(tab) == ["9.00 + 0.00 = 9", "10.00 + 0.00 = 10", "13.00 + 0.00 = 13"]
 
   tab.click("Blue")
-  tap(tab, vec2(6, 88))
+  tap(tab, clear_jar)
   pass_time(tab, 10s)
 
   // Each strand drinks a sixtieth of its jar in the first ten seconds, and each jar had five
   // drops.
-  expect tab.texts(css(".ledger span"))
-    == ["8.92 + 0.08 = 9", "9.92 + 0.08 = 10", "13.92 + 0.08 = 14"]
+  expect sums_in(tab) == ["8.92 + 0.08 = 9", "9.92 + 0.08 = 10", "13.92 + 0.08 = 14"]
 }
 
 test "the lamp and the fan are drawn where they're dragged, and light up their buttons" {
@@ -154,7 +155,7 @@ test "the lamp and the fan are drawn where they're dragged, and light up their b
   expect [tab.attribute("Fan", "aria-pressed"), tab.attribute("Lamp", "aria-pressed")]
     == ["false", "true"]
 
-  drag(tab, vec2(-53, 48), vec2(-50, 32.5))
+  drag(tab, fan_head, vec2(-50, 32.5))
   pass_time(tab, 1s)
   expect shade_at(tab, -56, 33) == :green and shade_at(tab, -53, 48) == :dark
   expect tab.attribute("Fan", "aria-pressed") == "true"
@@ -262,7 +263,7 @@ test "the Z key brings the glass, which makes what's under it three times as lar
   set_time_limit(10m)
   tab = open_page()
   tab.press("z")
-  point_at(tab, vec2(19, 90))
+  point_at(tab, blue_jar)
   pass_time(tab, 0s)
   expect [shade_at(tab, 8, 90), shade_at(tab, 32, 90), shade_at(tab, -6, 90)]
     == [:blue, :blue, :yellow]
@@ -293,7 +294,7 @@ test "the fan blows streaks of air, and the jar goes down until it's topped up" 
   expect shade_at(tab, -16.5, 84.4) == :dark
 
   tab.click("Water")
-  tap(tab, vec2(-19, 90))
+  tap(tab, red_jar)
   pass_time(tab, 3s)
   expect shade_at(tab, -16.5, 84.4) == :red
 }
@@ -314,7 +315,7 @@ test "a strand that's drawn across the lamp gets the dotted line, and then the s
   tab = open_page()
   pass_time(tab, 3s)
   tab.press("p")
-  drag(tab, vec2(53, 38), vec2(14, 68))
+  drag(tab, lamp_head, vec2(14, 68))
   tab.press("l")
   tab.press("c")
   point_at(tab, vec2(14, 66))
@@ -357,13 +358,13 @@ test "the world runs on after its window is squeezed flat, or stretched past any
 test "a jar that's let go while the GPU is missing doesn't follow the pointer afterward" {
   set_time_limit(10m)
   tab = open_page(480, 360)
-  point_at(tab, vec2(-19, 90))
+  point_at(tab, red_jar)
   tab.pointer_down()
   tab.lose_gpu()
   wait(3s)
   tab.pointer_up()
   wait(4s)
-  point_at(tab, vec2(32, 90))
+  point_at(tab, green_jar)
   pass_time(tab, 1s)
   expect [shade_at(tab, -17, 91), shade_at(tab, 32, 91)] == [:red, :green]
 }
@@ -373,7 +374,7 @@ type Mishap = gpu_lost_briefly | gpu_missing | tab_hidden | another_finger | tou
 test "whatever happens during a drag, the hand is empty once the finger is off the screen" {
   set_time_limit(10m)
   tab = open_page(480, 360)
-  (x, y) = on_canvas(tab, vec2(-19, 90))
+  (x, y) = on_canvas(tab, red_jar)
   for mishap in Mishap.all {
     tab.finger_down(css("canvas"), x, y)
     wait(200ms)

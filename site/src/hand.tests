@@ -1,5 +1,6 @@
 import shading { vec2 }
 import ./dropper
+import ./landmarks { clear_jar, lamp_head, red_jar }
 import ./sap { Sap }
 import ./specimen { age_seconds, cuts_in_bloom }
 
@@ -15,14 +16,14 @@ fn on_strand(world: World, number: Int) -> Vec2 { world.ribbons()[number].curve.
 test "a jar that's dragged onto another trades places with it, under the same strands" {
   var world = World(1)
   expect world.sources() == [1, 1, 2, 2, 4, 4]
-  drag(edit world, vec2(-19, 90), vec2(21, 90))
+  drag(edit world, red_jar, vec2(21, 90))
   age_seconds(edit world, 2)
   expect world.sources() == [4, 4, 2, 2, 1, 1]
 }
 
 test "a strand gets nothing while its jar is being carried" {
   var world = World(1), hand = Hand()
-  hand.apply(:press(vec2(-19, 90)), edit world)
+  hand.apply(:press(red_jar), edit world)
   hand.apply(:move(vec2(0, 90)), edit world)
   age_seconds(edit world, 1)
   expect world.sources() == [none, none, 2, 2, 4, 4]
@@ -51,7 +52,7 @@ test "a strand that's left in the air wilts its own side of the bloom" {
 
 test "a press and a release in one place moves nothing" {
   var world = World(1), hand = Hand()
-  hand.apply(:press(each(vec2(-19, 90), on_strand(world, 1))), edit world)
+  hand.apply(:press(each(red_jar, on_strand(world, 1))), edit world)
   hand.apply(:release, edit world)
   expect world == World(1)
 }
@@ -83,7 +84,7 @@ test "the knife does nothing to the board" {
 
 test "a tap switches an appliance, even with a shaky finger, and a drag leaves it on" {
   var world = World(1)
-  drag(edit world, vec2(53, 38), vec2(53.4, 38), tool: each(Tool.all))
+  drag(edit world, lamp_head, vec2(53.4, 38), tool: each(Tool.all))
   expect world.air.lamp.is_on and not world.air.fan.is_on
   drag(edit world, vec2(55, 38), vec2(47, 30))
   expect world.air.lamp.is_on and (world.air.lamp.head - vec2(45, 30)).length() < 0.01
@@ -100,11 +101,11 @@ test "a tap with the dropper puts one drop of its own color in the jar under it"
 
   // The clear jar trades places with the red one first, so its number isn't its place.
   var world = World(1)
-  drag(edit world, vec2(6, 90), vec2(-19, 90))
+  drag(edit world, clear_jar, red_jar)
   age_seconds(edit world, 1)
   var expected = copy world.plumbing.jars
   expected[3].mix_in(drop)
-  drag(edit world, vec2(-19, 88), vec2(-19, 88), tool: tool)
+  drag(edit world, red_jar, red_jar, tool: tool)
   expect world.plumbing.jars == expected
 }
 
@@ -112,8 +113,8 @@ test "water tops a jar up to its brim, and no further" {
   var world = World(1)
   age_seconds(edit world, 1)
   before = copy world.plumbing.jars[1]
-  drag(edit world, vec2(-19, 88), vec2(-19, 88), tool: :water)
-  expect drag(edit world, vec2(-19, 88), vec2(-19, 88), tool: :water) fails dropper.Refusal.brimming
+  drag(edit world, red_jar, red_jar, tool: :water)
+  expect drag(edit world, red_jar, red_jar, tool: :water) fails dropper.Refusal.brimming
   expect world.plumbing.jars[1] == Sap { ..before, water: 5_000_000_000 }
 }
 

@@ -4,6 +4,9 @@ import ./classroom { Classroom, Input }
 import ./clock { Reading }
 import ./experiments { Experiment }
 import ./hand { Gesture, Tool }
+import ./landmarks {
+  blue_jar, clear_jar, fan_head, green_jar, lamp_head, newest_photo, red_jar, violet_jar,
+}
 import ./pupil { drag, make, run_seconds, run_steps, run_to, tap, total_of, with_new_flower }
 import ./jars
 
@@ -50,7 +53,7 @@ test "going back undoes a cut and a drop, and only a change forgets them" {
   var classroom = Classroom()
   run_steps(edit classroom, 630)
   make(edit classroom, [:pick_up(:knife), :press(vec2(18, 32)), :release, :pick_up(:red)])
-  tap(edit classroom, vec2(-19, 88))
+  tap(edit classroom, red_jar)
   run_to(edit classroom, 20)
   classroom.apply(:go_to(10))
   expect is_whole(classroom) and total_of(classroom, :red) == 9
@@ -61,14 +64,14 @@ test "going back undoes a cut and a drop, and only a change forgets them" {
   make(edit classroom, [:pick_up(:lens), :press(vec2(18, 32)), :move(vec2(0, 20)), :release])
   classroom.resize(0.56)
   make(edit classroom, [:pick_up(:water)])
-  expect tap(edit classroom, vec2(-32, 88)) fails _
+  expect tap(edit classroom, violet_jar) fails _
   make(edit classroom, [:pick_up(:knife)])
   drag(edit classroom, vec2(-38, 2), vec2(-30, 2))
-  make(edit classroom, [:pick_up(:move), :press(vec2(-19, 90)), :release, :pick_up(:blue)])
+  make(edit classroom, [:pick_up(:move), :press(red_jar), :release, :pick_up(:blue)])
   run_seconds(edit classroom, 1)
   expect reach(classroom) == (0, 20) and classroom.advice().starts_with("Paused in the past.")
 
-  tap(edit classroom, vec2(19, 88))
+  tap(edit classroom, blue_jar)
   expect reach(classroom) == (0, 10) and total_of(classroom, :blue) == 14 and classroom.is_paused
   run_to(edit classroom, 20)
   expect is_whole(classroom) and total_of(classroom, :red) == 9
@@ -80,14 +83,14 @@ test "each kind of change makes that moment the present" {
   run_to(edit classroom, 2)
   classroom.apply(:go_to(1))
   (tool, from, to) = each(
-    (Tool.move, vec2(-19, 90), vec2(-15, 90)),
+    (Tool.move, red_jar, vec2(-15, 90)),
     (Tool.move, vec2(-2, 73), vec2(-30, 65)),
     (Tool.move, vec2(0, 11), vec2(0, 11)),
-    (Tool.lens, vec2(-53, 48), vec2(-53, 48)),
-    (Tool.lens, vec2(53, 38), vec2(50, 20)),
+    (Tool.lens, fan_head, fan_head),
+    (Tool.lens, lamp_head, vec2(50, 20)),
     (Tool.knife, vec2(18, 32), vec2(18, 32)),
     (Tool.knife, vec2(10, 71), vec2(10, 71)),
-    (Tool.water, vec2(-19, 88), vec2(-19, 88)),
+    (Tool.water, red_jar, red_jar),
   )
 
   make(edit classroom, [:pick_up(tool)])
@@ -124,7 +127,7 @@ test "the slider reaches back two minutes by the clock, and what's forgotten sta
   classroom.apply(:switch_pause)
   expect reach(classroom) == (120, 241) and classroom.world.plumbing.jars[3].water == 0
   make(edit classroom, [:pick_up(:water)])
-  tap(edit classroom, vec2(6, 88))
+  tap(edit classroom, clear_jar)
   expect clock.read(classroom.world) == Reading { seconds: 240, milliliters: 100 }
 
   classroom.apply(:go_to(119))
@@ -136,9 +139,9 @@ test "the slider reaches back two minutes by the clock, and what's forgotten sta
 test "a jar that was in hand is let go there, when that moment becomes the present" {
   var classroom = Classroom()
   run_to(edit classroom, 4)
-  make(edit classroom, [:press(vec2(-19, 90)), :move(vec2(30, 90))])
+  make(edit classroom, [:press(red_jar), :move(vec2(30, 90))])
   run_to(edit classroom, 7)
-  make(edit classroom, [:move(vec2(-19, 90)), :release])
+  make(edit classroom, [:move(red_jar), :release])
   classroom.apply(:go_to(5))
   run_seconds(edit classroom, 1)
   expect classroom.world.jars[1].carried_to == 30
@@ -172,7 +175,7 @@ test "whatever was in hand and wherever, a tap with Move on it or around it forg
   classroom.resize(0.76)
   for _ in 0..4 { classroom.apply(:take_photo) }
   held_at = vec2(F32(x), F32(y))
-  make(edit classroom, [:press(if is_jar { vec2(-19, 90) } else { vec2(-12, 70) }), :move(held_at)])
+  make(edit classroom, [:press(if is_jar { red_jar } else { vec2(-12, 70) }), :move(held_at)])
   run_to(edit classroom, 2)
   classroom.apply(:go_to(1))
   shown = copy classroom.world
@@ -186,7 +189,7 @@ test "whatever was in hand and wherever, a tap with Move on it or around it forg
 
 test "moving the slider empties the hand, and the rest of its drag forgets nothing" {
   var classroom = Classroom()
-  make(edit classroom, [:press(vec2(-19, 90)), :move(vec2(30, 90))])
+  make(edit classroom, [:press(red_jar), :move(vec2(30, 90))])
   run_to(edit classroom, 2)
   classroom.apply(:go_to(0))
   make(edit classroom, [:move(vec2(0, 90)), :release])
@@ -238,7 +241,7 @@ test "however a class pauses, goes back and photographs, the flower goes on to d
       :pause => classroom.apply(:switch_pause)
       :go_to(second) => classroom.apply(:go_to(second))
       :photo => classroom.apply(:take_photo)
-      :open => make(edit classroom, [:pick_up(:move), :press(vec2(-47, 31)), :release])
+      :open => make(edit classroom, [:pick_up(:move), :press(newest_photo), :release])
       :close => classroom.apply(:close_photos)
       :zoom => make(edit classroom, [:pick_up(:lens), :press(vec2(0, 20)), :release])
       :refused_drop => {
@@ -246,7 +249,7 @@ test "however a class pauses, goes back and photographs, the flower goes on to d
 
         // The green jar is full. Only the rainbow drinks from it, and moves it first.
         if classroom.world.jars[5].place != 5 { continue }
-        expect tap(edit classroom, vec2(32, 88)) fails _
+        expect tap(edit classroom, green_jar) fails _
       }
     }
   }
@@ -259,9 +262,9 @@ type Meddle = wait(Steps) | pause | go_to(Second) | drip | cut | swap | fan
 type Meddles = List<Meddle> where it.size <= 16
 
 table gestures_for(meddle: Meddle) -> List<Gesture> {
-  :drip => [:pick_up(:red), :press(vec2(-32, 88)), :release]
+  :drip => [:pick_up(:red), :press(violet_jar), :release]
   :cut  => [:pick_up(:knife), :press(vec2(18, 32)), :release]
-  :swap => [:pick_up(:move), :press(vec2(-19, 90)), :move(vec2(19, 90)), :release]
+  :swap => [:pick_up(:move), :press(red_jar), :move(blue_jar), :release]
   :fan  => [:switch(:fan)]
   else  => []
 }

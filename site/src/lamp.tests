@@ -4,6 +4,7 @@ import ./air { Air, Kind }
 import ./bloom
 import ./classroom { Classroom, Input }
 import ./hand { Tool }
+import ./landmarks { fan_head, red_jar }
 import ./petal { Spot }
 import ./pupil { drag, make, run_seconds, run_steps, tap }
 
@@ -57,7 +58,7 @@ test "a drag carries the spot, and leaves it where it last was on the bloom" {
   var classroom = with_lamp_on(wide)
   make(edit classroom, [:press(top_petal), :move(vec2(-20, 30)), :move(vec2(-60, 10))])
   expect classroom.world.air.spot() == vec2(-20, 30)
-  make(edit classroom, [:move(bottom_petal), :move(vec2(-19, 90)), :release, :move(top_petal)])
+  make(edit classroom, [:move(bottom_petal), :move(red_jar), :release, :move(top_petal)])
   expect classroom.world.air.spot() == bottom_petal
 }
 
@@ -67,7 +68,7 @@ test "the spot stays through switching and resizing, until the lamp's own head i
   tap(edit classroom, classroom.world.air.lamp.head)
   expect not classroom.world.air.lamp.is_on
   tap(edit classroom, bottom_petal)
-  make(edit classroom, [:switch(:lamp), :press(vec2(-53, 48)), :move(vec2(-50, 30)), :release])
+  make(edit classroom, [:switch(:lamp), :press(fan_head), :move(vec2(-50, 30)), :release])
   for aspect in [wide, phone, wide] {
     classroom.resize(aspect)
     expect classroom.world.air.spot() == top_petal and faces(classroom.world.air, top_petal)

@@ -2,6 +2,7 @@ import shading { Vec2, vec2 }
 import test_tabs { BoundingBox, BrowserTab, css, wait }
 import ./bloom { Pose }
 import ./jars
+import ./landmarks { newest_photo }
 import ./photos
 import ./room
 import ./viewer { on_canvas, open_page, tap }
@@ -98,7 +99,7 @@ test "in any window, opened photographs fit, and are larger than they were on th
   set_time_limit(10m)
   tab = open_page()
   for _ in 0..2 { tab.press("t") }
-  tap(tab, vec2(-47, 31))
+  tap(tab, newest_photo)
   for (width, height) in windows {
     tab.resize(width, height)
     wait(100ms)

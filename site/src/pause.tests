@@ -3,6 +3,7 @@ import shading { vec2 }
 import ./classroom { Classroom }
 import ./experiments { Experiment }
 import ./jars
+import ./landmarks { clear_jar, red_jar }
 import ./pupil { drag, make, run_seconds, run_steps, tap }
 import ./hand { Gesture, Tool }
 
@@ -30,9 +31,9 @@ test "jars, strands, drops and switches come to rest while paused, just as they 
   var running = Classroom(), paused = Classroom()
   paused.apply(:switch_pause)
   turns: List<List<Gesture>> = [
-    [:press(vec2(-19, 90)), :move(vec2(0, 90))],
+    [:press(red_jar), :move(vec2(0, 90))],
     [:move(vec2(21, 90)), :release, :switch(:fan), :switch(:lamp)],
-    [:pick_up(:red), :press(vec2(6, 88)), :release],
+    [:pick_up(:red), :press(clear_jar), :release],
   ]
 
   for gestures in turns {
@@ -66,7 +67,7 @@ test "pausing at every step of an experiment's first seconds changes nothing tha
 
 test "a jar that was let go just before the pause waits, as does one that's held still" {
   var classroom = Classroom()
-  make(edit classroom, [:switch(:fan), :press(vec2(-19, 90)), :move(vec2(21, 90))])
+  make(edit classroom, [:switch(:fan), :press(red_jar), :move(vec2(21, 90))])
   run_steps(edit classroom, 3)
   if each(true, false) { make(edit classroom, [:release]) }
   before = copy classroom.world
@@ -92,7 +93,7 @@ test "an experiment's sliding jars wait, while a drop falls into one and the fan
 test "what was moved in one pause waits in the next" {
   var classroom = Classroom()
   classroom.apply(:switch_pause)
-  drag(edit classroom, vec2(-19, 90), vec2(21, 90))
+  drag(edit classroom, red_jar, vec2(21, 90))
   classroom.apply(:switch_pause)
   classroom.step()
   before = copy classroom.world

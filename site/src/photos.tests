@@ -1,5 +1,6 @@
 import ./classroom { Classroom, Input }
 import ./hand { Tool }
+import ./landmarks { clear_jar, fan_head, lamp_head, newest_photo }
 import ./pupil { drag, make, run_seconds, run_steps, run_to, tap, with_new_flower }
 import ./sight
 
@@ -55,7 +56,7 @@ test "starting over photographs the flower, unless the newest photograph shows e
 fn standing_in(drops: [Tool]) -> Classroom {
   var classroom = with_new_flower()
   for tool in drops {
-    make(edit classroom, [:pick_up(tool), :press(vec2(6, 88)), :release])
+    make(edit classroom, [:pick_up(tool), :press(clear_jar), :release])
   }
 
   classroom
@@ -112,7 +113,7 @@ test "a tap opens a photograph with the next older one, or the next newer if it'
 
 test "only a tap with Move opens one, and only on its paper" {
   var classroom = with_photos(1)
-  at = vec2(-47, 31)
+  at = newest_photo
   expect opened_by_tap(classroom, at + vec2(6, 6)) == [1]
   expect opened_by_tap(classroom, at + vec2(0, -9)) == []
   drag(edit classroom, at, at + vec2(3, 0))
@@ -130,11 +131,11 @@ test "only a tap with Move opens one, and only on its paper" {
 
 test "a head, a neck or a strand in front of a photograph takes the press" {
   var classroom = with_photos(4)
-  drag(edit classroom, vec2(53, 38), vec2(47, 56))
+  drag(edit classroom, lamp_head, vec2(47, 56))
   tap(edit classroom, vec2(47, 56))
   expect classroom.opened.is_empty() and not classroom.world.air.lamp.is_on
 
-  drag(edit classroom, vec2(-53, 48), vec2(-20, 64))
+  drag(edit classroom, fan_head, vec2(-20, 64))
   on_neck = classroom.world.air.neck(:fan, classroom.world.shown).point(0.5)
   expect under(4, classroom.world.shown, on_neck) == 2 and opened_by_tap(classroom, on_neck) == []
 
@@ -174,7 +175,7 @@ test "so would a petal or a jar" {
 test "the clock waits while photographs are open, and opening them forgets nothing" {
   var classroom = with_photos(2)
   before = copy classroom.world
-  tap(edit classroom, vec2(-47, 31))
+  tap(edit classroom, newest_photo)
   run_seconds(edit classroom, 1)
   expect classroom.world == before and not classroom.is_paused
   classroom.apply(:close_photos)
@@ -182,7 +183,7 @@ test "the clock waits while photographs are open, and opening them forgets nothi
   expect classroom.world.steps == 180
 
   classroom.apply(:go_to(1))
-  tap(edit classroom, vec2(-47, 31))
+  tap(edit classroom, newest_photo)
   expect seconds_of(classroom.opened) == [2, 1]
   classroom.apply(:close_photos)
   expect classroom.is_paused and classroom.history.end() == 3
@@ -227,7 +228,7 @@ test "a pause among sliding jars, and a look at a photograph, leave the rainbow 
   run_seconds(edit watched, 5)
   run_to(edit watched, 12)
   watched.apply(:take_photo)
-  tap(edit watched, vec2(-47, 31))
+  tap(edit watched, newest_photo)
   run_steps(edit watched, 100)
   expect seconds_of(watched.opened) == [12]
   watched.apply(:close_photos)

@@ -4,6 +4,7 @@ import ./air { Kind }
 import ./bloom
 import ./classroom { Classroom }
 import ./hand { Gesture }
+import ./landmarks { blue_jar, clear_jar, green_jar, lamp_head, red_jar }
 import ./photos
 import ./pupil { drag, make, run_seconds, run_to, tap, with_new_flower }
 import ./ribbons { Curve }
@@ -36,7 +37,7 @@ test "the knife cuts a petal that hangs down to the tape, and not the stem behin
 
 test "the knife cuts a petal's tip in front of the lamp, and leaves the lamp alone" {
   var classroom = with_new_flower()
-  drag(edit classroom, vec2(53, 38), vec2(20, 32))
+  drag(edit classroom, lamp_head, vec2(20, 32))
   lamp = copy classroom.world.air.lamp
   (from, to) = each((vec2(31, 32), vec2(31, 32)), (vec2(31, 30), vec2(31, 35)))
   drag(edit classroom, from, to)
@@ -48,7 +49,7 @@ test "the knife cuts a petal's tip in front of the lamp, and leaves the lamp alo
 
 test "a strand in front of the lamp can be slit or taken there" {
   var classroom = Classroom()
-  drag(edit classroom, vec2(53, 38), vec2(14, 68))
+  drag(edit classroom, lamp_head, vec2(14, 68))
   lamp = copy classroom.world.air.lamp
   var cutting = copy classroom
   make(edit cutting, [:pick_up(:knife), :press(vec2(11, 70)), :release])
@@ -59,20 +60,20 @@ test "a strand in front of the lamp can be slit or taken there" {
 
 test "where two jars overlap, the one in front gets the drop, or is taken" {
   var classroom = Classroom()
-  make(edit classroom, [:press(vec2(19, 90)), :move(vec2(-19, 90))])
+  make(edit classroom, [:press(blue_jar), :move(red_jar)])
   run_to(edit classroom, 3)
   classroom.apply(:go_to(2))
   var dripping = copy classroom
   make(edit dripping, [:pick_up(:yellow), :press(vec2(-19, each(90, 72))), :release])
   expect dripping.world.plumbing.jars.map(jar => jar.yellow > 0)
     == [false, false, true, false, true, true]
-  drag(edit classroom, vec2(-19, 90), vec2(32, 90))
+  drag(edit classroom, red_jar, green_jar)
   expect classroom.world.jars[4].place == 5
 }
 
 test "on the bare board, a press reaches the nearest thing that it only just misses" {
   var classroom = Classroom()
-  drag(edit classroom, vec2(53, 38), vec2(24, 66))
+  drag(edit classroom, lamp_head, vec2(24, 66))
   (at, taken) = each<(Vec2, List<Seen>)>(
     (vec2(-8, 66), [:strand(Strand { first: 0, last: 1 })]),
     (vec2(17, 71.5), [:strand(Strand { first: 4, last: 5 })]),
@@ -101,7 +102,7 @@ test "the knife slits a stem that shows through a jar or above the tape, but not
 
   var classroom = with_new_flower()
   for _ in 0..drops {
-    make(edit classroom, [:pick_up(:red), :press(vec2(6, 88)), :release])
+    make(edit classroom, [:pick_up(:red), :press(clear_jar), :release])
   }
 
   make(edit classroom, [:pick_up(:knife), :press(at), :release])
@@ -252,7 +253,7 @@ fn crowded(is_phone: Bool, slits: [Bool; 3], goals: [Point; 6]) -> Classroom {
     if classroom.world.air.appliance(kind).is_on { make(edit classroom, [:switch(kind)]) }
   }
 
-  make(edit classroom, [:press(vec2(19, 90)), :move(goals[5].in_room())])
+  make(edit classroom, [:press(blue_jar), :move(goals[5].in_room())])
   run_seconds(edit classroom, 1)
   make(edit classroom, [:release])
   classroom

@@ -1,6 +1,8 @@
 import shading { vec2 }
 import test_tabs { BrowserTab, css, wait }
-import ./viewer { count_along, is_lamplit, open_page, pass_time, roughness_along, shade_at }
+import ./viewer {
+  captions_in, count_along, is_lamplit, open_page, pass_time, roughness_along, shade_at, sums_in,
+}
 
 with test_tabs
 
@@ -27,7 +29,7 @@ test "the keyboard alone can add a drop to a jar" {
   tab.key_repeat("space")
   tab.key_up("space")
   pass_time(tab, 0s)
-  expect tab.texts(css(".ledger span"))[2].ends_with("= 14")
+  expect sums_in(tab)[2].ends_with("= 14")
 }
 
 fn steer_holding(tab: BrowserTab, right: Int, down: Int) {
@@ -103,7 +105,7 @@ test "the keyboard takes a photograph, opens it and closes it" {
   steer(tab, -15, 0)
   tab.press("space")  // (-30, 70)
   wait(200ms)
-  expect tab.texts(css("figcaption")) == ["0:00, 0 ml Fan off, lamp on"]
+  expect captions_in(tab) == ["0:00, 0 ml Fan off, lamp on"]
   tab.press("enter")
   wait(200ms)
   expect tab.count(css("figure")) == 0 and tab.is_focused("Pointer")

@@ -6,6 +6,7 @@ import ./dropper
 import ./experiments { Experiment }
 import ./hand { Tool }
 import ./jars { Place, capacity, drop_size }
+import ./landmarks { fan_head, jar_at }
 import ./pupil { drag, make, run_seconds, run_steps, run_to, tap, totals, with_new_flower }
 import ./sap { Dye, Sap }
 import ./stem
@@ -41,8 +42,6 @@ fn is_white_and_whole(classroom: Classroom) -> Bool {
   plumbing.cells.all(cell => cell.sap.all_dye() == 0)
     and plumbing.links.all(link => not link.is_cut)
 }
-
-fn jar_at(place: Place) -> Vec2 { jars.foot_of(place) - vec2(0, 6) }
 
 fn squeeze(edit classroom: Classroom, tool: Tool, place: Place, times: Int = 1) {
   make(edit classroom, [:pick_up(tool)])
@@ -186,7 +185,7 @@ type Situation = running | paused | in_the_past | comparing
 test "with the usual jars, it does exactly what New flower does" {
   var classroom = Classroom()
   make(edit classroom, [:switch(:lamp), :press(vec2(0, 11)), :release])
-  drag(edit classroom, vec2(-53, 48), vec2(-50, 20))
+  drag(edit classroom, fan_head, vec2(-50, 20))
   drag(edit classroom, vec2(-2, 73), vec2(-30, 65))
   run_to(edit classroom, 9)
   match each(Situation.all) {

@@ -2,8 +2,10 @@
 import shading { vec2 }
 import test_tabs { BrowserTab, css }
 import ./bloom
+import ./landmarks { clear_jar, green_jar, red_jar, violet_jar, yellow_jar }
 import ./viewer {
-  Shade, contrast_along, count_along, drag, open_page, pass_time, point_at, shade_at, tap,
+  Shade, clock_in, contrast_along, count_along, drag, ends_of_slider, open_page, pass_time,
+  point_at, shade_at, sums_in, tap,
 }
 
 with test_tabs
@@ -22,19 +24,17 @@ fn jars_in(tab: BrowserTab) -> List<Shade> {
 // In a small window it's thinner than a pixel, so it only shows as gray.
 fn has_gash(tab: BrowserTab) -> Bool { contrast_along(tab, vec2(17.5, 33), vec2(19.5, 33)) > 60 }
 
-fn sums_in(tab: BrowserTab) -> List<Text> { tab.texts(css(".ledger span")) }
-
 test "in a wide window or on a phone, Same jars brings a white flower that then turns orange" {
   set_time_limit(20m)
   (width, height) = each((720, 520), (390, 760))
   tab = open_paused(width, height)
   for key in ["r", "r", "r", "y", "y", "y", "y"] {
     tab.press(key)
-    tap(tab, vec2(6, 88))
+    tap(tab, clear_jar)
   }
 
   tab.press("m")
-  drag(tab, vec2(-32, 90), vec2(32, 90))
+  drag(tab, violet_jar, green_jar)
   tab.press("c")
   drag(tab, vec2(-15, 68), vec2(15, 68))
   drag(tab, vec2(18, 32), vec2(18, 34))
@@ -70,15 +70,15 @@ test "J lets go of a jar that the pointer is holding, and it stands in its new p
   set_time_limit(10m)
   tab = open_paused(720, 520)
   tab.click("Move")
-  point_at(tab, vec2(-19, 90))
+  point_at(tab, red_jar)
   tab.pointer_down()
-  point_at(tab, vec2(6, 90))
+  point_at(tab, clear_jar)
   tab.press("j")
   pass_time(tab, 0s)
   expect jars_in(tab) == [:violet, :orange, :yellow, :red, :blue, :green]
   expect count_along(tab, vec2(2, 78), vec2(8, 78), :green) > 0
 
-  point_at(tab, vec2(32, 90))
+  point_at(tab, green_jar)
   tab.pointer_up()
   pass_time(tab, 1s)
   expect jars_in(tab) == [:violet, :orange, :yellow, :red, :blue, :green]
@@ -88,12 +88,12 @@ test "J starts the board, the slider and the switches again, and the clock runs 
   set_time_limit(10m)
   tab = open_page(480, 400)
   for key in ["b", "f"] { tab.press(key) }
-  tap(tab, vec2(-6, 88))
+  tap(tab, yellow_jar)
   pass_time(tab, 10s)
   tab.press("j")
   pass_time(tab, 0s)
-  expect tab.texts(css(".clock")) == ["0:00 0 ml drunk"] and sums_in(tab)[2] == "14.00 + 0.00 = 14"
-  expect tab.texts(css(".time time")) == ["0:00", "0:00"]
+  expect clock_in(tab) == "0:00 0 ml drunk" and sums_in(tab)[2] == "14.00 + 0.00 = 14"
+  expect ends_of_slider(tab) == ["0:00", "0:00"]
   expect ["Cut", "Fan", "Pause"].map(button => tab.attribute(button, "aria-pressed"))
     == ["true", "false", "false"]
 }

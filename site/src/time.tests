@@ -1,13 +1,13 @@
 // The clock, Pause, the slider and the photographs, on the page.
 import shading { vec2 }
 import test_tabs { BrowserTab, TestColor, css, wait }
-import ./viewer { count_along, drag, open_page, pass_time, point_at, shade_at, tap }
+import ./landmarks { blue_jar, newest_photo }
+import ./viewer {
+  captions_in, clock_in, count_along, drag, ends_of_slider, open_page, pass_time, point_at,
+  shade_at, slider, sums_in, tap,
+}
 
 with test_tabs
-
-const slider = "Go back in time"
-
-fn clock_in(tab: BrowserTab) -> Text { tab.texts(css(".clock")).join("") }
 
 test "the board shows the flower's age and the water that it has drunk" {
   set_time_limit(10m)
@@ -42,8 +42,6 @@ test "a flower is slit and stood in two jars while it's paused, and Show me unpa
   expect clock_in(tab).starts_with("0:01") and tab.attribute("Pause", "aria-pressed") == "false"
 }
 
-fn ends_of_slider(tab: BrowserTab) -> List<Text> { tab.texts(css(".time time")) }
-
 test "the picture and the board follow the slider both ways, while it's still held" {
   set_time_limit(10m)
   tab = open_page(480, 400)
@@ -54,7 +52,7 @@ test "the picture and the board follow the slider both ways, while it's still he
   tab.point_at(slider, 0.0, box.height / 2)
   pass_time(tab, 1s)
   expect clock_in(tab) == "0:00 0 ml drunk" and shade_at(tab, -20, 34) == :white
-  expect tab.texts(css(".ledger span"))[0] == "9.00 + 0.00 = 9"
+  expect sums_in(tab)[0] == "9.00 + 0.00 = 9"
   expect tab.attribute("Pause", "aria-pressed") == "true"
     and ends_of_slider(tab) == ["0:00", "0:16"]
 
@@ -74,7 +72,7 @@ test "the keyboard goes back a second at a time, and a drop or unpausing forgets
   expect tab.attribute(slider, "aria-valuetext") == "0:03"
 
   tab.press("b")
-  tap(tab, vec2(19, 88))
+  tap(tab, blue_jar)
   pass_time(tab, 0s)
   expect ends_of_slider(tab) == ["0:00", "0:03"]
   expect tab.attribute(slider, "aria-valuetext") == "The present"
@@ -82,7 +80,7 @@ test "the keyboard goes back a second at a time, and a drop or unpausing forgets
   for key in ["left", "left", "left", "p"] { tab.press_in(slider, key) }
   pass_time(tab, 1s)
   expect ends_of_slider(tab) == ["0:00", "0:01"] and tab.value(slider) == "2"
-  expect tab.texts(css(".ledger span"))[2].ends_with("= 13")
+  expect sums_in(tab)[2].ends_with("= 13")
 }
 
 test "Photo pins up the flower and keeps it, and a new flower doesn't pin it up again" {
@@ -107,8 +105,6 @@ test "Photo pins up the flower and keeps it, and a new flower doesn't pin it up 
   wait(100ms)
   expect shade_at(tab, -50, 30) == :white and shade_at(tab, 44, 56) == :red
 }
-
-fn captions_in(tab: BrowserTab) -> List<Text> { tab.texts(css("figcaption")) }
 
 // The color on the left side of the bloom, in the first or second photograph that's open.
 fn left_of_bloom(tab: BrowserTab, number: Int) -> TestColor {
@@ -149,10 +145,10 @@ test "a tap opens two photographs large, and the clock waits until they're close
   tab.press("f")
   pass_time(tab, 15s)
   tab.press("t")
-  point_at(tab, vec2(-47, 31))
+  point_at(tab, newest_photo)
   wait(100ms)
   expect tab.attribute(css("canvas"), "class") == "cursor-pointer"
-  tap(tab, vec2(-47, 31))
+  tap(tab, newest_photo)
   pass_time(tab, 3s)
   expect captions_in(tab) == ["0:15, 9 ml Fan on, lamp off", "0:00, 0 ml Fan off, lamp off"]
   expect clock_in(tab).starts_with("0:15")

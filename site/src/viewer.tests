@@ -3,6 +3,8 @@ import shading { Vec2, vec2 }
 import test_tabs { BrowserTab, TestColor, css, open_blank_tab, wait }
 import ./room
 
+pub const slider = "Go back in time"
+
 // The GPU is drawn in software, which is slow, so it only draws when a test is about to look.
 pub fn open_page(width: Int = 960, height: Int = 664) -> BrowserTab {
   tab = open_blank_tab()
@@ -99,3 +101,15 @@ pub fn is_lamplit(tab: BrowserTab, at: Vec2) -> Bool {
   color = color_at(tab, at)
   color.g - color.b > 8
 }
+
+// ## What the page says
+
+// The board's sums, for red, yellow and blue.
+pub fn sums_in(tab: BrowserTab) -> List<Text> { tab.texts(css(".ledger span")) }
+
+pub fn clock_in(tab: BrowserTab) -> Text { tab.texts(css(".clock")).join("") }
+
+pub fn ends_of_slider(tab: BrowserTab) -> List<Text> { tab.texts(css(".time time")) }
+
+// What's written under each photograph that's open.
+pub fn captions_in(tab: BrowserTab) -> List<Text> { tab.texts(css("figcaption")) }

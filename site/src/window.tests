@@ -1,7 +1,7 @@
 // A press lands where it's seen to. These find the jar in the picture, and don't work out where it
 // ought to be, since the page could make the same mistake.
 import test_tabs { BrowserTab, TestColor, css }
-import ./viewer { open_page, pass_time }
+import ./viewer { open_page, pass_time, sums_in }
 
 with test_tabs
 
@@ -30,7 +30,7 @@ fn expect_drops_to_land(tab: BrowserTab) {
   }
 
   pass_time(tab, 2s)
-  expect tab.texts(css(".ledger span"))[0] == "14.00 + 0.00 = 14"
+  expect sums_in(tab)[0] == "14.00 + 0.00 = 14"
   color = tab.color_at(css("canvas"), x, y)
   expect color.r > color.g + 40
 }
