@@ -151,7 +151,7 @@ test "a jar that was in hand is let go there, when that moment becomes the prese
   expect jars.standing_at(classroom.world.jars, 5) == 1 and classroom.world.sources()[0] == 5
 }
 
-test "so is a strand, into a jar or into the air" {
+test "a strand that was in hand is let go too, into a jar or into the air" {
   var classroom = Classroom()
   (held_at, source) = each<(Vec2, Size?)>((vec2(-32, 80), 0), (vec2(-30, 65), none))
   make(edit classroom, [:press(vec2(-2, 73)), :move(held_at)])

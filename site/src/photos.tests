@@ -1,8 +1,15 @@
-import ./classroom { Classroom, Input }
+import shading { vec3 }
+import ./classroom { Classroom, Input, drip_in_fourth_jar, stand_in_fourth_jar, with_veins_in }
+import ./colors
+import ./experiments { Experiment }
 import ./hand { Tool }
+import ./jars { Place }
 import ./landmarks { clear_jar, fan_head, lamp_head, newest_photo }
 import ./pupil { drag, make, run_seconds, run_steps, run_to, tap, with_new_flower }
+import ./sap { Dye }
 import ./sight
+import ./specimen { sap_at }
+import ./stem
 
 fn seconds_of(shown: [Photo]) -> List<Int> { shown.map(photo => photo.caption.reading.seconds) }
 
@@ -16,6 +23,8 @@ fn with_photos(count: Int) -> Classroom {
 
   classroom
 }
+
+// ## Taking them
 
 test "Photo pins up the moment that's shown, and the latest four outlast going back" {
   var classroom = with_photos(5)
@@ -91,6 +100,90 @@ test "one drop of blue is enough once it has reached the rims, but not while it'
   expect seconds_of(classroom.photos) == kept
 }
 
+test "starting over photographs each flower that shows color, and the board keeps the latest four" {
+  set_time_limit(2m)
+  var classroom = Classroom(), counts = List<Int>()
+  for seconds in [0, 9, 9, 0, 9, 9, 9] {
+    run_seconds(edit classroom, seconds)
+    classroom.apply(:start(:sunset))
+    counts.push(classroom.photos.size)
+  }
+
+  expect counts == [0, 1, 2, 2, 3, 4, 4]
+}
+
+// A flower that drinks at this place for some steps, and then has clear water for some more.
+fn after_a_sip(place: Place, sip: Int, rinse: Int) -> Classroom {
+  var classroom = with_veins_in([place; 6])
+  run_steps(edit classroom, sip)
+  stand_in_fourth_jar(edit classroom)
+  run_steps(edit classroom, rinse)
+  classroom
+}
+
+test "a flower with pale pink edges gets its photograph" {
+  var classroom = after_a_sip(1, 12, 1800)
+  expect sap_at(classroom.world, 5, 9).red > 42 * 20_000
+  classroom.apply(:new_flower)
+  expect classroom.photos.size == 1
+}
+
+test "a flower with one yellow wedge gets its photograph" {
+  var places: [Place; 6] = [3; 6]
+  places[each(0..6)] = 2
+  var classroom = with_veins_in(places)
+  run_seconds(edit classroom, 8)
+  classroom.apply(:new_flower)
+  expect classroom.photos.size == 1
+}
+
+// How much dye dims the red, green or blue of the petal that's in view, at places all over the
+// bloom.
+fn dimming_in_view(world: World) -> List<F32> {
+  pixels = bloom_drawing.dye_pixels(world.plumbing)
+  grid = List.filled_by(1600, k => bloom.center + vec2(F32(k % 40), F32(k / 40)) * 1.7 - 33)
+  bloom.spots_at(world.poses, grid).filter_map(found => {
+    pixel = pixels[(try found).cell() - stem.cell_count]
+    tint =
+      colors.tint(vec3(F32(pixel & 255), F32((pixel >> 8) & 255), F32((pixel >> 16) & 255)) / 255)
+    1 - min(tint.r, min(tint.g, tint.b))
+  })
+}
+
+type Drops = Int where 0 <= it <= 20
+type Sip = Int where 0 <= it <= 600
+
+// Each vein has a sip from its own jar, and then they all stand in the fourth, which may have had
+// drops. Between white and plainly colored, either answer will do.
+test "however the next is started, a colored flower is photographed and a white one never is" (
+  dye: Dye,
+  drops: Drops,
+  places: [Place; 6],
+  sip: Sip,
+  next: Experiment?,
+  keeps_jars: Bool,
+) {
+  set_time_limit(2m)
+  var classroom = with_veins_in(places)
+  drip_in_fourth_jar(edit classroom, dye, drops)
+  plain = if keeps_jars { Input.same_jars } else { :new_flower }
+  for step in 0..=720 {
+    if step == sip { stand_in_fourth_jar(edit classroom) }
+
+    classroom.step()
+    if step % 90 != 0 { continue }
+    var after_starting = copy classroom
+    after_starting.apply(if next is some(experiment) { :start(experiment) } else { plain })
+    seen = dimming_in_view(classroom.world)
+    if seen.count(share => share > 0.1) < seen.size / 60 { expect after_starting.photos.is_empty() }
+    if seen.count(share => share > 0.5) > seen.size / 20 {
+      expect after_starting.photos == [Photo.of(classroom.world)]
+    }
+  }
+}
+
+// ## Opening them
+
 fn opened_by_tap(classroom: Classroom, at: Vec2) -> List<Int> {
   var tapped = copy classroom
   tap(edit tapped, at)
@@ -151,6 +244,15 @@ test "a head, a neck or a strand in front of a photograph takes the press" {
   expect classroom.opened.is_empty() and classroom.world.tips[5].rest == :in_jar(5)
 }
 
+// These only just reach a photograph, as when the fan blows a limp petal.
+test "a petal or a jar in front of a photograph takes the press too" {
+  var world = World(1)
+  world.fit_to(room.view_for(0.56))
+  expect sight.thing_at(world, 4, vec2(-20, 34)) == :petal
+  expect sight.thing_at(world, 4, vec2(-32, 80)) == :jar(0)
+  expect sight.thing_at(world, 4, vec2(-32, 69)) == :photo
+}
+
 test "a tap that began on a strand opens nothing, even if the strand has moved off by its end" {
   var classroom = with_photos(4)
   classroom.resize(0.56)
@@ -161,15 +263,6 @@ test "a tap that began on a strand opens nothing, even if the strand has moved o
   expect opened_by_tap(classroom, at) == [1, 2]
   make(edit classroom, [:release])
   expect classroom.opened.is_empty()
-}
-
-// These only just reach a photograph, as when the fan blows a limp petal.
-test "so would a petal or a jar" {
-  var world = World(1)
-  world.fit_to(room.view_for(0.56))
-  expect sight.thing_at(world, 4, vec2(-20, 34)) == :petal
-  expect sight.thing_at(world, 4, vec2(-32, 80)) == :jar(0)
-  expect sight.thing_at(world, 4, vec2(-32, 69)) == :photo
 }
 
 test "the clock waits while photographs are open, and opening them forgets nothing" {

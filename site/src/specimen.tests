@@ -1,5 +1,6 @@
 // Helpers with which a test ages a flower and examines it, without a classroom.
 import ./petal { Spot }
+import ./sap { Sap }
 import ./stem
 import ./world { World }
 
@@ -21,4 +22,14 @@ pub fn cuts_in_petal(world: World, number: Int) -> List<Spot> {
 
 pub fn cuts_in_bloom(world: World) -> List<Spot> {
   List.filled_by(42, number => number).flat_map(number => cuts_in_petal(world, number))
+}
+
+// What's in this cell of every petal, all together.
+pub fn sap_at(world: World, column: Int, row: Int) -> Sap {
+  var sum = Sap {}
+  for number in 0..world.poses.size {
+    sum.mix_in(world.plumbing.cells[Spot { petal: number, column, row }.cell()].sap)
+  }
+
+  sum
 }

@@ -1,6 +1,8 @@
+// The picture, the pointer and the toolbar, on the page.
 import shading { Vec2, vec2 }
 import test_tabs { BrowserTab, css, wait }
 import ./bloom
+import ./commands
 import ./landmarks {
   blue_jar, clear_jar, fan_head, green_jar, lamp_head, red_jar, violet_jar, yellow_jar,
 }

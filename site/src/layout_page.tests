@@ -1,3 +1,4 @@
+// How the page fits windows of many sizes.
 import shading { Vec2, vec2 }
 import test_tabs { BoundingBox, BrowserTab, css, wait }
 import ./bloom { Pose }

@@ -1,3 +1,4 @@
+// Doing everything from the keyboard, on the page.
 import shading { vec2 }
 import test_tabs { BrowserTab, css, wait }
 import ./viewer {
