@@ -1,6 +1,8 @@
 import shading { vec2 }
+import ./hand { Tool }
 import ./jars { Place }
 import ./ledger { Tally }
+import ./pupil { drag, make }
 import ./sap { Dye }
 
 // These three set up the table directly, which only this file may do.
@@ -26,5 +28,15 @@ test "the board says so when a strand has drunk its jar dry" {
 test "the board warns of a strand that's left in the air" {
   var classroom = Classroom()
   classroom.world.move_strand(stem.Strand { first: 0, last: 1 }, :in_air(vec2(-20, 68)))
+  expect classroom.advice().starts_with("A strand can't drink in the air.")
+}
+
+test "the warning of a strand in the air shows only with Move" {
+  var classroom = Classroom()
+  drag(edit classroom, vec2(-12, 70), vec2(-25, 66))
+  expect classroom.advice().starts_with("A strand can't drink in the air.")
+  make(edit classroom, [:pick_up(:knife)])
+  expect classroom.advice() == Tool.knife.hint
+  make(edit classroom, [:pick_up(:move)])
   expect classroom.advice().starts_with("A strand can't drink in the air.")
 }

@@ -1,7 +1,8 @@
 // The patterns that the experiments promise.
 import ./classroom { Classroom }
+import ./landmarks { red_jar }
 import ./petal { Spot }
-import ./pupil { run_seconds }
+import ./pupil { drag, make, run_seconds, tap, total_of }
 import ./sap { Sap }
 import ./specimen { sap_at }
 
@@ -61,4 +62,29 @@ test "the thirsty side droops and recovers, and then the board goes back to its 
   run_seconds(edit classroom, 20)
   expect classroom.world.poses.all(pose => pose.wilt == 0)
   expect classroom.advice().starts_with("Drag a jar")
+}
+
+test "an experiment adds only the drops that a jar has room for, and gives no notice of the rest" {
+  set_time_limit(2m)
+  (added, total) = each((0, 12), (14, 24))
+  var classroom = after(:stripes, 5)
+  make(edit classroom, [:pick_up(:red)])
+  for _ in 0..added { tap(edit classroom, red_jar) }
+  expect run_seconds(edit classroom, 25) succeeds
+  expect total_of(classroom, :red) == total
+}
+
+test "a strand that the rainbow slits off while it's held stays in the air until it's dragged in" {
+  var classroom = after(:rainbow, 3)
+  make(edit classroom, [:press(vec2(2, 70)), :move(vec2(6, 76))])
+  run_seconds(edit classroom, 3)
+  make(edit classroom, [:release])
+  run_seconds(edit classroom, 4)
+  expect classroom.world.sources() == [0, 1, 3, none, 5, 4]
+  tap(edit classroom, vec2(6, 75))
+  run_seconds(edit classroom, 2)
+  expect classroom.world.sources() == [0, 1, 3, none, 5, 4]
+  drag(edit classroom, vec2(6, 75), vec2(6, 85))
+  run_seconds(edit classroom, 2)
+  expect classroom.world.sources() == [0, 1, 3, 2, 5, 4]
 }

@@ -48,6 +48,18 @@ test "a second is kept with the setting up that was done while paused there" {
   expect classroom.world.plumbing.cells.all(cell => cell.sap.all_dye() == 0)
 }
 
+test "going back to 0:00 can't undo a drop that was added while paused there" {
+  var classroom = with_new_flower()
+  make(edit classroom, [:pick_up(:blue)])
+  tap(edit classroom, clear_jar)
+  run_to(edit classroom, 3)
+  tap(edit classroom, clear_jar)
+  run_to(edit classroom, 6)
+  expect total_of(classroom, :blue) == 15
+  classroom.apply(:go_to(0))
+  expect total_of(classroom, :blue) == 14
+}
+
 test "going back undoes a cut and a drop, and only a change forgets them" {
   set_time_limit(2m)
   var classroom = Classroom()

@@ -91,6 +91,15 @@ test "the opening flower is photographed once its veins are colored, and not bef
   expect seconds_of(classroom.photos) == kept
 }
 
+test "starting over from the past photographs only the moment that's shown, if that shows color" {
+  (second, kept) = each<(Int, List<Int>)>((6, []), (7, [7]))
+  var classroom = Classroom()
+  run_to(edit classroom, 20)
+  classroom.apply(:go_to(second))
+  classroom.apply(:new_flower)
+  expect seconds_of(classroom.photos) == kept
+}
+
 test "one drop of blue is enough once it has reached the rims, but not while it's faint" {
   set_time_limit(2m)
   (second, kept) = each<(Int, List<Int>)>((10, []), (60, [60]))

@@ -109,6 +109,34 @@ test "the knife slits a stem that shows through a jar or above the tape, but not
   expect strand_sizes(classroom.world) == sizes
 }
 
+test "on a phone, a photograph stops a knife tap beside a strand, but not one on it, or a swipe" {
+  (beside, on_strand) = (vec2(16, 70), vec2(11, 70))
+  (photo_count, from, to, is_dotted, sizes) = each<(Int, Vec2, Vec2, Bool, List<Int>)>(
+    (0, beside, beside, true, [2, 2, 1, 1]),
+    (4, beside, beside, false, [2, 2, 2]),
+    (4, on_strand, on_strand, true, [2, 2, 1, 1]),
+    (4, beside, vec2(8, 76), false, [2, 2, 1, 1]),
+  )
+
+  var classroom = Classroom()
+  classroom.resize(0.76)
+  classroom.apply(:switch_pause)
+  for _ in 0..photo_count { classroom.apply(:take_photo) }
+  make(edit classroom, [:pick_up(:knife), :move(from)])
+  expect has_dotted_line(classroom) == is_dotted
+  drag(edit classroom, from, to)
+  expect strand_sizes(classroom.world) == sizes
+}
+
+test "the dropper fills the jar below a photograph, and doesn't open it" {
+  var classroom = Classroom()
+  classroom.resize(0.76)
+  classroom.apply(:take_photo)
+  var after = copy classroom
+  make(edit after, gestures_for(:tap_dropper, vec2(-32, 69)))
+  expect touched(classroom, after) == [:jar(0, none)]
+}
+
 // ## Any press, against a plain painter
 
 // `through` is the strand that can be seen in a jar. The painter is `unsure` about the outlines

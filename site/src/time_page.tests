@@ -138,6 +138,19 @@ test "on a phone, opening a photograph beside a strand that was in hand leaves t
   expect captions_in(tab) == [] and ends_of_slider(tab) == ["0:00", "0:03"]
 }
 
+test "on a phone, the dropper works from on top of a photograph, and so forgets what came later" {
+  set_time_limit(10m)
+  tab = open_page(390, 664)
+  tab.click("Photo")
+  wait(20s)
+  tab.type(slider, "5")
+  tab.click("Blue")
+  tap(tab, vec2(-32, 69))
+  wait(200ms)
+  expect captions_in(tab) == [] and ends_of_slider(tab) == ["0:00", "0:05"]
+  expect sums_in(tab)[2].ends_with("= 14")
+}
+
 test "a tap opens two photographs large, and the clock waits until they're closed" {
   set_time_limit(10m)
   tab = open_page(720, 520)
