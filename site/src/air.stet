@@ -2,8 +2,8 @@
 import math { tau }
 import shading { Camera2d, Vec2, clamp, exp, mix, smoothstep, sqrt, vec2 }
 import ./bloom
+import ./curves { Curve }
 import ./plumbing { Millionths }
-import ./ribbons { Curve }
 import ./room
 
 pub type Kind = fan | lamp

@@ -6,7 +6,7 @@ import shading {
   transparent, vec2, white,
 }
 import ./air { Air, Appliance, Kind, head_radius, spot_radius }
-import ./ribbons { Curve }
+import ./curves { Curve }
 import ./room { Scene }
 import ./shapes { box_distance, coverage, paint }
 

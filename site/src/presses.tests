@@ -3,11 +3,11 @@ import shading { Vec2, vec2 }
 import ./air { Kind }
 import ./bloom
 import ./classroom { Classroom }
+import ./curves { Curve }
 import ./hand { Gesture }
 import ./landmarks { blue_jar, clear_jar, green_jar, lamp_head, red_jar }
 import ./photos
 import ./pupil { drag, make, run_seconds, run_to, tap, with_new_flower }
-import ./ribbons { Curve }
 import ./specimen { cuts_in_bloom, cuts_in_petal, strand_sizes }
 import ./stem { Strand }
 import ./world { World }

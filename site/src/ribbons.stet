@@ -1,5 +1,6 @@
 // The shape of the stem, as ribbons that run from the fork to each strand's tip.
-import shading { Vec2, abs, mix, sqrt, vec2 }
+import shading { Vec2, abs, sqrt, vec2 }
+import ./curves { Curve }
 import ./jars
 import ./plumbing { Plumbing }
 import ./shapes { box_distance }
@@ -11,20 +12,6 @@ pub const top_y: F32 = 53
 pub const fork_y: F32 = 62
 pub const tape_bottom_y = fork_y + 0.7
 
-// A cubic Bézier curve.
-pub data Curve { start: Vec2, leaving: Vec2, arriving: Vec2, end: Vec2 }
-
-pub fn Curve.point(self, t: F32) -> Vec2 {
-  middle = @leaving.mix(@arriving, t)
-  @start.mix(@leaving, t).mix(middle, t).mix(middle.mix(@arriving.mix(@end, t), t), t)
-}
-
-// The direction across the curve, which is to the right where the curve runs down.
-pub fn Curve.sideways(self, t: F32) -> Vec2 {
-  forward = (@point(t + 0.01) - @point(t - 0.01)).normalize_or_zero()
-  vec2(forward.y, -forward.x)
-}
-
 pub data Ribbon { strand: Strand, curve: Curve }
 
 pub fn Ribbon.half_width(self) -> F32 { F32(@strand.last - @strand.first + 1) / 2 * vein_width }
@@ -35,26 +22,6 @@ pub fn of_strands(plumbing: Plumbing, tips: [Tip; stem.vein_count]) -> List<Ribb
   stem.strands(plumbing)
     .map(strand => Ribbon { strand, curve: bend(strand, tips[strand.first].at) })
 }
-
-// How far along the curve its nearest point to `at` is. A vein is narrower than the first search's
-// steps, so a second looks between them.
-pub fn Curve.nearest(self, at: Vec2) -> F32 {
-  rough = @nearest_between(0, 1, at)
-  @nearest_between(max(rough - 0.02, 0), min(rough + 0.02, 1), at)
-}
-
-fn Curve.nearest_between(self, low: F32, high: F32, at: Vec2) -> F32 {
-  var best = low, least = (@point(low) - at).length()
-  for k in 1..=60 {
-    t = mix(low, high, F32(k) / 60)
-    distance = (@point(t) - at).length()
-    if distance < least { (best, least) = (t, distance) }
-  }
-
-  best
-}
-
-fn Curve.distance_to(self, at: Vec2) -> F32 { (@point(@nearest(at)) - at).length() }
 
 // How far a place is outside the ribbon, which is 0 wherever that's drawn. Its veins go straight on
 // up from the fork.

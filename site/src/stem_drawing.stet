@@ -7,8 +7,9 @@ import shading {
   transparent, vec2,
 }
 import ./colors
+import ./curves { Curve }
 import ./plumbing { Plumbing }
-import ./ribbons { Curve, Ribbon, fork_y, tape_bottom_y, top_y, vein_width }
+import ./ribbons { Ribbon, fork_y, tape_bottom_y, top_y, vein_width }
 import ./room { Scene }
 import ./shapes { box_distance, coverage, paint }
 import ./stem { Seam }
