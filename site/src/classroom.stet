@@ -1,7 +1,7 @@
 // One visit to the page: the flower on the table and its past, the hand, any experiment that's
 // running, and the latest photographs.
 import ./dropper { has_gained }
-import ./experiments { Cue, Experiment, starting_place }
+import ./experiments { Cue, Experiment }
 import ./flower { water_drunk }
 import ./hand { Gesture, Hand, dye_in }
 import ./history { History }
@@ -12,7 +12,7 @@ import ./room { steps_per_second }
 import ./sap { Dye, Sap }
 import ./settling { Nudges, Setup }
 import ./stem
-import ./world { World }
+import ./world { World, new_flower_place }
 
 // An experiment's last words stay on the board for this many seconds.
 const closing_seconds = 15
@@ -50,8 +50,7 @@ pub type Classroom {
   // The page changes the flower only through these two, so their claims cover all that it does.
   claim every pub method except [apply, step] { @world.plumbing == old @world.plumbing }
 
-// The first flower is already slit and standing in dye, so there's something to watch at once.
-pub fn Classroom.new() -> Classroom { Classroom { world: World(1) } }
+pub fn Classroom.new() -> Classroom { Classroom { world: World.opening() } }
 
 pub fn Classroom.apply(edit self, input: Input) {
   claim never panics except [Classroom.start_over]  // That counts the flowers.
@@ -235,7 +234,7 @@ fn Classroom.start_over(edit self, lineup: Lineup, experiment: Experiment?) {
   @take_last_photo()
   @hand.apply(:pick_up(if experiment is none { :knife } else { :move }), edit @world)
   @flower_count += 1
-  @world = World(@flower_count, [starting_place; stem.vein_count], lineup: lineup)
+  @world = World(@flower_count, [new_flower_place; stem.vein_count], lineup: lineup)
   (@present, @history, @nudges) = (none, History(), Nudges {})
   @experiment = experiment
   if experiment is not none { @is_paused = false }

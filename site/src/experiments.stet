@@ -1,4 +1,5 @@
-// Experiments that run by themselves, with a commentary, to show what can be made.
+// Experiments that run by themselves, with a commentary, to show what can be made. Each begins as
+// New flower does, with a whole stem in the clear jar.
 import shading { vec2 }
 import ./air { Kind }
 import ./jars { Mix, Place }
@@ -14,9 +15,6 @@ pub table Experiment | label: Str {
   stripes            | "Candy stripes"
   thirst             | "One thirsty side"
 }
-
-// Each starts with a whole stem at this place, which is where the clear water stands.
-pub const starting_place: Place = 3
 
 type Move =
   | bring(Mix, Place)

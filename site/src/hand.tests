@@ -14,7 +14,7 @@ fn drag(edit world: World, from: Vec2, to: Vec2, tool: Tool = :move) {
 fn on_strand(world: World, number: Int) -> Vec2 { world.ribbons()[number].curve.point(0.4) }
 
 test "a jar that's dragged onto another trades places with it, under the same strands" {
-  var world = World(1)
+  var world = World.opening()
   expect world.sources() == [1, 1, 2, 2, 4, 4]
   drag(edit world, red_jar, vec2(21, 90))
   age_seconds(edit world, 2)
@@ -22,7 +22,7 @@ test "a jar that's dragged onto another trades places with it, under the same st
 }
 
 test "a strand gets nothing while its jar is being carried" {
-  var world = World(1), hand = Hand()
+  var world = World.opening(), hand = Hand()
   hand.apply(:press(red_jar), edit world)
   hand.apply(:move(vec2(0, 90)), edit world)
   age_seconds(edit world, 1)
@@ -31,7 +31,7 @@ test "a strand gets nothing while its jar is being carried" {
 }
 
 test "a strand drinks from the jar that it's dropped in, once it gets there" {
-  var world = World(1)
+  var world = World.opening()
   drag(edit world, on_strand(world, 2), vec2(33, 85))
   expect world.sources() == [1, 1, 2, 2, none, none]
   age_seconds(edit world, 1)
@@ -39,7 +39,7 @@ test "a strand drinks from the jar that it's dropped in, once it gets there" {
 }
 
 test "a strand that's left in the air wilts its own side of the bloom" {
-  var world = World(1)
+  var world = World.opening()
   drag(edit world, on_strand(world, 0), vec2(-30, 66))
   age_seconds(edit world, 30)
   expect world.poses.count(pose => pose.wilt > 0.6) >= 8
@@ -51,10 +51,10 @@ test "a strand that's left in the air wilts its own side of the bloom" {
 }
 
 test "a press and a release in one place moves nothing" {
-  var world = World(1), hand = Hand()
+  var world = World.opening(), hand = Hand()
   hand.apply(:press(each(red_jar, on_strand(world, 1))), edit world)
   hand.apply(:release, edit world)
-  expect world == World(1)
+  expect world == World.opening()
 }
 
 test "the knife slits the seam that it touches, and the right side springs into the next jar" {
@@ -68,7 +68,7 @@ test "the knife slits the seam that it touches, and the right side springs into 
 }
 
 test "a wobbly stroke makes one cut across the petal that's under it" {
-  var world = World(1)
+  var world = World.opening()
   uppermost = world.poses.size - 1
   pose = world.poses[uppermost]
   drag(edit world, pose.point(-0.8, 0.7), pose.point(0.8, 0.85), tool: :knife)
@@ -77,13 +77,13 @@ test "a wobbly stroke makes one cut across the petal that's under it" {
 }
 
 test "the knife does nothing to the board" {
-  var world = World(1)
+  var world = World.opening()
   drag(edit world, vec2(-60, 10), vec2(-45, 60), tool: :knife)
-  expect world == World(1)
+  expect world == World.opening()
 }
 
 test "a tap switches an appliance, even with a shaky finger, and a drag leaves it on" {
-  var world = World(1)
+  var world = World.opening()
   drag(edit world, lamp_head, vec2(53.4, 38), tool: each(Tool.all))
   expect world.air.lamp.is_on and not world.air.fan.is_on
   drag(edit world, vec2(55, 38), vec2(47, 30))
@@ -100,7 +100,7 @@ test "a tap with the dropper puts one drop of its own color in the jar under it"
   )
 
   // The clear jar trades places with the red one first, so its number isn't its place.
-  var world = World(1)
+  var world = World.opening()
   drag(edit world, clear_jar, red_jar)
   age_seconds(edit world, 1)
   var expected = copy world.plumbing.jars
@@ -110,7 +110,7 @@ test "a tap with the dropper puts one drop of its own color in the jar under it"
 }
 
 test "water tops a jar up to its brim, and no further" {
-  var world = World(1)
+  var world = World.opening()
   age_seconds(edit world, 1)
   before = copy world.plumbing.jars[1]
   drag(edit world, red_jar, red_jar, tool: :water)
@@ -122,7 +122,7 @@ fn drunk_from(world: World, jar: Int) -> Int { jars.capacity - world.plumbing.ja
 
 test "the fan and the lamp each make the near side drink faster, and hardly touch the far side" {
   (kind, near_jar, far_jar) = each((Kind.fan, 1, 4), (Kind.lamp, 4, 1))
-  var still = World(1), world = World(1)
+  var still = World.opening(), world = World.opening()
   world.air.switch(kind)
   age_seconds(edit still, 20)
   age_seconds(edit world, 20)
@@ -139,7 +139,7 @@ fn Point.in_room(self) -> Vec2 { vec2(F32(@x) * 0.5, 100 - F32(@y) * 0.4) }
 test "however the hand fumbles, strands stay whole and each place has one jar" (
   fumbles: List<Fumble>,
 ) {
-  var world = World(1), hand = Hand()
+  var world = World.opening(), hand = Hand()
   for fumble in fumbles {
     match fumble {
       :pick_up(tool) => hand.apply(:pick_up(tool), edit world)

@@ -14,7 +14,7 @@ import ./jars
 fn reach(classroom: Classroom) -> (Int, Int) { (classroom.history.first, classroom.history.end()) }
 
 fn is_whole(classroom: Classroom) -> Bool {
-  classroom.world.plumbing.links == World(1).plumbing.links
+  classroom.world.plumbing.links == World.opening().plumbing.links
 }
 
 test "the same minute takes 26 ml in still air, and 37 with the fan" {
@@ -286,7 +286,7 @@ test "whatever is changed and when, each second comes back as the clock last lef
   meddles: Meddles,
 ) {
   set_time_limit(4m)
-  var classroom = Classroom(), kept = List<World>(), present = World(1)
+  var classroom = Classroom(), kept = List<World>(), present = World.opening()
   for meddle in [Meddle.wait(61)] + meddles {
     before = copy classroom.world
     match meddle {

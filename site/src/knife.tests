@@ -15,7 +15,7 @@ fn slash(edit world: World, from: Vec2, to: Vec2, moves: Int) {
 }
 
 test "no dye gets past a quick stroke right across a small petal" {
-  var world = World(1)
+  var world = World.opening()
   pose = copy world.poses[41]
   slash(edit world, pose.point(-0.95, 0.5), pose.point(0.95, 0.5), 4)
   age_seconds(edit world, 10)
@@ -35,7 +35,7 @@ test "a stroke cuts every column that it passes over, however fast it is" (
   ends: [(Offset, Offset); 2],
   moves: Moves,
 ) {
-  var world = World(seed)
+  var world = World.opening(seed: seed)
   [from, to] = ends.map(((x, y)) => bloom.center + vec2(F32(x), F32(y)) / 10) else panic("two")
   if (to - from).length() < 1 { return }
   slash(edit world, from, to, moves)
@@ -61,7 +61,7 @@ test "a tap on a drooping petal cuts that one, and not the one behind it" {
 }
 
 test "a stroke that starts slowly is cut from where it started" {
-  var slow = World(0), quick = World(0)
+  var slow = World.opening(seed: 0), quick = World.opening(seed: 0)
   (from, to) = (bloom.center + vec2(1.8, 0.4), bloom.center + vec2(0.4, 1.8))
   slash(edit slow, from, to, 2)
   slash(edit quick, from, to, 1)
@@ -78,7 +78,7 @@ test "a swipe across a new flower's stem, or down it, slits it in half" {
 }
 
 test "a swipe across every strand slits only the first that can be slit" {
-  var world = World(1)
+  var world = World.opening()
   moves = each(1, 8, 100)
   slash(edit world, vec2(-15, 55), vec2(15, 55), moves)
   expect strand_sizes(world) == [2, 2, 2]
@@ -171,7 +171,7 @@ test "a swipe along the tape, or one that stops short of the stem, slits nothing
 }
 
 test "one move that's far longer than the window still slits the first strand that it meets" {
-  var world = World(1)
+  var world = World.opening()
   slash(edit world, vec2(5000, 72), vec2(-5000, 72), 1)
   expect strand_sizes(world) == [2, 2, 1, 1]
 }
@@ -187,19 +187,19 @@ test "a swipe that slits the stem still cuts the petals on its way, before and a
 }
 
 test "a stroke whose press slit a strand slits no other" {
-  var world = World(1)
+  var world = World.opening()
   slash(edit world, world.ribbons()[0].curve.point(0.6), vec2(30, 72), each(1, 8))
   expect strand_sizes(world) == [1, 1, 2, 2]
 }
 
 test "a stroke along a petal still cuts across it" {
-  var world = World(1)
+  var world = World.opening()
   pose = copy world.poses[41]
   slash(edit world, pose.point(0, 0.5), pose.point(0, 0.95), 4)
   cuts = cuts_in_petal(world, 41)
   expect cuts.size >= 3 and cuts.all(cut => cut.row == cuts[0].row)
   expect world.plumbing.links.count(link => link.is_cut)
-    == World(1).plumbing.links.count(link => link.is_cut) + cuts.size
+    == World.opening().plumbing.links.count(link => link.is_cut) + cuts.size
 }
 
 // The seam that has the dotted line while the knife is held here.
@@ -211,7 +211,7 @@ fn dotted_at(world: World, at: Vec2) -> Seam? {
 }
 
 test "a second tap on the red strand slits nothing, but a stroke from there slits the yellow" {
-  var world = World(1)
+  var world = World.opening()
   at = vec2(-4, 67)
   slash(edit world, at, at, 0)
   for seconds in [0, 2] {

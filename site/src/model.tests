@@ -83,7 +83,7 @@ test "each step agrees with the plain version" (places: [Place; 6], changes: Cha
 
 test "they still agree once the fan is blowing and the dye has reached the rims" {
   set_time_limit(2m)
-  var world = World(1)
+  var world = World.opening()
   world.air.switch(:fan)
   for _ in 0..900 {
     expected = after_a_step(world)

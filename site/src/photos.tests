@@ -31,7 +31,7 @@ test "Photo pins up the moment that's shown, and the latest four outlast going b
   expect seconds_of(classroom.photos) == [5, 4, 3, 2]
   classroom.apply(:go_to(0))
   classroom.apply(:take_photo)
-  expect classroom.photos[0] == Photo.of(World(1)) and classroom.history.end() == 5
+  expect classroom.photos[0] == Photo.of(World.opening()) and classroom.history.end() == 5
   run_to(edit classroom, 1)
   expect seconds_of(classroom.photos) == [0, 5, 4, 3]
 }
@@ -255,7 +255,7 @@ test "a head, a neck or a strand in front of a photograph takes the press" {
 
 // These only just reach a photograph, as when the fan blows a limp petal.
 test "a petal or a jar in front of a photograph takes the press too" {
-  var world = World(1)
+  var world = World.opening()
   world.fit_to(room.view_for(0.56))
   expect sight.thing_at(world, 4, vec2(-20, 34)) == :petal
   expect sight.thing_at(world, 4, vec2(-32, 80)) == :jar(0)

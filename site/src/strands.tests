@@ -37,7 +37,7 @@ fn left_wilts(world: World) -> List<F32> {
 
 test "a strand that's lifted out at once droops uncolored, and then takes only its own dye" {
   set_time_limit(5m)
-  var world = World(1)
+  var world = World.opening()
   world.move_strand(left_third, :in_air(lifted))
   age_seconds(edit world, 180)
   expect dyes_in(world, left_third) == (0, 0, 0)
@@ -52,7 +52,7 @@ test "a strand that's lifted out at once droops uncolored, and then takes only i
 
 test "the opening flower stays firm, and each strand's tissue holds only its own color" {
   set_time_limit(2m)
-  var world = World(1)
+  var world = World.opening()
   for _ in 0..3600 {
     world.step()
     expect world.poses.all(pose => pose.wilt == 0)

@@ -1,7 +1,7 @@
 import ./world { World }
 
 test "wisps rise only from the petal that's losing water" {
-  world = World(1)
+  world = World.opening()
   var drying: List<Millionths> = List.filled(world.drying.size, 0), wisps = List<Wisp>()
   drying[petal.first_cell(0)..petal.first_cell(1)].fill(10_000)
   for seed in 0..200 {

@@ -15,6 +15,13 @@ import ./tips { Rest, Tip }
 import ./vapor { Wisp }
 import ./wilting
 
+// Every flower after the first has a whole stem, at the place where the clear jar usually stands.
+pub const new_flower_place: Place = 3
+
+// The first is already slit in three, and stands in the red, yellow and blue jars, so that there's
+// something to watch at once.
+const opening_places: [Place; stem.vein_count] = [1, 1, 2, 2, 4, 4]
+
 // `tips` has one for each of the stem's veins, and `drying` has a rate for each cell. `shown` is
 // the part of the room that's in the window.
 pub type World {
@@ -51,7 +58,7 @@ pub type World {
 // differ.
 pub fn World.new(
   seed: Int,
-  places: [Place; stem.vein_count] = [1, 1, 2, 2, 4, 4],
+  places: [Place; stem.vein_count],
   lineup: Lineup = Lineup.usual(),
 ) -> World {
   claim result.steps == 0 and water_drunk(result.plumbing) == 0
@@ -72,6 +79,9 @@ pub fn World.new(
   for vein, place in places { tips[vein] = Tip(place) }
   World { plumbing, poses, jars: row, tips, drying: flower.still_air(poses.size) }
 }
+
+// The table as the page opens.
+pub fn World.opening(seed: Int = 1) -> World { World(seed, opening_places) }
 
 // The jar that each vein is drinking from.
 pub fn World.sources(self) -> List<Size?> { @tips.map(tip => tip.source(@jars)) }
