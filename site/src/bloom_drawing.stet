@@ -16,6 +16,8 @@ import ./plumbing { Plumbing }
 import ./room { Scene }
 import ./shapes { coverage }
 
+pub const greatest_depth = 255
+
 const wound = rgb(0.05, 0.03, 0.025)
 const cut_bit: u32 = 1 << 24
 
@@ -39,22 +41,8 @@ pub fn dye_pixels(plumbing: Plumbing) -> List<u32> {
   })
 }
 
-// Only a petal's last four rows are sure to be in view. Color can be seen once the stain along one
-// of those is a seventh of the deepest, on average, since a fine vein has to be deeper than a rim.
-pub fn shows_color(pixels: [u32]) -> Bool {
-  require pixels.size == bloom.petal_count * petal.cell_count
-
-  for row in 0..bloom.petal_count * petal.rows {
-    if row % petal.rows < petal.rows - 4 { continue }
-    band = pixels[row * petal.columns..(row + 1) * petal.columns]
-    if band.sum(depth_of) >= 255 * petal.columns / 7 { return true }
-  }
-
-  false
-}
-
-// The depth of a pixel's stain, from 0 to 255.
-fn depth_of(pixel: u32) -> Int {
+// The depth of a pixel's stain, from 0 to `greatest_depth`.
+pub fn depth_of(pixel: u32) -> Int {
   max(pixel & 255, max((pixel >> 8) & 255, (pixel >> 16) & 255))
 }
 

@@ -8,6 +8,7 @@ import ./dropper_drawing
 import ./hand { Hand, dye_in }
 import ./jar_drawing
 import ./lens
+import ./photo_drawing
 import ./photos
 import ./room { Scene }
 import ./stem_drawing
@@ -50,7 +51,7 @@ fn draw_room(
 
   pass.camera = scene.view
   pass.fill(pixel => room.backdrop(pixel.position_2d(), scene))
-  photos.draw(edit pass, scene, world.shown, prints)
+  photo_drawing.draw(edit pass, scene, world.shown, prints)
   air_drawing.draw_appliances(edit pass, scene, world.shown, world.air)
   stem_drawing.draw(
     edit pass,

@@ -9,6 +9,7 @@ import ./clock { Reading, Slider }
 import ./drawing
 import ./hand { Gesture, Tool, grip_at }
 import ./ledger { Tally }
+import ./photo_drawing
 import ./photos { Caption, Photo }
 import ./room { step_seconds }
 import ./sap { Dye }
@@ -111,13 +112,13 @@ task play {
     // The photographs are printed again when one is added, and for each new GPU.
     if printed != classroom.photos or printed_on != @gpus_lost {
       (printed, printed_on) = (classroom.photos, @gpus_lost)
-      prints = classroom.photos.map(photo => photo.print())
+      prints = classroom.photos.map(photo_drawing.make_print)
     }
 
     report(classroom)
     drawing.draw(classroom.world, classroom.hand, prints, canvas)
     for number, photo in classroom.opened {
-      if @easels.get(number) is some(easel) { photo.enlarge(easel) }
+      if @easels.get(number) is some(easel) { photo_drawing.enlarge(photo, easel) }
     }
   }
 }

@@ -4,7 +4,7 @@ import test_tabs { BoundingBox, BrowserTab, css, wait }
 import ./bloom { Pose }
 import ./jars
 import ./landmarks { newest_photo }
-import ./photos
+import ./pinboard
 import ./room
 import ./viewer { on_canvas, open_page, tap }
 
@@ -31,7 +31,7 @@ fn faults_in(tab: BrowserTab) -> List<Text> {
   stage = tab.bounding_box(css("canvas"))
   shown = room.view_for(F32(stage.width / stage.height))
   writing = tab.bounding_boxes(css(".chalk h1, .chalk h2, .chalk p, .ledger li"))
-  prints = List.filled_by(4, k => box_around(tab, photos.place_for(k, shown), vec2(7, 7.8)))
+  prints = List.filled_by(4, k => box_around(tab, pinboard.place_for(k, shown), vec2(7, 7.8)))
   row = box_around(tab, vec2(0, jars.mouth_y + jars.height / 2), vec2(38, jars.height / 2))
 
   var faults = List<Text>()

@@ -1,11 +1,13 @@
-import shading { vec3 }
+import shading { Vec2, vec2, vec3 }
 import ./classroom { Classroom, Input, drip_in_fourth_jar, stand_in_fourth_jar, with_veins_in }
 import ./colors
 import ./experiments { Experiment }
 import ./hand { Tool }
 import ./jars { Place }
 import ./landmarks { clear_jar, fan_head, lamp_head, newest_photo }
+import ./pinboard
 import ./pupil { drag, make, run_seconds, run_steps, run_to, tap, with_new_flower }
+import ./room
 import ./sap { Dye }
 import ./sight
 import ./specimen { sap_at }
@@ -209,8 +211,10 @@ test "a tap opens a photograph with the next older one, or the next newer if it'
 
   var classroom = with_photos(count)
   classroom.resize(each(1.6, 0.56))
-  expect List.filled_by(4, k => opened_by_tap(classroom, place_for(k, classroom.world.shown)))
-    == pairs
+  expect List.filled_by(
+    4,
+    k => opened_by_tap(classroom, pinboard.place_for(k, classroom.world.shown)),
+  ) == pairs
 }
 
 test "only a tap with Move opens one, and only on its paper" {
@@ -239,11 +243,12 @@ test "a head, a neck or a strand in front of a photograph takes the press" {
 
   drag(edit classroom, fan_head, vec2(-20, 64))
   on_neck = classroom.world.air.neck(:fan, classroom.world.shown).point(0.5)
-  expect under(4, classroom.world.shown, on_neck) == 2 and opened_by_tap(classroom, on_neck) == []
+  expect pinboard.photo_at(4, classroom.world.shown, on_neck) == 2
+    and opened_by_tap(classroom, on_neck) == []
 
   classroom.resize(0.56)
   on_strand = classroom.world.ribbons()[2].curve.point(0.55)
-  expect under(4, classroom.world.shown, on_strand) == 3
+  expect pinboard.photo_at(4, classroom.world.shown, on_strand) == 3
   expect opened_by_tap(classroom, on_strand) == []
 
   // Beside a strand a tap opens it, but a drag still takes the strand.

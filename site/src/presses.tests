@@ -6,7 +6,7 @@ import ./classroom { Classroom }
 import ./curves { Curve }
 import ./hand { Gesture }
 import ./landmarks { blue_jar, clear_jar, green_jar, lamp_head, red_jar }
-import ./photos
+import ./pinboard
 import ./pupil { drag, make, run_seconds, run_to, tap, with_new_flower }
 import ./specimen { cuts_in_bloom, cuts_in_petal, strand_sizes }
 import ./stem { Strand }
@@ -161,7 +161,7 @@ fn is_in(at: Vec2, low: Vec2, high: Vec2) -> Bool { at.max(low).min(high) == at 
 fn paint_at(classroom: Classroom, at: Vec2) -> Seen {
   world = classroom.world
   var seen = Seen.board
-  if photos.under(classroom.photos.size, world.shown, at) is not none { seen = :photo }
+  if pinboard.photo_at(classroom.photos.size, world.shown, at) is not none { seen = :photo }
   for kind in Kind.all {
     neck = world.air.neck(kind, world.shown)
     (to_neck, to_foot) = (distance_to(neck, at), (at - neck.start).abs())

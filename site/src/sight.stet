@@ -6,6 +6,7 @@ import ./bloom
 import ./jar_drawing
 import ./jars { JarNumber }
 import ./photos { PhotoCount }
+import ./pinboard
 import ./ribbons { Ribbon }
 import ./stem_drawing
 import ./world { World }
@@ -39,7 +40,7 @@ pub fn thing_at(world: World, photo_count: PhotoCount, at: Vec2) -> Thing? {
   }
 
   if air_drawing.is_stand_at(world.air, world.shown, at) { near.push((:scenery, 0)) }
-  if photos.under(photo_count, world.shown, at) is not none { near.push((:photo, 0)) }
+  if pinboard.photo_at(photo_count, world.shown, at) is not none { near.push((:photo, 0)) }
   (thing, _) = try near.min_by(((_, gap)) => gap)
   thing
 }
@@ -51,7 +52,7 @@ pub fn is_on_bloom(world: World, at: Vec2) -> Bool {
 pub fn photo_at(world: World, photo_count: PhotoCount, at: Vec2) -> Size? {
   claim if result is some(number) { number < photo_count }
 
-  number = try photos.under(photo_count, world.shown, at)
+  number = try pinboard.photo_at(photo_count, world.shown, at)
   if thing_at(world, photo_count, at) is some(:photo) { number } else { none }
 }
 
