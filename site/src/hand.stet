@@ -77,7 +77,7 @@ pub fn grip_at(world: World, photo_count: PhotoCount, at: Vec2) -> Grip? {
     :jar(number) => :jar(number)
     :strand(ribbon) => :strand(ribbon.strand)
     :head(kind) => :appliance(kind, world.air.appliance(kind).head - at)
-    :photo => :strand((try ribbons.under(world.ribbons(), at)).strand)
+    :photo => :strand((try sight.nearest_ribbon(world, at)).strand)
     :petal | :scenery => none
   }
 }
@@ -99,7 +99,7 @@ pub fn Hand.aimed_jar(self, world: World, photo_count: PhotoCount) -> JarNumber?
   match sight.thing_at(world, photo_count, at) {
     some(:jar(number)) => number
     some(:head(_) | :petal) => none
-    else => jars.under(world.jars, vec2(at.x, max(at.y, jars.mouth_y + jars.height / 2)))
+    else => sight.nearest_jar(world, vec2(at.x, max(at.y, jars.mouth_y + jars.height / 2)))
   }
 }
 

@@ -9,7 +9,7 @@ pub const count = 6
 pub const half_width: F32 = 5.3
 pub const height: F32 = 16
 pub const mouth_y = room.standing_y - height
-const spacing: F32 = 12.8
+pub const spacing: F32 = 12.8
 
 // The water in a full jar, and the dye in one drop.
 pub const capacity = 5_000_000_000
@@ -147,17 +147,6 @@ pub fn Jar.gap_to(self, at: Vec2) -> F32 { max(outline_distance(at - @foot), 0) 
 
 pub fn nearest_place(x: F32) -> Place {
   (x / spacing + F32(count) / 2).to_int_clamped(0, count - 1)
-}
-
-// The jar that's drawn in front at a place, or else the nearest, if the place only just misses it.
-// Those that stand lower on the table are in front, and then those with later numbers.
-pub fn under(jars: [Jar; count], at: Vec2) -> JarNumber? {
-  numbers: List<JarNumber> = List.filled_by(count, k => count - 1 - k)
-  numbers
-    .filter(
-      k => abs(at.x - jars[k].foot.x) < spacing / 2 and -2 < jars[k].foot.y - at.y < height + 1
-    )
-    .min_by(k => (jars[k].gap_to(at), -jars[k].foot.y))
 }
 
 pub fn Jar.carry_to(edit self, x: F32) { @carried_to = clamp(x, -38, 38) }

@@ -35,15 +35,6 @@ pub fn Ribbon.gap_to(self, at: Vec2) -> F32 {
   max(min(below, above), 0)
 }
 
-// The ribbon that's drawn in front at a place, or else the nearest, if it's near enough for a small
-// child to have meant it. Later ones are drawn over earlier ones.
-pub fn under(ribbons: [Ribbon], at: Vec2) -> Ribbon? {
-  ribbons
-    .filter(ribbon => ribbon.curve.distance_to(at) < 4.5 or ribbon.gap_to(at) == 0)
-    .reversed()
-    .min_by(ribbon => ribbon.gap_to(at))
-}
-
 // How far a straight line has gone when it's first over the ribbon, if it ever is. The ribbon is
 // taken as a close row of discs, so a line of any length is sure to find it.
 pub fn Ribbon.first_touch(self, from: Vec2, to: Vec2) -> F32? {

@@ -1,15 +1,24 @@
 // What a press at a place belongs to, whatever the tool. The outlines are the picture's own.
-import shading { Vec2 }
+import shading { Vec2, abs }
 import ./air { Kind }
 import ./air_drawing
 import ./bloom
 import ./jar_drawing
-import ./jars { JarNumber }
+import ./jars { Jar, JarNumber }
 import ./photos { PhotoCount }
 import ./pinboard
 import ./ribbons { Ribbon }
 import ./stem_drawing
 import ./world { World }
+
+// How far a small child can miss a thing by, and still have meant it. A strand's reach is measured
+// from its middle line, and a head's from its center. A jar's is a box around it, which goes
+// halfway to the next place.
+const strand_reach: F32 = 4.5
+const head_reach = air.head_radius + 1
+const jar_reach_across = jars.spacing / 2
+const jar_reach_above: F32 = 1
+const jar_reach_below: F32 = 2
 
 // Scenery does nothing, but hides what's behind it: the calyx, leaves, tape, necks and feet.
 pub type Thing = petal | jar(JarNumber) | strand(Ribbon) | head(Kind) | photo | scenery
@@ -21,20 +30,20 @@ pub fn thing_at(world: World, photo_count: PhotoCount, at: Vec2) -> Thing? {
 
   // Each thing within reach, and how far it's missed by, in the reverse of drawing.stet's order.
   var near = List<(Thing, F32)>()
-  if jars.under(world.jars, at) is some(number) {
+  if nearest_jar(world, at) is some(number) {
     near.push((:jar(number), world.jars[number].gap_to(at)))
   }
 
   if stem_drawing.is_trimming_at(at) { near.push((:scenery, 0)) }
 
   // Among the jars, a strand that's only near is behind the glass.
-  if ribbons.under(world.ribbons(), at) is some(ribbon) {
+  if nearest_ribbon(world, at) is some(ribbon) {
     gap = ribbon.gap_to(at)
     if gap == 0 or at.y < jars.mouth_y { near.push((:strand(ribbon), gap)) }
   }
 
   for kind in [Kind.lamp, Kind.fan] {
-    if (world.air.appliance(kind).head - at).length() < air.head_radius + 1 {
+    if (world.air.appliance(kind).head - at).length() < head_reach {
       near.push((:head(kind), air_drawing.gap_to_head(world.air, kind, at)))
     }
   }
@@ -43,6 +52,29 @@ pub fn thing_at(world: World, photo_count: PhotoCount, at: Vec2) -> Thing? {
   if pinboard.photo_at(photo_count, world.shown, at) is not none { near.push((:photo, 0)) }
   (thing, _) = try near.min_by(((_, gap)) => gap)
   thing
+}
+
+// The jar that's drawn in front at a place, or else the nearest within reach. Those that stand
+// lower on the table are in front, and then those with later numbers.
+pub fn nearest_jar(world: World, at: Vec2) -> JarNumber? {
+  numbers: List<JarNumber> = List.filled_by(jars.count, k => jars.count - 1 - k)
+  numbers
+    .filter(k => is_within_reach(world.jars[k], at))
+    .min_by(k => (world.jars[k].gap_to(at), -world.jars[k].foot.y))
+}
+
+fn is_within_reach(jar: Jar, at: Vec2) -> Bool {
+  abs(at.x - jar.foot.x) < jar_reach_across
+    and -jar_reach_below < jar.foot.y - at.y < jars.height + jar_reach_above
+}
+
+// The strand that's drawn in front at a place, or else the nearest within reach. Later ones are
+// drawn over earlier ones.
+pub fn nearest_ribbon(world: World, at: Vec2) -> Ribbon? {
+  world.ribbons()
+    .filter(ribbon => ribbon.curve.distance_to(at) < strand_reach or ribbon.gap_to(at) == 0)
+    .reversed()
+    .min_by(ribbon => ribbon.gap_to(at))
 }
 
 pub fn is_on_bloom(world: World, at: Vec2) -> Bool {
@@ -65,7 +97,7 @@ pub fn ribbon_at(world: World, photo_count: PhotoCount, at: Vec2) -> Ribbon? {
         if jar_drawing.is_opaque_at(jar, world.plumbing.jars[number], at) { return none }
       }
 
-      ribbon = try ribbons.under(world.ribbons(), at)
+      ribbon = try nearest_ribbon(world, at)
       if ribbon.gap_to(at) == 0 { ribbon } else { none }
     }
     else => none
