@@ -3,7 +3,7 @@
 import ./dropper { has_gained }
 import ./experiments { Cue, Experiment }
 import ./flower { water_drunk }
-import ./hand { Gesture, Hand, dye_in }
+import ./hand { Gesture, Hand }
 import ./history { History }
 import ./jars { Lineup, Mix }
 import ./photos { Photo }
@@ -11,7 +11,9 @@ import ./plumbing { Plumbing }
 import ./room { steps_per_second }
 import ./sap { Dye, Sap }
 import ./settling { Nudges, Setup }
+import ./sight { Target }
 import ./stem
+import ./toolbox { dye_in }
 import ./world { World, new_flower_place }
 
 // An experiment's last words stay on the board for this many seconds.
@@ -186,14 +188,14 @@ fn Classroom.make(edit self, gesture: Gesture) {
   if @present is not none {
     var trial = copy @world
     hand = copy @hand
-    @hand.apply(gesture, edit trial, photo_count: @photos.size)
+    @hand.apply(gesture, edit trial, @photos.size)
     if trial == @world { return }
     @hand = hand
     @make_this_the_present()
   }
 
   before = Setup.of(@world)
-  @hand.apply(gesture, edit @world, photo_count: @photos.size)
+  @hand.apply(gesture, edit @world, @photos.size)
   if @is_paused { @nudges.note(before, @world) }
 }
 
@@ -232,7 +234,7 @@ fn Classroom.let_go(edit self) {
 // Brings a whole white flower and full jars. With no experiment, the knife is ready to slit it.
 fn Classroom.start_over(edit self, lineup: Lineup, experiment: Experiment?) {
   @take_last_photo()
-  @hand.apply(:pick_up(if experiment is none { :knife } else { :move }), edit @world)
+  @hand.pick_up(if experiment is none { :knife } else { :move }, edit @world)
   @flower_count += 1
   @world = World(@flower_count, [new_flower_place; stem.vein_count], lineup: lineup)
   (@present, @history, @nudges) = (none, History(), Nudges {})
@@ -258,6 +260,8 @@ spec fn Classroom.present_plumbing(self) -> Plumbing {
 pub fn Classroom.present_steps(self) -> Int {
   if @present is some(present) { present.steps } else { @world.steps }
 }
+
+pub fn Classroom.aim(self) -> Target? { @hand.aim(@world, @photos.size) }
 
 // `aspect` is the window's width over its height.
 pub fn Classroom.resize(edit self, aspect: F32) { @world.fit_to(room.view_for(aspect)) }

@@ -1,9 +1,9 @@
 import shading { vec2 }
-import ./hand { Tool }
 import ./jars { Place }
 import ./ledger { Tally }
 import ./pupil { drag, make }
 import ./sap { Dye }
+import ./toolbox { Tool }
 
 // These three set up the table directly, which only this file may do.
 pub fn with_veins_in(places: [Place; 6]) -> Classroom { Classroom { world: World(1, places) } }

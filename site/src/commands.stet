@@ -3,7 +3,7 @@ import icons
 import widgets/shortcuts { Command }
 import ./air { Kind }
 import ./game
-import ./hand { Tool }
+import ./toolbox { Tool }
 
 pub type Action = pick_up(Tool) | switch(Kind) | hurry | pause | photo | new_flower | same_jars
 

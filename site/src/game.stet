@@ -7,13 +7,14 @@ import ./air { Kind }
 import ./classroom { Classroom, Input }
 import ./clock { Reading, Slider }
 import ./drawing
-import ./hand { Gesture, Tool, grip_at }
+import ./hand { Gesture, Hand }
 import ./ledger { Tally }
 import ./photo_drawing
 import ./photos { Caption, Photo }
 import ./room { step_seconds }
 import ./sap { Dye }
-import ./sight
+import ./sight { Target }
+import ./toolbox { Tool }
 
 const hurried_speed = 4
 
@@ -115,20 +116,21 @@ task play {
       prints = classroom.photos.map(photo_drawing.make_print)
     }
 
-    report(classroom)
-    drawing.draw(classroom.world, classroom.hand, prints, canvas)
+    aim = classroom.aim()
+    report(classroom, aim)
+    drawing.draw(classroom.world, classroom.hand, aim, prints, canvas)
     for number, photo in classroom.opened {
       if @easels.get(number) is some(easel) { photo_drawing.enlarge(photo, easel) }
     }
   }
 }
 
-fn report(classroom: Classroom) {
+fn report(classroom: Classroom, aim: Target?) {
   world = classroom.world
   @shown = world.shown
   @tool = classroom.hand.tool
   @advice = classroom.advice()
-  @cursor = cursor_for(classroom)
+  @cursor = cursor_for(classroom.hand, aim)
   @switched_on = world.air.switched_on()
   @is_paused = classroom.is_paused
   @slider = clock.slider_for(classroom)
@@ -137,12 +139,12 @@ fn report(classroom: Classroom) {
   @tallies = Dye.all.map(dye => ledger.tally(world, dye))
 }
 
-fn cursor_for(classroom: Classroom) -> Cursor {
-  hand = classroom.hand
+fn cursor_for(hand: Hand, aim: Target?) -> Cursor {
   if hand.tool != :move { return :crosshair }
   if hand.grip is not none { return :grabbing }
-  at = hand.at else return :arrow
-  (world, photo_count) = (classroom.world, classroom.photos.size)
-  if grip_at(world, photo_count, at) is not none { return :grab }
-  if sight.photo_at(world, photo_count, at) is not none { :pointer } else { :arrow }
+  match aim {
+    some(:head(_) | :jar(_) | :strand(_) | :photo(_, some(_))) => :grab
+    some(:photo(_, none)) => :pointer
+    else => :arrow
+  }
 }

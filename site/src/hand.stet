@@ -1,33 +1,15 @@
 // What the pointer does to the world.
-import shading { Vec2, vec2 }
+import shading { Vec2 }
 import ./air { Kind }
 import ./jars { JarNumber }
 import ./knife
 import ./petal { Spot }
 import ./photos { PhotoCount }
-import ./ribbons
-import ./sap { Dye }
-import ./sight
-import ./stem { Seam, Strand }
+import ./sight { Target }
+import ./stem { Strand }
 import ./tips
+import ./toolbox { Tool, dye_in }
 import ./world { World }
-
-pub table Tool | hint: Str {
-  move         | "Drag a jar or a strand to change what the flower drinks. Drag the fan or the lamp to make it thirstier."
-  knife        | "Tap a strand to slit it in two. Or cut a petal: dye may find a way around, but cut tips dry up."
-  lens         | "Hold the glass over a petal. Cells that are drying out pull water from their neighbors."
-  red          | "Tap a jar to add a drop of red. What does it make with yellow?"
-  yellow       | "Tap a jar to add a drop of yellow. What does it make with blue?"
-  blue         | "Tap a jar to add a drop of blue. What does it make with red?"
-  water        | "Tap a jar to top it up with clear water."
-}
-
-pub table dye_in(tool: Tool) -> Dye? {
-  :red    => :red
-  :yellow => :yellow
-  :blue   => :blue
-  else    => none
-}
 
 // Places are in the room's units.
 pub type Gesture = pick_up(Tool) | switch(Kind) | press(Vec2) | move(Vec2) | release
@@ -54,12 +36,9 @@ pub type Hand {
 pub fn Hand.new() -> Hand { Hand {} }
 
 // `photo_count` is how many photographs hang on the board.
-pub fn Hand.apply(edit self, gesture: Gesture, edit world: World, photo_count: PhotoCount = 0) {
+pub fn Hand.apply(edit self, gesture: Gesture, edit world: World, photo_count: PhotoCount) {
   match gesture {
-    :pick_up(tool) => {
-      @release(edit world)
-      @tool = tool
-    }
+    :pick_up(tool) => @pick_up(tool, edit world)
     :switch(kind) => world.air.switch(kind)
     :press(at) => @press(at, edit world, photo_count)
     :move(at) => @move(at, edit world)
@@ -67,40 +46,25 @@ pub fn Hand.apply(edit self, gesture: Gesture, edit world: World, photo_count: P
   }
 }
 
+pub fn Hand.pick_up(edit self, tool: Tool, edit world: World) {
+  @release(edit world)
+  @tool = tool
+}
+
 // The rest of this tap or drag does nothing.
 pub fn Hand.lose_grip(edit self) { (@grip, @tapped_at, @tapped_photo) = (none, none, none) }
 
-// What a press here would take hold of, with Move. A photograph can't be dragged, so a drag from
-// one still takes a strand that's just beside it.
-pub fn grip_at(world: World, photo_count: PhotoCount, at: Vec2) -> Grip? {
-  match try sight.thing_at(world, photo_count, at) {
-    :jar(number) => :jar(number)
-    :strand(ribbon) => :strand(ribbon.strand)
-    :head(kind) => :appliance(kind, world.air.appliance(kind).head - at)
-    :photo => :strand((try sight.nearest_ribbon(world, at)).strand)
-    :petal | :scenery => none
-  }
-}
-
-fn can_aim_lamp_at(world: World, at: Vec2) -> Bool {
-  world.air.lamp.is_on and sight.is_on_bloom(world, at)
-}
-
-// The seam that a press would slit now.
-pub fn Hand.marked_seam(self, world: World, photo_count: PhotoCount) -> Seam? {
-  if @tool == :knife and @grip is none { knife.seam_at(world, photo_count, try @at) } else { none }
-}
-
-// The jar that the dropper is over, if the hand is holding one. It hangs in front of whatever is
-// between the tape and the jars, except for a head or a petal.
-pub fn Hand.aimed_jar(self, world: World, photo_count: PhotoCount) -> JarNumber? {
+// What a press would reach now, for the cursor, the dotted line or the dropper to show. This is
+// asked at every frame, so it doesn't look where nothing would be shown.
+pub fn Hand.aim(self, world: World, photo_count: PhotoCount) -> Target? {
   at = try @at
-  if @tool is not :red | :yellow | :blue | :water or at.y < ribbons.fork_y { return none }
-  match sight.thing_at(world, photo_count, at) {
-    some(:jar(number)) => number
-    some(:head(_) | :petal) => none
-    else => sight.nearest_jar(world, vec2(at.x, max(at.y, jars.mouth_y + jars.height / 2)))
+  is_shown = match @tool {
+    :move | :knife => @grip is none
+    :lens => false
+    :red | :yellow | :blue | :water => not sight.is_too_high_to_drip(at)
   }
+
+  if is_shown { sight.target(@tool, world, photo_count, at) } else { none }
 }
 
 pub fn Hand.lens_at(self) -> Vec2? {
@@ -110,25 +74,22 @@ pub fn Hand.lens_at(self) -> Vec2? {
 fn Hand.press(edit self, at: Vec2, edit world: World, photo_count: PhotoCount) {
   @release(edit world)
   (@at, @tapped_at) = (at, at)
-  if @tool == :move { @tapped_photo = sight.photo_at(world, photo_count, at) }
-
-  // The fan and the lamp answer to any tool.
-  grip = grip_at(world, photo_count, at)
-  if @tool == :move or grip is some(:appliance(_, _)) { @grip = grip }
-  if @grip is not none { return }
-  match @tool {
-    :move => if can_aim_lamp_at(world, at) {
+  match sight.target(@tool, world, photo_count, at) {
+    some(:head(kind)) => @grip = :appliance(kind, world.air.appliance(kind).head - at)
+    some(:jar(number)) => @grip = :jar(number)
+    some(:strand(strand)) => @grip = :strand(strand)
+    some(:photo(number, beside)) => {
+      @tapped_photo = number
+      if beside is some(strand) { @grip = :strand(strand) }
+    }
+    some(:bloom) => if world.air.lamp.is_on {
       @grip = :lamplight
       world.air.lamp.target = at
     }
-    :knife => if knife.seam_at(world, photo_count, at) is some(seam) {
-      knife.slit(edit world, seam)
-    } else {
+    some(:seam(seam)) => knife.slit(edit world, seam)
+    some(:drip(jar)) => world.squeeze_dropper(jar, dye_in(@tool))
+    none => if @tool == :knife {
       @grip = :blade(knife.stroke(edit world, at, at, none), false)
-    }
-    :lens => {}
-    :red | :yellow | :blue | :water => if @aimed_jar(world, photo_count) is some(jar) {
-      world.squeeze_dropper(jar, dye_in(@tool))
     }
   }
 }
@@ -152,7 +113,9 @@ fn Hand.move(edit self, at: Vec2, edit world: World) {
       world.air.appliance(kind).target = none
       world.air.appliance(kind).is_on = true
     }
-    :lamplight => if can_aim_lamp_at(world, at) { world.air.lamp.target = at }
+    :lamplight => if world.air.lamp.is_on and sight.is_on_bloom(world, at) {
+      world.air.lamp.target = at
+    }
   }
 }
 

@@ -2,12 +2,12 @@ import shading { vec2 }
 import ./dropper
 import ./landmarks { clear_jar, lamp_head, red_jar }
 import ./sap { Sap }
-import ./specimen { age_seconds, cuts_in_bloom }
+import ./specimen { age_seconds, cuts_in_bloom, handle }
 
 fn drag(edit world: World, from: Vec2, to: Vec2, tool: Tool = :move) {
   var hand = Hand()
   for gesture in [Gesture.pick_up(tool), :press(from), :move(to), :release] {
-    hand.apply(gesture, edit world)
+    handle(edit hand, gesture, edit world)
   }
 }
 
@@ -23,8 +23,8 @@ test "a jar that's dragged onto another trades places with it, under the same st
 
 test "a strand gets nothing while its jar is being carried" {
   var world = World.opening(), hand = Hand()
-  hand.apply(:press(red_jar), edit world)
-  hand.apply(:move(vec2(0, 90)), edit world)
+  handle(edit hand, :press(red_jar), edit world)
+  handle(edit hand, :move(vec2(0, 90)), edit world)
   age_seconds(edit world, 1)
   expect world.sources() == [none, none, 2, 2, 4, 4]
   expect world.tips[0].at.y < jars.mouth_y
@@ -52,8 +52,8 @@ test "a strand that's left in the air wilts its own side of the bloom" {
 
 test "a press and a release in one place moves nothing" {
   var world = World.opening(), hand = Hand()
-  hand.apply(:press(each(red_jar, on_strand(world, 1))), edit world)
-  hand.apply(:release, edit world)
+  handle(edit hand, :press(each(red_jar, on_strand(world, 1))), edit world)
+  handle(edit hand, :release, edit world)
   expect world == World.opening()
 }
 
@@ -142,10 +142,10 @@ test "however the hand fumbles, strands stay whole and each place has one jar" (
   var world = World.opening(), hand = Hand()
   for fumble in fumbles {
     match fumble {
-      :pick_up(tool) => hand.apply(:pick_up(tool), edit world)
-      :press(point) => hand.apply(:press(point.in_room()), edit world) catch _ { continue }
-      :move(point) => hand.apply(:move(point.in_room()), edit world)
-      :release => hand.apply(:release, edit world)
+      :pick_up(tool) => handle(edit hand, :pick_up(tool), edit world)
+      :press(point) => handle(edit hand, :press(point.in_room()), edit world) catch _ { continue }
+      :move(point) => handle(edit hand, :move(point.in_room()), edit world)
+      :release => handle(edit hand, :release, edit world)
       :wait => world.step()
     }
   }

@@ -3,12 +3,13 @@ import shading { Vec2, vec2 }
 import ./classroom { Classroom, Input }
 import ./clock { Reading }
 import ./experiments { Experiment }
-import ./hand { Gesture, Tool }
+import ./hand { Gesture }
 import ./landmarks {
   blue_jar, clear_jar, fan_head, green_jar, lamp_head, newest_photo, red_jar, violet_jar,
 }
 import ./pupil { drag, make, run_seconds, run_steps, run_to, tap, total_of, with_new_flower }
 import ./jars
+import ./toolbox { Tool }
 
 // The slider's two ends, in seconds.
 fn reach(classroom: Classroom) -> (Int, Int) { (classroom.history.first, classroom.history.end()) }

@@ -3,9 +3,7 @@ import shading { Vec2 }
 import ./bloom
 import ./jars { Place }
 import ./petal { Spot }
-import ./photos { PhotoCount }
 import ./ribbons { Ribbon, tape_bottom_y }
-import ./sight
 import ./stem { Seam, Strand }
 import ./world { World }
 
@@ -15,9 +13,8 @@ const stride: F32 = 0.5
 // A strand of a single vein has no seam left to slit.
 fn has_seam(ribbon: Ribbon) -> Bool { ribbon.strand.first < ribbon.strand.last }
 
-// The seam that a press would slit from here.
-pub fn seam_at(world: World, photo_count: PhotoCount, at: Vec2) -> Seam? {
-  ribbon = try sight.ribbon_at(world, photo_count, at)
+// The seam of this strand that's nearest to a place.
+pub fn nearest_seam(ribbon: Ribbon, at: Vec2) -> Seam? {
   if not has_seam(ribbon) { return none }
   along = ribbon.curve.nearest(at)
   off_center = (at - ribbon.curve.point(along)).dot(ribbon.curve.sideways(along))

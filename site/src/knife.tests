@@ -1,17 +1,17 @@
 import shading { vec2 }
 import ./hand { Hand }
-import ./specimen { age_seconds, cuts_in_bloom, cuts_in_petal, strand_sizes }
+import ./specimen { age_seconds, cuts_in_bloom, cuts_in_petal, handle, strand_sizes }
 
 // Draws the knife along a straight line, which the browser reports in this many moves.
 fn slash(edit world: World, from: Vec2, to: Vec2, moves: Int) {
   var hand = Hand()
-  hand.apply(:pick_up(:knife), edit world)
-  hand.apply(:press(from), edit world)
+  handle(edit hand, :pick_up(:knife), edit world)
+  handle(edit hand, :press(from), edit world)
   for k in 1..=moves {
-    hand.apply(:move(from.mix(to, F32(k) / F32(moves))), edit world)
+    handle(edit hand, :move(from.mix(to, F32(k) / F32(moves))), edit world)
   }
 
-  hand.apply(:release, edit world)
+  handle(edit hand, :release, edit world)
 }
 
 test "no dye gets past a quick stroke right across a small petal" {
@@ -135,7 +135,7 @@ test "any stroke that starts off the stem halves the first strand in its way, an
   set_time_limit(2m)
   fresh = World(1, [places[0], places[1], places[2], places[3], places[4], places[5]])
   [from, to] = ends.map(((x, y)) => vec2(F32(x) / 5, 72 + F32(y) / 8)) else panic("two")
-  if seam_at(fresh, 0, from) is not none { return }
+  if dotted_at(fresh, from) is not none { return }
   var world = copy fresh
   slash(edit world, from, to, moves)
 
@@ -205,9 +205,9 @@ test "a stroke along a petal still cuts across it" {
 // The seam that has the dotted line while the knife is held here.
 fn dotted_at(world: World, at: Vec2) -> Seam? {
   var hand = Hand(), untouched = copy world
-  hand.apply(:pick_up(:knife), edit untouched)
-  hand.apply(:move(at), edit untouched)
-  hand.marked_seam(world, 0)
+  handle(edit hand, :pick_up(:knife), edit untouched)
+  handle(edit hand, :move(at), edit untouched)
+  if hand.aim(world, 0) is some(:seam(seam)) { seam } else { none }
 }
 
 test "a second tap on the red strand slits nothing, but a stroke from there slits the yellow" {

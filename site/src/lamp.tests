@@ -3,10 +3,10 @@ import shading { Vec2, vec2 }
 import ./air { Air, Kind }
 import ./bloom
 import ./classroom { Classroom, Input }
-import ./hand { Tool }
 import ./landmarks { fan_head, red_jar }
 import ./petal { Spot }
 import ./pupil { drag, make, run_seconds, run_steps, tap }
+import ./toolbox { Tool }
 
 const wide: F32 = 1.6
 const phone: F32 = 0.56

@@ -5,7 +5,8 @@ import ./experiments { Experiment }
 import ./jars
 import ./landmarks { clear_jar, red_jar }
 import ./pupil { drag, make, run_seconds, run_steps, tap }
-import ./hand { Gesture, Tool }
+import ./hand { Gesture }
+import ./toolbox { Tool }
 
 fn pause_for(edit classroom: Classroom, steps: Int) {
   classroom.apply(:switch_pause)

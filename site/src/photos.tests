@@ -2,7 +2,6 @@ import shading { Vec2, vec2, vec3 }
 import ./classroom { Classroom, Input, drip_in_fourth_jar, stand_in_fourth_jar, with_veins_in }
 import ./colors
 import ./experiments { Experiment }
-import ./hand { Tool }
 import ./jars { Place }
 import ./landmarks { clear_jar, fan_head, lamp_head, newest_photo }
 import ./pinboard
@@ -12,6 +11,7 @@ import ./sap { Dye }
 import ./sight
 import ./specimen { sap_at }
 import ./stem
+import ./toolbox { Tool }
 
 fn seconds_of(shown: [Photo]) -> List<Int> { shown.map(photo => photo.caption.reading.seconds) }
 
@@ -264,7 +264,7 @@ test "a petal or a jar in front of a photograph takes the press too" {
   world.fit_to(room.view_for(0.56))
   expect sight.thing_at(world, 4, vec2(-20, 34)) == :petal
   expect sight.thing_at(world, 4, vec2(-32, 80)) == :jar(0)
-  expect sight.thing_at(world, 4, vec2(-32, 69)) == :photo
+  expect sight.thing_at(world, 4, vec2(-32, 69)) == :photo(0)
 }
 
 test "a tap that began on a strand opens nothing, even if the strand has moved off by its end" {

@@ -12,9 +12,7 @@ import ./specimen { cuts_in_bloom, cuts_in_petal, strand_sizes }
 import ./stem { Strand }
 import ./world { World }
 
-fn has_dotted_line(classroom: Classroom) -> Bool {
-  classroom.hand.marked_seam(classroom.world, classroom.photos.size) is not none
-}
+fn has_dotted_line(classroom: Classroom) -> Bool { classroom.aim() is some(:seam(_)) }
 
 fn is_petal_cut_at(world: World, at: Vec2) -> Bool {
   bloom.spots_at(world.poses, [at])[0] is some(spot)

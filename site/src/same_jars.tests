@@ -4,12 +4,12 @@ import ./classroom { Classroom, Input }
 import ./clock { Reading }
 import ./dropper
 import ./experiments { Experiment }
-import ./hand { Tool }
 import ./jars { Place, capacity, drop_size }
 import ./landmarks { fan_head, jar_at }
 import ./pupil { drag, make, run_seconds, run_steps, run_to, tap, totals, with_new_flower }
 import ./sap { Dye, Sap }
 import ./stem
+import ./toolbox { Tool }
 import ./world { World }
 
 fn full_jar(reds: Int, yellows: Int, blues: Int) -> Sap {

@@ -1,14 +1,18 @@
-// What a press at a place belongs to, whatever the tool. The outlines are the picture's own.
-import shading { Vec2, abs }
+// What a press at a place reaches, with each tool. It goes by what's drawn in front there, and the
+// outlines are the picture's own.
+import shading { Vec2, abs, vec2 }
 import ./air { Kind }
 import ./air_drawing
 import ./bloom
 import ./jar_drawing
 import ./jars { Jar, JarNumber }
+import ./knife
 import ./photos { PhotoCount }
 import ./pinboard
 import ./ribbons { Ribbon }
+import ./stem { Seam, Strand }
 import ./stem_drawing
+import ./toolbox { Tool }
 import ./world { World }
 
 // How far a small child can miss a thing by, and still have meant it. A strand's reach is measured
@@ -20,12 +24,83 @@ const jar_reach_across = jars.spacing / 2
 const jar_reach_above: F32 = 1
 const jar_reach_below: F32 = 2
 
+// ## What each tool reaches
+
+// Any tool reaches a `head`. The knife reaches a `seam`, the dropper a jar to `drip` into, and Move
+// the rest.
+pub type Target =
+  | head(Kind)
+  | jar(JarNumber)
+  | strand(Strand)
+  | photo(Size, beside: Strand?)
+  | bloom
+  | seam(Seam)
+  | drip(JarNumber)
+
+// A tool reaches only the thing that's in front, but for one exception in each of the next three
+// functions.
+pub fn target(tool: Tool, world: World, photo_count: PhotoCount, at: Vec2) -> Target? {
+  claim if result is some(:photo(number, _)) { number < photo_count }
+
+  thing = thing_at(world, photo_count, at)
+  if thing is some(:head(kind)) { return :head(kind) }
+  match tool {
+    :move => target_for_move(try thing, world, at)
+    :knife => :seam(try knife.nearest_seam(try ribbon_for_knife(try thing, world, at), at))
+    :lens => none
+    :red | :yellow | :blue | :water => :drip(try jar_for_dropper(thing, world, at))
+  }
+}
+
+// A photograph can't be dragged, so a drag from one still takes a strand that's just beside it.
+fn target_for_move(thing: Thing, world: World, at: Vec2) -> Target? {
+  match thing {
+    :jar(number) => :jar(number)
+    :strand(ribbon) => :strand(ribbon.strand)
+    :photo(number) => :photo(number, nearest_ribbon(world, at).map(ribbon => ribbon.strand))
+    :petal => :bloom
+    else => none
+  }
+}
+
+// The knife also reaches a strand that shows through a jar at just this place.
+fn ribbon_for_knife(thing: Thing, world: World, at: Vec2) -> Ribbon? {
+  match thing {
+    :strand(ribbon) => ribbon
+    :jar(_) => {
+      for number, jar in world.jars {
+        if jar_drawing.is_opaque_at(jar, world.plumbing.jars[number], at) { return none }
+      }
+
+      ribbon = try nearest_ribbon(world, at)
+      if ribbon.gap_to(at) == 0 { ribbon } else { none }
+    }
+    else => none
+  }
+}
+
+// The dropper also works from above a jar, where it hangs in front of all but a head or a petal.
+fn jar_for_dropper(thing: Thing?, world: World, at: Vec2) -> JarNumber? {
+  if is_too_high_to_drip(at) { return none }
+  match thing {
+    some(:jar(number)) => number
+    some(:head(_) | :petal) => none
+    else => nearest_jar(world, vec2(at.x, max(at.y, jars.mouth_y + jars.height / 2)))
+  }
+}
+
+pub fn is_too_high_to_drip(at: Vec2) -> Bool { at.y < ribbons.fork_y }
+
+// ## What's in front, whatever the tool
+
 // Scenery does nothing, but hides what's behind it: the calyx, leaves, tape, necks and feet.
-pub type Thing = petal | jar(JarNumber) | strand(Ribbon) | head(Kind) | photo | scenery
+pub type Thing = petal | jar(JarNumber) | strand(Ribbon) | head(Kind) | photo(Size) | scenery
 
 // The thing that's drawn in front here. On the bare board or table, it's the nearest thing that a
 // press only just misses.
 pub fn thing_at(world: World, photo_count: PhotoCount, at: Vec2) -> Thing? {
+  claim if result is some(:photo(number)) { number < photo_count }
+
   if is_on_bloom(world, at) { return :petal }
 
   // Each thing within reach, and how far it's missed by, in the reverse of drawing.stet's order.
@@ -49,14 +124,17 @@ pub fn thing_at(world: World, photo_count: PhotoCount, at: Vec2) -> Thing? {
   }
 
   if air_drawing.is_stand_at(world.air, world.shown, at) { near.push((:scenery, 0)) }
-  if pinboard.photo_at(photo_count, world.shown, at) is not none { near.push((:photo, 0)) }
+  if pinboard.photo_at(photo_count, world.shown, at) is some(number) {
+    near.push((:photo(number), 0))
+  }
+
   (thing, _) = try near.min_by(((_, gap)) => gap)
   thing
 }
 
 // The jar that's drawn in front at a place, or else the nearest within reach. Those that stand
 // lower on the table are in front, and then those with later numbers.
-pub fn nearest_jar(world: World, at: Vec2) -> JarNumber? {
+fn nearest_jar(world: World, at: Vec2) -> JarNumber? {
   numbers: List<JarNumber> = List.filled_by(jars.count, k => jars.count - 1 - k)
   numbers
     .filter(k => is_within_reach(world.jars[k], at))
@@ -70,7 +148,7 @@ fn is_within_reach(jar: Jar, at: Vec2) -> Bool {
 
 // The strand that's drawn in front at a place, or else the nearest within reach. Later ones are
 // drawn over earlier ones.
-pub fn nearest_ribbon(world: World, at: Vec2) -> Ribbon? {
+fn nearest_ribbon(world: World, at: Vec2) -> Ribbon? {
   world.ribbons()
     .filter(ribbon => ribbon.curve.distance_to(at) < strand_reach or ribbon.gap_to(at) == 0)
     .reversed()
@@ -79,27 +157,4 @@ pub fn nearest_ribbon(world: World, at: Vec2) -> Ribbon? {
 
 pub fn is_on_bloom(world: World, at: Vec2) -> Bool {
   bloom.spots_at(world.poses, [at]).any(spot => spot is not none)
-}
-
-pub fn photo_at(world: World, photo_count: PhotoCount, at: Vec2) -> Size? {
-  claim if result is some(number) { number < photo_count }
-
-  number = try pinboard.photo_at(photo_count, world.shown, at)
-  if thing_at(world, photo_count, at) is some(:photo) { number } else { none }
-}
-
-// The strand that a press here belongs to, or the one that shows through a jar at just this place.
-pub fn ribbon_at(world: World, photo_count: PhotoCount, at: Vec2) -> Ribbon? {
-  match try thing_at(world, photo_count, at) {
-    :strand(ribbon) => ribbon
-    :jar(_) => {
-      for number, jar in world.jars {
-        if jar_drawing.is_opaque_at(jar, world.plumbing.jars[number], at) { return none }
-      }
-
-      ribbon = try nearest_ribbon(world, at)
-      if ribbon.gap_to(at) == 0 { ribbon } else { none }
-    }
-    else => none
-  }
 }

@@ -1,8 +1,14 @@
-// Helpers with which a test ages a flower and examines it, without a classroom.
+// Helpers with which a test handles a flower, ages it and examines it, without a classroom.
+import ./hand { Gesture, Hand }
 import ./petal { Spot }
 import ./sap { Sap }
 import ./stem
 import ./world { World }
+
+// There are no photographs on the board.
+pub fn handle(edit hand: Hand, gesture: Gesture, edit world: World) {
+  hand.apply(gesture, edit world, 0)
+}
 
 pub fn age_seconds(edit world: World, seconds: Int) {
   for _ in 0..seconds * 60 { world.step() }
