@@ -166,7 +166,7 @@ pub fn Classroom.apply(edit self, input: Input) {
   match input {
     :gesture(gesture) => if gesture == :release and @hand.tapped_photo is some(number) {
       @opened = photos.with_neighbor(@photos, number)
-      @hand.lose_grip()
+      @hand.empty()
     } else {
       @make(gesture)
     }
@@ -200,16 +200,18 @@ fn Classroom.make(edit self, gesture: Gesture) {
 }
 
 // A second that's too old gives the oldest, and one that the clock hasn't left gives the present.
+// The hand is emptied at once, since what it held belongs to another moment. But the past has to
+// stay as it was kept, so nothing is put down until the moment that's shown is the present.
 fn Classroom.go_to(edit self, second: Int) {
   @is_paused = true
-  @hand.lose_grip()
+  @hand.empty()
   shown = @world.shown
   if @history.at(max(second, @history.first)) is some(kept) {
     left = replace(edit @world, kept)
     if @present is none { @present = left }
   } else {
     if @present.take() is some(present) { @world = present }
-    @let_go()
+    @put_down_what_was_held()
   }
 
   @world.fit_to(shown)
@@ -219,15 +221,16 @@ fn Classroom.make_this_the_present(edit self) {
   if @present is none { return }
   @history.forget_from(@world.steps / steps_per_second)
   (@present, @nudges) = (none, Nudges {})
-  @let_go()
+  @put_down_what_was_held()
 }
 
-// The hand that held a jar or a strand at this moment has gone.
-fn Classroom.let_go(edit self) {
+// A moment can have a jar or a strand held up in it, by a hand that has since been emptied. Nothing
+// else would ever put that down.
+fn Classroom.put_down_what_was_held(edit self) {
   proved require @present is none
 
   before = Setup.of(@world)
-  @world.let_go()
+  @world.put_all_down()
   @nudges.note(before, @world)
 }
 

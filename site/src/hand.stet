@@ -7,7 +7,6 @@ import ./petal { Spot }
 import ./photos { PhotoCount }
 import ./sight { Target }
 import ./stem { Strand }
-import ./tips
 import ./toolbox { Tool, dye_in }
 import ./world { World }
 
@@ -51,8 +50,8 @@ pub fn Hand.pick_up(edit self, tool: Tool, edit world: World) {
   @tool = tool
 }
 
-// The rest of this tap or drag does nothing.
-pub fn Hand.lose_grip(edit self) { (@grip, @tapped_at, @tapped_photo) = (none, none, none) }
+// The rest of this tap or drag does nothing. The table is left as it is, so nothing is put down.
+pub fn Hand.empty(edit self) { (@grip, @tapped_at, @tapped_photo) = (none, none, none) }
 
 // What a press would reach now, for the cursor, the dotted line or the dropper to show. This is
 // asked at every frame, so it doesn't look where nothing would be shown.
@@ -119,16 +118,15 @@ fn Hand.move(edit self, at: Vec2, edit world: World) {
   }
 }
 
-// A tap has moved nothing, so it puts nothing down, even what was in hand at a past moment.
+// Empties the hand, and puts down what it dragged. A tap has moved nothing, so it puts nothing
+// down, even what was in hand at a past moment.
 fn Hand.release(edit self, edit world: World) {
   (held, is_tap) = (@grip, @tapped_at is not none)
-  @lose_grip()
+  @empty()
   grip = held else return
   match grip {
     :jar(number) => if not is_tap { jars.put_down(edit world.jars, number) }
-    :strand(strand) => if not is_tap and world.tips[strand.first].rest is :in_air(at) {
-      world.move_strand(strand, tips.rest_for(at))
-    }
+    :strand(strand) => if not is_tap { world.put_down_strand(strand) }
     :blade(_, _) | :lamplight => {}
     :appliance(kind, _) => if is_tap { world.air.switch(kind) }
   }

@@ -30,7 +30,7 @@ pub view Ring() {
     }
   }
 
-  fn let_go() {
+  fn release() {
     if replace(edit @is_pressed, false) { game.make(:release) }
   }
 
@@ -44,8 +44,8 @@ pub view Ring() {
     style.top="{@percent.y}%"
     on.focus={game.make(:move(@at))}
     on.keydown={steer(event)}
-    on.keyup={if event.key == " " { let_go() }}
-    on.blur={let_go()}
+    on.keyup={if event.key == " " { release() }}
+    on.blur={release()}
   ></div>
   <p id="ring-help" class="ring-help">
     "Arrow keys move the ring. Space taps, or hold it to drag."

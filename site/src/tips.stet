@@ -7,6 +7,11 @@ import ./room
 const dipped_y = room.standing_y - 1.3
 const clear_y = jars.mouth_y - 2.5
 
+// A strand drops into a jar from this far above its mouth, and this far to either side of its
+// middle.
+const drop_reach_above: F32 = 5
+const drop_reach_across: F32 = 9
+
 pub type Rest = in_jar(Place) | in_air(Vec2)
 
 // `rest` is where the tip is to be, and `at` is how far it has got.
@@ -24,7 +29,8 @@ fn goal_of(rest: Rest) -> Vec2 {
 // A strand that's let go in or just over a jar drops into it. Anywhere else, it stays in the air.
 pub fn rest_for(at: Vec2) -> Rest {
   place = jars.nearest_place(at.x)
-  is_over_jar = at.y > jars.mouth_y - 5 and abs(at.x - jars.foot_of(place).x) < 9
+  is_over_jar =
+    at.y > jars.mouth_y - drop_reach_above and abs(at.x - jars.foot_of(place).x) < drop_reach_across
   if is_over_jar { :in_jar(place) } else { :in_air(at) }
 }
 

@@ -96,12 +96,15 @@ pub fn World.move_strand(edit self, strand: Strand, rest: Rest) {
   for vein in strand.first..=strand.last { @tips[vein].rest = rest }
 }
 
-// Drops whatever is in hand where it is. A strand that had been left in the air stays there.
-pub fn World.let_go(edit self) {
+// A strand that's over a jar drops into it, and one that's anywhere else stays in the air.
+pub fn World.put_down_strand(edit self, strand: Strand) {
+  if @tips[strand.first].rest is :in_air(at) { @move_strand(strand, tips.rest_for(at)) }
+}
+
+// The table doesn't know which jar or strand is in hand, so this puts them all down.
+pub fn World.put_all_down(edit self) {
   jars.put_all_down(edit @jars)
-  for edit tip in @tips {
-    if tip.rest is :in_air(at) { tip.rest = tips.rest_for(at) }
-  }
+  for strand in stem.strands(@plumbing) { @put_down_strand(strand) }
 }
 
 pub fn World.slit(edit self, seam: Seam) {
