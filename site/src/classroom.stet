@@ -44,7 +44,7 @@ pub type Classroom {
   flower_count: Int = 1,
 }
   claim @photos.size <= photos.most_kept
-  claim if @hand.tapped_photo is some(number) { number < @photos.size }
+  claim @hand.taps_only_among(@photos.size)
   // The slider reaches the present, and each earlier second for up to two minutes.
   claim @history.leads_up_to(if @present is some(present) { present.steps } else { @world.steps })
   // The past is only looked at. The clock is paused, and what's shown stays as it was kept.
@@ -164,11 +164,8 @@ pub fn Classroom.apply(edit self, input: Input) {
   claim if input is :gesture(_) and not old @is_paused { @nudges == old @nudges }
 
   match input {
-    :gesture(gesture) => if gesture == :release and @hand.tapped_photo is some(number) {
+    :gesture(gesture) => if @apply_gesture(gesture) is some(number) {
       @opened = photos.with_neighbor(@photos, number)
-      @hand.empty()
-    } else {
-      @make(gesture)
     }
     :new_flower => @start_over(Lineup.usual(), none)
     :same_jars => @start_over(Lineup.of(@world.jars, @world.plumbing), none)
@@ -183,20 +180,22 @@ pub fn Classroom.apply(edit self, input: Input) {
   }
 }
 
-fn Classroom.make(edit self, gesture: Gesture) {
+// Returns the photograph that it opens, if any, and then it changes nothing but the hand.
+fn Classroom.apply_gesture(edit self, gesture: Gesture) -> Size? {
   // In the past, it's tried on a copy first, since only a change forgets the later moments.
   if @present is not none {
     var trial = copy @world
     hand = copy @hand
-    @hand.apply(gesture, edit trial, @photos.size)
-    if trial == @world { return }
+    opens = @hand.apply(gesture, edit trial, @photos.size)
+    if opens is not none or trial == @world { return opens }
     @hand = hand
     @make_this_the_present()
   }
 
   before = Setup.of(@world)
-  @hand.apply(gesture, edit @world, @photos.size)
-  if @is_paused { @nudges.note(before, @world) }
+  opens = @hand.apply(gesture, edit @world, @photos.size)
+  if @is_paused and opens is none { @nudges.note(before, @world) }
+  opens
 }
 
 // A second that's too old gives the oldest, and one that the clock hasn't left gives the present.

@@ -10,6 +10,9 @@ import ./stem { Strand }
 import ./toolbox { Tool, dye_in }
 import ./world { World }
 
+// A pointer that slips by less than this has still only tapped.
+const least_drag: F32 = 1
+
 // Places are in the room's units.
 pub type Gesture = pick_up(Tool) | switch(Kind) | press(Vec2) | move(Vec2) | release
 
@@ -22,36 +25,44 @@ pub type Grip =
   | appliance(Kind, offset: Vec2)
   | lamplight
 
-// `tapped_at` is where the pointer went down, until it's up or has moved far enough to be a drag.
-// For just as long, `tapped_photo` is the photograph that Move went down on, if any.
+// Where the pointer went down, and the photograph that Move went down on, if any.
+data Tap { at: Vec2, photo: Size? = none }
+
+// A press is a `tap` until the pointer is up, or has moved far enough for a drag.
 pub type Hand {
   pub readonly tool: Tool = :move,
   pub readonly at: Vec2? = none,
   pub readonly grip: Grip? = none,
-  tapped_at: Vec2? = none,
-  pub readonly tapped_photo: Size? = none,
+  tap: Tap? = none,
 }
 
 pub fn Hand.new() -> Hand { Hand {} }
 
-// `photo_count` is how many photographs hang on the board.
-pub fn Hand.apply(edit self, gesture: Gesture, edit world: World, photo_count: PhotoCount) {
+// `photo_count` is how many photographs hang on the board. Returns the one that this opens, if any.
+pub fn Hand.apply(
+  edit self,
+  gesture: Gesture,
+  edit world: World,
+  photo_count: PhotoCount,
+) -> Size? {
   match gesture {
     :pick_up(tool) => @pick_up(tool, edit world)
     :switch(kind) => world.air.switch(kind)
     :press(at) => @press(at, edit world, photo_count)
     :move(at) => @move(at, edit world)
-    :release => @release(edit world)
+    :release => return @release(edit world)
   }
+
+  none
 }
 
 pub fn Hand.pick_up(edit self, tool: Tool, edit world: World) {
-  @release(edit world)
+  _ = @release(edit world)
   @tool = tool
 }
 
 // The rest of this tap or drag does nothing. The table is left as it is, so nothing is put down.
-pub fn Hand.empty(edit self) { (@grip, @tapped_at, @tapped_photo) = (none, none, none) }
+pub fn Hand.empty(edit self) { (@grip, @tap) = (none, none) }
 
 // What a press would reach now, for the cursor, the dotted line or the dropper to show. This is
 // asked at every frame, so it doesn't look where nothing would be shown.
@@ -71,14 +82,14 @@ pub fn Hand.lens_at(self) -> Vec2? {
 }
 
 fn Hand.press(edit self, at: Vec2, edit world: World, photo_count: PhotoCount) {
-  @release(edit world)
-  (@at, @tapped_at) = (at, at)
+  _ = @release(edit world)
+  (@at, @tap) = (at, Tap { at })
   match sight.target(@tool, world, photo_count, at) {
     some(:head(kind)) => @grip = :appliance(kind, world.air.appliance(kind).head - at)
     some(:jar(number)) => @grip = :jar(number)
     some(:strand(strand)) => @grip = :strand(strand)
     some(:photo(number, beside)) => {
-      @tapped_photo = number
+      @tap = Tap { at, photo: number }
       if beside is some(strand) { @grip = :strand(strand) }
     }
     some(:bloom) => if world.air.lamp.is_on {
@@ -94,10 +105,10 @@ fn Hand.press(edit self, at: Vec2, edit world: World, photo_count: PhotoCount) {
 }
 
 fn Hand.move(edit self, at: Vec2, edit world: World) {
-  from = @tapped_at else @at else at
+  from = @tap?.at else @at else at
   @at = at
-  if @tapped_at is some(start) and (at - start).length() < 1 { return }
-  (@tapped_at, @tapped_photo) = (none, none)
+  if @tap is not none and (at - from).length() < least_drag { return }
+  @tap = none
   grip = @grip else return
   match grip {
     :jar(number) => world.jars[number].carry_to(at.x)
@@ -118,16 +129,24 @@ fn Hand.move(edit self, at: Vec2, edit world: World) {
   }
 }
 
-// Empties the hand, and puts down what it dragged. A tap has moved nothing, so it puts nothing
-// down, even what was in hand at a past moment.
-fn Hand.release(edit self, edit world: World) {
-  (held, is_tap) = (@grip, @tapped_at is not none)
+// Empties the hand, and finishes its tap or drag. Returns the photograph that was tapped, if any.
+fn Hand.release(edit self, edit world: World) -> Size? {
+  (grip, tap) = (@grip, @tap)
   @empty()
-  grip = held else return
-  match grip {
-    :jar(number) => if not is_tap { jars.put_down(edit world.jars, number) }
-    :strand(strand) => if not is_tap { world.put_down_strand(strand) }
-    :blade(_, _) | :lamplight => {}
-    :appliance(kind, _) => if is_tap { world.air.switch(kind) }
+  match (grip, tap) {
+    (_, some(Tap { photo: some(number), .. })) => return number
+    (some(:appliance(kind, _)), some(_)) => world.air.switch(kind)
+
+    // A tap has moved nothing, so it puts nothing down, even what was in hand at a past moment.
+    (some(:jar(number)), none) => jars.put_down(edit world.jars, number)
+    (some(:strand(strand)), none) => world.put_down_strand(strand)
+    else => {}
   }
+
+  none
+}
+
+// Any photograph that it's tapping is one of this many.
+pub spec fn Hand.taps_only_among(self, photo_count: Int) -> Bool {
+  if @tap is some(tap) and tap.photo is some(number) { number < photo_count }
 }

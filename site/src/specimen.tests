@@ -7,7 +7,7 @@ import ./world { World }
 
 // There are no photographs on the board.
 pub fn handle(edit hand: Hand, gesture: Gesture, edit world: World) {
-  hand.apply(gesture, edit world, 0)
+  _ = hand.apply(gesture, edit world, 0)
 }
 
 pub fn age_seconds(edit world: World, seconds: Int) {
