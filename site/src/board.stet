@@ -6,7 +6,7 @@ import ./ledger { Tally, as_drops }
 pub view Lesson() {
   <section class="chalk lesson">
     <h1>"Carnations Drinking Dye"</h1>
-    <p role="status">{game.advice}</p>
+    <p role="status">{game.lesson}</p>
   </section>
 }
 

@@ -1,7 +1,7 @@
 // One visit to the page: the flower on the table and its past, the hand, any experiment that's
 // running, and the latest photographs.
 import ./dropper { has_gained }
-import ./experiments { Cue, Experiment }
+import ./experiments { Experiment }
 import ./flower { water_drunk }
 import ./hand { Gesture, Hand }
 import ./history { History }
@@ -15,9 +15,6 @@ import ./sight { Target }
 import ./stem
 import ./toolbox { dye_in }
 import ./world { World, new_flower_place }
-
-// An experiment's last words stay on the board for this many seconds.
-const closing_seconds = 15
 
 pub type Input =
   | gesture(Gesture)
@@ -36,7 +33,7 @@ pub type Classroom {
   present: World? = none,
   pub readonly history: History = History(),
   pub readonly hand: Hand = Hand(),
-  experiment: Experiment? = none,
+  pub readonly experiment: Experiment? = none,
   pub readonly is_paused: Bool = false,
   nudges: Nudges = Nudges {},
   pub readonly photos: List<Photo> = [],
@@ -259,6 +256,8 @@ spec fn Classroom.present_plumbing(self) -> Plumbing {
   if @present is some(present) { present.plumbing } else { @world.plumbing }
 }
 
+pub fn Classroom.is_in_the_past(self) -> Bool { @present is not none }
+
 pub fn Classroom.present_steps(self) -> Int {
   if @present is some(present) { present.steps } else { @world.steps }
 }
@@ -301,50 +300,14 @@ pub fn Classroom.step(edit self) {
   if @present is not none or not @opened.is_empty() { return }
   if @is_paused { return @nudges.settle(edit @world) }
   @nudges = Nudges {}
-  latest = @latest_cue()
 
   // A second is kept from before its cue, so going on from there performs that cue once.
   @history.record(@world)
-  if latest is some(cue) and cue.second * steps_per_second == @world.steps {
-    cue.perform(edit @world)
-  }
-
+  if @experiment is some(experiment) { experiment.perform_due_cue(edit @world) }
   @world.step()
 }
 
 spec fn Classroom.is_at_a_cue(self) -> Bool {
   @experiment is some(experiment)
     and any cue in experiments.cues(experiment) { cue.second * steps_per_second == @world.steps }
-}
-
-fn Classroom.latest_cue(self) -> Cue? {
-  (cues, second) = (experiments.cues(try @experiment), @world.steps / steps_per_second)
-  if second >= (try cues.last()).second + closing_seconds { return none }
-  cues.last_where(cue => cue.second <= second)
-}
-
-// What the board says under its title.
-pub fn Classroom.advice(self) -> Text {
-  if @world.has_drunk_a_jar_dry() {
-    return "A jar has run dry! Choose Water, and tap the jar to fill it."
-  }
-
-  if @latest_cue() is some(cue) { return cue.caption }
-  if @hand.tool == :move and @world.tips.any(tip => tip.rest is :in_air(_)) {
-    return "A strand can't drink in the air. Drop it in a jar, or its petals will droop."
-  }
-
-  if @present is not none {
-    return "Paused in the past. Press Pause or P to go on from here, and forget what came later."
-  }
-
-  if @is_paused {
-    return "Paused. Every tool still works. Press Pause or P to go on."
-  }
-
-  if @hand.tool == :move and @world.air.lamp.is_on {
-    return "Tap or drag on the bloom to aim the lamp. Drag a jar or a strand to change what the flower drinks."
-  }
-
-  @hand.tool.hint
 }

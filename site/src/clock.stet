@@ -1,5 +1,4 @@
-// The clock on the chalkboard, with the water that the flower has drunk, and the slider.
-import ./classroom { Classroom }
+// The clock on the chalkboard, with the water that the flower has drunk.
 import ./flower { water_drunk }
 import ./jars
 import ./room { steps_per_second }
@@ -20,21 +19,6 @@ pub fn read(world: World) -> Reading {
   Reading {
     seconds: world.steps / steps_per_second,
     milliliters: (water_drunk(world.plumbing) + milliliter / 2).floor_div(milliliter),
-  }
-}
-
-// It has a stop for each second from `first`, and the `last` one is the present. `age` is what the
-// clock says there, which is a second less if the present is partway through one.
-pub data Slider { first: Int = 0, at: Int = 0, last: Int = 0, age: Int = 0 }
-
-pub fn slider_for(classroom: Classroom) -> Slider {
-  claim result.first <= result.at <= result.last
-
-  Slider {
-    first: classroom.history.first,
-    at: classroom.world.steps.ceil_div(steps_per_second),
-    last: classroom.history.end(),
-    age: classroom.present_steps() / steps_per_second,
   }
 }
 

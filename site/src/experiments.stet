@@ -3,10 +3,14 @@
 import shading { vec2 }
 import ./air { Kind }
 import ./jars { Mix, Place }
+import ./room { steps_per_second }
 import ./sap { Dye }
 import ./stem { Seam, Vein }
 import ./tips { Rest }
 import ./world { World }
+
+// An experiment's last words stay on the board for this many seconds.
+const closing_seconds = 15
 
 pub table Experiment | label: Str {
   rainbow            | "Rainbow"
@@ -78,7 +82,21 @@ pub table cues(experiment: Experiment) -> [Cue] {
   :thirst  => thirst_cues
 }
 
-pub fn Cue.perform(self, edit world: World) {
+// The last cue that the clock has reached, for as long as its words are on the board.
+pub fn Experiment.latest_cue(self, steps: Int) -> Cue? {
+  second = steps / steps_per_second
+  if second >= (try cues(self).last()).second + closing_seconds { return none }
+  cues(self).last_where(cue => cue.second <= second)
+}
+
+// Makes the moves that are set for the very step that the world is at, if there are any.
+pub fn Experiment.perform_due_cue(self, edit world: World) {
+  if @latest_cue(world.steps) is some(cue) and cue.second * steps_per_second == world.steps {
+    cue.perform(edit world)
+  }
+}
+
+fn Cue.perform(self, edit world: World) {
   claim world.plumbing.keeps_cuts_of(old world.plumbing)
   claim world.plumbing.cells == old world.plumbing.cells and world.drying == old world.drying
   claim world.steps == old world.steps

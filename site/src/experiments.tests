@@ -1,4 +1,5 @@
 // The patterns that the experiments promise.
+import ./advice { advice_for }
 import ./classroom { Classroom }
 import ./landmarks { red_jar }
 import ./petal { Spot }
@@ -58,10 +59,10 @@ test "the thirsty side droops and recovers, and then the board goes back to its 
   set_time_limit(2m)
   var classroom = after(:thirst, 37)
   expect 14 <= classroom.world.poses.count(pose => pose.wilt > 0.5) <= 24
-  expect classroom.advice() == "Lift one half out. Which petals will droop?"
+  expect advice_for(classroom) == "Lift one half out. Which petals will droop?"
   run_seconds(edit classroom, 20)
   expect classroom.world.poses.all(pose => pose.wilt == 0)
-  expect classroom.advice().starts_with("Drag a jar")
+  expect advice_for(classroom).starts_with("Drag a jar")
 }
 
 test "an experiment adds only the drops that a jar has room for, and gives no notice of the rest" {

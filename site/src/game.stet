@@ -3,9 +3,10 @@ import browser
 import gpu
 import graphics { Texture }
 import widgets/toasts
+import ./advice { advice_for }
 import ./air { Kind }
 import ./classroom { Classroom, Input }
-import ./clock { Reading, Slider }
+import ./clock { Reading }
 import ./drawing
 import ./hand { Gesture, Hand }
 import ./ledger { Tally }
@@ -14,6 +15,7 @@ import ./photos { Caption, Photo }
 import ./room { step_seconds }
 import ./sap { Dye }
 import ./sight { Target }
+import ./timeline { Slider }
 import ./toolbox { Tool }
 
 const hurried_speed = 4
@@ -25,7 +27,7 @@ pub var is_hurried = false
 
 // These are copied from the classroom at each frame, for the page's elements to show.
 pub var tool = Tool.move
-pub var advice = ""
+pub var lesson = ""
 pub var is_paused = false
 pub var slider = Slider {}
 pub var reading = Reading {}
@@ -129,11 +131,11 @@ fn report(classroom: Classroom, aim: Target?) {
   world = classroom.world
   @shown = world.shown
   @tool = classroom.hand.tool
-  @advice = classroom.advice()
+  @lesson = advice_for(classroom)
   @cursor = cursor_for(classroom.hand, aim)
   @switched_on = world.air.switched_on()
   @is_paused = classroom.is_paused
-  @slider = clock.slider_for(classroom)
+  @slider = Slider.of(classroom)
   @captions = classroom.opened.map(photo => photo.caption)
   @reading = clock.read(world)
   @tallies = Dye.all.map(dye => ledger.tally(world, dye))

@@ -1,5 +1,6 @@
 // Going back in time.
 import shading { Vec2, vec2 }
+import ./advice { advice_for }
 import ./classroom { Classroom, Input }
 import ./clock { Reading }
 import ./experiments { Experiment }
@@ -82,7 +83,7 @@ test "going back undoes a cut and a drop, and only a change forgets them" {
   drag(edit classroom, vec2(-38, 2), vec2(-30, 2))
   make(edit classroom, [:pick_up(:move), :press(red_jar), :release, :pick_up(:blue)])
   run_seconds(edit classroom, 1)
-  expect reach(classroom) == (0, 20) and classroom.advice().starts_with("Paused in the past.")
+  expect reach(classroom) == (0, 20) and advice_for(classroom).starts_with("Paused in the past.")
 
   tap(edit classroom, blue_jar)
   expect reach(classroom) == (0, 10) and total_of(classroom, :blue) == 14 and classroom.is_paused
@@ -123,7 +124,7 @@ test "an experiment's moves are made again, once each" {
   first_time = copy classroom.world
   classroom.apply(:go_to(27))
   expect total_of(classroom, :red) == 9 and classroom.world.sources() == [4, 4, 4, 4, 4, 4]
-  expect classroom.advice().starts_with("Let blue soak in")
+  expect advice_for(classroom).starts_with("Let blue soak in")
   for second in [27, 28, 29] {
     classroom.apply(:go_to(second))
     run_to(edit classroom, 40)

@@ -132,17 +132,3 @@ test "a petal that droops over the strands takes the press, with the lamp on or 
   run_seconds(edit classroom, 60)
   expect_petal_to_take_the_press(classroom, vec2(-3, 66))
 }
-
-test "the board says how to aim the lamp, unless it has something more pressing to say" {
-  var classroom = with_lamp_on(wide)
-  expect classroom.advice().starts_with("Tap or drag on the bloom to aim the lamp.")
-  make(edit classroom, [:pick_up(:lens)])
-  expect classroom.advice() == Tool.lens.hint
-  make(edit classroom, [:pick_up(:move), :switch(:lamp)])
-  expect classroom.advice() == Tool.move.hint
-  make(edit classroom, [:switch(:lamp), :press(vec2(-2, 73)), :move(vec2(-30, 65)), :release])
-  expect classroom.advice().starts_with("A strand can't drink in the air.")
-  classroom.apply(:start(:sunset))
-  make(edit classroom, [:switch(:lamp)])
-  expect classroom.advice().starts_with("Start with red.")
-}

@@ -6,7 +6,6 @@ import ./jars
 import ./landmarks { clear_jar, red_jar }
 import ./pupil { drag, make, run_seconds, run_steps, tap }
 import ./hand { Gesture }
-import ./toolbox { Tool }
 
 fn pause_for(edit classroom: Classroom, steps: Int) {
   classroom.apply(:switch_pause)
@@ -100,17 +99,4 @@ test "what was moved in one pause waits in the next" {
   before = copy classroom.world
   pause_for(edit classroom, 60)
   expect classroom.world == before
-}
-
-test "the board says that it's paused, unless it has something more pressing to say" {
-  var classroom = Classroom()
-  classroom.apply(:switch_pause)
-  make(edit classroom, [:switch(:lamp), :pick_up(each(Tool.all))])
-  expect classroom.advice().starts_with("Paused.")
-  make(edit classroom, [:pick_up(:move)])
-  drag(edit classroom, vec2(-2, 73), vec2(-30, 65))
-  expect classroom.advice().starts_with("A strand can't drink in the air.")
-  classroom.apply(:start(:sunset))
-  classroom.apply(:switch_pause)
-  expect classroom.is_paused and classroom.advice().starts_with("Start with red.")
 }

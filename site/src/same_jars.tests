@@ -1,5 +1,6 @@
 // Trying another flower in the same jars.
 import shading { Vec2, vec2 }
+import ./advice { advice_for }
 import ./classroom { Classroom, Input }
 import ./clock { Reading }
 import ./dropper
@@ -112,9 +113,9 @@ test "a clear jar that ran dry is full and clear again, and the warning is gone"
   set_time_limit(4m)
   var classroom = with_new_flower()
   run_to(edit classroom, 240)
-  expect classroom.advice().starts_with("A jar has run dry!")
+  expect advice_for(classroom).starts_with("A jar has run dry!")
   classroom.apply(:same_jars)
-  expect row_of(classroom)[3] == clear and classroom.advice() == Tool.knife.hint
+  expect row_of(classroom)[3] == clear and advice_for(classroom) == Tool.knife.hint
   expect clock.read(classroom.world).milliliters == 0
 }
 
@@ -177,7 +178,7 @@ test "an experiment ends, and the jars stay as it had mixed and sent them" {
   expect row_of(classroom) == [violet, red, orange, yellow, green, blue]
   run_to(edit classroom, 6)
   expect totals(classroom) == [12, 14, 13] and classroom.world.sources() == [2, 2, 2, 2, 2, 2]
-  expect classroom.advice() == Tool.knife.hint
+  expect advice_for(classroom) == Tool.knife.hint
 }
 
 type Situation = running | paused | in_the_past | comparing
