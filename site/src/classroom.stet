@@ -16,6 +16,8 @@ import ./stem
 import ./toolbox { dye_in }
 import ./world { World, new_flower_place }
 
+part classroom_claims
+
 pub type Input =
   | gesture(Gesture)
   | new_flower
@@ -55,110 +57,23 @@ pub fn Classroom.apply(edit self, input: Input) {
   claim never panics except [Classroom.start_over]  // That counts the flowers.
   claim terminates
 
-  // A gesture never heals a cut, or changes what a cell holds.
-  claim if input is :gesture(_) {
-    @world.plumbing.keeps_cuts_of(old @world.plumbing)
-      and @world.plumbing.cells == old @world.plumbing.cells
-  }
-
-  // Only a press with the dropper adds anything, and then just one drop of the dye that's in it.
-  claim if input is :gesture(gesture) {
-    @world.plumbing.is_only_cut_since(old @world.plumbing)
-      or (succeeds
-        and gesture is :press(_)
-        and @hand.tool is :red | :yellow | :blue | :water
-        and has_gained(@world.plumbing.added, old @world.plumbing.added, dye_in(@hand.tool)))
-  }
-
-  // Nor does one move the clock, or change how much the flower has drunk.
-  claim if input is :gesture(_) {
-    @world.steps == old @world.steps
-      and water_drunk(@world.plumbing) == water_drunk(old @world.plumbing)
-  }
-
-  // A gesture that opens a photograph changes nothing on the table, and forgets no moment.
-  claim if input is :gesture(_) and not identical(@opened, old @opened) {
-    identical(self, Classroom { ..old self, hand: @hand, opened: @opened })
-  }
-
-  // Going back shows that second as it was kept, and loses neither the present nor any other.
-  claim if input is :go_to(second) {
-    @is_paused
-      and identical(@history, old @history)
-      and identical(@present_plumbing(), (old self).present_plumbing())
-      and if (old @history).at(max(second, old @history.first)) is some(kept) {
-        @world.is_a_view_of(kept)
-      } else {
-        @present is none
-      }
-  }
-
-  // Pausing, unpausing in the present and photographing leave all that the clock goes on from.
-  claim if input is :take_photo | :close_photos
-      or (input is :switch_pause and old @present is none) {
-    identical(self, Classroom {
-      ..old self,
-      is_paused: @is_paused,
-      photos: @photos,
-      opened: @opened,
-    })
-  }
-
-  // Unpausing in the past goes on from just that flower and what was in its jars.
-  claim if input is :switch_pause {
-    @present is none
-      and @world.steps == old @world.steps
-      and identical(@world.plumbing, old @world.plumbing)
-  }
-
-  // No input alters a second that's kept, and only starting over forgets an earlier one.
-  claim if input is :new_flower | :same_jars | :start(_) {
-    @history.end() == 0 and @world.steps == 0
-  } else {
-    @history.first == old @history.first and @history.is_part_of(old @history)
-  }
-
-  // Every new flower is white and uncut, and stands in the fourth place among full, still jars.
-  claim if input is :new_flower | :same_jars | :start(_) {
-    @world.plumbing.is_white()
-      and @world.plumbing.is_uncut()
-      and every tip in @world.tips { tip.rest == :in_jar(3) }
-      and every jar in @world.plumbing.jars { jar.water == jars.capacity }
-      and every jar in @world.jars { identical(jar, jars.standing_jar(jar.place)) }
-  }
-
-  // New flower and Show me bring the usual jars, in their usual order.
-  claim if input is :new_flower | :start(_) {
-    every number, mix in Mix.all {
-      @world.jars[number].place == number
-        and @world.plumbing.jars[number] == Sap { ..mix.dye(), water: jars.capacity }
-    }
-  }
-
-  // With Same jars, each holds just the dye that it was given. Only a jar in hand changes the
-  // order.
-  claim if input is :same_jars {
-    every number, given in old @world.plumbing.given {
-      @world.plumbing.jars[number] == Sap { ..given, water: jars.capacity }
-    }
-  }
-
-  claim if input is :same_jars and every jar in old @world.jars { jar.carried_to is none } {
-    every number, was in old @world.jars { @world.jars[number].place == was.place }
-  }
-
-  // So no total on the board changes, and no jar loses any of the dye that's in it.
-  claim if input is :same_jars {
-    every dye: Dye {
-      @world.plumbing.added.amount_of(dye) == (old @world.plumbing.added).amount_of(dye)
-    }
-      and every number, was in old @world.plumbing.jars {
-        was.has_no_more_dye_than(@world.plumbing.jars[number])
-      }
-  }
-
-  // Only a gesture during a pause sets anything moving there.
-  claim if input is :gesture(_) and not old @is_paused { @nudges == old @nudges }
+  // classroom_claims.stet spells out each of these.
+  spec was = old self
+  claim if input is :gesture(_) { @keeps_cuts_and_cells_of(was) }
+  claim if input is :gesture(_) { @keeps_clock_of(was) }
+  claim if input is :gesture(gesture) { @adds_only_by_dropper(gesture, succeeds, was) }
+  claim if input is :gesture(_) { @opens_photos_harmlessly(was) }
+  claim if input is :gesture(_) { @nudges_only_if_paused(was) }
+  claim if input is :go_to(second) { @has_gone_to(second, was) }
+  claim if input is :take_photo | :close_photos { @has_only_watched(was) }
+  claim if input is :switch_pause and was.present is none { @has_only_watched(was) }
+  claim if input is :switch_pause { @goes_on_from(was) }
+  claim if input.starts_over() { @has_no_past() } else { @keeps_past_of(was) }
+  claim if input.starts_over() { @has_fresh_flower() }
+  claim if input is :new_flower | :start(_) { @has_usual_jars() }
+  claim if input is :same_jars { @has_mixtures_of(was) }
+  claim if input is :same_jars { @keeps_places_of(was) }
+  claim if input is :same_jars { @keeps_dye_of(was) }
 
   match input {
     :gesture(gesture) => if @apply_gesture(gesture) is some(number) {
@@ -179,6 +94,8 @@ pub fn Classroom.apply(edit self, input: Input) {
 
 // Returns the photograph that it opens, if any, and then it changes nothing but the hand.
 fn Classroom.apply_gesture(edit self, gesture: Gesture) -> Size? {
+  claim if succeeds and result is some(number) { number < @photos.size }
+
   // In the past, it's tried on a copy first, since only a change forgets the later moments.
   if @present is not none {
     var trial = copy @world
@@ -232,6 +149,10 @@ fn Classroom.put_down_what_was_held(edit self) {
 
 // Brings a whole white flower and full jars. With no experiment, the knife is ready to slit it.
 fn Classroom.start_over(edit self, lineup: Lineup, experiment: Experiment?) {
+  claim every dye: Dye {
+    @world.plumbing.added.amount_of(dye) == lineup.mixtures.sum(jar => jar.amount_of(dye))
+  }
+
   @take_last_photo()
   @hand.pick_up(if experiment is none { :knife } else { :move }, edit @world)
   @flower_count += 1
@@ -250,10 +171,6 @@ fn Classroom.take_last_photo(edit self) {
 fn Classroom.pin_up(edit self, take photo: Photo) {
   @photos.insert(0, photo)
   @photos.truncate(photos.most_kept)
-}
-
-spec fn Classroom.present_plumbing(self) -> Plumbing {
-  if @present is some(present) { present.plumbing } else { @world.plumbing }
 }
 
 pub fn Classroom.is_in_the_past(self) -> Bool { @present is not none }
@@ -305,9 +222,4 @@ pub fn Classroom.step(edit self) {
   @history.record(@world)
   if @experiment is some(experiment) { experiment.perform_due_cue(edit @world) }
   @world.step()
-}
-
-spec fn Classroom.is_at_a_cue(self) -> Bool {
-  @experiment is some(experiment)
-    and any cue in experiments.cues(experiment) { cue.second * steps_per_second == @world.steps }
 }

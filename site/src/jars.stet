@@ -51,6 +51,10 @@ pub fn Lineup.usual() -> Lineup {
 pub fn Lineup.of(take row: [Jar; count], plumbing: Plumbing) -> Lineup {
   proved require plumbing.jars.size == count
   proved require every dye: Dye { plumbing.added.amount_of(dye) % drop_size == 0 }
+  claim result.mixtures == plumbing.given
+  claim if every jar in old row { jar.carried_to is none } {
+    every number, jar in old row { result.places[number] == jar.place }
+  }
 
   put_all_down(edit row)
   var places: [Place; count] = [0; count]

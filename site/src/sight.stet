@@ -41,6 +41,7 @@ pub type Target =
 // functions.
 pub fn target(tool: Tool, world: World, photo_count: PhotoCount, at: Vec2) -> Target? {
   claim if result is some(:photo(number, _)) { number < photo_count }
+  claim if result is some(:drip(_)) { tool is :red | :yellow | :blue | :water }
 
   thing = thing_at(world, photo_count, at)
   if thing is some(:head(kind)) { return :head(kind) }
