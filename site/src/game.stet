@@ -1,7 +1,7 @@
 // Runs the classroom: takes in the page's input, steps it 60 times a second, and draws each frame.
 import browser
 import gpu
-import graphics { Texture }
+import graphics
 import widgets/toasts
 import ./advice { advice_for }
 import ./air { Kind }
@@ -10,15 +10,14 @@ import ./clock { Reading }
 import ./drawing
 import ./hand { Gesture, Hand }
 import ./ledger { Tally }
-import ./photo_drawing
-import ./photos { Caption, Photo }
-import ./room { step_seconds }
+import ./pace { Pace }
+import ./photo_drawing { Prints }
+import ./photos { Caption }
+import ./room
 import ./sap { Dye }
 import ./sight { Target }
 import ./timeline { Slider }
 import ./toolbox { Tool }
-
-const hurried_speed = 4
 
 pub type Cursor = arrow | grab | grabbing | crosshair | pointer
 
@@ -88,42 +87,40 @@ task find_gpu {
 
 // The classroom keeps nothing on the GPU, so it just waits while there isn't one.
 task play {
-  var classroom = Classroom()
-  var prints = List<Texture>(), printed = List<Photo>(), printed_on = 0
-  var last_frame = await Window.next_frame(), unspent = step_seconds / 4
+  var classroom = Classroom(), prints = Prints()
+  var pacing = Pace(await Window.next_frame())
   loop {
     now = await Window.next_frame()
-
-    // Steps are all the same length. A hidden tab gets no frames, and a slow machine mustn't fall
-    // ever further behind, so one frame takes only a few steps.
-    elapsed = F32(now - last_frame) / 1000 * (if @is_hurried { hurried_speed } else { 1 })
-    (unspent, last_frame) = (min(unspent + elapsed, 6.25 * step_seconds), now)
+    pacing.add_frame(now, @is_hurried)
     canvas = @screen else continue
     if @has_gpu != true { continue }
 
-    for input in replace(edit @inputs, []) {
-      classroom.apply(input) catch refusal { toasts.show(refusal.message) }
-    }
+    apply_inputs(edit classroom)
+    fit_to_window(edit classroom, canvas)
+    while pacing.spend_step() { classroom.step() }
+    prints.keep_up_with(classroom.photos, @gpus_lost)
+    show(classroom, prints, canvas)
+  }
+}
 
-    graphics.resize_to_display(canvas)
-    classroom.resize(F32(max(canvas.width, 1)) / F32(max(canvas.height, 1)))
-    while unspent >= step_seconds {
-      classroom.step()
-      unspent -= step_seconds
-    }
+fn apply_inputs(edit classroom: Classroom) {
+  for input in replace(edit @inputs, []) {
+    classroom.apply(input) catch refusal { toasts.show(refusal.message) }
+  }
+}
 
-    // The photographs are printed again when one is added, and for each new GPU.
-    if printed != classroom.photos or printed_on != @gpus_lost {
-      (printed, printed_on) = (classroom.photos, @gpus_lost)
-      prints = classroom.photos.map(photo_drawing.make_print)
-    }
+fn fit_to_window(edit classroom: Classroom, canvas: HTMLCanvasElement) {
+  graphics.resize_to_display(canvas)
+  classroom.resize(F32(max(canvas.width, 1)) / F32(max(canvas.height, 1)))
+}
 
-    aim = classroom.aim()
-    report(classroom, aim)
-    drawing.draw(classroom.world, classroom.hand, aim, prints, canvas)
-    for number, photo in classroom.opened {
-      if @easels.get(number) is some(easel) { photo_drawing.enlarge(photo, easel) }
-    }
+// Brings the writing, the picture and any opened photographs up to date.
+fn show(classroom: Classroom, prints: Prints, canvas: HTMLCanvasElement) {
+  aim = classroom.aim()
+  report(classroom, aim)
+  drawing.draw(classroom.world, classroom.hand, aim, prints.textures, canvas)
+  for number, photo in classroom.opened {
+    if @easels.get(number) is some(easel) { photo_drawing.enlarge(photo, easel) }
   }
 }
 

@@ -15,8 +15,27 @@ const print_pixels = 384
 const backdrop = rgb(0.02, 0.025, 0.05)
 const subject = Camera2d { top_left: bloom.center - vec2(37, 38), size: vec2(74, 74) }
 
-// Draws the photograph, to be kept for as long as the GPU is.
-pub fn make_print(photo: Photo) -> Texture {
+// A texture for each photograph in `printed`. They go with the GPU, so this notes how many GPUs had
+// been lost when they were made.
+pub type Prints {
+  pub readonly textures: List<Texture> = [],
+  printed: List<Photo> = [],
+  gpus_lost: Int = 0,
+}
+  claim @textures.size <= photos.most_kept
+
+pub fn Prints.new() -> Prints { Prints {} }
+
+// They're all printed again when a photograph is added, and for each new GPU.
+pub fn Prints.keep_up_with(edit self, pinned: List<Photo>, gpus_lost: Int) {
+  proved require pinned.size <= photos.most_kept
+
+  if @printed == pinned and @gpus_lost == gpus_lost { return }
+  (@printed, @gpus_lost) = (pinned, gpus_lost)
+  @textures = pinned.map(make_print)
+}
+
+fn make_print(photo: Photo) -> Texture {
   dyes = bloom_drawing.dye_map(photo.dyes)
   graphics.create_texture_by_drawing(
     print_pixels,
