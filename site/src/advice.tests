@@ -1,7 +1,7 @@
 import shading { vec2 }
 import ./classroom { with_veins_in }
 import ./ledger { Tally }
-import ./pupil { drag, make }
+import ./pupil { drag, perform }
 import ./toolbox { Tool }
 
 test "the board says so when a strand has drunk its jar dry" {
@@ -23,33 +23,33 @@ test "the warning of a strand in the air shows only with Move" {
   var classroom = Classroom()
   drag(edit classroom, vec2(-12, 70), vec2(-25, 66))
   expect advice_for(classroom).starts_with("A strand can't drink in the air.")
-  make(edit classroom, [:pick_up(:knife)])
+  perform(edit classroom, [:pick_up(:knife)])
   expect advice_for(classroom) == Tool.knife.hint
-  make(edit classroom, [:pick_up(:move)])
+  perform(edit classroom, [:pick_up(:move)])
   expect advice_for(classroom).starts_with("A strand can't drink in the air.")
 }
 
 test "the board says how to aim the lamp, unless it has something more pressing to say" {
   var classroom = Classroom()
-  make(edit classroom, [:switch(:lamp)])
+  perform(edit classroom, [:switch(:lamp)])
   expect advice_for(classroom).starts_with("Tap or drag on the bloom to aim the lamp.")
-  make(edit classroom, [:pick_up(:lens)])
+  perform(edit classroom, [:pick_up(:lens)])
   expect advice_for(classroom) == Tool.lens.hint
-  make(edit classroom, [:pick_up(:move), :switch(:lamp)])
+  perform(edit classroom, [:pick_up(:move), :switch(:lamp)])
   expect advice_for(classroom) == Tool.move.hint
-  make(edit classroom, [:switch(:lamp), :press(vec2(-2, 73)), :move(vec2(-30, 65)), :release])
+  perform(edit classroom, [:switch(:lamp), :press(vec2(-2, 73)), :move(vec2(-30, 65)), :release])
   expect advice_for(classroom).starts_with("A strand can't drink in the air.")
   classroom.apply(:start(:sunset))
-  make(edit classroom, [:switch(:lamp)])
+  perform(edit classroom, [:switch(:lamp)])
   expect advice_for(classroom).starts_with("Start with red.")
 }
 
 test "the board says that it's paused, unless it has something more pressing to say" {
   var classroom = Classroom()
   classroom.apply(:switch_pause)
-  make(edit classroom, [:switch(:lamp), :pick_up(each(Tool.all))])
+  perform(edit classroom, [:switch(:lamp), :pick_up(each(Tool.all))])
   expect advice_for(classroom).starts_with("Paused.")
-  make(edit classroom, [:pick_up(:move)])
+  perform(edit classroom, [:pick_up(:move)])
   drag(edit classroom, vec2(-2, 73), vec2(-30, 65))
   expect advice_for(classroom).starts_with("A strand can't drink in the air.")
   classroom.apply(:start(:sunset))

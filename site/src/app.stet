@@ -61,13 +61,13 @@ view Picture() {
   fn press(event: PointerEvent) {
     if event.button != 0 or is_another_finger(event) { return }
     @finger = event.id
-    game.make(:press(place_of(event)))
+    game.send_gesture(:press(place_of(event)))
   }
 
   fn release(event: PointerEvent) {
     if is_another_finger(event) { return }
     @finger = none
-    game.make(:release)
+    game.send_gesture(:release)
   }
 
   fn is_another_finger(event: PointerEvent) -> Bool { @finger is some(id) and id != event.id }
@@ -78,7 +78,7 @@ view Picture() {
     aria-label="A white carnation, whose stem is split between jars of dye"
     on.mount={game.draw_on(element)}
     on.pointerdown={press(event)}
-    on.pointermove={if not is_another_finger(event) { game.make(:move(place_of(event))) }}
+    on.pointermove={if not is_another_finger(event) { game.send_gesture(:move(place_of(event))) }}
     on.pointerup={release(event)}
     on.pointercancel={release(event)}
   ></canvas>

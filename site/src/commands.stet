@@ -47,8 +47,8 @@ pub table icon_of(action: Action) -> icons.Drawing {
 
 pub fn run(action: Action) {
   match action {
-    :pick_up(tool) => game.make(:pick_up(tool))
-    :switch(kind) => game.make(:switch(kind))
+    :pick_up(tool) => game.send_gesture(:pick_up(tool))
+    :switch(kind) => game.send_gesture(:switch(kind))
     :hurry => game.switch_speed()
     :pause => game.send(:switch_pause)
     :photo => game.send(:take_photo)

@@ -3,7 +3,7 @@ import ./advice { advice_for }
 import ./classroom { Classroom }
 import ./landmarks { red_jar }
 import ./petal { Spot }
-import ./pupil { drag, make, run_seconds, tap, total_of }
+import ./pupil { drag, perform, run_seconds, tap, total_of }
 import ./sap { Sap }
 import ./specimen { sap_at }
 
@@ -69,7 +69,7 @@ test "an experiment adds only the drops that a jar has room for, and gives no no
   set_time_limit(2m)
   (added, total) = each((0, 12), (14, 24))
   var classroom = after(:stripes, 5)
-  make(edit classroom, [:pick_up(:red)])
+  perform(edit classroom, [:pick_up(:red)])
   for _ in 0..added { tap(edit classroom, red_jar) }
   expect run_seconds(edit classroom, 25) succeeds
   expect total_of(classroom, :red) == total
@@ -77,9 +77,9 @@ test "an experiment adds only the drops that a jar has room for, and gives no no
 
 test "a strand that the rainbow slits off while it's held stays in the air until it's dragged in" {
   var classroom = after(:rainbow, 3)
-  make(edit classroom, [:press(vec2(2, 70)), :move(vec2(6, 76))])
+  perform(edit classroom, [:press(vec2(2, 70)), :move(vec2(6, 76))])
   run_seconds(edit classroom, 3)
-  make(edit classroom, [:release])
+  perform(edit classroom, [:release])
   run_seconds(edit classroom, 4)
   expect classroom.world.sources() == [0, 1, 3, none, 5, 4]
   tap(edit classroom, vec2(6, 75))

@@ -59,7 +59,7 @@ pub fn send(input: Input) {
   if @has_gpu != false { @inputs.push(input) }
 }
 
-pub fn make(gesture: Gesture) { send(:gesture(gesture)) }
+pub fn send_gesture(gesture: Gesture) { send(:gesture(gesture)) }
 
 // The thumb moves at once, so that a second key in the same frame goes on from there.
 pub fn go_to(second: Int) {
@@ -75,7 +75,7 @@ task find_gpu {
     @has_gpu = await gpu.start()
     if @has_gpu == true {
       // Input is dropped while there's no GPU, and that may have included the end of a drag.
-      make(:release)
+      send_gesture(:release)
       await gpu.lost()
       @has_gpu = none
       @gpus_lost += 1

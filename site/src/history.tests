@@ -8,7 +8,7 @@ import ./hand { Gesture }
 import ./landmarks {
   blue_jar, clear_jar, fan_head, green_jar, lamp_head, newest_photo, red_jar, violet_jar,
 }
-import ./pupil { drag, make, run_seconds, run_steps, run_to, tap, total_of, with_new_flower }
+import ./pupil { drag, perform, run_seconds, run_steps, run_to, tap, total_of, with_new_flower }
 import ./jars
 import ./toolbox { Tool }
 
@@ -29,7 +29,7 @@ test "the same minute takes 26 ml in still air, and 37 with the fan" {
   expect clock.read(classroom.world) == Reading { seconds: 60, milliliters: 26 }
 
   classroom.apply(:go_to(0))
-  make(edit classroom, [:switch(:fan)])
+  perform(edit classroom, [:switch(:fan)])
   run_seconds(edit classroom, each(0, 2))
   run_to(edit classroom, 62)
   classroom.apply(:go_to(60))
@@ -40,7 +40,7 @@ test "a second is kept with the setting up that was done while paused there" {
   var classroom = with_new_flower()
   drag(edit classroom, vec2(-15, 68), vec2(15, 68))
   run_seconds(edit classroom, 1)
-  make(edit classroom, [:pick_up(:move)])
+  perform(edit classroom, [:pick_up(:move)])
   drag(edit classroom, classroom.world.ribbons()[0].curve.point(0.4), vec2(-19, 85))
   run_seconds(edit classroom, 10)
   set_up = copy classroom.world
@@ -52,7 +52,7 @@ test "a second is kept with the setting up that was done while paused there" {
 
 test "going back to 0:00 can't undo a drop that was added while paused there" {
   var classroom = with_new_flower()
-  make(edit classroom, [:pick_up(:blue)])
+  perform(edit classroom, [:pick_up(:blue)])
   tap(edit classroom, clear_jar)
   run_to(edit classroom, 3)
   tap(edit classroom, clear_jar)
@@ -66,7 +66,7 @@ test "going back undoes a cut and a drop, and only a change forgets them" {
   set_time_limit(2m)
   var classroom = Classroom()
   run_steps(edit classroom, 630)
-  make(edit classroom, [:pick_up(:knife), :press(vec2(18, 32)), :release, :pick_up(:red)])
+  perform(edit classroom, [:pick_up(:knife), :press(vec2(18, 32)), :release, :pick_up(:red)])
   tap(edit classroom, red_jar)
   run_to(edit classroom, 20)
   classroom.apply(:go_to(10))
@@ -75,13 +75,13 @@ test "going back undoes a cut and a drop, and only a change forgets them" {
   expect not is_whole(classroom) and total_of(classroom, :red) == 10
 
   classroom.apply(:go_to(10))
-  make(edit classroom, [:pick_up(:lens), :press(vec2(18, 32)), :move(vec2(0, 20)), :release])
+  perform(edit classroom, [:pick_up(:lens), :press(vec2(18, 32)), :move(vec2(0, 20)), :release])
   classroom.resize(0.56)
-  make(edit classroom, [:pick_up(:water)])
+  perform(edit classroom, [:pick_up(:water)])
   expect tap(edit classroom, violet_jar) fails _
-  make(edit classroom, [:pick_up(:knife)])
+  perform(edit classroom, [:pick_up(:knife)])
   drag(edit classroom, vec2(-38, 2), vec2(-30, 2))
-  make(edit classroom, [:pick_up(:move), :press(red_jar), :release, :pick_up(:blue)])
+  perform(edit classroom, [:pick_up(:move), :press(red_jar), :release, :pick_up(:blue)])
   run_seconds(edit classroom, 1)
   expect reach(classroom) == (0, 20) and advice_for(classroom).starts_with("Paused in the past.")
 
@@ -93,7 +93,7 @@ test "going back undoes a cut and a drop, and only a change forgets them" {
 
 test "each kind of change makes that moment the present" {
   var classroom = Classroom()
-  make(edit classroom, [:switch(:lamp)])
+  perform(edit classroom, [:switch(:lamp)])
   run_to(edit classroom, 2)
   classroom.apply(:go_to(1))
   (tool, from, to) = each(
@@ -107,7 +107,7 @@ test "each kind of change makes that moment the present" {
     (Tool.water, red_jar, red_jar),
   )
 
-  make(edit classroom, [:pick_up(tool)])
+  perform(edit classroom, [:pick_up(tool)])
   drag(edit classroom, from, to)
   changed = copy classroom.world
   expect reach(classroom) == (0, 1)
@@ -140,7 +140,7 @@ test "the slider reaches back two minutes by the clock, and what's forgotten sta
   run_steps(edit classroom, 59)
   classroom.apply(:switch_pause)
   expect reach(classroom) == (120, 241) and classroom.world.plumbing.jars[3].water == 0
-  make(edit classroom, [:pick_up(:water)])
+  perform(edit classroom, [:pick_up(:water)])
   tap(edit classroom, clear_jar)
   expect clock.read(classroom.world) == Reading { seconds: 240, milliliters: 100 }
 
@@ -153,9 +153,9 @@ test "the slider reaches back two minutes by the clock, and what's forgotten sta
 test "a jar that was in hand is let go there, when that moment becomes the present" {
   var classroom = Classroom()
   run_to(edit classroom, 4)
-  make(edit classroom, [:press(red_jar), :move(vec2(30, 90))])
+  perform(edit classroom, [:press(red_jar), :move(vec2(30, 90))])
   run_to(edit classroom, 7)
-  make(edit classroom, [:move(red_jar), :release])
+  perform(edit classroom, [:move(red_jar), :release])
   classroom.apply(:go_to(5))
   run_seconds(edit classroom, 1)
   expect classroom.world.jars[1].carried_to == 30
@@ -168,9 +168,9 @@ test "a jar that was in hand is let go there, when that moment becomes the prese
 test "a strand that was in hand is let go too, into a jar or into the air" {
   var classroom = Classroom()
   (held_at, source) = each<(Vec2, Size?)>((vec2(-32, 80), 0), (vec2(-30, 65), none))
-  make(edit classroom, [:press(vec2(-2, 73)), :move(held_at)])
+  perform(edit classroom, [:press(vec2(-2, 73)), :move(held_at)])
   run_to(edit classroom, 2)
-  make(edit classroom, [:move(vec2(32, 80)), :release])
+  perform(edit classroom, [:move(vec2(32, 80)), :release])
   classroom.apply(:go_to(1))
   run_to(edit classroom, 2)
   expect classroom.world.sources() == [1, 1, source, source, 4, 4]
@@ -189,7 +189,7 @@ test "whatever was in hand and wherever, a tap with Move on it or around it forg
   classroom.resize(0.76)
   for _ in 0..4 { classroom.apply(:take_photo) }
   held_at = vec2(F32(x), F32(y))
-  make(edit classroom, [:press(if is_jar { red_jar } else { vec2(-12, 70) }), :move(held_at)])
+  perform(edit classroom, [:press(if is_jar { red_jar } else { vec2(-12, 70) }), :move(held_at)])
   run_to(edit classroom, 2)
   classroom.apply(:go_to(1))
   shown = copy classroom.world
@@ -203,10 +203,10 @@ test "whatever was in hand and wherever, a tap with Move on it or around it forg
 
 test "moving the slider empties the hand, and the rest of its drag forgets nothing" {
   var classroom = Classroom()
-  make(edit classroom, [:press(red_jar), :move(vec2(30, 90))])
+  perform(edit classroom, [:press(red_jar), :move(vec2(30, 90))])
   run_to(edit classroom, 2)
   classroom.apply(:go_to(0))
-  make(edit classroom, [:move(vec2(0, 90)), :release])
+  perform(edit classroom, [:move(vec2(0, 90)), :release])
   expect reach(classroom) == (0, 2)
   classroom.apply(:go_to(2))
   run_seconds(edit classroom, 2)
@@ -255,11 +255,11 @@ test "however a class pauses, goes back and photographs, the flower goes on to d
       :pause => classroom.apply(:switch_pause)
       :go_to(second) => classroom.apply(:go_to(second))
       :photo => classroom.apply(:take_photo)
-      :open => make(edit classroom, [:pick_up(:move), :press(newest_photo), :release])
+      :open => perform(edit classroom, [:pick_up(:move), :press(newest_photo), :release])
       :close => classroom.apply(:close_photos)
-      :zoom => make(edit classroom, [:pick_up(:lens), :press(vec2(0, 20)), :release])
+      :zoom => perform(edit classroom, [:pick_up(:lens), :press(vec2(0, 20)), :release])
       :refused_drop => {
-        make(edit classroom, [:pick_up(:water)])
+        perform(edit classroom, [:pick_up(:water)])
 
         // The green jar is full. Only the rainbow drinks from it, and moves it first.
         if classroom.world.jars[5].place != 5 { continue }
@@ -306,7 +306,7 @@ test "whatever is changed and when, each second comes back as the clock last lef
         expect classroom.world == if second < kept.size { kept[second] } else { present }
         continue
       }
-      else => make(edit classroom, gestures_for(meddle)) catch _ { continue }
+      else => perform(edit classroom, gestures_for(meddle)) catch _ { continue }
     }
 
     if not classroom.is_paused or classroom.world != before {

@@ -5,7 +5,7 @@ import ./bloom
 import ./classroom { Classroom, Input }
 import ./landmarks { fan_head, red_jar }
 import ./petal { Spot }
-import ./pupil { drag, make, run_seconds, run_steps, tap }
+import ./pupil { drag, perform, run_seconds, run_steps, tap }
 import ./toolbox { Tool }
 
 const wide: F32 = 1.6
@@ -16,7 +16,7 @@ const bottom_petal = vec2(-4, 49)
 fn with_lamp_on(aspect: F32) -> Classroom {
   var classroom = Classroom()
   classroom.resize(aspect)
-  make(edit classroom, [:switch(:lamp)])
+  perform(edit classroom, [:switch(:lamp)])
   classroom
 }
 
@@ -56,9 +56,9 @@ test "the spot has the same size and warmth wherever it's aimed, and warms nowhe
 
 test "a drag carries the spot, and leaves it where it last was on the bloom" {
   var classroom = with_lamp_on(wide)
-  make(edit classroom, [:press(top_petal), :move(vec2(-20, 30)), :move(vec2(-60, 10))])
+  perform(edit classroom, [:press(top_petal), :move(vec2(-20, 30)), :move(vec2(-60, 10))])
   expect classroom.world.air.spot() == vec2(-20, 30)
-  make(edit classroom, [:move(bottom_petal), :move(red_jar), :release, :move(top_petal)])
+  perform(edit classroom, [:move(bottom_petal), :move(red_jar), :release, :move(top_petal)])
   expect classroom.world.air.spot() == bottom_petal
 }
 
@@ -68,7 +68,7 @@ test "the spot stays through switching and resizing, until the lamp's own head i
   tap(edit classroom, classroom.world.air.lamp.head)
   expect not classroom.world.air.lamp.is_on
   tap(edit classroom, bottom_petal)
-  make(edit classroom, [:switch(:lamp), :press(fan_head), :move(vec2(-50, 30)), :release])
+  perform(edit classroom, [:switch(:lamp), :press(fan_head), :move(vec2(-50, 30)), :release])
   for aspect in [wide, phone, wide] {
     classroom.resize(aspect)
     expect classroom.world.air.spot() == top_petal and faces(classroom.world.air, top_petal)
@@ -81,7 +81,7 @@ test "the spot stays through switching and resizing, until the lamp's own head i
 
 test "switching the lamp off during a drag leaves the spot where it was" {
   var classroom = with_lamp_on(wide)
-  make(edit classroom, [:press(top_petal), :switch(:lamp), :move(bottom_petal), :release])
+  perform(edit classroom, [:press(top_petal), :switch(:lamp), :move(bottom_petal), :release])
   expect classroom.world.air.spot() == top_petal
 }
 
@@ -96,7 +96,7 @@ test "only Move aims the lamp, and only with a press on the bloom" {
   var classroom = with_lamp_on(wide)
   tool = each(Tool.all)
   from = if tool == :move { vec2(-45, 10) } else { bottom_petal }
-  make(edit classroom, [:pick_up(tool), :press(from), :move(top_petal), :release])
+  perform(edit classroom, [:pick_up(tool), :press(from), :move(top_petal), :release])
   expect classroom.world.air.spot() == Air {}.spot()
 }
 
@@ -112,7 +112,7 @@ fn expect_petal_to_take_the_press(classroom: Classroom, thing: Vec2) {
   expect lit.world.air.fan == classroom.world.air.fan
 
   var unlit = copy classroom
-  make(edit unlit, [:switch(:lamp)])
+  perform(edit unlit, [:switch(:lamp)])
   before = copy unlit.world
   drag(edit unlit, at, vec2(-30, 70))
   expect unlit.world == before

@@ -4,7 +4,7 @@ import ./classroom { Classroom }
 import ./experiments { Experiment }
 import ./jars
 import ./landmarks { clear_jar, red_jar }
-import ./pupil { drag, make, run_seconds, run_steps, tap }
+import ./pupil { drag, perform, run_seconds, run_steps, tap }
 import ./hand { Gesture }
 
 fn pause_for(edit classroom: Classroom, steps: Int) {
@@ -20,7 +20,7 @@ test "strands that are moved while paused settle in their jars, and drink nothin
   cells = copy classroom.world.plumbing.cells
   drag(edit classroom, vec2(-15, 68), vec2(15, 68))
   run_seconds(edit classroom, 1)
-  make(edit classroom, [:pick_up(:move)])
+  perform(edit classroom, [:pick_up(:move)])
   drag(edit classroom, classroom.world.ribbons()[0].curve.point(0.4), vec2(-19, 85))
   run_seconds(edit classroom, 10)
   expect classroom.world.sources() == [1, 1, 1, 4, 4, 4]
@@ -37,8 +37,8 @@ test "jars, strands, drops and switches come to rest while paused, just as they 
   ]
 
   for gestures in turns {
-    make(edit running, gestures)
-    make(edit paused, gestures)
+    perform(edit running, gestures)
+    perform(edit paused, gestures)
     run_seconds(edit running, 1)
     run_seconds(edit paused, 1)
     (world, expected) = (paused.world, running.world)
@@ -67,9 +67,9 @@ test "pausing at every step of an experiment's first seconds changes nothing tha
 
 test "a jar that was let go just before the pause waits, as does one that's held still" {
   var classroom = Classroom()
-  make(edit classroom, [:switch(:fan), :press(red_jar), :move(vec2(21, 90))])
+  perform(edit classroom, [:switch(:fan), :press(red_jar), :move(vec2(21, 90))])
   run_steps(edit classroom, 3)
-  if each(true, false) { make(edit classroom, [:release]) }
+  if each(true, false) { perform(edit classroom, [:release]) }
   before = copy classroom.world
   pause_for(edit classroom, 60)
   expect classroom.world == before
@@ -81,7 +81,7 @@ test "an experiment's sliding jars wait, while a drop falls into one and the fan
   run_steps(edit classroom, 185)
   classroom.apply(:switch_pause)
   before = copy classroom.world
-  make(edit classroom, [:switch(:fan), :pick_up(:blue)])
+  perform(edit classroom, [:switch(:fan), :pick_up(:blue)])
   tap(edit classroom, before.jars[5].foot - vec2(0, 5))
   run_seconds(edit classroom, 2)
   expect classroom.world.jars.any(jar => 1.9 < jar.splash.age < 2.1)

@@ -5,7 +5,7 @@ import ./experiments { Experiment }
 import ./jars { Place }
 import ./landmarks { clear_jar, fan_head, lamp_head, newest_photo }
 import ./pinboard
-import ./pupil { drag, make, run_seconds, run_steps, run_to, tap, with_new_flower }
+import ./pupil { drag, perform, run_seconds, run_steps, run_to, tap, with_new_flower }
 import ./room
 import ./sap { Dye }
 import ./sight
@@ -48,8 +48,8 @@ test "starting over photographs the flower, unless the newest photograph shows e
   match meanwhile {
     :nothing => {}
     :a_step => run_steps(edit classroom, 1)
-    :the_fan => make(edit classroom, [:switch(:fan)])
-    :a_cut => make(edit classroom, [:pick_up(:knife), :press(bloom.center)])
+    :the_fan => perform(edit classroom, [:switch(:fan)])
+    :a_cut => perform(edit classroom, [:pick_up(:knife), :press(bloom.center)])
     :another_photo => {
       classroom.apply(:go_to(1))
       classroom.apply(:take_photo)
@@ -67,7 +67,7 @@ test "starting over photographs the flower, unless the newest photograph shows e
 fn standing_in(drops: [Tool]) -> Classroom {
   var classroom = with_new_flower()
   for tool in drops {
-    make(edit classroom, [:pick_up(tool), :press(clear_jar), :release])
+    perform(edit classroom, [:pick_up(tool), :press(clear_jar), :release])
   }
 
   classroom
@@ -224,14 +224,14 @@ test "only a tap with Move opens one, and only on its paper" {
   expect opened_by_tap(classroom, at + vec2(0, -9)) == []
   drag(edit classroom, at, at + vec2(3, 0))
   for tool in Tool.all.filter(tool => tool != :move) {
-    make(edit classroom, [:pick_up(tool), :press(at), :release])
+    perform(edit classroom, [:pick_up(tool), :press(at), :release])
   }
 
-  make(edit classroom, [:press(at), :pick_up(:move), :release])
+  perform(edit classroom, [:press(at), :pick_up(:move), :release])
   expect classroom.opened.is_empty()
   tap(edit classroom, at)
   classroom.apply(:close_photos)
-  make(edit classroom, [:release])
+  perform(edit classroom, [:release])
   expect classroom.opened.is_empty()
 }
 
@@ -272,10 +272,10 @@ test "a tap that began on a strand opens nothing, even if the strand has moved o
   classroom.resize(0.56)
   at = classroom.world.ribbons()[2].curve.point(0.55)
   drag(edit classroom, at, vec2(6, 85))
-  make(edit classroom, [:press(at)])
+  perform(edit classroom, [:press(at)])
   run_seconds(edit classroom, 1)
   expect opened_by_tap(classroom, at) == [1, 2]
-  make(edit classroom, [:release])
+  perform(edit classroom, [:release])
   expect classroom.opened.is_empty()
 }
 
@@ -302,9 +302,9 @@ test "a tap beside a strand that was in hand opens the photograph, and only a dr
   classroom.resize(0.76)
   classroom.apply(:take_photo)
   run_to(edit classroom, 2)
-  make(edit classroom, [:press(vec2(-12, 70)), :move(vec2(-30, 76))])
+  perform(edit classroom, [:press(vec2(-12, 70)), :move(vec2(-30, 76))])
   run_to(edit classroom, 4)
-  make(edit classroom, [:release])
+  perform(edit classroom, [:release])
   run_to(edit classroom, 30)
   latest = copy classroom.world
 

@@ -7,7 +7,7 @@ import ./curves { Curve }
 import ./hand { Gesture }
 import ./landmarks { blue_jar, clear_jar, green_jar, lamp_head, red_jar }
 import ./pinboard
-import ./pupil { drag, make, run_seconds, run_to, tap, with_new_flower }
+import ./pupil { drag, perform, run_seconds, run_to, tap, with_new_flower }
 import ./specimen { cuts_in_bloom, cuts_in_petal, strand_sizes }
 import ./stem { Strand }
 import ./world { World }
@@ -23,11 +23,11 @@ test "the knife cuts a petal that hangs down to the tape, and not the stem behin
   set_time_limit(2m)
   var classroom = Classroom()
   for _ in 0..2 { classroom.apply(:new_flower) }
-  make(edit classroom, [:pick_up(:move)])
+  perform(edit classroom, [:pick_up(:move)])
   drag(edit classroom, vec2(2, 70), vec2(-25, 66))
   run_to(edit classroom, 60)
   at = vec2(-1, 59)
-  make(edit classroom, [:pick_up(:knife), :move(at)])
+  perform(edit classroom, [:pick_up(:knife), :move(at)])
   expect not has_dotted_line(classroom)
   tap(edit classroom, at)
   expect is_petal_cut_at(classroom.world, at) and strand_sizes(classroom.world) == [6]
@@ -50,7 +50,7 @@ test "a strand in front of the lamp can be slit or taken there" {
   drag(edit classroom, lamp_head, vec2(14, 68))
   lamp = copy classroom.world.air.lamp
   var cutting = copy classroom
-  make(edit cutting, [:pick_up(:knife), :press(vec2(11, 70)), :release])
+  perform(edit cutting, [:pick_up(:knife), :press(vec2(11, 70)), :release])
   expect strand_sizes(cutting.world) == [2, 2, 1, 1] and cutting.world.air.lamp == lamp
   drag(edit classroom, vec2(11, 70), vec2(32, 85))
   expect classroom.world.tips[5].rest == :in_jar(5) and classroom.world.air.lamp == lamp
@@ -58,11 +58,11 @@ test "a strand in front of the lamp can be slit or taken there" {
 
 test "where two jars overlap, the one in front gets the drop, or is taken" {
   var classroom = Classroom()
-  make(edit classroom, [:press(blue_jar), :move(red_jar)])
+  perform(edit classroom, [:press(blue_jar), :move(red_jar)])
   run_to(edit classroom, 3)
   classroom.apply(:go_to(2))
   var dripping = copy classroom
-  make(edit dripping, [:pick_up(:yellow), :press(vec2(-19, each(90, 72))), :release])
+  perform(edit dripping, [:pick_up(:yellow), :press(vec2(-19, each(90, 72))), :release])
   expect dripping.world.plumbing.jars.map(jar => jar.yellow > 0)
     == [false, false, true, false, true, true]
   drag(edit classroom, red_jar, green_jar)
@@ -83,7 +83,7 @@ test "on the bare board, a press reaches the nearest thing that it only just mis
   )
 
   var after = copy classroom
-  make(edit after, gestures_for(:drag_move, at))
+  perform(edit after, gestures_for(:drag_move, at))
   expect touched(classroom, after) == taken
 }
 
@@ -100,10 +100,10 @@ test "the knife slits a stem that shows through a jar or above the tape, but not
 
   var classroom = with_new_flower()
   for _ in 0..drops {
-    make(edit classroom, [:pick_up(:red), :press(clear_jar), :release])
+    perform(edit classroom, [:pick_up(:red), :press(clear_jar), :release])
   }
 
-  make(edit classroom, [:pick_up(:knife), :press(at), :release])
+  perform(edit classroom, [:pick_up(:knife), :press(at), :release])
   expect strand_sizes(classroom.world) == sizes
 }
 
@@ -120,7 +120,7 @@ test "on a phone, a photograph stops a knife tap beside a strand, but not one on
   classroom.resize(0.76)
   classroom.apply(:switch_pause)
   for _ in 0..photo_count { classroom.apply(:take_photo) }
-  make(edit classroom, [:pick_up(:knife), :move(from)])
+  perform(edit classroom, [:pick_up(:knife), :move(from)])
   expect has_dotted_line(classroom) == is_dotted
   drag(edit classroom, from, to)
   expect strand_sizes(classroom.world) == sizes
@@ -131,7 +131,7 @@ test "the dropper fills the jar below a photograph, and doesn't open it" {
   classroom.resize(0.76)
   classroom.apply(:take_photo)
   var after = copy classroom
-  make(edit after, gestures_for(:tap_dropper, vec2(-32, 69)))
+  perform(edit after, gestures_for(:tap_dropper, vec2(-32, 69)))
   expect touched(classroom, after) == [:jar(0, none)]
 }
 
@@ -269,19 +269,19 @@ fn crowded(is_phone: Bool, slits: [Bool; 3], goals: [Point; 6]) -> Classroom {
   for _ in 0..4 { classroom.apply(:take_photo) }
   for number in reverse 0..3 {
     at = classroom.world.ribbons()[number].curve.point(0.4)
-    make(edit classroom, [:pick_up(if slits[number] { :knife } else { :move })])
+    perform(edit classroom, [:pick_up(if slits[number] { :knife } else { :move })])
     drag(edit classroom, at, if slits[number] { at } else { goals[number].in_room() })
   }
 
-  make(edit classroom, [:pick_up(:move)])
+  perform(edit classroom, [:pick_up(:move)])
   for kind in [Kind.fan, Kind.lamp] {
     drag(edit classroom, classroom.world.air.appliance(kind).head, goals[3 + Int(kind)].in_room())
-    if classroom.world.air.appliance(kind).is_on { make(edit classroom, [:switch(kind)]) }
+    if classroom.world.air.appliance(kind).is_on { perform(edit classroom, [:switch(kind)]) }
   }
 
-  make(edit classroom, [:press(blue_jar), :move(goals[5].in_room())])
+  perform(edit classroom, [:press(blue_jar), :move(goals[5].in_room())])
   run_seconds(edit classroom, 1)
-  make(edit classroom, [:release])
+  perform(edit classroom, [:release])
   classroom
 }
 
@@ -313,9 +313,9 @@ test "with any tool, a press acts on what's in front there, and on nothing behin
     if sides.any(side => paint_at(classroom, at + side) != seen) { continue }
     for attempt in Try.all {
       var after = copy classroom
-      make(edit after, [:pick_up(:knife), :move(at)])
+      perform(edit after, [:pick_up(:knife), :move(at)])
       is_dotted = has_dotted_line(after)
-      make(edit after, gestures_for(attempt, at))
+      perform(edit after, gestures_for(attempt, at))
       found = touched(classroom, after)
       if attempt == :tap_knife { expect is_dotted == found.any(thing => thing is :strand(_)) }
       if not is_right(seen, attempt, found) { mistakes.push((at, seen, attempt, found)) }

@@ -13,14 +13,14 @@ pub fn with_new_flower() -> Classroom {
   classroom
 }
 
-pub fn make(edit classroom: Classroom, gestures: [Gesture]) {
+pub fn perform(edit classroom: Classroom, gestures: [Gesture]) {
   for gesture in gestures { classroom.apply(:gesture(gesture)) }
 }
 
-pub fn tap(edit classroom: Classroom, at: Vec2) { make(edit classroom, [:press(at), :release]) }
+pub fn tap(edit classroom: Classroom, at: Vec2) { perform(edit classroom, [:press(at), :release]) }
 
 pub fn drag(edit classroom: Classroom, from: Vec2, to: Vec2) {
-  make(edit classroom, [:press(from), :move(to), :release])
+  perform(edit classroom, [:press(from), :move(to), :release])
 }
 
 // These two let time go by, and leave Pause as it is.

@@ -23,15 +23,15 @@ pub view Ring() {
     if event.alt or event.ctrl or event.meta { return }
     if way_of(event.key) is some(way) {
       @aim = @at + way * stride
-      game.make(:move(@at))
+      game.send_gesture(:move(@at))
     } else if event.key == " " and not @is_pressed {
       @is_pressed = true
-      game.make(:press(@at))
+      game.send_gesture(:press(@at))
     }
   }
 
   fn release() {
-    if replace(edit @is_pressed, false) { game.make(:release) }
+    if replace(edit @is_pressed, false) { game.send_gesture(:release) }
   }
 
   <div
@@ -42,7 +42,7 @@ pub view Ring() {
     aria-describedby="ring-help"
     style.left="{@percent.x}%"
     style.top="{@percent.y}%"
-    on.focus={game.make(:move(@at))}
+    on.focus={game.send_gesture(:move(@at))}
     on.keydown={steer(event)}
     on.keyup={if event.key == " " { release() }}
     on.blur={release()}

@@ -7,7 +7,7 @@ import ./dropper
 import ./experiments { Experiment }
 import ./jars { Place, capacity, drop_size }
 import ./landmarks { fan_head, jar_at }
-import ./pupil { drag, make, run_seconds, run_steps, run_to, tap, totals, with_new_flower }
+import ./pupil { drag, perform, run_seconds, run_steps, run_to, tap, totals, with_new_flower }
 import ./sap { Dye, Sap }
 import ./stem
 import ./toolbox { Tool }
@@ -45,7 +45,7 @@ fn is_white_and_whole(classroom: Classroom) -> Bool {
 }
 
 fn squeeze(edit classroom: Classroom, tool: Tool, place: Place, times: Int = 1) {
-  make(edit classroom, [:pick_up(tool)])
+  perform(edit classroom, [:pick_up(tool)])
   for _ in 0..times { tap(edit classroom, jar_at(place)) }
 }
 
@@ -54,9 +54,9 @@ fn set_up() -> Classroom {
   var classroom = with_new_flower()
   squeeze(edit classroom, :red, 3, times: 3)
   squeeze(edit classroom, :yellow, 3, times: 4)
-  make(edit classroom, [:pick_up(:move)])
+  perform(edit classroom, [:pick_up(:move)])
   drag(edit classroom, jar_at(0), jar_at(5))
-  make(edit classroom, [:pick_up(:knife)])
+  perform(edit classroom, [:pick_up(:knife)])
   drag(edit classroom, vec2(-15, 68), vec2(15, 68))
   tap(edit classroom, vec2(18, 32))
   classroom
@@ -99,7 +99,7 @@ test "the jars are filled, the fan stops, and the clock starts again with no pas
   run_to(edit classroom, 60)
   expect clock.read(classroom.world) == Reading { seconds: 60, milliliters: 26 }
   squeeze(edit classroom, :blue, 2, times: 2)
-  make(edit classroom, [:switch(:fan)])
+  perform(edit classroom, [:switch(:fan)])
   classroom.apply(:same_jars)
   expect row_of(classroom) == [violet, red, full_jar(0, 5, 2), clear, blue, green]
   expect totals(classroom) == [9, 10, 15] and classroom.world.air.switched_on() == []
@@ -123,7 +123,7 @@ test "a jar gets back all that was drunk from it, even if that's more than the d
   set_time_limit(4m)
   var classroom = with_new_flower()
   squeeze(edit classroom, :red, 3, times: 20)
-  make(edit classroom, [:switch(:fan), :switch(:lamp)])
+  perform(edit classroom, [:switch(:fan), :switch(:lamp)])
   classroom.apply(:switch_pause)
   while row_of(classroom)[3] != Sap {} { classroom.step() }
   squeeze(edit classroom, :water, 3)
@@ -149,22 +149,22 @@ test "in the past, the jars that are kept are those of the moment that's shown" 
 
 test "a jar that's in hand is let go where it is, and the rest of its drag does nothing" {
   var classroom = with_new_flower()
-  make(edit classroom, [:pick_up(:move), :press(jar_at(1)), :move(jar_at(3))])
+  perform(edit classroom, [:pick_up(:move), :press(jar_at(1)), :move(jar_at(3))])
   run_seconds(edit classroom, each(0, 1))
   classroom.apply(:same_jars)
   expect row_of(classroom) == [violet, clear, yellow, red, blue, green]
   expect classroom.world.sources() == [1, 1, 1, 1, 1, 1]
   at_once = copy classroom.world
-  make(edit classroom, [:move(vec2(0, 30)), :move(jar_at(5)), :release])
+  perform(edit classroom, [:move(vec2(0, 30)), :move(jar_at(5)), :release])
   run_seconds(edit classroom, 1)
   expect classroom.world == at_once
 }
 
 test "so is one that was in hand at the moment that's shown" {
   var classroom = Classroom()
-  make(edit classroom, [:press(jar_at(1)), :move(jar_at(5))])
+  perform(edit classroom, [:press(jar_at(1)), :move(jar_at(5))])
   run_to(edit classroom, 2)
-  make(edit classroom, [:move(jar_at(0)), :release])
+  perform(edit classroom, [:move(jar_at(0)), :release])
   classroom.apply(:go_to(1))
   classroom.apply(:same_jars)
   expect row_of(classroom) == [violet, green, yellow, clear, blue, red]
@@ -185,7 +185,7 @@ type Situation = running | paused | in_the_past | comparing
 
 test "with the usual jars, it does exactly what New flower does" {
   var classroom = Classroom()
-  make(edit classroom, [:switch(:lamp), :press(vec2(0, 11)), :release])
+  perform(edit classroom, [:switch(:lamp), :press(vec2(0, 11)), :release])
   drag(edit classroom, fan_head, vec2(-50, 20))
   drag(edit classroom, vec2(-2, 73), vec2(-30, 65))
   run_to(edit classroom, 9)
@@ -254,12 +254,12 @@ test "whatever a class has done, the same jars are the ones in its notes" (deeds
       }
       :top_up(place) => squeeze(edit classroom, :water, place) catch _ { continue }
       :swap(from, to) => if is_at_rest(classroom) {
-        make(edit classroom, [:pick_up(:move)])
+        perform(edit classroom, [:pick_up(:move)])
         drag(edit classroom, jar_at(from), jar_at(to))
         notes.swap(from, to)
       }
       :cut => {
-        make(edit classroom, [:pick_up(:knife)])
+        perform(edit classroom, [:pick_up(:knife)])
         drag(edit classroom, vec2(-15, 68), vec2(15, 68))
         tap(edit classroom, vec2(18, 32))
       }
